@@ -1,0 +1,46 @@
+// Facts, and the patterns that stand for them in a template.
+
+// Something that's true of some characters, in order, such as that Ann owes Bo. `Relation` is the
+// caller's own type. A fact with no characters is about the whole world.
+pub data Fact<Relation: Key + Copy + Owned> { relation: Relation, characters: List<Text> }
+
+// A fact that has roles in place of characters.
+pub data Pattern<Relation: Key + Copy + Owned> { relation: Relation, roles: List<Text> }
+
+// The character who fills each role, by the role's name.
+pub type Cast = Map<Text, Text>
+
+// In a condition, this stands in place of a role, and matches every character.
+pub const anyone = "*"
+
+// Whether the pattern stands for this fact. A role that the cast leaves unfilled matches every
+// character, and no cast fills `anyone`.
+pub fn Pattern.matches(self, cast: Cast, fact: Fact<Relation>) -> Bool {
+  claim result == @describes(cast, fact)
+
+  if @relation != fact.relation or @roles.size != fact.characters.size { return false }
+  for place, role in @roles {
+    if cast.get(role) is some(character) and character != fact.characters[place] { return false }
+  }
+
+  true
+}
+
+pub spec fn Pattern.describes(self, cast: Cast, fact: Fact<Relation>) -> Bool {
+  @relation == fact.relation
+    and @roles.size == fact.characters.size
+    and every place, role in @roles {
+      if cast.get(role) is some(character) { character == fact.characters[place] }
+    }
+}
+
+// Returns the one fact that the pattern stands for, or none if a role is unfilled.
+pub fn Pattern.filled_by(self, cast: Cast) -> Fact<Relation>? {
+  claim (result is not none) == @roles.all(role => cast.has(role))
+  claim if result is some(filled) {
+    every fact: Fact<Relation> { @describes(cast, fact) == (fact == filled) }
+  }
+
+  if not @roles.all(role => cast.has(role)) { return none }
+  Fact { relation: @relation, characters: @roles.map(role => cast[role]) }
+}
