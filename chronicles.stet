@@ -4,10 +4,18 @@
 pub module
 
 import ./src/facts
+import ./src/templates
+import ./src/worlds
 
 pub type Fact<Relation> = facts.Fact<Relation>
 pub type Pattern<Relation> = facts.Pattern<Relation>
 pub type Cast = facts.Cast
+pub type Condition<Relation> = templates.Condition<Relation>
+pub type Effect<Relation> = templates.Effect<Relation>
+pub type Template<Kind, Relation> = templates.Template<Kind, Relation>
+pub type Flaw = templates.Flaw
+pub type World<Kind, Relation> = worlds.World<Kind, Relation>
+pub type WorldError<Kind, Relation> = worlds.WorldError<Kind, Relation>
 
 // In a condition, this stands in place of a role, and matches every character.
 pub const anyone: Str = facts.anyone
@@ -18,4 +26,36 @@ pub fn fact<Relation: Key + Copy + Owned>(
   take characters: List<Text>,
 ) -> Fact<Relation> {
   Fact { relation, characters }
+}
+
+// The condition that a fact is true, as in `holds(:owes, ["debtor", "lender"])`.
+pub fn holds<Relation: Key + Copy + Owned>(
+  take relation: Relation,
+  take roles: List<Text>,
+) -> Condition<Relation> {
+  :holds(Pattern { relation, roles })
+}
+
+// The condition that no such fact is true, as in `lacks(:married, ["bride", anyone])`.
+pub fn lacks<Relation: Key + Copy + Owned>(
+  take relation: Relation,
+  take roles: List<Text>,
+) -> Condition<Relation> {
+  :lacks(Pattern { relation, roles })
+}
+
+// The effect of making a fact true. If the fact is a matter, this opens it.
+pub fn adds<Relation: Key + Copy + Owned>(
+  take relation: Relation,
+  take roles: List<Text>,
+) -> Effect<Relation> {
+  :adds(Pattern { relation, roles })
+}
+
+// The effect of ending a fact. If the fact is a matter, this settles it.
+pub fn removes<Relation: Key + Copy + Owned>(
+  take relation: Relation,
+  take roles: List<Text>,
+) -> Effect<Relation> {
+  :removes(Pattern { relation, roles })
 }

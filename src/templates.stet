@@ -1,0 +1,96 @@
+// Event templates, and the mistakes that can be found in one by itself.
+
+import ./facts { Pattern, anyone }
+
+// `holds` needs some fact that matches its pattern, and `lacks` needs there to be none.
+pub type Condition<Relation: Key + Copy + Owned> =
+  | holds(Pattern<Relation>)
+  | lacks(Pattern<Relation>)
+
+pub fn Condition.pattern(self) -> read Pattern<Relation> {
+  match self {
+    :holds(pattern) | :lacks(pattern) => pattern
+  }
+}
+
+pub type Effect<Relation: Key + Copy + Owned> = adds(Pattern<Relation>) | removes(Pattern<Relation>)
+
+pub fn Effect.pattern(self) -> read Pattern<Relation> {
+  match self {
+    :adds(pattern) | :removes(pattern) => pattern
+  }
+}
+
+// The rule for one kind of event. `Kind` is the caller's own type.
+pub data Template<Kind: Key + Copy + Owned, Relation: Key + Copy + Owned> {
+  kind: Kind,
+  roles: List<Text> = [],
+  conditions: List<Condition<Relation>> = [],
+  effects: List<Effect<Relation>> = [],
+
+  // How often it's picked, against the other templates that can be cast. At 0, it only happens when
+  // the caller records it.
+  weight: Size = 1,
+}
+
+pub type Flaw =
+  | duplicate_role(Text)
+  | unknown_role(Text)
+  | anyone_as_role
+  | anyone_in_effect
+  | adds_what_it_removes
+
+Flaw is Shown {
+  fn text(self) -> Text {
+    match self {
+      :duplicate_role(role) => "lists the role \"{role}\" twice"
+      :unknown_role(role) => "uses the role \"{role}\" without listing it"
+      :anyone_as_role => "lists `anyone` as a role"
+      :anyone_in_effect => "uses `anyone` in an effect"
+      :adds_what_it_removes => "adds and removes the same fact"
+    }
+  }
+}
+
+pub fn Template.flaw(self) -> Flaw? {
+  claim (result is none) == @is_sound()
+
+  if @roles.has(anyone) { return :anyone_as_role }
+  for at, role in @roles {
+    if @roles[..at].has(role) { return :duplicate_role(role) }
+  }
+
+  for condition in @conditions {
+    for role in condition.pattern().roles {
+      if role != anyone and not @roles.has(role) { return :unknown_role(role) }
+    }
+  }
+
+  for effect in @effects {
+    for role in effect.pattern().roles {
+      if role == anyone { return :anyone_in_effect }
+      if not @roles.has(role) { return :unknown_role(role) }
+    }
+
+    if effect is :adds(pattern) and @effects.has(:removes(pattern)) { return :adds_what_it_removes }
+  }
+
+  none
+}
+
+pub spec fn Template.is_sound(self) -> Bool {
+  not @roles.has(anyone)
+    and (every at, role in @roles { not @roles[..at].has(role) })
+    and (every condition in @conditions {
+      every role in condition.pattern().roles { role == anyone or @roles.has(role) }
+    })
+    and every effect in @effects {
+      (every role in effect.pattern().roles { @roles.has(role) })
+        and not (effect is :adds(pattern) and @effects.has(:removes(pattern)))
+    }
+}
+
+pub fn Template.patterns(self) -> List<Pattern<Relation>> {
+  @conditions.map(condition => copy condition.pattern())
+    + @effects.map(effect => copy effect.pattern())
+}
