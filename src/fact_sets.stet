@@ -1,0 +1,82 @@
+// The facts that are true at one moment, indexed for matching.
+
+import ./facts { Cast, Fact, Pattern }
+import ./headings { Heading, heading_for, headings_of }
+import ./templates { Condition }
+
+pub type FactSet<Relation: Key + Copy + Owned> {
+  pub readonly all: Set<Fact<Relation>> = Set(),
+  filed: Map<Heading<Relation>, Set<Fact<Relation>>> = Map(),
+}
+  // The index is never stale.
+  claim every heading: Heading<Relation> {
+    every fact: Fact<Relation> {
+      is_filed(@filed, heading, fact) == (@all.has(fact) and heading.covers(fact))
+    }
+  }
+
+spec fn is_filed<Relation: Key + Copy + Owned>(
+  filed: Map<Heading<Relation>, Set<Fact<Relation>>>,
+  heading: Heading<Relation>,
+  fact: Fact<Relation>,
+) -> Bool {
+  filed.get(heading) is some(facts) and facts.has(fact)
+}
+
+pub fn FactSet.new(facts: [Fact<Relation>]) -> FactSet<Relation> {
+  claim every fact: Fact<Relation> { result.all.has(fact) == facts.has(fact) }
+
+  var set = FactSet<Relation> {}
+  for fact in facts { set.add(fact) }
+  set
+}
+
+pub fn FactSet.add(edit self, fact: Fact<Relation>) {
+  claim every other: Fact<Relation> { @all.has(other) == (other == fact or (old @all).has(other)) }
+
+  @all.add(fact)
+  headings = headings_of(fact)
+  for at, heading in headings {
+    invariant every key: Heading<Relation> {
+      every other: Fact<Relation> {
+        is_filed(@filed, key, other)
+          == (is_filed(old @filed, key, other) or (other == fact and headings[..at].has(key)))
+      }
+    }
+
+    @filed.get_or_insert(heading, Set()).add(fact)
+  }
+}
+
+pub fn FactSet.remove(edit self, fact: Fact<Relation>) {
+  claim every other: Fact<Relation> { @all.has(other) == (other != fact and (old @all).has(other)) }
+
+  @all.swap_remove(fact)
+  headings = headings_of(fact)
+  for at, heading in headings {
+    invariant every key: Heading<Relation> {
+      every other: Fact<Relation> {
+        is_filed(@filed, key, other)
+          == (is_filed(old @filed, key, other) and not (other == fact and headings[..at].has(key)))
+      }
+    }
+
+    if edit @filed.get(heading) is some(facts) { facts.swap_remove(fact) }
+  }
+}
+
+// Returns a set that has every fact that the pattern matches, and perhaps some others.
+pub fn FactSet.near(self, pattern: Pattern<Relation>, cast: Cast) -> read Set<Fact<Relation>>? {
+  @filed.get(heading_for(pattern, cast))
+}
+
+pub fn FactSet.has_match(self, pattern: Pattern<Relation>, cast: Cast) -> Bool {
+  claim result == any fact: Fact<Relation> { @all.has(fact) and pattern.describes(cast, fact) }
+
+  if pattern.filled_by(cast) is some(fact) { return @all.has(fact) }
+  @near(pattern, cast) is some(facts) and facts.any(fact => pattern.matches(cast, fact))
+}
+
+pub fn FactSet.meets(self, condition: Condition<Relation>, cast: Cast) -> Bool {
+  @has_match(condition.pattern(), cast) == (condition is :holds(_))
+}

@@ -1,0 +1,47 @@
+// The keys that facts are filed under, so that a pattern needn't be tried on all of them.
+
+import ./facts { Cast, Fact, Pattern }
+
+// All the facts of a relation, or just those that have some character in some place.
+pub type Heading<Relation: Key + Copy + Owned> = relation(Relation) | place(Relation, Size, Text)
+
+pub spec fn Heading.covers(self, fact: Fact<Relation>) -> Bool {
+  match self {
+    :relation(relation) => fact.relation == relation
+    :place(relation, place, character) => fact.relation == relation
+      and place < fact.characters.size
+      and fact.characters[place] == character
+  }
+}
+
+pub fn headings_of<Relation: Key + Copy + Owned>(fact: Fact<Relation>) -> List<Heading<Relation>> {
+  claim every heading: Heading<Relation> { result.has(heading) == heading.covers(fact) }
+
+  var headings: List<Heading<Relation>> = [:relation(fact.relation)]
+  for place, character in fact.characters {
+    invariant every heading: Heading<Relation> {
+      headings.has(heading)
+        == (heading.covers(fact) and not (heading is :place(_, later, _) and later >= place))
+    }
+
+    headings.push(:place(fact.relation, place, character))
+  }
+
+  headings
+}
+
+// Returns a heading that covers every fact that the pattern matches.
+pub fn heading_for<Relation: Key + Copy + Owned>(
+  pattern: Pattern<Relation>,
+  cast: Cast,
+) -> Heading<Relation> {
+  claim every fact: Fact<Relation> {
+    if pattern.describes(cast, fact) { result.covers(fact) }
+  }
+
+  for place, role in pattern.roles {
+    if cast.get(role) is some(character) { return :place(pattern.relation, place, character) }
+  }
+
+  :relation(pattern.relation)
+}
