@@ -3,7 +3,9 @@
 
 pub module
 
+import ./src/events
 import ./src/facts
+import ./src/history
 import ./src/templates
 import ./src/worlds
 
@@ -16,6 +18,9 @@ pub type Template<Kind, Relation> = templates.Template<Kind, Relation>
 pub type Flaw = templates.Flaw
 pub type World<Kind, Relation> = worlds.World<Kind, Relation>
 pub type WorldError<Kind, Relation> = worlds.WorldError<Kind, Relation>
+pub type Event<Kind, Relation> = events.Event<Kind, Relation>
+pub type Chronicle<Kind, Relation> = history.Chronicle<Kind, Relation>
+pub type Refusal = history.Refusal
 
 // In a condition, this stands in place of a role, and matches every character.
 pub const anyone: Str = facts.anyone
@@ -58,4 +63,13 @@ pub fn removes<Relation: Key + Copy + Owned>(
   take roles: List<Text>,
 ) -> Effect<Relation> {
   :removes(Pattern { relation, roles })
+}
+
+// Returns the facts that are true after these events. Pass the first few of a chronicle's events to
+// see the world as it was then.
+pub fn replay<Kind: Key + Copy + Owned, Relation: Key + Copy + Owned>(
+  world: World<Kind, Relation>,
+  past: [Event<Kind, Relation>],
+) -> Set<Fact<Relation>> {
+  events.replay(world.starting_facts, past)
 }

@@ -31,7 +31,16 @@ pub fn FactSet.new(facts: [Fact<Relation>]) -> FactSet<Relation> {
   set
 }
 
-pub fn FactSet.add(edit self, fact: Fact<Relation>) {
+pub fn FactSet.apply(edit self, added: [Fact<Relation>], removed: [Fact<Relation>]) {
+  claim every fact: Fact<Relation> {
+    @all.has(fact) == (added.has(fact) or (not removed.has(fact) and (old @all).has(fact)))
+  }
+
+  for fact in removed { @remove(fact) }
+  for fact in added { @add(fact) }
+}
+
+fn FactSet.add(edit self, fact: Fact<Relation>) {
   claim every other: Fact<Relation> { @all.has(other) == (other == fact or (old @all).has(other)) }
 
   @all.add(fact)
@@ -48,7 +57,7 @@ pub fn FactSet.add(edit self, fact: Fact<Relation>) {
   }
 }
 
-pub fn FactSet.remove(edit self, fact: Fact<Relation>) {
+fn FactSet.remove(edit self, fact: Fact<Relation>) {
   claim every other: Fact<Relation> { @all.has(other) == (other != fact and (old @all).has(other)) }
 
   @all.swap_remove(fact)

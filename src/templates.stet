@@ -1,6 +1,6 @@
 // Event templates, and the mistakes that can be found in one by itself.
 
-import ./facts { Pattern, anyone }
+import ./facts { Cast, Fact, Pattern, anyone }
 
 // `holds` needs some fact that matches its pattern, and `lacks` needs there to be none.
 pub type Condition<Relation: Key + Copy + Owned> =
@@ -93,4 +93,23 @@ pub spec fn Template.is_sound(self) -> Bool {
 pub fn Template.patterns(self) -> List<Pattern<Relation>> {
   @conditions.map(condition => copy condition.pattern())
     + @effects.map(effect => copy effect.pattern())
+}
+
+pub spec fn Template.adds(self, cast: Cast, fact: Fact<Relation>) -> Bool {
+  any effect in @effects { effect is :adds(pattern) and pattern.describes(cast, fact) }
+}
+
+pub spec fn Template.removes(self, cast: Cast, fact: Fact<Relation>) -> Bool {
+  any effect in @effects {
+    effect is :removes(pattern) and pattern.describes(cast, fact)
+  }
+}
+
+// The cast has just this template's roles, and a different one of the characters in each.
+pub spec fn Template.is_filled(self, cast: Cast, characters: Set<Text>) -> Bool {
+  (every role in @roles { cast.has(role) })
+    and (every role, character in cast { @roles.has(role) and characters.has(character) })
+    and every role, character in cast {
+      every other_role, other in cast { other_role == role or other != character }
+    }
 }

@@ -1,0 +1,82 @@
+// Events, and what it means for a list of them to be a history of some world.
+
+import ./facts { Cast, Fact }
+import ./templates { Condition }
+import ./worlds { World }
+
+pub data Event<Kind: Key + Copy + Owned, Relation: Key + Copy + Owned> {
+  // Its position in the chronicle.
+  id: Size,
+  date: Int,
+  kind: Kind,
+  cast: Cast,
+
+  // What it really changed, so these leave out a fact that was already as the template wanted.
+  added: List<Fact<Relation>>,
+  removed: List<Fact<Relation>>,
+}
+
+// Returns the facts that are true after these events.
+pub fn replay<Kind: Key + Copy + Owned, Relation: Key + Copy + Owned>(
+  start: [Fact<Relation>],
+  events: [Event<Kind, Relation>],
+) -> Set<Fact<Relation>> {
+  claim every fact: Fact<Relation> { result.has(fact) == is_true_after(start, events, fact) }
+
+  var facts = Set.of(start)
+  for at, event in events {
+    invariant every fact: Fact<Relation> {
+      facts.has(fact) == is_true_after(start, events[..at], fact)
+    }
+
+    facts.remove_all(Set.of(event.removed))
+    facts.extend(event.added)
+  }
+
+  facts
+}
+
+pub spec fn is_true_after<Kind: Key + Copy + Owned, Relation: Key + Copy + Owned>(
+  start: [Fact<Relation>],
+  events: [Event<Kind, Relation>],
+  fact: Fact<Relation>,
+) -> Bool {
+  last = events.last() else return start.has(fact)
+  last.added.has(fact)
+    or (not last.removed.has(fact) and is_true_after(start, events[..events.size - 1], fact))
+}
+
+pub spec fn is_met_after<Kind: Key + Copy + Owned, Relation: Key + Copy + Owned>(
+  start: [Fact<Relation>],
+  events: [Event<Kind, Relation>],
+  condition: Condition<Relation>,
+  cast: Cast,
+) -> Bool {
+  has_match = any fact: Fact<Relation> {
+    is_true_after(start, events, fact) and condition.pattern().describes(cast, fact)
+  }
+
+  match condition {
+    :holds(_) => has_match
+    :lacks(_) => not has_match
+  }
+}
+
+// The event's roles are properly filled, its conditions hold after the earlier events, and it
+// changes just what its template says.
+pub spec fn can_follow<Kind: Key + Copy + Owned, Relation: Key + Copy + Owned>(
+  world: World<Kind, Relation>,
+  earlier: [Event<Kind, Relation>],
+  event: Event<Kind, Relation>,
+) -> Bool {
+  template = world.templates.get(event.kind) else return false
+  template.is_filled(event.cast, world.characters)
+    and (every condition in template.conditions {
+      is_met_after(world.starting_facts, earlier, condition, event.cast)
+    })
+    and every fact: Fact<Relation> {
+      was_true = is_true_after(world.starting_facts, earlier, fact)
+      event.added.has(fact) == (template.adds(event.cast, fact) and not was_true)
+        and event.removed.has(fact) == (template.removes(event.cast, fact) and was_true)
+    }
+}

@@ -1,0 +1,152 @@
+// The chronicle itself. Every event gets into one through `record`, whoever chose it.
+
+import ./events { Event, can_follow, is_met_after, is_true_after }
+import ./fact_sets { FactSet }
+import ./facts { Cast, Fact }
+import ./templates { Template }
+import ./worlds { World }
+
+pub type Chronicle<Kind: Key + Copy + Owned, Relation: Key + Copy + Owned> {
+  pub readonly world: World<Kind, Relation>,
+  pub readonly events: List<Event<Kind, Relation>>,
+
+  // The date of the last event, or the starting date if there's none.
+  pub readonly date: Int,
+  internal readonly present: FactSet<Relation>,
+}
+  claim every id, event in @events { event.id == id and can_follow(@world, @events[..id], event) }
+
+  // Replaying the events gives exactly the present facts.
+  claim every fact: Fact<Relation> {
+    @present.all.has(fact) == is_true_after(@world.starting_facts, @events, fact)
+  }
+
+  // Dates never go backward.
+  claim every id, event in @events {
+    event.date <= @date and every earlier in 0..id { @events[earlier].date <= event.date }
+  }
+
+// Why an event can't be recorded.
+pub type Refusal =
+  | date_is_past
+  | unknown_kind
+  | unfilled_role(Text)
+  | unknown_role(Text)
+  | unknown_character(Text)
+  | fills_two_roles(Text)
+  | unmet_condition(Size)  // Its position in the template's conditions.
+
+Refusal is Shown {
+  fn text(self) -> Text {
+    match self {
+      :date_is_past => "the chronicle has already passed that date"
+      :unknown_kind => "the world has no template for that kind of event"
+      :unfilled_role(role) => "nobody fills the role \"{role}\""
+      :unknown_role(role) => "the template has no role \"{role}\""
+      :unknown_character(name) => "\"{name}\" isn't a character"
+      :fills_two_roles(name) => "\"{name}\" fills two roles"
+      :unmet_condition(at) => "the template's conditions[{at}] doesn't hold"
+    }
+  }
+}
+
+// Starts a chronicle that has no events. Dates count years, days or any other unit that you choose.
+pub fn Chronicle.new(
+  take world: World<Kind, Relation>,
+  date: Int = 0,
+) -> Chronicle<Kind, Relation> {
+  claim result.events.is_empty() and result.date == date and identical(result.world, old world)
+
+  present = FactSet.new(world.starting_facts)
+  Chronicle { world, events: [], date, present }
+}
+
+// The facts that are true now.
+pub fn Chronicle.facts(self) -> read Set<Fact<Relation>> { @present.all }
+
+// Adds an event that the caller has chosen, and returns its id.
+pub fn Chronicle.record(edit self, date: Int, take kind: Kind, take cast: Cast) -> Size
+    fails Refusal {
+  // It refuses only what breaks a rule.
+  claim succeeds
+    == (date >= old @date
+      and @world.templates.get(old kind) is some(rule)
+      and rule.is_filled(old cast, @world.characters)
+      and every condition in rule.conditions {
+        is_met_after(@world.starting_facts, old @events, condition, old cast)
+      })
+
+  claim if succeeds {
+    result == old @events.size
+      and @events.size == result + 1
+      and identical(@events[..result], old @events)
+      and @events[result].kind == old kind
+      and identical(@events[result].cast, old cast)
+      and @events[result].date == date
+      and @date == date
+  } else {
+    identical(self, old self)
+  }
+
+  claim identical(@world, old @world)
+
+  if date < @date { fail :date_is_past }
+  template = @world.templates.get(kind) else fail :unknown_kind
+  check_cast(template, cast, @world.characters)
+  for at, condition in template.conditions {
+    if not @present.meets(condition, cast) { fail :unmet_condition(at) }
+  }
+
+  id = @events.size
+  (added, removed) = changes(template, cast, @present.all)
+  @present.apply(added, removed)
+  @events.push(Event { id, date, kind, cast, added, removed })
+  @date = date
+  id
+}
+
+fn check_cast<Kind: Key + Copy + Owned, Relation: Key + Copy + Owned>(
+  template: Template<Kind, Relation>,
+  cast: Cast,
+  characters: Set<Text>,
+) fails Refusal {
+  claim succeeds == template.is_filled(cast, characters)
+
+  for role, character in cast {
+    if not template.roles.has(role) { fail :unknown_role(role) }
+    if not characters.has(character) { fail :unknown_character(character) }
+    if cast.any((other_role, other) => other == character and other_role != role) {
+      fail :fills_two_roles(character)
+    }
+  }
+
+  for role in template.roles {
+    if not cast.has(role) { fail :unfilled_role(role) }
+  }
+}
+
+// Returns the facts that the template's effects would make true, and those that they would end.
+fn changes<Kind: Key + Copy + Owned, Relation: Key + Copy + Owned>(
+  template: Template<Kind, Relation>,
+  cast: Cast,
+  facts: Set<Fact<Relation>>,
+) -> (List<Fact<Relation>>, List<Fact<Relation>>) {
+  claim every fact: Fact<Relation> {
+    result.0.has(fact) == (template.adds(cast, fact) and not facts.has(fact))
+  }
+
+  claim every fact: Fact<Relation> {
+    result.1.has(fact) == (template.removes(cast, fact) and facts.has(fact))
+  }
+
+  var added = List<Fact<Relation>>(), removed = List<Fact<Relation>>()
+  for effect in template.effects {
+    fact = effect.pattern().filled_by(cast) else panic("a cast fills every role that an effect has")
+    match effect {
+      :adds(_) => if not facts.has(fact) { added.push_unique(fact) }
+      :removes(_) => if facts.has(fact) { removed.push_unique(fact) }
+    }
+  }
+
+  (added, removed)
+}
