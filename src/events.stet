@@ -14,6 +14,9 @@ pub data Event<Kind: Key + Copy + Owned, Relation: Key + Copy + Owned> {
   // What it really changed, so these leave out a fact that was already as the template wanted.
   added: List<Fact<Relation>>,
   removed: List<Fact<Relation>>,
+
+  // The earlier events that made its conditions hold, in the order of those conditions.
+  causes: List<Size>,
 }
 
 // Returns the facts that are true after these events.
@@ -44,6 +47,24 @@ pub spec fn is_true_after<Kind: Key + Copy + Owned, Relation: Key + Copy + Owned
   last = events.last() else return start.has(fact)
   last.added.has(fact)
     or (not last.removed.has(fact) and is_true_after(start, events[..events.size - 1], fact))
+}
+
+// The position of the last event that added or removed the fact.
+pub spec fn last_change<Kind: Key + Copy + Owned, Relation: Key + Copy + Owned>(
+  events: [Event<Kind, Relation>],
+  fact: Fact<Relation>,
+) -> Int? {
+  claim if result is some(id) { 0 <= id < events.size and events[id].changes(fact) }
+  claim every id, event in events {
+    if event.changes(fact) { result is some(last) and id <= last }
+  }
+
+  last = try events.last()
+  if last.changes(fact) { events.size - 1 } else { last_change(events[..events.size - 1], fact) }
+}
+
+pub spec fn Event.changes(self, fact: Fact<Relation>) -> Bool {
+  @added.has(fact) or @removed.has(fact)
 }
 
 pub spec fn is_met_after<Kind: Key + Copy + Owned, Relation: Key + Copy + Owned>(

@@ -1,9 +1,10 @@
 // The chronicle itself. Every event gets into one through `record`, whoever chose it.
 
+import ./causes { ChangeIndex, add_last, has_its_causes, is_cause, is_index_of, last_removal }
 import ./events { Event, can_follow, is_met_after, is_true_after }
 import ./fact_sets { FactSet }
 import ./facts { Cast, Fact }
-import ./templates { Template }
+import ./templates { Condition, Template }
 import ./worlds { World }
 
 pub type Chronicle<Kind: Key + Copy + Owned, Relation: Key + Copy + Owned> {
@@ -13,6 +14,7 @@ pub type Chronicle<Kind: Key + Copy + Owned, Relation: Key + Copy + Owned> {
   // The date of the last event, or the starting date if there's none.
   pub readonly date: Int,
   internal readonly present: FactSet<Relation>,
+  index: ChangeIndex<Relation>,
 }
   claim every id, event in @events { event.id == id and can_follow(@world, @events[..id], event) }
 
@@ -20,6 +22,13 @@ pub type Chronicle<Kind: Key + Copy + Owned, Relation: Key + Copy + Owned> {
   claim every fact: Fact<Relation> {
     @present.all.has(fact) == is_true_after(@world.starting_facts, @events, fact)
   }
+
+  // An event's causes are just the earlier events that made its conditions hold.
+  claim every id, event in @events { has_its_causes(@world, @events[..id], event) }
+  claim every id, event in @events {
+    every cause in event.causes { cause < id }
+  }
+  claim is_index_of(@index, @events)
 
   // Dates never go backward.
   claim every id, event in @events {
@@ -58,7 +67,7 @@ pub fn Chronicle.new(
   claim result.events.is_empty() and result.date == date and identical(result.world, old world)
 
   present = FactSet.new(world.starting_facts)
-  Chronicle { world, events: [], date, present }
+  Chronicle { world, events: [], date, present, index: ChangeIndex.new() }
 }
 
 // The facts that are true now.
@@ -99,10 +108,52 @@ pub fn Chronicle.record(edit self, date: Int, take kind: Kind, take cast: Cast) 
 
   id = @events.size
   (added, removed) = changes(template, cast, @present.all)
-  @present.apply(added, removed)
-  @events.push(Event { id, date, kind, cast, added, removed })
+  event = Event {
+    id,
+    date,
+    kind,
+    causes: @causes_of(template.conditions, cast),
+    cast,
+    added,
+    removed,
+  }
+
+  @present.apply(event.added, event.removed)
+  @events.push(event)
+  add_last(edit @index, @events)
   @date = date
   id
+}
+
+fn Chronicle.causes_of(self, conditions: [Condition<Relation>], cast: Cast) -> List<Size> {
+  claim every id: Size {
+    result.has(id) == any condition in conditions {
+      is_cause(@world.starting_facts, @events, condition, cast, id)
+    }
+  }
+
+  claim every id in result { id < @events.size }
+
+  var ids = List<Size>()
+  for condition in conditions {
+    if @cause_of(condition, cast) is some(id) { ids.push_unique(id) }
+  }
+
+  ids
+}
+
+// Returns the event that made a condition hold, or none if it has held from the start.
+fn Chronicle.cause_of(self, condition: Condition<Relation>, cast: Cast) -> Size? {
+  claim every id: Size {
+    (result == id) == is_cause(@world.starting_facts, @events, condition, cast, id)
+  }
+
+  claim if result is some(id) { id < @events.size }
+
+  match condition {
+    :holds(pattern) => @index.oldest_change(@present.matching(pattern, cast))
+    :lacks(pattern) => last_removal(@index, @events, pattern, cast)
+  }
 }
 
 fn check_cast<Kind: Key + Copy + Owned, Relation: Key + Copy + Owned>(
