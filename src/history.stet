@@ -1,10 +1,11 @@
 // The chronicle itself. Every event gets into one through `record`, whoever chose it.
 
 import ./causes { ChangeIndex, add_last, has_its_causes, is_cause, is_index_of, last_removal }
-import ./events { Event, can_follow, is_met_after, is_true_after }
+import ./events { Event, can_follow, is_met_after, is_true_after, last_change }
 import ./fact_sets { FactSet }
 import ./facts { Cast, Fact }
 import ./templates { Condition, Template }
+import ./threads { leads_to, mark_thread }
 import ./worlds { World }
 
 pub type Chronicle<Kind: Key + Copy + Owned, Relation: Key + Copy + Owned> {
@@ -72,6 +73,31 @@ pub fn Chronicle.new(
 
 // The facts that are true now.
 pub fn Chronicle.facts(self) -> read Set<Fact<Relation>> { @present.all }
+
+// Returns the events that led to this one, oldest first, and then the event itself.
+pub fn Chronicle.thread(self, outcome: Size) -> List<Event<Kind, Relation>> {
+  require outcome < @events.size
+  claim identical(
+    result,
+    @events[..outcome + 1].filter(event => leads_to(@events, event.id, outcome)),
+  )
+
+  marks = mark_thread(@events, outcome)
+  @events[..outcome + 1].filter(event => marks[event.id])
+}
+
+// Returns the thread that says why a fact is true now, or why it no longer is. That's empty if no
+// event has changed the fact.
+pub fn Chronicle.explain(self, fact: Fact<Relation>) -> List<Event<Kind, Relation>> {
+  claim if last_change(@events, fact) is some(id) {
+    identical(result, @thread(id))
+  } else {
+    result.is_empty()
+  }
+
+  id = @index.last_change_to(fact) else return []
+  @thread(id)
+}
 
 // Adds an event that the caller has chosen, and returns its id.
 pub fn Chronicle.record(edit self, date: Int, take kind: Kind, take cast: Cast) -> Size
