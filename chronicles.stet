@@ -19,6 +19,7 @@ pub type Flaw = templates.Flaw
 pub type World<Kind, Relation> = worlds.World<Kind, Relation>
 pub type WorldError<Kind, Relation> = worlds.WorldError<Kind, Relation>
 pub type Event<Kind, Relation> = events.Event<Kind, Relation>
+pub type Matter<Relation> = events.Matter<Relation>
 pub type Chronicle<Kind, Relation> = history.Chronicle<Kind, Relation>
 pub type Refusal = history.Refusal
 

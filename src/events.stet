@@ -17,7 +17,15 @@ pub data Event<Kind: Key + Copy + Owned, Relation: Key + Copy + Owned> {
 
   // The earlier events that made its conditions hold, in the order of those conditions.
   causes: List<Size>,
+
+  // The matters among the facts that it added, and among those that it removed.
+  opened: List<Matter<Relation>>,
+  settled: List<Matter<Relation>>,
 }
+
+// Something that calls for a later event, such as an unpaid debt. If its fact is ended and then
+// made true again, that's another matter. `opened_by` is none if it was among the starting facts.
+pub data Matter<Relation: Key + Copy + Owned> { fact: Fact<Relation>, opened_by: Size? }
 
 // Returns the facts that are true after these events.
 pub fn replay<Kind: Key + Copy + Owned, Relation: Key + Copy + Owned>(

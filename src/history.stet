@@ -1,7 +1,9 @@
 // The chronicle itself. Every event gets into one through `record`, whoever chose it.
 
+part matters
+
 import ./causes { ChangeIndex, add_last, has_its_causes, is_cause, is_index_of, last_removal }
-import ./events { Event, can_follow, is_met_after, is_true_after, last_change }
+import ./events { Event, Matter, can_follow, is_met_after, is_true_after, last_change }
 import ./fact_sets { FactSet }
 import ./facts { Cast, Fact }
 import ./templates { Condition, Template }
@@ -30,6 +32,8 @@ pub type Chronicle<Kind: Key + Copy + Owned, Relation: Key + Copy + Owned> {
     every cause in event.causes { cause < id }
   }
   claim is_index_of(@index, @events)
+
+  claim every id, event in @events { lists_its_matters(@world, @events[..id], event) }
 
   // Dates never go backward.
   claim every id, event in @events {
@@ -134,18 +138,12 @@ pub fn Chronicle.record(edit self, date: Int, take kind: Kind, take cast: Cast) 
 
   id = @events.size
   (added, removed) = changes(template, cast, @present.all)
-  event = Event {
-    id,
-    date,
-    kind,
-    causes: @causes_of(template.conditions, cast),
-    cast,
-    added,
-    removed,
-  }
+  causes = @causes_of(template.conditions, cast)
+  opened = @matters_opened(added, id)
+  settled = @matters_among(removed)
 
-  @present.apply(event.added, event.removed)
-  @events.push(event)
+  @present.apply(added, removed)
+  @events.push(Event { id, date, kind, cast, added, removed, causes, opened, settled })
   add_last(edit @index, @events)
   @date = date
   id

@@ -1,0 +1,88 @@
+// Keeps account of a chronicle's matters.
+
+part of history
+
+// The matters that no event has settled, oldest first.
+pub fn Chronicle.open_matters(self) -> List<Matter<Relation>> {
+  claim every matter: Matter<Relation> {
+    result.has(matter)
+      == (@world.is_matter(matter.fact)
+        and is_true_after(@world.starting_facts, @events, matter.fact)
+        and matter.opened_by == last_change(@events, matter.fact))
+  }
+
+  // Each matter that an event opens is either settled later or listed here, and never both.
+  claim every id, event in @events {
+    every matter in event.opened {
+      result.has(matter) != any later in id + 1..@events.size { @events[later].settled.has(matter) }
+    }
+  } by {
+    open_or_settled(@world, @events, id, matter)
+  }
+
+  @matters_among(@facts().keys()).sorted_by(matter => matter.opened_by else -1)
+}
+
+// Picks out the matters among some facts that are true now.
+fn Chronicle.matters_among(self, facts: [Fact<Relation>]) -> List<Matter<Relation>> {
+  claim every matter: Matter<Relation> {
+    result.has(matter)
+      == (facts.has(matter.fact)
+        and @world.is_matter(matter.fact)
+        and matter.opened_by == last_change(@events, matter.fact))
+  }
+
+  facts
+    .filter(fact => @world.is_matter(fact))
+    .map(fact => Matter { fact, opened_by: @index.last_change_to(fact) })
+}
+
+// Picks out the matters among the facts that an event is about to add.
+fn Chronicle.matters_opened(self, added: [Fact<Relation>], id: Size) -> List<Matter<Relation>> {
+  claim every matter: Matter<Relation> {
+    result.has(matter)
+      == (added.has(matter.fact) and @world.is_matter(matter.fact) and matter.opened_by == id)
+  }
+
+  added.filter(fact => @world.is_matter(fact)).map(fact => Matter { fact, opened_by: id })
+}
+
+spec fn lists_its_matters<Kind: Key + Copy + Owned, Relation: Key + Copy + Owned>(
+  world: World<Kind, Relation>,
+  earlier: [Event<Kind, Relation>],
+  event: Event<Kind, Relation>,
+) -> Bool {
+  every matter: Matter<Relation> {
+    fact = matter.fact
+    event.opened.has(matter)
+        == (world.is_matter(fact) and event.added.has(fact) and matter.opened_by == earlier.size)
+      and event.settled.has(matter)
+        == (world.is_matter(fact)
+          and event.removed.has(fact)
+          and matter.opened_by == last_change(earlier, fact))
+  }
+}
+
+// Only a false fact is ever added, so the next change to an open matter's fact settles it.
+proof fn open_or_settled<Kind: Key + Copy + Owned, Relation: Key + Copy + Owned>(
+  world: World<Kind, Relation>,
+  events: [Event<Kind, Relation>],
+  id: Int,
+  matter: Matter<Relation>,
+) {
+  require 0 <= id < events.size, events[id].opened.has(matter)
+  require every at, event in events {
+    can_follow(world, events[..at], event) and lists_its_matters(world, events[..at], event)
+  }
+
+  claim if last_change(events, matter.fact) == id {
+    is_true_after(world.starting_facts, events, matter.fact)
+  }
+
+  claim (last_change(events, matter.fact) == id)
+    != any later in id + 1..events.size { events[later].settled.has(matter) }
+
+  if id < events.size - 1 {
+    open_or_settled(world, events[..events.size - 1], id, matter)
+  }
+}

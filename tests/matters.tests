@@ -1,0 +1,39 @@
+import chronicles { Chronicle, Matter, Template, fact }
+import ./village { Tie, act, lending, village }
+
+fn debt(debtor: Str, lender: Str, opened_by: Size?) -> Matter<Tie> {
+  Matter { fact: fact(:owes, [debtor, lender]), opened_by }
+}
+
+test "a matter is open until an event settles it, and can then be opened afresh" {
+  var chronicle = Chronicle.new(village())
+  act(edit chronicle, :lends, ["Ann", "Bo"])
+  act(edit chronicle, :prospers, ["Bo"])
+  expect chronicle.events.map(event => event.opened) == [[debt("Bo", "Ann", 0)], []]
+  expect chronicle.open_matters() == [debt("Bo", "Ann", 0)]
+
+  act(edit chronicle, :repays, ["Bo", "Ann"])
+  expect chronicle.events[2].settled == [debt("Bo", "Ann", 0)]
+  expect chronicle.open_matters().is_empty()
+
+  act(edit chronicle, :lends, ["Ann", "Bo"])
+  expect chronicle.open_matters() == [debt("Bo", "Ann", 3)]
+}
+
+test "a matter can be older than the chronicle, and the oldest is listed first" {
+  var chronicle = Chronicle.new(village(facts: [fact(:rich, ["Ann"]), fact(:owes, ["Ann", "Cy"])]))
+  act(edit chronicle, :lends, ["Ann", "Bo"])
+  act(edit chronicle, :lends, ["Ann", "Cy"])
+  expect chronicle.open_matters()[0] == debt("Ann", "Cy", none)
+
+  act(edit chronicle, :repays, ["Ann", "Cy"])
+  expect chronicle.events[2].settled == [debt("Ann", "Cy", none)]
+  expect chronicle.open_matters() == [debt("Bo", "Ann", 0), debt("Cy", "Ann", 1)]
+}
+
+test "a matter that's already open isn't opened again" {
+  var chronicle = Chronicle.new(village([Template { ..lending, conditions: [] }]))
+  for _ in 0..2 { act(edit chronicle, :lends, ["Ann", "Bo"]) }
+  expect chronicle.events[1].opened.is_empty()
+  expect chronicle.open_matters() == [debt("Bo", "Ann", 0)]
+}
