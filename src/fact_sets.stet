@@ -76,6 +76,8 @@ fn FactSet.remove(edit self, fact: Fact<Relation>) {
 
 // Returns a set that has every fact that the pattern matches, and perhaps some others.
 pub fn FactSet.near(self, pattern: Pattern<Relation>, cast: Cast) -> read Set<Fact<Relation>>? {
+  from self
+
   @filed.get(heading_for(pattern, cast))
 }
 

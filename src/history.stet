@@ -1,7 +1,9 @@
 // The chronicle itself. Every event gets into one through `record`, whoever chose it.
 
-part matters
+part growth, matters
 
+import random
+import ./casting { Casting }
 import ./causes { ChangeIndex, add_last, has_its_causes, is_cause, is_index_of, last_removal }
 import ./events { Event, Matter, can_follow, is_met_after, is_true_after, last_change }
 import ./fact_sets { FactSet }
@@ -16,7 +18,7 @@ pub type Chronicle<Kind: Key + Copy + Owned, Relation: Key + Copy + Owned> {
 
   // The date of the last event, or the starting date if there's none.
   pub readonly date: Int,
-  internal readonly present: FactSet<Relation>,
+  present: FactSet<Relation>,
   index: ChangeIndex<Relation>,
 }
   claim every id, event in @events { event.id == id and can_follow(@world, @events[..id], event) }

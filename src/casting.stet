@@ -1,0 +1,134 @@
+// Finds who could fill a template's roles, by filling one role at a time and backing out of dead
+// ends.
+
+import random
+import ./fact_sets { FactSet }
+import ./facts { Cast, Fact, anyone }
+import ./templates { Condition }
+
+pub data Casting<Relation: Key + Copy + Owned> {
+  roles: [Text],
+  conditions: [Condition<Relation>],
+  characters: read Set<Text>,
+  facts: read FactSet<Relation>,
+}
+
+// The characters worth trying in a role: all of them, or those in one place of some facts. A pool
+// may have the same character several times.
+type Pool<Relation: Key + Copy + Owned> =
+  | everyone(read Set<Text>)
+  | named_in(read Set<Fact<Relation>>, Size)
+  | nobody
+
+fn Pool.size(self) -> Size {
+  match self {
+    :everyone(characters) => characters.size
+    :named_in(facts, _) => facts.size
+    :nobody => 0
+  }
+}
+
+fn Pool.character(self, at: Size) -> Str {
+  match self {
+    :everyone(characters) => characters.key_at(at)
+    :named_in(facts, place) => facts.key_at(at).characters[place]
+    :nobody => panic("an empty pool has no characters")
+  }
+}
+
+pub fn Casting.every_cast(self) -> List<Cast> {
+  var cast: Cast = Map(), found = List<Cast>()
+  if @can_begin() { @add_completions(edit cast, @roles, edit found) }
+  found
+}
+
+fn Casting.add_completions(self, edit cast: Cast, unfilled: [Text], edit found: List<Cast>) {
+  decreases unfilled.size
+
+  (role, rest) = @next_role(cast, unfilled) else return found.push(cast)
+  pool = @pool(role, cast)
+  var tried = Set<Text>()
+  for at in 0..pool.size() {
+    character = pool.character(at)
+    if not @try_fill(edit cast, role, character) { continue }
+
+    // allow(deep-input): it goes one level deeper for each of a template's roles.
+    if tried.add(character) { @add_completions(edit cast, rest, edit found) }
+    cast.swap_remove(role)
+  }
+}
+
+// Returns one of the casts without listing them, or none if there are none. Each has a chance,
+// though not the same one.
+pub fn Casting.draw(self, edit rng: random.Rng) -> Cast? {
+  var cast: Cast = Map()
+  if @can_begin() and @complete(edit cast, @roles, edit rng) { cast } else { none }
+}
+
+// Fills the remaining roles, or returns false and leaves the cast as it was.
+fn Casting.complete(self, edit cast: Cast, unfilled: [Text], edit rng: random.Rng) -> Bool {
+  decreases unfilled.size
+
+  (role, rest) = @next_role(cast, unfilled) else return true
+  pool = @pool(role, cast)
+  var untried = List.filled_by(pool.size(), at => at), tried = Set<Text>()
+  while not untried.is_empty() {
+    character = pool.character(untried.swap_remove(rng.below(untried.size)))
+    if not @try_fill(edit cast, role, character) { continue }
+
+    // allow(deep-input): it goes one level deeper for each of a template's roles.
+    if tried.add(character) and @complete(edit cast, rest, edit rng) { return true }
+    cast.swap_remove(role)
+  }
+
+  false
+}
+
+// This is where a condition that names no role gets tested.
+fn Casting.can_begin(self) -> Bool { @conditions.all(condition => @may_meet(condition, Map())) }
+
+// Puts the character in the role, unless they have another or a condition rules them out.
+fn Casting.try_fill(self, edit cast: Cast, role: Text, character: Str) -> Bool {
+  if cast.any((_, other) => other == character) { return false }
+  cast[role] = character
+  fits = @conditions.all(
+    condition => not condition.pattern().roles.has(role) or @may_meet(condition, cast)
+  )
+  if not fits { cast.swap_remove(role) }
+  fits
+}
+
+// An unfilled role matches every character. That can only help a `holds`, so one is tested at once,
+// while a `lacks` has to wait for all of its roles.
+fn Casting.may_meet(self, condition: Condition<Relation>, cast: Cast) -> Bool {
+  must_wait = condition is :lacks(pattern) and pattern.roles.any(role => is_unfilled(role, cast))
+  must_wait or @facts.meets(condition, cast)
+}
+
+fn is_unfilled(role: Str, cast: Cast) -> Bool { role != anyone and not cast.has(role) }
+
+// Returns the role to fill next, and the rest. The one with the smallest pool goes first, since it
+// leaves the least to back out of.
+fn Casting.next_role(self, cast: Cast, unfilled: [Text]) -> (Text, List<Text>)? {
+  claim if result is some((_, others)) { others.size < unfilled.size }
+
+  at = try unfilled.find_min_by(role => @pool(role, cast).size())
+  var rest = copy unfilled
+  role = rest.remove(at)
+  (role, rest)
+}
+
+// Returns the smallest pool that any one of the role's conditions gives.
+fn Casting.pool(self, role: Text, cast: Cast) -> Pool<Relation> {
+  from self
+
+  var smallest: Pool<Relation> = :everyone(@characters)
+  for condition in @conditions {
+    :holds(pattern) = condition else continue
+    place = pattern.roles.find(role) else continue
+    facts = @facts.near(pattern, cast) else return :nobody
+    if facts.size < smallest.size() { smallest = :named_in(facts, place) }
+  }
+
+  smallest
+}

@@ -1,0 +1,80 @@
+// Small random worlds, and a slow, plain reading of the rules that calls none of the package's
+// logic.
+
+import chronicles { Cast, Condition, Fact, Pattern, Template, World, anyone }
+import random
+
+// How many characters each relation has. A relation is its position here.
+const sizes = [0, 1, 1, 2, 2, 3]
+const all_names: List<Text> = ["Ann", "Bo", "Cy", "Di"]
+
+// One role has a character's name, to catch a mix-up of the two.
+const all_roles: List<Text> = ["first", "Ann", "third"]
+
+pub fn random_world(edit rng: random.Rng) -> World<Int, Int> {
+  names = rng.sample(all_names, rng.below(8))
+  facts = random_patterns(edit rng, names, rng.below(25))
+    .map(pattern => Fact { relation: pattern.relation, characters: pattern.roles })
+  templates = List.filled_by(rng.below(9), kind => random_template(edit rng, kind))
+  World.new(names, facts, templates, matters: [1, 3, 5])
+}
+
+fn random_template(edit rng: random.Rng, kind: Int) -> Template<Int, Int> {
+  roles = rng.sample(all_roles, rng.below(5))
+  var template = Template<Int, Int> { kind, roles, weight: rng.below(4) }
+  for pattern in random_patterns(edit rng, roles + [anyone], rng.below(4)) {
+    template.conditions.push(if rng.chance(0.5) { :holds(pattern) } else { :lacks(pattern) })
+  }
+
+  for pattern in Set.of(random_patterns(edit rng, roles, rng.below(5))) {
+    template.effects.push(if rng.chance(0.5) { :adds(pattern) } else { :removes(pattern) })
+  }
+
+  template
+}
+
+fn random_patterns(edit rng: random.Rng, words: [Text], count: Size) -> List<Pattern<Int>> {
+  List.filled_by(count, _ => {
+    relation = if words.is_empty() { 0 } else { rng.below(sizes.size) }
+    Pattern {
+      relation,
+      roles: List.filled_by(sizes[relation], _ => copy words[rng.below(words.size)]),
+    }
+  })
+}
+
+pub fn fits(pattern: Pattern<Int>, cast: Cast, fact: Fact<Int>) -> Bool {
+  if pattern.relation != fact.relation { return false }
+  for place, role in pattern.roles {
+    if role != anyone and cast[role] != fact.characters[place] { return false }
+  }
+
+  true
+}
+
+pub fn is_met(condition: Condition<Int>, cast: Cast, facts: [Fact<Int>]) -> Bool {
+  match condition {
+    :holds(pattern) => facts.any(fact => fits(pattern, cast, fact))
+    :lacks(pattern) => not facts.any(fact => fits(pattern, cast, fact))
+  }
+}
+
+// Tries every way to give the roles to different characters.
+pub fn plain_casts(
+  template: Template<Int, Int>,
+  names: Set<Text>,
+  facts: [Fact<Int>],
+) -> List<Cast> {
+  var casts: List<Cast> = [Map()]
+  for role in template.roles {
+    casts = casts.flat_map(
+      cast => names.keys().filter(name => not cast.values().has(name)).map(name => {
+        var longer = cast
+        longer[role] = name
+        longer
+      })
+    )
+  }
+
+  casts.filter(cast => template.conditions.all(condition => is_met(condition, cast, facts)))
+}
