@@ -6,6 +6,7 @@ pub module
 import ./src/events
 import ./src/facts
 import ./src/history
+import ./src/pacing
 import ./src/templates
 import ./src/worlds
 
@@ -22,6 +23,8 @@ pub type Event<Kind, Relation> = events.Event<Kind, Relation>
 pub type Matter<Relation> = events.Matter<Relation>
 pub type Chronicle<Kind, Relation> = history.Chronicle<Kind, Relation>
 pub type Refusal = history.Refusal
+pub type CalendarEnds = history.CalendarEnds
+pub type Pacing = pacing.Pacing
 
 // In a condition, this stands in place of a role, and matches every character.
 pub const anyone: Str = facts.anyone

@@ -1,6 +1,76 @@
-// Finds what could happen next in a chronicle.
+// Finds what could happen next in a chronicle, and picks what does.
 
 part of history
+
+// The next event's date wouldn't fit in an Int.
+pub data CalendarEnds {}
+
+CalendarEnds is Shown {
+  fn text(self) -> Text { "the next event would fall after the last possible date" }
+}
+
+// Adds `count` random events, or fewer if nothing more can happen, and returns how many it added.
+// If it fails, the events that it has added so far are kept.
+pub fn Chronicle.grow(
+  edit self,
+  edit rng: random.Rng,
+  count: Size,
+  pacing: Pacing = Pacing {},
+) -> Size fails CalendarEnds {
+  claim old @events.size <= @events.size <= old @events.size + count
+  claim identical(@events[..old @events.size], old @events) and identical(@world, old @world)
+  claim if succeeds { result == @events.size - old @events.size }
+
+  prospects = prospects_in(@world, pacing.urgency)
+  for added in 0..count {
+    date = @date.checked_add(rng.between(pacing.min_gap, pacing.max_gap)) else fail CalendarEnds {}
+    if @record_one_of(edit rng, prospects, date) is none { return added }
+  }
+
+  count
+}
+
+// Adds one random event on a date that the caller chooses. Returns its id, or none if nothing can
+// happen. `urgency` is as in `Pacing`.
+pub fn Chronicle.step(
+  edit self,
+  edit rng: random.Rng,
+  date: Int,
+  urgency: Size = default_urgency,
+) -> Size? fails Refusal {
+  claim fails == (date < old @date)
+  claim if succeeds and result is some(id) {
+    id == old @events.size and @events.size == id + 1 and @events[id].date == date
+  } else {
+    identical(self, old self)
+  }
+
+  if date < @date { fail :date_is_past }
+  @record_one_of(edit rng, prospects_in(@world, urgency), date)
+}
+
+// Draws prospects until one can be cast. That gives the same odds as first finding all those that
+// can, and searches far fewer.
+fn Chronicle.record_one_of(
+  edit self,
+  edit rng: random.Rng,
+  prospects: [Prospect<Kind, Relation>],
+  date: Int,
+) -> Size? {
+  var weights = prospects.map(prospect => prospect.weight)
+  for _ in 0..prospects.size {
+    at = try rng.weighted(weights)
+    prospect = prospects[at]
+    roles = @world.templates[prospect.kind].roles
+    if @casting(roles, prospect.conditions).draw(edit rng) is some(cast) {
+      return @record(date, prospect.kind, cast) catch _ { panic("a cast that was found is valid") }
+    }
+
+    weights[at] = 0.0
+  }
+
+  none
+}
 
 // Returns every way to fill a template's roles now. Three roles that anybody can fill have about n³
 // casts among n characters, so use `draw_cast` if one will do.

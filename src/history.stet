@@ -8,6 +8,7 @@ import ./causes { ChangeIndex, add_last, has_its_causes, is_cause, is_index_of, 
 import ./events { Event, Matter, can_follow, is_met_after, is_true_after, last_change }
 import ./fact_sets { FactSet }
 import ./facts { Cast, Fact }
+import ./pacing { Pacing, Prospect, default_urgency, prospects_in }
 import ./templates { Condition, Template }
 import ./threads { leads_to, mark_thread }
 import ./worlds { World }
