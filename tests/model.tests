@@ -15,7 +15,7 @@ pub fn random_world(edit rng: random.Rng) -> World<Int, Int> {
   names = rng.sample(all_names, rng.below(8))
   facts = random_patterns(edit rng, names, rng.below(25))
     .map(pattern => Fact { relation: pattern.relation, characters: pattern.roles })
-  templates = List.filled_by(rng.below(9), kind => random_template(edit rng, kind))
+  templates = List.filled_by(rng.below(16), kind => random_template(edit rng, kind))
   World.new(names, facts, templates, matters: [1, 3, 5])
 }
 
@@ -26,7 +26,7 @@ fn random_template(edit rng: random.Rng, kind: Int) -> Template<Int, Int> {
     template.conditions.push(if rng.chance(0.5) { :holds(pattern) } else { :lacks(pattern) })
   }
 
-  for pattern in Set.of(random_patterns(edit rng, roles, rng.below(5))) {
+  for pattern in Set.of(random_patterns(edit rng, roles, rng.below(9))) {
     template.effects.push(if rng.chance(0.5) { :adds(pattern) } else { :removes(pattern) })
   }
 

@@ -1,0 +1,114 @@
+// Grows histories in random worlds, and audits each from just its events' kinds and casts.
+
+import chronicles { Cast, Chronicle, Condition, Fact, Matter, Pacing, Template, replay }
+import random
+import ./model { fits, plain_casts, random_world }
+
+// The facts at one moment. `moments[id]` is from just before that event.
+type Facts = List<Fact<Int>>
+
+fn after(before: Facts, template: Template<Int, Int>, cast: Cast) -> Facts {
+  var facts = before
+  for effect in template.effects {
+    pattern = effect.pattern()
+    fact = Fact { relation: pattern.relation, characters: pattern.roles.map(role => cast[role]) }
+    facts.retain(other => other != fact)
+    if effect is :adds(_) { facts.push(fact) }
+  }
+
+  facts
+}
+
+// The event since which a fact has been true.
+fn since(moments: [Facts], fact: Fact<Int>) -> Int? {
+  moments.find_last_where(facts => not facts.has(fact))
+}
+
+fn plain_cause(moments: [Facts], condition: Condition<Int>, cast: Cast) -> Int? {
+  match condition {
+    :holds(pattern) => {
+      matches = moments[moments.size - 1].filter(fact => fits(pattern, cast, fact))
+      since(moments, try matches.min_by(fact => since(moments, fact) else -1))
+    }
+    :lacks(pattern) =>
+      moments.find_last_where(facts => facts.any(fact => fits(pattern, cast, fact)))
+  }
+}
+
+// Checks each event, and returns the facts at every moment.
+fn audit_events(chronicle: Chronicle<Int, Int>) -> List<Facts> {
+  world = chronicle.world
+  var moments: List<Facts> = [world.starting_facts]
+  for event in chronicle.events {
+    template = world.templates[event.kind]
+    expect template.weight > 0
+    expect plain_casts(template, world.characters, moments[event.id]).has(event.cast)
+
+    causes =
+      template.conditions.filter_map(condition => plain_cause(moments, condition, event.cast))
+    expect event.causes.map(id => Int(id)) == Set.of(causes).keys()
+    moments.push(after(moments[event.id], template, event.cast))
+  }
+
+  moments
+}
+
+fn audit_threads(chronicle: Chronicle<Int, Int>) {
+  var threads = List<List<Size>>()
+  for event in chronicle.events {
+    threads.push(
+      Set.of(event.causes.flat_map(cause => threads[cause])).keys().sorted() + [event.id]
+    )
+    expect chronicle.thread(event.id).map(link => link.id) == threads[event.id]
+  }
+}
+
+fn audit_matters(chronicle: Chronicle<Int, Int>) {
+  world = chronicle.world
+  var open = Set.of(
+    world.starting_facts
+      .filter(fact => world.matters.has(fact.relation))
+      .map(fact => Matter { fact, opened_by: none })
+  )
+  for event in chronicle.events {
+    for matter in event.settled { expect open.swap_remove(matter) }
+    for matter in event.opened { expect open.add(matter) }
+  }
+
+  expect Set.of(chronicle.open_matters()) == open and chronicle.open_matters().size == open.size
+}
+
+test "a grown history keeps every rule" (seed: Int) {
+  var rng = random.new(seed)
+  world = random_world(edit rng)
+  var chronicle = Chronicle.new(world, -10)
+  count = chronicle.grow(edit rng, 30, Pacing { min_gap: 0, max_gap: 2, urgency: rng.below(4) })
+
+  moments = audit_events(chronicle)
+  audit_threads(chronicle)
+  audit_matters(chronicle)
+  expect chronicle.events.map(event => event.date).is_sorted()
+  expect chronicle.facts() == Set.of(moments[count])
+  for id, facts in moments {
+    expect replay(world, chronicle.events[..id]) == Set.of(facts)
+  }
+
+  if count < 30 {
+    for _, template in world.templates {
+      expect template.weight == 0
+        or plain_casts(template, world.characters, moments[count]).is_empty()
+    }
+  }
+}
+
+test "the random worlds are lively enough to test with" {
+  lively = List.filled_by(100, seed => {
+    var rng = random.new(seed)
+    var chronicle = Chronicle.new(random_world(edit rng))
+    _ = chronicle.grow(edit rng, 30)
+    chronicle.events.any(event => not event.causes.is_empty())
+      and chronicle.events.any(event => not event.settled.is_empty())
+  })
+
+  expect lively.count(is_lively => is_lively) >= 25
+}
