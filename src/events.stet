@@ -40,11 +40,23 @@ pub fn replay<Kind: Key + Copy + Owned, Relation: Key + Copy + Owned>(
       facts.has(fact) == is_true_after(start, events[..at], fact)
     }
 
-    facts.remove_all(Set.of(event.removed))
+    remove_each(edit facts, event.removed)
     facts.extend(event.added)
   }
 
   facts
+}
+
+// A Set's own `remove_all` visits every fact that it has, which would make a long replay quadratic.
+fn remove_each<Relation: Key + Copy + Owned>(
+  edit facts: Set<Fact<Relation>>,
+  removed: [Fact<Relation>],
+) {
+  claim every fact: Fact<Relation> {
+    facts.has(fact) == ((old facts).has(fact) and not removed.has(fact))
+  }
+
+  for fact in removed { facts.swap_remove(fact) }
 }
 
 pub spec fn is_true_after<Kind: Key + Copy + Owned, Relation: Key + Copy + Owned>(
