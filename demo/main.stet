@@ -32,7 +32,7 @@ fn main() -> u8 {
 
 fn chosen_seed() -> Int? {
   match Env.args() {
-    [] => 2
+    [] => 3
     [argument] => argument.to_int()
     else => none
   }

@@ -8,13 +8,16 @@ fn grown(seed: Int) -> Chronicle<Deed, Tie> {
 }
 
 test "Fen Tower falls as README.md says" {
-  thread = grown(2).explain(fact(:ruined, ["Fen Tower"]))
+  thread = grown(3).explain(fact(:ruined, ["Fen Tower"]))
   expect thread.map(event => "{event.date}  {sentence(event)}") == [
-    "1200  Doran grew rich on wool.",
-    "1202  Aldric borrowed a fortune from Doran.",
-    "1204  Aldric spent everything to raise Fen Tower.",
-    "1204  Doran seized Fen Tower for Aldric's debt.",
-    "1206  Aldric burned Fen Tower to spite Doran.",
+    "1202  Aldric grew rich on wool.",
+    "1202  Edda borrowed a fortune from Aldric.",
+    "1204  Edda spent everything to raise Fen Tower.",
+    "1214  Aldric seized Fen Tower for Edda's debt.",
+    "1215  Edda challenged Aldric, and was slain.",
+    "1217  Emeric came home to bury Edda.",
+    "1219  Emeric took up Edda's grudge against Aldric.",
+    "1223  Emeric burned Fen Tower to spite Aldric.",
   ]
 }
 

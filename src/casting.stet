@@ -1,6 +1,7 @@
 // Finds who could fill a template's roles, by filling one role at a time and backing out of dead
 // ends.
 
+import graph
 import random
 import ./fact_sets { FactSet }
 import ./facts { Cast, Fact, anyone }
@@ -46,6 +47,7 @@ fn Casting.add_completions(self, edit cast: Cast, unfilled: [Text], edit found: 
   decreases unfilled.size
 
   (role, rest) = @next_role(cast, unfilled) else return found.push(cast)
+  if not @has_enough_for(edit cast, unfilled) { return }
   pool = @pool(role, cast)
   var tried = Set<Text>()
   for at in 0..pool.size() {
@@ -70,6 +72,7 @@ fn Casting.complete(self, edit cast: Cast, unfilled: [Text], edit rng: random.Rn
   decreases unfilled.size
 
   (role, rest) = @next_role(cast, unfilled) else return true
+  if not @has_enough_for(edit cast, unfilled) { return false }
   pool = @pool(role, cast)
   var untried = List.filled_by(pool.size(), at => at), tried = Set<Text>()
   while not untried.is_empty() {
@@ -86,6 +89,44 @@ fn Casting.complete(self, edit cast: Cast, unfilled: [Text], edit rng: random.Rn
 
 // This is where a condition that names no role gets tested.
 fn Casting.can_begin(self) -> Bool { @conditions.all(condition => @may_meet(condition, Map())) }
+
+// Whether the unfilled roles could each have a different character, if each is judged by itself.
+// Without this, a jury of twelve would try every order of its eleven candidates before giving up.
+// The cast is left as it was.
+fn Casting.has_enough_for(self, edit cast: Cast, unfilled: [Text]) -> Bool {
+  if unfilled.size == 1 { return true }  // Searching for the last role is just as quick.
+
+  // The nodes are the roles, and then the candidates.
+  var candidates = Map<Text, Size>(), edges = List<(Int, Int)>()
+  for node, role in unfilled {
+    // A role with this many candidates has one left, whomever the other roles take.
+    shortlist = @shortlist(edit cast, role, unfilled.size)
+    if shortlist.is_empty() { return false }
+    for character in shortlist {
+      next_node = unfilled.size + candidates.size
+      edges.push((node, candidates.get_or_insert(character, next_node)))
+    }
+  }
+
+  network = graph.Network.undirected(unfilled.size + candidates.size, edges)
+    else panic("each edge joins two of the nodes")
+  network.maximum_matching()[..unfilled.size].all(partner => partner is not none)
+}
+
+// Returns some characters who could fill the role next, and stops once it has `count` of them.
+fn Casting.shortlist(self, edit cast: Cast, role: Text, count: Size) -> Set<Text> {
+  pool = @pool(role, cast)
+  var found = Set<Text>()
+  for at in 0..pool.size() {
+    character = pool.character(at)
+    if not @try_fill(edit cast, role, character) { continue }
+    cast.swap_remove(role)
+    found.add(character)
+    if found.size == count { break }
+  }
+
+  found
+}
 
 // Puts the character in the role, unless they have another or a condition rules them out.
 fn Casting.try_fill(self, edit cast: Cast, role: Text, character: Str) -> Bool {
@@ -107,15 +148,24 @@ fn Casting.may_meet(self, condition: Condition<Relation>, cast: Cast) -> Bool {
 
 fn is_unfilled(role: Str, cast: Cast) -> Bool { role != anyone and not cast.has(role) }
 
-// Returns the role to fill next, and the rest. The one with the smallest pool goes first, since it
-// leaves the least to back out of.
+// Returns the role to fill next, and the rest. Only a role that's tied to another can lead to a
+// dead end, so those go first. Of them, the one with the smallest pool leaves the least to back out
+// of.
 fn Casting.next_role(self, cast: Cast, unfilled: [Text]) -> (Text, List<Text>)? {
   claim if result is some((_, others)) { others.size < unfilled.size }
 
-  at = try unfilled.find_min_by(role => @pool(role, cast).size())
+  at = try unfilled.find_min_by(role => (not @is_tied(role, cast), @pool(role, cast).size()))
   var rest = copy unfilled
   role = rest.remove(at)
   (role, rest)
+}
+
+// Whether the role shares a condition with another that's unfilled.
+fn Casting.is_tied(self, role: Text, cast: Cast) -> Bool {
+  @conditions.any(condition => {
+    roles = condition.pattern().roles
+    roles.has(role) and roles.any(other => other != role and is_unfilled(other, cast))
+  })
 }
 
 // Returns the smallest pool that any one of the role's conditions gives.
