@@ -75,5 +75,9 @@ pub fn replay<Kind: Key + Copy + Owned, Relation: Key + Copy + Owned>(
   world: World<Kind, Relation>,
   past: [Event<Kind, Relation>],
 ) -> Set<Fact<Relation>> {
+  claim every sought: Fact<Relation> {
+    result.has(sought) == events.is_true_after(world.starting_facts, past, sought)
+  }
+
   events.replay(world.starting_facts, past)
 }

@@ -215,6 +215,15 @@ pub fn last_removal<Kind: Key + Copy + Owned, Relation: Key + Copy + Owned>(
     if events[id].removed.has(fact) { return id }
   }
 
-  ids = try index.removals.get(heading_for(pattern, cast))
+  heading = heading_for(pattern, cast)
+
+  // Every event that removed a match is listed under this heading.
+  prove every id, event in events {
+    every fact in event.removed {
+      if pattern.describes(cast, fact) { is_listed(index.removals, heading, id) }
+    }
+  }
+
+  ids = try index.removals.get(heading)
   ids[try ids.find_last_where(id => events[id].removed.any(fact => pattern.matches(cast, fact)))]
 }

@@ -9,7 +9,7 @@ import ./events { Event, Matter, can_follow, is_met_after, is_true_after, last_c
 import ./fact_sets { FactSet }
 import ./facts { Cast, Fact }
 import ./pacing { Pacing, Prospect, default_urgency, prospects_in }
-import ./templates { Condition, Template }
+import ./templates { Condition, Template, effects_never_clash }
 import ./threads { leads_to, mark_thread }
 import ./worlds { World }
 
@@ -22,6 +22,7 @@ pub type Chronicle<Kind: Key + Copy + Owned, Relation: Key + Copy + Owned> {
   present: FactSet<Relation>,
   index: ChangeIndex<Relation>,
 }
+  // Every event's conditions held when it happened, and nobody filled two of its roles.
   claim every id, event in @events { event.id == id and can_follow(@world, @events[..id], event) }
 
   // Replaying the events gives exactly the present facts.
@@ -36,6 +37,7 @@ pub type Chronicle<Kind: Key + Copy + Owned, Relation: Key + Copy + Owned> {
   }
   claim is_index_of(@index, @events)
 
+  // No event opens or settles a matter without saying so.
   claim every id, event in @events { lists_its_matters(@world, @events[..id], event) }
 
   // Dates never go backward.
@@ -132,6 +134,15 @@ pub fn Chronicle.record(edit self, date: Int, take kind: Kind, take cast: Cast) 
 
   claim identical(@world, old @world)
 
+  // No effect is lost to another: afterward all that the template adds is true, and all that it
+  // removes is false.
+  claim if succeeds and @world.templates.get(old kind) is some(rule) {
+    every fact: Fact<Relation> {
+      (if rule.adds(old cast, fact) { @facts().has(fact) })
+        and (if rule.removes(old cast, fact) { not @facts().has(fact) })
+    }
+  }
+
   if date < @date { fail :date_is_past }
   template = @world.templates.get(kind) else fail :unknown_kind
   check_cast(template, cast, @world.characters)
@@ -139,17 +150,39 @@ pub fn Chronicle.record(edit self, date: Int, take kind: Kind, take cast: Cast) 
     if not @present.meets(condition, cast) { fail :unmet_condition(at) }
   }
 
+  proof effects_never_clash(template, cast, @world.characters)
+  @append(@next_event(date, template, cast))
+  @events.size - 1
+}
+
+// Works out what an event would change, and why it's possible.
+fn Chronicle.next_event(
+  self,
+  date: Int,
+  template: Template<Kind, Relation>,
+  take cast: Cast,
+) -> Event<Kind, Relation> {
   id = @events.size
   (added, removed) = changes(template, cast, @present.all)
   causes = @causes_of(template.conditions, cast)
   opened = @matters_opened(added, id)
   settled = @matters_among(removed)
+  Event { id, date, kind: template.kind, cast, added, removed, causes, opened, settled }
+}
 
-  @present.apply(added, removed)
-  @events.push(Event { id, date, kind, cast, added, removed, causes, opened, settled })
+fn Chronicle.append(edit self, take event: Event<Kind, Relation>) {
+  proved require event.id == @events.size and event.date >= @date
+  proved require can_follow(@world, @events, event)
+  proved require has_its_causes(@world, @events, event)
+    and every cause in event.causes { cause < event.id }
+  proved require lists_its_matters(@world, @events, event)
+  claim identical(@events, old @events + [old event])
+  claim @date == old event.date and identical(@world, old @world)
+
+  @date = event.date
+  @present.apply(event.added, event.removed)
+  @events.push(event)
   add_last(edit @index, @events)
-  @date = date
-  id
 }
 
 fn Chronicle.causes_of(self, conditions: [Condition<Relation>], cast: Cast) -> List<Size> {

@@ -113,3 +113,15 @@ pub spec fn Template.is_filled(self, cast: Cast, characters: Set<Text>) -> Bool 
       every other_role, other in cast { other_role == role or other != character }
     }
 }
+
+// Nobody fills two roles, so different patterns give different facts.
+pub proof fn effects_never_clash<Kind: Key + Copy + Owned, Relation: Key + Copy + Owned>(
+  template: Template<Kind, Relation>,
+  cast: Cast,
+  characters: Set<Text>,
+) {
+  require template.is_sound(), template.is_filled(cast, characters)
+  claim every fact: Fact<Relation> {
+    not (template.adds(cast, fact) and template.removes(cast, fact))
+  }
+}

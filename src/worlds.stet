@@ -38,6 +38,13 @@ pub fn World.new(
   templates: [Template<Kind, Relation>],
   matters: [Relation] = [],
 ) -> World<Kind, Relation> fails WorldError<Kind, Relation> {
+  claim if succeeds {
+    result.starting_facts == old starting_facts
+      and (every name: Text { result.characters.has(name) == characters.has(name) })
+      and (every template in templates { result.templates.get(template.kind) == template })
+      and every relation: Relation { result.matters.has(relation) == matters.has(relation) }
+  }
+
   var names = Set<Text>()
   for name in characters {
     if not names.add(name) { fail :duplicate_character(name) }
@@ -51,6 +58,9 @@ pub fn World.new(
 
   var by_kind = Map<Kind, Template<Kind, Relation>>()
   for template in templates {
+    // Stated, since the search takes long to find it.
+    invariant every kind, kept in by_kind { kept.kind == kind and kept.is_sound() }
+
     if by_kind.has(template.kind) { fail :duplicate_kind(template.kind) }
     if template.flaw() is some(flaw) { fail :flawed_template(template.kind, flaw) }
     by_kind[template.kind] = template
