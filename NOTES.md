@@ -12,3 +12,13 @@
 5. Dates never go backward, and a cause comes before what it made possible.
 6. The thread behind an outcome has every event that led to it, and no other.
 7. Nobody who could fill a role is overlooked, so a history stops early only when nothing can happen.
+
+## Other rules
+- Adding a fact that's true, or removing one that's false, is allowed and changes nothing. It's left out of the event's changes, and causes nothing later.
+- The cause of a `holds` is the event that last made its fact true. If `anyone` lets several facts match, the one that has stood the longest counts. The cause of a `lacks` is the last event that removed a matching fact. A fact that has stood from the start, or a lack that has, gives no cause.
+- `anyone` also matches characters who have a role in the same event. It's spelled `*`, so no role can have that name, and an effect can't use it.
+- A world is refused if two characters share a name, a starting fact names a stranger, two templates share a kind, a relation is used with different numbers of characters, or a template repeats a role, uses one that it doesn't list, or adds and removes the same fact.
+- A template with a weight of 0 happens only through `record`. A template's odds don't depend on how many casts it has. Each of its casts has a chance, though not always the same one.
+- A starting fact can be an open matter, and then no event opened it. Open matters are listed oldest first.
+- A date is any Int, in the caller's unit, and events may share one. `grow` puts a gap before each event, including its first, and fails if a date wouldn't fit.
+- The same world and seed give the same history, however it's split into calls of `grow`. A change to the search or the pacing may give a seed another history.
