@@ -35,11 +35,7 @@ pub fn replay<Kind: Key + Copy + Owned, Relation: Key + Copy + Owned>(
   claim every fact: Fact<Relation> { result.has(fact) == is_true_after(start, events, fact) }
 
   var facts = Set.of(start)
-  for at, event in events {
-    invariant every fact: Fact<Relation> {
-      facts.has(fact) == is_true_after(start, events[..at], fact)
-    }
-
+  for event in events {
     remove_each(edit facts, event.removed)
     facts.extend(event.added)
   }

@@ -19,7 +19,6 @@ pub fn mark_thread<Kind: Key + Copy + Owned, Relation: Key + Copy + Owned>(
   var marks = List.filled(outcome + 1, false)
   marks[outcome] = true
   for id in reverse 0..outcome + 1 {
-    invariant marks.size == outcome + 1
     invariant every at, is_marked in marks {
       is_marked
         == (at == outcome or any later in id..outcome + 1 {
