@@ -20,6 +20,14 @@ pub fn Chronicle.open_matters(self) -> List<Matter<Relation>> {
     open_or_settled(@world, @events, id, matter)
   }
 
+  // None is listed twice, or ahead of an older one.
+  claim result.all_distinct(matter => matter)
+  claim every at, matter in result {
+    if matter.opened_by is some(id) {
+      every later in at + 1..result.size { result[later].opened_by is some(next) and id <= next }
+    }
+  }
+
   @matters_among(@facts().keys()).sorted_by(matter => matter.opened_by else -1)
 }
 
@@ -31,6 +39,8 @@ fn Chronicle.matters_among(self, facts: [Fact<Relation>]) -> List<Matter<Relatio
         and @world.is_matter(matter.fact)
         and matter.opened_by == last_change(@events, matter.fact))
   }
+
+  claim if facts.all_distinct(fact => fact) { result.all_distinct(matter => matter) }
 
   facts
     .filter(fact => @world.is_matter(fact))

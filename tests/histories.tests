@@ -69,13 +69,23 @@ fn audit_matters(chronicle: Chronicle<Int, Int>) {
     world.starting_facts
       .filter(fact => world.matters.has(fact.relation))
       .map(fact => Matter { fact, opened_by: none })
-  )
+  ).keys()
   for event in chronicle.events {
-    for matter in event.settled { expect open.swap_remove(matter) }
-    for matter in event.opened { expect open.add(matter) }
+    for matter in event.settled {
+      expect open.has(matter)
+      open.retain(other => other != matter)
+    }
+
+    for matter in event.opened {
+      expect not open.has(matter)
+      open.push(matter)
+    }
   }
 
-  expect Set.of(chronicle.open_matters()) == open and chronicle.open_matters().size == open.size
+  // The oldest come first. Those that one event opened may be in any order.
+  listed = chronicle.open_matters()
+  expect Set.of(listed) == Set.of(open)
+  expect listed.map(matter => matter.opened_by) == open.map(matter => matter.opened_by)
 }
 
 test "a grown history keeps every rule" (seed: Int) {

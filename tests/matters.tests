@@ -1,5 +1,5 @@
 import chronicles { Chronicle, Matter, Template, fact }
-import ./village { Tie, act, lending, village }
+import ./village { Tie, act, lending, repaying, village }
 
 fn debt(debtor: Str, lender: Str, opened_by: Size?) -> Matter<Tie> {
   Matter { fact: fact(:owes, [debtor, lender]), opened_by }
@@ -29,6 +29,21 @@ test "a matter can be older than the chronicle, and the oldest is listed first" 
   act(edit chronicle, :repays, ["Ann", "Cy"])
   expect chronicle.events[2].settled == [debt("Ann", "Cy", none)]
   expect chronicle.open_matters() == [debt("Bo", "Ann", 0), debt("Cy", "Ann", 1)]
+}
+
+// Ending a fact moves the newest one into its place among the facts, ahead of those in between.
+test "matters stay in order when an older fact ends" {
+  world = village(
+    [Template { ..lending, conditions: [] }, repaying],
+    [fact(:rich, ["Ann"]), fact(:owes, ["Ann", "Bo"]), fact(:owes, ["Ann", "Cy"])],
+  )
+  var chronicle = Chronicle.new(world)
+  act(edit chronicle, :lends, ["Ann", "Bo"])
+  act(edit chronicle, :lends, ["Ann", "Cy"])
+  act(edit chronicle, :lends, ["Bo", "Cy"])
+  act(edit chronicle, :repays, ["Ann", "Bo"])
+  expect chronicle.open_matters()
+    == [debt("Ann", "Cy", none), debt("Bo", "Ann", 0), debt("Cy", "Ann", 1), debt("Cy", "Bo", 2)]
 }
 
 test "a matter that's already open isn't opened again" {
