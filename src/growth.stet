@@ -21,6 +21,17 @@ pub fn Chronicle.grow(
   claim identical(@events[..old @events.size], old @events) and identical(@world, old @world)
   claim if succeeds { result == @events.size - old @events.size }
 
+  // Each new event comes one of the pacing's gaps after the last, and it fails only if one of those
+  // gaps wouldn't fit.
+  claim every id in old @events.size..@events.size {
+    previous = if id == old @events.size { old @date } else { @events[id - 1].date }
+    pacing.min_gap <= @events[id].date - previous <= pacing.max_gap
+  }
+
+  claim @date
+    == if @events.size == old @events.size { old @date } else { @events[@events.size - 1].date }
+  claim if fails { @date + pacing.max_gap > Int.max_value() }
+
   prospects = prospects_in(@world, pacing.urgency)
   for added in 0..count {
     date = @date.checked_add(rng.between(pacing.min_gap, pacing.max_gap)) else fail CalendarEnds {}
@@ -40,10 +51,12 @@ pub fn Chronicle.step(
 ) -> Size? fails Refusal {
   claim fails == (date < old @date)
   claim if succeeds and result is some(id) {
-    id == old @events.size and @events.size == id + 1 and @events[id].date == date
+    id == old @events.size and @events.size == id + 1 and @events[id].date == date and @date == date
   } else {
     identical(self, old self)
   }
+
+  claim identical(@events[..old @events.size], old @events) and identical(@world, old @world)
 
   if date < @date { fail :date_is_past }
   @record_one_of(edit rng, prospects_in(@world, urgency), date)

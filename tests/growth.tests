@@ -44,6 +44,18 @@ test "a step takes any date that isn't past" {
   expect chronicle.step(edit rng, 129) fails :date_is_past
 }
 
+test "a step keeps the world and the earlier events" (seed: Int) {
+  var chronicle = Chronicle.new(village()), rng = random.new(seed)
+  for id in 0..10 {
+    earlier = chronicle.events
+    expect chronicle.step(edit rng, id * 10) == id
+    expect chronicle.events[..id] == earlier and chronicle.date == id * 10
+  }
+
+  expect chronicle.world.templates == village().templates
+  expect chronicle.world.starting_facts == village().starting_facts
+}
+
 test "dates don't wrap around" {
   var chronicle = Chronicle.new(village(), Int.max_value() - 2), rng = random.new(1)
   expect chronicle.grow(edit rng, 5) fails CalendarEnds {}
