@@ -1,5 +1,4 @@
-// Small random worlds, and a slow, plain reading of the rules that calls none of the package's
-// logic.
+// Random worlds, and a slow, plain reading of the rules that calls none of the package's logic.
 
 import chronicles { Cast, Condition, Fact, Pattern, Template, World, anyone }
 import random
@@ -13,8 +12,7 @@ const all_roles: List<Text> = ["first", "Ann", "third"]
 
 pub fn random_world(edit rng: random.Rng) -> World<Int, Int> {
   names = rng.sample(all_names, rng.below(8))
-  facts = random_patterns(edit rng, names, rng.below(25))
-    .map(pattern => Fact { relation: pattern.relation, characters: pattern.roles })
+  facts = random_facts(edit rng, names, rng.below(25))
   templates = List.filled_by(rng.below(16), kind => random_template(edit rng, kind))
   World.new(names, facts, templates, matters: [1, 3, 5])
 }
@@ -33,7 +31,35 @@ fn random_template(edit rng: random.Rng, kind: Int) -> Template<Int, Int> {
   template
 }
 
-fn random_patterns(edit rng: random.Rng, words: [Text], count: Size) -> List<Pattern<Int>> {
+pub fn numbered(word: Str, count: Size) -> List<Text> { List.filled_by(count, at => "{word} {at}") }
+
+// Its templates have four to six roles, and there's barely anyone to spare. So a search has to back
+// out of dead ends, and often meets a shortage.
+pub fn tight_world(edit rng: random.Rng) -> World<Int, Int> {
+  names = numbered("person", rng.between(5, 6))
+  templates = List.filled_by(4, kind => {
+    roles = numbered("role", rng.between(4, 6))
+    var template = Template<Int, Int> { kind, roles }
+    for pattern in random_patterns(edit rng, roles + [anyone], rng.between(2, 6)) {
+      template.conditions.push(if rng.chance(0.7) { :holds(pattern) } else { :lacks(pattern) })
+    }
+
+    for pattern in Set.of(random_patterns(edit rng, roles, 4)) {
+      template.effects.push(if rng.chance(0.5) { :adds(pattern) } else { :removes(pattern) })
+    }
+
+    template
+  })
+
+  World.new(names, random_facts(edit rng, names, 40), templates, matters: [1, 3, 5])
+}
+
+pub fn random_facts(edit rng: random.Rng, names: [Text], count: Size) -> List<Fact<Int>> {
+  random_patterns(edit rng, names, count)
+    .map(pattern => Fact { relation: pattern.relation, characters: pattern.roles })
+}
+
+pub fn random_patterns(edit rng: random.Rng, words: [Text], count: Size) -> List<Pattern<Int>> {
   List.filled_by(count, _ => {
     relation = if words.is_empty() { 0 } else { rng.below(sizes.size) }
     Pattern {
