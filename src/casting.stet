@@ -1,10 +1,10 @@
 // Finds who could fill a template's roles, by filling one role at a time and backing out of dead
 // ends.
 
-import graph
 import random
 import ./fact_sets { FactSet }
 import ./facts { Cast, Fact, anyone }
+import ./shortages { has_shortage }
 import ./templates { Condition }
 
 pub data Casting<Relation: Key + Copy + Owned> {
@@ -96,21 +96,15 @@ fn Casting.can_begin(self) -> Bool { @conditions.all(condition => @may_meet(cond
 fn Casting.has_enough_for(self, edit cast: Cast, unfilled: [Text]) -> Bool {
   if unfilled.size == 1 { return true }  // Searching for the last role is just as quick.
 
-  // The nodes are the roles, and then the candidates.
-  var candidates = Map<Text, Size>(), edges = List<(Int, Int)>()
-  for node, role in unfilled {
+  var shortlists = List<Set<Text>>()
+  for role in unfilled {
     // A role with this many candidates has one left, whomever the other roles take.
     shortlist = @shortlist(edit cast, role, unfilled.size)
     if shortlist.is_empty() { return false }
-    for character in shortlist {
-      next_node = unfilled.size + candidates.size
-      edges.push((node, candidates.get_or_insert(character, next_node)))
-    }
+    shortlists.push(shortlist)
   }
 
-  network = graph.Network.undirected(unfilled.size + candidates.size, edges)
-    else panic("each edge joins two of the nodes")
-  network.maximum_matching()[..unfilled.size].all(partner => partner is not none)
+  not has_shortage(shortlists)
 }
 
 // Returns some characters who could fill the role next, and stops once it has `count` of them.
