@@ -4,14 +4,32 @@
 import random
 import ./fact_sets { FactSet }
 import ./facts { Cast, Fact, anyone }
-import ./shortages { has_shortage }
-import ./templates { Condition }
+import ./shortages { has_shortage, rules_out }
+import ./templates { Condition, fills }
 
 pub data Casting<Relation: Key + Copy + Owned> {
   roles: [Text],
   conditions: [Condition<Relation>],
   characters: read Set<Text>,
   facts: read FactSet<Relation>,
+}
+
+// The cast fills every role properly, and meets every condition.
+pub spec fn Casting.allows(self, cast: Cast) -> Bool {
+  fills(cast, @roles, @characters)
+    and every condition in @conditions { @facts.meets(condition, cast) }
+}
+
+// `full` is allowed, and leaves everyone in the roles that `cast` has given them.
+spec fn Casting.completes(self, full: Cast, cast: Cast) -> Bool {
+  @allows(full) and every role, character in cast { full.get(role) == character }
+}
+
+// These are the roles that the cast has yet to fill.
+spec fn Casting.is_left(self, cast: Cast, unfilled: [Text]) -> Bool {
+  not @roles.has(anyone) and unfilled.all_distinct(role => role) and every role: Text {
+    unfilled.has(role) == (@roles.has(role) and not cast.has(role))
+  }
 }
 
 // The characters worth trying in a role: all of them, or those in one place of some facts. A pool
@@ -22,6 +40,8 @@ type Pool<Relation: Key + Copy + Owned> =
   | nobody
 
 fn Pool.size(self) -> Size {
+  claim result == @listed().size
+
   match self {
     :everyone(characters) => characters.size
     :named_in(facts, _) => facts.size
@@ -30,6 +50,8 @@ fn Pool.size(self) -> Size {
 }
 
 fn Pool.character(self, at: Size) -> Str {
+  claim at < @listed().size and result == @listed()[at]
+
   match self {
     :everyone(characters) => characters.key_at(at)
     :named_in(facts, place) => facts.key_at(at).characters[place]
@@ -37,7 +59,20 @@ fn Pool.character(self, at: Size) -> Str {
   }
 }
 
+spec fn Pool.listed(self) -> [Text] {
+  match self {
+    :everyone(characters) => characters.keys()
+    :named_in(facts, place) => facts.keys().map(fact => fact.characters.get(place) else "")
+    :nobody => []
+  }
+}
+
 pub fn Casting.every_cast(self) -> List<Cast> {
+  proved require @is_left(Map(), @roles)
+  claim every cast: Cast {
+    if @allows(cast) { result.has(cast) }
+  }
+
   var cast: Cast = Map(), found = List<Cast>()
   if @can_begin() { @add_completions(edit cast, @roles, edit found) }
   found
@@ -45,12 +80,29 @@ pub fn Casting.every_cast(self) -> List<Cast> {
 
 fn Casting.add_completions(self, edit cast: Cast, unfilled: [Text], edit found: List<Cast>) {
   decreases unfilled.size
+  proved require @is_left(cast, unfilled)
+  claim cast.entry_list() == (old cast).entry_list()
+  claim every full: Cast {
+    if (old found).has(full) or @completes(full, old cast) { found.has(full) }
+  }
 
   (role, rest) = @next_role(cast, unfilled) else return found.push(cast)
   if not @has_enough_for(edit cast, unfilled) { return }
   pool = @pool(role, cast)
   var tried = Set<Text>()
   for at in 0..pool.size() {
+    invariant cast.entry_list() == (old cast).entry_list()
+    invariant every full: Cast {
+      if (old found).has(full) { found.has(full) }
+    }
+
+    invariant every full: Cast {
+      if @completes(full, old cast)
+          and (tried.has(full[role]) or pool.listed()[..at].has(full[role])) {
+        found.has(full)
+      }
+    }
+
     character = pool.character(at)
     if not @try_fill(edit cast, role, character) { continue }
 
@@ -63,6 +115,11 @@ fn Casting.add_completions(self, edit cast: Cast, unfilled: [Text], edit found: 
 // Returns one of the casts without listing them, or none if there are none. Each has a chance,
 // though not the same one.
 pub fn Casting.draw(self, edit rng: random.Rng) -> Cast? {
+  proved require @is_left(Map(), @roles)
+  claim if result is none {
+    every cast: Cast { not @allows(cast) }
+  }
+
   var cast: Cast = Map()
   if @can_begin() and @complete(edit cast, @roles, edit rng) { cast } else { none }
 }
@@ -70,12 +127,23 @@ pub fn Casting.draw(self, edit rng: random.Rng) -> Cast? {
 // Fills the remaining roles, or returns false and leaves the cast as it was.
 fn Casting.complete(self, edit cast: Cast, unfilled: [Text], edit rng: random.Rng) -> Bool {
   decreases unfilled.size
+  proved require @is_left(cast, unfilled)
+  claim if not result {
+    cast.entry_list() == (old cast).entry_list() and every full: Cast { not @completes(full, cast) }
+  }
 
   (role, rest) = @next_role(cast, unfilled) else return true
   if not @has_enough_for(edit cast, unfilled) { return false }
   pool = @pool(role, cast)
   var untried = List.filled_by(pool.size(), at => at), tried = Set<Text>()
   while not untried.is_empty() {
+    invariant cast.entry_list() == (old cast).entry_list()
+    invariant every full: Cast {
+      if @completes(full, cast) {
+        not tried.has(full[role]) and any at in untried { pool.listed().get(at) == full[role] }
+      }
+    }
+
     character = pool.character(untried.swap_remove(rng.below(untried.size)))
     if not @try_fill(edit cast, role, character) { continue }
 
@@ -94,24 +162,57 @@ fn Casting.can_begin(self) -> Bool { @conditions.all(condition => @may_meet(cond
 // Without this, a jury of twelve would try every order of its eleven candidates before giving up.
 // The cast is left as it was.
 fn Casting.has_enough_for(self, edit cast: Cast, unfilled: [Text]) -> Bool {
+  proved require @is_left(cast, unfilled)
+  claim cast.entry_list() == (old cast).entry_list()
+  claim if not result {
+    every full: Cast { not @completes(full, cast) }
+  }
+
   if unfilled.size == 1 { return true }  // Searching for the last role is just as quick.
 
   var shortlists = List<Set<Text>>()
-  for role in unfilled {
+  for at, role in unfilled {
+    invariant cast.entry_list() == (old cast).entry_list() and shortlists.size == at
+    invariant every place, shortlist in shortlists {
+      every full: Cast {
+        if @completes(full, cast) and shortlist.size < unfilled.size {
+          shortlist.has(full[unfilled[place]])
+        }
+      }
+    }
+
     // A role with this many candidates has one left, whomever the other roles take.
     shortlist = @shortlist(edit cast, role, unfilled.size)
     if shortlist.is_empty() { return false }
     shortlists.push(shortlist)
   }
 
-  not has_shortage(shortlists)
+  if not has_shortage(shortlists) { return true }
+  prove every full: Cast { not @completes(full, cast) } by {
+    if @completes(full, cast) {
+      prove rules_out(shortlists, unfilled.map(role => full[role]))
+    }
+  }
+
+  false
 }
 
 // Returns some characters who could fill the role next, and stops once it has `count` of them.
 fn Casting.shortlist(self, edit cast: Cast, role: Text, count: Size) -> Set<Text> {
+  proved require not @roles.has(anyone) and @roles.has(role) and not cast.has(role)
+  claim cast.entry_list() == (old cast).entry_list()
+  claim every full: Cast {
+    if @completes(full, cast) and result.size != count { result.has(full[role]) }
+  }
+
   pool = @pool(role, cast)
   var found = Set<Text>()
   for at in 0..pool.size() {
+    invariant cast.entry_list() == (old cast).entry_list()
+    invariant every full: Cast {
+      if @completes(full, cast) and pool.listed()[..at].has(full[role]) { found.has(full[role]) }
+    }
+
     character = pool.character(at)
     if not @try_fill(edit cast, role, character) { continue }
     cast.swap_remove(role)
@@ -124,6 +225,19 @@ fn Casting.shortlist(self, edit cast: Cast, role: Text, count: Size) -> Set<Text
 
 // Puts the character in the role, unless they have another or a condition rules them out.
 fn Casting.try_fill(self, edit cast: Cast, role: Text, character: Str) -> Bool {
+  proved require not @roles.has(anyone) and not cast.has(role)
+  claim if result {
+    cast.entry_list() == (old cast).entry_list() + [MapEntry { key: role, value: character }]
+  } else {
+    cast.entry_list() == (old cast).entry_list()
+  }
+
+  claim every full: Cast {
+    if @completes(full, old cast) and full.get(role) == character {
+      result and @completes(full, cast)
+    }
+  }
+
   if cast.any((_, other) => other == character) { return false }
   cast[role] = character
   fits = @conditions.all(
@@ -136,6 +250,10 @@ fn Casting.try_fill(self, edit cast: Cast, role: Text, character: Str) -> Bool {
 // An unfilled role matches every character. That can only help a `holds`, so one is tested at once,
 // while a `lacks` has to wait for all of its roles.
 fn Casting.may_meet(self, condition: Condition<Relation>, cast: Cast) -> Bool {
+  claim every full: Cast {
+    if @completes(full, cast) and @conditions.has(condition) and not @roles.has(anyone) { result }
+  }
+
   must_wait = condition is :lacks(pattern) and pattern.roles.any(role => is_unfilled(role, cast))
   must_wait or @facts.meets(condition, cast)
 }
@@ -146,6 +264,11 @@ fn is_unfilled(role: Str, cast: Cast) -> Bool { role != anyone and not cast.has(
 // dead end, so those go first. Of them, the one with the smallest pool leaves the least to back out
 // of.
 fn Casting.next_role(self, cast: Cast, unfilled: [Text]) -> (Text, List<Text>)? {
+  claim (result is none) == unfilled.is_empty()
+  claim if result is some((first, others)) {
+    any at, role in unfilled { role == first and others == unfilled.without(at) }
+  }
+
   claim if result is some((_, others)) { others.size < unfilled.size }
 
   at = try unfilled.find_min_by(role => (not @is_tied(role, cast), @pool(role, cast).size()))
@@ -165,6 +288,9 @@ fn Casting.is_tied(self, role: Text, cast: Cast) -> Bool {
 // Returns the smallest pool that any one of the role's conditions gives.
 fn Casting.pool(self, role: Text, cast: Cast) -> Pool<Relation> {
   from self
+  claim every full: Cast {
+    if @completes(full, cast) and @roles.has(role) { result.listed().has(full[role]) }
+  }
 
   var smallest: Pool<Relation> = :everyone(@characters)
   for condition in @conditions {

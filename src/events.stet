@@ -99,21 +99,41 @@ pub spec fn is_met_after<Kind: Key + Copy + Owned, Relation: Key + Copy + Owned>
   }
 }
 
-// The event's roles are properly filled, its conditions hold after the earlier events, and it
-// changes just what its template says.
+// The cast fills the template's roles properly, and meets its conditions after these events.
+pub spec fn is_possible<Kind: Key + Copy + Owned, Relation: Key + Copy + Owned>(
+  world: World<Kind, Relation>,
+  events: [Event<Kind, Relation>],
+  kind: Kind,
+  cast: Cast,
+) -> Bool {
+  template = world.templates.get(kind) else return false
+  template.is_filled(cast, world.characters) and every condition in template.conditions {
+    is_met_after(world.starting_facts, events, condition, cast)
+  }
+}
+
+// After these events, no template that has a weight can be cast.
+pub spec fn nothing_can_happen<Kind: Key + Copy + Owned, Relation: Key + Copy + Owned>(
+  world: World<Kind, Relation>,
+  events: [Event<Kind, Relation>],
+) -> Bool {
+  every kind, template in world.templates {
+    every cast: Cast {
+      template.weight == 0 or not is_possible(world, events, kind, cast)
+    }
+  }
+}
+
+// The event is possible after the earlier ones, and it changes just what its template says.
 pub spec fn can_follow<Kind: Key + Copy + Owned, Relation: Key + Copy + Owned>(
   world: World<Kind, Relation>,
   earlier: [Event<Kind, Relation>],
   event: Event<Kind, Relation>,
 ) -> Bool {
   template = world.templates.get(event.kind) else return false
-  template.is_filled(event.cast, world.characters)
-    and (every condition in template.conditions {
-      is_met_after(world.starting_facts, earlier, condition, event.cast)
-    })
-    and every fact: Fact<Relation> {
-      was_true = is_true_after(world.starting_facts, earlier, fact)
-      event.added.has(fact) == (template.adds(event.cast, fact) and not was_true)
-        and event.removed.has(fact) == (template.removes(event.cast, fact) and was_true)
-    }
+  is_possible(world, earlier, event.kind, event.cast) and every fact: Fact<Relation> {
+    was_true = is_true_after(world.starting_facts, earlier, fact)
+    event.added.has(fact) == (template.adds(event.cast, fact) and not was_true)
+      and event.removed.has(fact) == (template.removes(event.cast, fact) and was_true)
+  }
 }

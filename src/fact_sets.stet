@@ -77,6 +77,15 @@ fn FactSet.remove(edit self, fact: Fact<Relation>) {
 // Returns a set that has every fact that the pattern matches, and perhaps some others.
 pub fn FactSet.near(self, pattern: Pattern<Relation>, cast: Cast) -> read Set<Fact<Relation>>? {
   from self
+  claim every fact: Fact<Relation> {
+    if @all.has(fact) and pattern.describes(cast, fact) {
+      result is some(facts) and facts.has(fact)
+    }
+  }
+
+  claim if result is some(facts) {
+    every fact in facts { @all.has(fact) }
+  }
 
   @filed.get(heading_for(pattern, cast))
 }

@@ -21,6 +21,10 @@ pub fn Chronicle.grow(
   claim identical(@events[..old @events.size], old @events) and identical(@world, old @world)
   claim if succeeds { result == @events.size - old @events.size }
 
+  // It stops early only when nothing can happen, and never picks a template that has no weight.
+  claim if succeeds and result < count { nothing_can_happen(@world, @events) }
+  claim every id in old @events.size..@events.size { @world.templates[@events[id].kind].weight > 0 }
+
   // Each new event comes one of the pacing's gaps after the last, and it fails only if one of those
   // gaps wouldn't fit.
   claim every id in old @events.size..@events.size {
@@ -58,6 +62,9 @@ pub fn Chronicle.step(
 
   claim identical(@events[..old @events.size], old @events) and identical(@world, old @world)
 
+  claim if succeeds { (result is none) == nothing_can_happen(@world, old @events) }
+  claim if succeeds and result is some(id) { @world.templates[@events[id].kind].weight > 0 }
+
   if date < @date { fail :date_is_past }
   @record_one_of(edit rng, prospects_in(@world, urgency), date)
 }
@@ -70,9 +77,26 @@ fn Chronicle.record_one_of(
   prospects: [Prospect<Kind, Relation>],
   date: Int,
 ) -> Size? {
+  proved require are_prospects_in(@world, prospects)
+  claim if result is none { nothing_can_happen(@world, @events) }
+  claim if result is some(id) { @world.templates[@events[id].kind].weight > 0 }
+
   var weights = prospects.map(prospect => prospect.weight)
-  for _ in 0..prospects.size {
-    at = try rng.weighted(weights)
+  while weights.any(weight => weight > 0.0) {
+    invariant identical(self, old self) and weights.size == prospects.size
+    invariant every at, prospect in prospects {
+      if weights[at] > 0.0 { prospect.weight > 0.0 }
+    }
+
+    invariant every at, prospect in prospects {
+      if prospect.weight > 0.0
+          and not (weights[at] > 0.0)
+          and prospect.conditions == @world.templates[prospect.kind].conditions {
+        every cast: Cast { not is_possible(@world, @events, prospect.kind, cast) }
+      }
+    }
+
+    at = rng.weighted(weights) else panic("one of the weights is positive, and their sum is finite")
     prospect = prospects[at]
     roles = @world.templates[prospect.kind].roles
     if @casting(roles, prospect.conditions).draw(edit rng) is some(cast) {
@@ -88,12 +112,20 @@ fn Chronicle.record_one_of(
 // Returns every way to fill a template's roles now. Three roles that anybody can fill have about n³
 // casts among n characters, so use `draw_cast` if one will do.
 pub fn Chronicle.casts(self, kind: Kind) -> List<Cast> {
+  claim every cast: Cast {
+    if is_possible(@world, @events, kind, cast) { result.has(cast) }
+  }
+
   template = @world.templates.get(kind) else return []
   @casting(template.roles, template.conditions).every_cast()
 }
 
 // Returns one of the `casts` at random, or none if there are none.
 pub fn Chronicle.draw_cast(self, edit rng: random.Rng, kind: Kind) -> Cast? {
+  claim if result is none {
+    every cast: Cast { not is_possible(@world, @events, kind, cast) }
+  }
+
   template = try @world.templates.get(kind)
   @casting(template.roles, template.conditions).draw(edit rng)
 }

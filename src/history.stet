@@ -5,10 +5,12 @@ part growth, matters
 import random
 import ./casting { Casting }
 import ./causes { ChangeIndex, add_last, has_its_causes, is_cause, is_index_of, last_removal }
-import ./events { Event, Matter, can_follow, is_met_after, is_true_after, last_change }
+import ./events {
+  Event, Matter, can_follow, is_possible, is_true_after, last_change, nothing_can_happen,
+}
 import ./fact_sets { FactSet }
 import ./facts { Cast, Fact }
-import ./pacing { Pacing, Prospect, default_urgency, prospects_in }
+import ./pacing { Pacing, Prospect, are_prospects_in, default_urgency, prospects_in }
 import ./templates { Condition, Template, effects_never_clash }
 import ./threads { leads_to, mark_thread }
 import ./worlds { World }
@@ -112,13 +114,7 @@ pub fn Chronicle.explain(self, fact: Fact<Relation>) -> List<Event<Kind, Relatio
 pub fn Chronicle.record(edit self, date: Int, take kind: Kind, take cast: Cast) -> Size
     fails Refusal {
   // It refuses only what breaks a rule.
-  claim succeeds
-    == (date >= old @date
-      and @world.templates.get(old kind) is some(rule)
-      and rule.is_filled(old cast, @world.characters)
-      and every condition in rule.conditions {
-        is_met_after(@world.starting_facts, old @events, condition, old cast)
-      })
+  claim succeeds == (date >= old @date and is_possible(@world, old @events, old kind, old cast))
 
   claim if succeeds {
     result == old @events.size

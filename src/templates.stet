@@ -105,10 +105,14 @@ pub spec fn Template.removes(self, cast: Cast, fact: Fact<Relation>) -> Bool {
   }
 }
 
-// The cast has just this template's roles, and a different one of the characters in each.
 pub spec fn Template.is_filled(self, cast: Cast, characters: Set<Text>) -> Bool {
-  (every role in @roles { cast.has(role) })
-    and (every role, character in cast { @roles.has(role) and characters.has(character) })
+  fills(cast, @roles, characters)
+}
+
+// The cast has just these roles, and a different one of the characters in each.
+pub spec fn fills(cast: Cast, roles: [Text], characters: Set<Text>) -> Bool {
+  (every role in roles { cast.has(role) })
+    and (every role, character in cast { roles.has(role) and characters.has(character) })
     and every role, character in cast {
       every other_role, other in cast { other_role == role or other != character }
     }
