@@ -4,6 +4,10 @@
 // caller's own type. A fact with no characters is about the whole world.
 pub data Fact<Relation: Key + Copy + Owned> { relation: Relation, characters: List<Text> }
 
+pub spec fn Fact.is_about(self, characters: Set<Text>) -> Bool {
+  every name in @characters { characters.has(name) }
+}
+
 // A fact that has roles in place of characters.
 pub data Pattern<Relation: Key + Copy + Owned> { relation: Relation, roles: List<Text> }
 

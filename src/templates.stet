@@ -91,8 +91,15 @@ pub spec fn Template.is_sound(self) -> Bool {
 }
 
 pub fn Template.patterns(self) -> List<Pattern<Relation>> {
+  claim every pattern: Pattern<Relation> { result.has(pattern) == @mentions(pattern) }
+
   @conditions.map(condition => copy condition.pattern())
     + @effects.map(effect => copy effect.pattern())
+}
+
+pub spec fn Template.mentions(self, pattern: Pattern<Relation>) -> Bool {
+  (any condition in @conditions { condition.pattern() == pattern })
+    or any effect in @effects { effect.pattern() == pattern }
 }
 
 pub spec fn Template.adds(self, cast: Cast, fact: Fact<Relation>) -> Bool {

@@ -1,6 +1,6 @@
 // What a worldbuilder supplies, checked for the slips that would silently spoil a history.
 
-import ./facts { Fact }
+import ./facts { Fact, Pattern }
 import ./templates { Flaw, Template }
 
 pub type World<Kind: Key + Copy + Owned, Relation: Key + Copy + Owned> {
@@ -10,6 +10,7 @@ pub type World<Kind: Key + Copy + Owned, Relation: Key + Copy + Owned> {
   pub readonly matters: Set<Relation>,
 }
   claim every kind, template in @templates { template.kind == kind and template.is_sound() }
+  claim every fact in @starting_facts { fact.is_about(@characters) }
 
 pub type WorldError<Kind, Relation> =
   | duplicate_character(Text)
@@ -38,10 +39,21 @@ pub fn World.new(
   templates: [Template<Kind, Relation>],
   matters: [Relation] = [],
 ) -> World<Kind, Relation> fails WorldError<Kind, Relation> {
+  // It refuses just the worlds that have a mistake.
+  claim succeeds
+    == (characters.all_distinct(name => name)
+      and (every fact in old starting_facts {
+        every name in fact.characters { characters.has(name) }
+      })
+      and templates.all_distinct(template => template.kind)
+      and (every template in templates { template.is_sound() })
+      and every relation: Relation { not has_mixed_sizes(old starting_facts, templates, relation) })
+
   claim if succeeds {
     result.starting_facts == old starting_facts
       and (every name: Text { result.characters.has(name) == characters.has(name) })
       and (every template in templates { result.templates.get(template.kind) == template })
+      and (every _, template in result.templates { templates.has(template) })
       and every relation: Relation { result.matters.has(relation) == matters.has(relation) }
   }
 
@@ -50,16 +62,22 @@ pub fn World.new(
     if not names.add(name) { fail :duplicate_character(name) }
   }
 
-  for fact in starting_facts {
+  prove every name: Text { names.has(name) == characters.has(name) }
+  for at, fact in starting_facts {
+    invariant every done in starting_facts[..at] { done.is_about(names) }
+
     for name in fact.characters {
       if not names.has(name) { fail :unknown_character(name) }
     }
   }
 
   var by_kind = Map<Kind, Template<Kind, Relation>>()
-  for template in templates {
+  for at, template in templates {
     // Stated, since the search takes long to find it.
     invariant every kind, kept in by_kind { kept.kind == kind and kept.is_sound() }
+    invariant every done in templates[..at] { by_kind.get(done.kind) == done }
+    invariant every _, kept in by_kind { templates[..at].has(kept) }
+    invariant templates[..at].all_distinct(done => done.kind)
 
     if by_kind.has(template.kind) { fail :duplicate_kind(template.kind) }
     if template.flaw() is some(flaw) { fail :flawed_template(template.kind, flaw) }
@@ -78,18 +96,67 @@ fn relation_of_mixed_sizes<Kind: Key + Copy + Owned, Relation: Key + Copy + Owne
   facts: [Fact<Relation>],
   templates: [Template<Kind, Relation>],
 ) -> Relation? {
+  claim if result is some(relation) {
+    has_mixed_sizes(facts, templates, relation)
+  } else {
+    every relation: Relation { not has_mixed_sizes(facts, templates, relation) }
+  }
+
   var sizes = Map<Relation, Size>()
-  for fact in facts {
+  for at, fact in facts {
+    invariant every relation, size in sizes { uses_size(facts, templates, relation, size) }
+    invariant every done in facts[..at] { sizes.get(done.relation) == done.characters.size }
+
     size = fact.characters.size
+    prove uses_size(facts, templates, fact.relation, size)
     if sizes.get_or_insert(fact.relation, size) != size { return fact.relation }
   }
 
-  for pattern in templates.flat_map(template => template.patterns()) {
+  patterns = templates.flat_map(template => template.patterns())
+  prove every pattern: Pattern<Relation> {
+    patterns.has(pattern) == any template in templates { template.mentions(pattern) }
+  }
+
+  for at, pattern in patterns {
+    invariant every relation, size in sizes { uses_size(facts, templates, relation, size) }
+    invariant every fact in facts { sizes.get(fact.relation) == fact.characters.size }
+    invariant every done in patterns[..at] { sizes.get(done.relation) == done.roles.size }
+
     size = pattern.roles.size
+    prove uses_size(facts, templates, pattern.relation, size)
     if sizes.get_or_insert(pattern.relation, size) != size { return pattern.relation }
   }
 
   none
+}
+
+// The relation has this many characters in a starting fact, a condition or an effect.
+spec fn uses_size<Kind: Key + Copy + Owned, Relation: Key + Copy + Owned>(
+  facts: [Fact<Relation>],
+  templates: [Template<Kind, Relation>],
+  relation: Relation,
+  size: Size,
+) -> Bool {
+  (any fact in facts { fact.relation == relation and fact.characters.size == size })
+    or any template in templates {
+      any pattern: Pattern<Relation> {
+        template.mentions(pattern) and pattern.relation == relation and pattern.roles.size == size
+      }
+    }
+}
+
+spec fn has_mixed_sizes<Kind: Key + Copy + Owned, Relation: Key + Copy + Owned>(
+  facts: [Fact<Relation>],
+  templates: [Template<Kind, Relation>],
+  relation: Relation,
+) -> Bool {
+  any size: Size {
+    any other: Size {
+      size != other
+        and uses_size(facts, templates, relation, size)
+        and uses_size(facts, templates, relation, other)
+    }
+  }
 }
 
 pub fn World.is_matter(self, fact: Fact<Relation>) -> Bool { @matters.has(fact.relation) }

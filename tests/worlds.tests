@@ -1,4 +1,4 @@
-import chronicles { Template, World, adds, anyone, fact, holds, lacks, removes }
+import chronicles { Template, World, WorldError, adds, anyone, fact, holds, lacks, removes }
 import ./village { Deed, Tie, lending, village }
 
 test "a world keeps what it was given" {
@@ -23,6 +23,16 @@ test "a relation always has the same number of characters" {
   expect village([
     Template { ..lending, conditions: [lacks(:owes, ["debtor"])] },
   ]) fails :mixed_sizes(:owes)
+  expect village([Template { ..lending, effects: [adds(:rich, [])] }]) fails :mixed_sizes(:rich)
+}
+
+test "a world's mistake is put into words" {
+  expect "{WorldError<Deed, Tie>.duplicate_character("Ann")}" == `two characters are named "Ann"`
+  expect "{WorldError<Deed, Tie>.unknown_character("Di")}"
+    == `a starting fact names "Di", who isn't a character`
+  expect "{WorldError<Deed, Tie>.duplicate_kind(:lends)}" == "there are two templates for lends"
+  expect "{WorldError<Deed, Tie>.mixed_sizes(:owes)}"
+    == "owes is used with different numbers of characters"
 }
 
 fn complaint(template: Template<Deed, Tie>) -> Text? {
