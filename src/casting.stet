@@ -25,11 +25,35 @@ spec fn Casting.completes(self, full: Cast, cast: Cast) -> Bool {
   @allows(full) and every role, character in cast { full.get(role) == character }
 }
 
+// What the search takes for granted, all of which a World has checked.
+pub spec fn Casting.is_sound(self) -> Bool {
+  not @roles.has(anyone)
+    and @roles.all_distinct(role => role)
+    and (every condition in @conditions { condition.is_within(@roles) })
+    and every fact in @facts.all { fact.is_about(@characters) }
+}
+
 // These are the roles that the cast has yet to fill.
 spec fn Casting.is_left(self, cast: Cast, unfilled: [Text]) -> Bool {
-  not @roles.has(anyone) and unfilled.all_distinct(role => role) and every role: Text {
+  unfilled.all_distinct(role => role) and every role: Text {
     unfilled.has(role) == (@roles.has(role) and not cast.has(role))
   }
+}
+
+// The roles that have been filled so far break no rule.
+spec fn Casting.is_fine_so_far(self, cast: Cast) -> Bool {
+  (every role, character in cast {
+    @roles.has(role)
+      and @characters.has(character)
+      and every other_role, other in cast { other_role == role or other != character }
+  }) and every condition in @conditions { @is_met_so_far(condition, cast) }
+}
+
+spec fn Casting.is_met_so_far(self, condition: Condition<Relation>, cast: Cast) -> Bool {
+  (any role in condition.pattern().roles { role != anyone and not cast.has(role) })
+    or (condition is :holds(_)) == any fact: Fact<Relation> {
+      @facts.all.has(fact) and condition.pattern().describes(cast, fact)
+    }
 }
 
 // The characters worth trying in a role: all of them, or those in one place of some facts. A pool
@@ -67,11 +91,22 @@ spec fn Pool.listed(self) -> [Text] {
   }
 }
 
+spec fn Pool.is_among(self, characters: Set<Text>) -> Bool {
+  match self {
+    :everyone(names) => every name in names { characters.has(name) }
+    :named_in(facts, _) => every fact in facts { fact.is_about(characters) }
+    :nobody => true
+  }
+}
+
 pub fn Casting.every_cast(self) -> List<Cast> {
-  proved require @is_left(Map(), @roles)
+  proved require @is_sound()
   claim every cast: Cast {
     if @allows(cast) { result.has(cast) }
   }
+
+  claim every cast in result { @allows(cast) }
+  claim result.all_distinct(cast => cast)
 
   var cast: Cast = Map(), found = List<Cast>()
   if @can_begin() { @add_completions(edit cast, @roles, edit found) }
@@ -80,10 +115,16 @@ pub fn Casting.every_cast(self) -> List<Cast> {
 
 fn Casting.add_completions(self, edit cast: Cast, unfilled: [Text], edit found: List<Cast>) {
   decreases unfilled.size
-  proved require @is_left(cast, unfilled)
+  proved require @is_sound(), @is_left(cast, unfilled), @is_fine_so_far(cast)
   claim cast.entry_list() == (old cast).entry_list()
   claim every full: Cast {
     if (old found).has(full) or @completes(full, old cast) { found.has(full) }
+  }
+
+  claim old found.size <= found.size and identical(found[..old found.size], old found)
+  claim every at in old found.size..found.size {
+    @completes(found[at], old cast)
+      and every earlier in old found.size..at { found[earlier] != found[at] }
   }
 
   (role, rest) = @next_role(cast, unfilled) else return found.push(cast)
@@ -92,8 +133,11 @@ fn Casting.add_completions(self, edit cast: Cast, unfilled: [Text], edit found: 
   var tried = Set<Text>()
   for at in 0..pool.size() {
     invariant cast.entry_list() == (old cast).entry_list()
-    invariant every full: Cast {
-      if (old found).has(full) { found.has(full) }
+    invariant old found.size <= found.size and identical(found[..old found.size], old found)
+    invariant every place in old found.size..found.size {
+      @completes(found[place], old cast)
+        and tried.has(found[place][role])
+        and every earlier in old found.size..place { found[earlier] != found[place] }
     }
 
     invariant every full: Cast {
@@ -115,8 +159,10 @@ fn Casting.add_completions(self, edit cast: Cast, unfilled: [Text], edit found: 
 // Returns one of the casts without listing them, or none if there are none. Each has a chance,
 // though not the same one.
 pub fn Casting.draw(self, edit rng: random.Rng) -> Cast? {
-  proved require @is_left(Map(), @roles)
-  claim if result is none {
+  proved require @is_sound()
+  claim if result is some(cast) {
+    @allows(cast)
+  } else {
     every cast: Cast { not @allows(cast) }
   }
 
@@ -127,8 +173,10 @@ pub fn Casting.draw(self, edit rng: random.Rng) -> Cast? {
 // Fills the remaining roles, or returns false and leaves the cast as it was.
 fn Casting.complete(self, edit cast: Cast, unfilled: [Text], edit rng: random.Rng) -> Bool {
   decreases unfilled.size
-  proved require @is_left(cast, unfilled)
-  claim if not result {
+  proved require @is_sound(), @is_left(cast, unfilled), @is_fine_so_far(cast)
+  claim if result {
+    @completes(cast, old cast)
+  } else {
     cast.entry_list() == (old cast).entry_list() and every full: Cast { not @completes(full, cast) }
   }
 
@@ -162,7 +210,7 @@ fn Casting.can_begin(self) -> Bool { @conditions.all(condition => @may_meet(cond
 // Without this, a jury of twelve would try every order of its eleven candidates before giving up.
 // The cast is left as it was.
 fn Casting.has_enough_for(self, edit cast: Cast, unfilled: [Text]) -> Bool {
-  proved require @is_left(cast, unfilled)
+  proved require @is_sound(), @is_left(cast, unfilled)
   claim cast.entry_list() == (old cast).entry_list()
   claim if not result {
     every full: Cast { not @completes(full, cast) }
@@ -199,7 +247,7 @@ fn Casting.has_enough_for(self, edit cast: Cast, unfilled: [Text]) -> Bool {
 
 // Returns some characters who could fill the role next, and stops once it has `count` of them.
 fn Casting.shortlist(self, edit cast: Cast, role: Text, count: Size) -> Set<Text> {
-  proved require not @roles.has(anyone) and @roles.has(role) and not cast.has(role)
+  proved require @is_sound(), @roles.has(role), not cast.has(role)
   claim cast.entry_list() == (old cast).entry_list()
   claim every full: Cast {
     if @completes(full, cast) and result.size != count { result.has(full[role]) }
@@ -225,7 +273,7 @@ fn Casting.shortlist(self, edit cast: Cast, role: Text, count: Size) -> Set<Text
 
 // Puts the character in the role, unless they have another or a condition rules them out.
 fn Casting.try_fill(self, edit cast: Cast, role: Text, character: Str) -> Bool {
-  proved require not @roles.has(anyone) and not cast.has(role)
+  proved require @is_sound(), @roles.has(role), not cast.has(role)
   claim if result {
     cast.entry_list() == (old cast).entry_list() + [MapEntry { key: role, value: character }]
   } else {
@@ -236,6 +284,10 @@ fn Casting.try_fill(self, edit cast: Cast, role: Text, character: Str) -> Bool {
     if @completes(full, old cast) and full.get(role) == character {
       result and @completes(full, cast)
     }
+  }
+
+  claim if result and @is_fine_so_far(old cast) and @characters.has(character) {
+    @is_fine_so_far(cast)
   }
 
   if cast.any((_, other) => other == character) { return false }
@@ -253,6 +305,8 @@ fn Casting.may_meet(self, condition: Condition<Relation>, cast: Cast) -> Bool {
   claim every full: Cast {
     if @completes(full, cast) and @conditions.has(condition) and not @roles.has(anyone) { result }
   }
+
+  claim if result { @is_met_so_far(condition, cast) }
 
   must_wait = condition is :lacks(pattern) and pattern.roles.any(role => is_unfilled(role, cast))
   must_wait or @facts.meets(condition, cast)
@@ -291,6 +345,8 @@ fn Casting.pool(self, role: Text, cast: Cast) -> Pool<Relation> {
   claim every full: Cast {
     if @completes(full, cast) and @roles.has(role) { result.listed().has(full[role]) }
   }
+
+  claim if @is_sound() { result.is_among(@characters) }
 
   var smallest: Pool<Relation> = :everyone(@characters)
   for condition in @conditions {

@@ -100,6 +100,8 @@ fn Chronicle.record_one_of(
     prospect = prospects[at]
     roles = @world.templates[prospect.kind].roles
     if @casting(roles, prospect.conditions).draw(edit rng) is some(cast) {
+      // So `record` accepts it.
+      prove is_possible(@world, @events, prospect.kind, cast)
       return @record(date, prospect.kind, cast) catch _ { panic("a cast that was found is valid") }
     }
 
@@ -116,13 +118,18 @@ pub fn Chronicle.casts(self, kind: Kind) -> List<Cast> {
     if is_possible(@world, @events, kind, cast) { result.has(cast) }
   }
 
+  claim every cast in result { is_possible(@world, @events, kind, cast) }
+  claim result.all_distinct(cast => cast)
+
   template = @world.templates.get(kind) else return []
   @casting(template.roles, template.conditions).every_cast()
 }
 
 // Returns one of the `casts` at random, or none if there are none.
 pub fn Chronicle.draw_cast(self, edit rng: random.Rng, kind: Kind) -> Cast? {
-  claim if result is none {
+  claim if result is some(cast) {
+    is_possible(@world, @events, kind, cast)
+  } else {
     every cast: Cast { not is_possible(@world, @events, kind, cast) }
   }
 

@@ -32,6 +32,9 @@ pub type Chronicle<Kind: Key + Copy + Owned, Relation: Key + Copy + Owned> {
     @present.all.has(fact) == is_true_after(@world.starting_facts, @events, fact)
   }
 
+  // No fact names a stranger.
+  claim every fact in @present.all { fact.is_about(@world.characters) }
+
   // An event's causes are just the earlier events that made its conditions hold.
   claim every id, event in @events { has_its_causes(@world, @events[..id], event) }
   claim every id, event in @events {

@@ -49,6 +49,7 @@ fn prospects_for<Kind: Key + Copy + Owned, Relation: Key + Copy + Owned>(
   matters: Set<Relation>,
   urgency: Size,
 ) -> List<Prospect<Kind, Relation>> {
+  proved require template.is_sound()
   claim is_offered(template, result)
   claim every prospect in result { prospect.follows(template) }
 
@@ -93,7 +94,10 @@ spec fn Prospect.is_from(self, world: World<Kind, Relation>) -> Bool {
   world.templates.get(@kind) is some(template) and @follows(template)
 }
 
-// It can be picked only if the template has a weight.
+// It keeps the template's conditions, and can be picked only if the template has a weight.
 spec fn Prospect.follows(self, template: Template<Kind, Relation>) -> Bool {
-  @kind == template.kind and if @weight > 0.0 { template.weight > 0 }
+  @kind == template.kind
+    and (every condition in template.conditions { @conditions.has(condition) })
+    and (every condition in @conditions { condition.is_within(template.roles) })
+    and if @weight > 0.0 { template.weight > 0 }
 }

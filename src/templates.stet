@@ -13,6 +13,10 @@ pub fn Condition.pattern(self) -> read Pattern<Relation> {
   }
 }
 
+pub spec fn Condition.is_within(self, roles: [Text]) -> Bool {
+  every role in @pattern().roles { role == anyone or roles.has(role) }
+}
+
 pub type Effect<Relation: Key + Copy + Owned> = adds(Pattern<Relation>) | removes(Pattern<Relation>)
 
 pub fn Effect.pattern(self) -> read Pattern<Relation> {
@@ -81,9 +85,7 @@ pub fn Template.flaw(self) -> Flaw? {
 pub spec fn Template.is_sound(self) -> Bool {
   not @roles.has(anyone)
     and (every at, role in @roles { not @roles[..at].has(role) })
-    and (every condition in @conditions {
-      every role in condition.pattern().roles { role == anyone or @roles.has(role) }
-    })
+    and (every condition in @conditions { condition.is_within(@roles) })
     and every effect in @effects {
       (every role in effect.pattern().roles { @roles.has(role) })
         and not (effect is :adds(pattern) and @effects.has(:removes(pattern)))
