@@ -83,6 +83,14 @@ pub spec fn Event.changes(self, fact: Fact<Relation>) -> Bool {
   @added.has(fact) or @removed.has(fact)
 }
 
+pub spec fn Event.has_no_repeats(self) -> Bool {
+  @added.all_distinct(fact => fact)
+    and @removed.all_distinct(fact => fact)
+    and @causes.all_distinct(id => id)
+    and @opened.all_distinct(matter => matter)
+    and @settled.all_distinct(matter => matter)
+}
+
 pub spec fn is_met_after<Kind: Key + Copy + Owned, Relation: Key + Copy + Owned>(
   start: [Fact<Relation>],
   events: [Event<Kind, Relation>],

@@ -45,6 +45,9 @@ pub type Chronicle<Kind: Key + Copy + Owned, Relation: Key + Copy + Owned> {
   // No event opens or settles a matter without saying so.
   claim every id, event in @events { lists_its_matters(@world, @events[..id], event) }
 
+  // No event lists anything twice, so a caller who counts its matters gets the right number.
+  claim every event in @events { event.has_no_repeats() }
+
   // Dates never go backward.
   claim every id, event in @events {
     event.date <= @date and every earlier in 0..id { @events[earlier].date <= event.date }
@@ -86,7 +89,13 @@ pub fn Chronicle.new(
 }
 
 // The facts that are true now.
-pub fn Chronicle.facts(self) -> read Set<Fact<Relation>> { @present.all }
+pub fn Chronicle.facts(self) -> read Set<Fact<Relation>> {
+  claim every fact: Fact<Relation> {
+    result.has(fact) == is_true_after(@world.starting_facts, @events, fact)
+  }
+
+  @present.all
+}
 
 // Returns the events that led to this one, oldest first, and then the event itself.
 pub fn Chronicle.thread(self, outcome: Size) -> List<Event<Kind, Relation>> {
@@ -174,7 +183,7 @@ fn Chronicle.append(edit self, take event: Event<Kind, Relation>) {
   proved require can_follow(@world, @events, event)
   proved require has_its_causes(@world, @events, event)
     and every cause in event.causes { cause < event.id }
-  proved require lists_its_matters(@world, @events, event)
+  proved require lists_its_matters(@world, @events, event) and event.has_no_repeats()
   claim identical(@events, old @events + [old event])
   claim @date == old event.date and identical(@world, old @world)
 
@@ -192,6 +201,7 @@ fn Chronicle.causes_of(self, conditions: [Condition<Relation>], cast: Cast) -> L
   }
 
   claim every id in result { id < @events.size }
+  claim result.all_distinct(id => id)
 
   var ids = List<Size>()
   for condition in conditions {
@@ -248,6 +258,8 @@ fn changes<Kind: Key + Copy + Owned, Relation: Key + Copy + Owned>(
   claim every fact: Fact<Relation> {
     result.1.has(fact) == (template.removes(cast, fact) and facts.has(fact))
   }
+
+  claim result.0.all_distinct(fact => fact) and result.1.all_distinct(fact => fact)
 
   var added = List<Fact<Relation>>(), removed = List<Fact<Relation>>()
   for effect in template.effects {

@@ -54,6 +54,8 @@ fn Chronicle.matters_opened(self, added: [Fact<Relation>], id: Size) -> List<Mat
       == (added.has(matter.fact) and @world.is_matter(matter.fact) and matter.opened_by == id)
   }
 
+  claim if added.all_distinct(fact => fact) { result.all_distinct(matter => matter) }
+
   added.filter(fact => @world.is_matter(fact)).map(fact => Matter { fact, opened_by: id })
 }
 

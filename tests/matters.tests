@@ -46,6 +46,14 @@ test "matters stay in order when an older fact ends" {
     == [debt("Ann", "Cy", none), debt("Bo", "Ann", 0), debt("Cy", "Ann", 1), debt("Cy", "Bo", 2)]
 }
 
+test "a matter is settled once, even if its template says so twice" {
+  twice = Template { ..repaying, effects: repaying.effects + repaying.effects }
+  var chronicle = Chronicle.new(village([twice], [fact(:rich, ["Bo"]), fact(:owes, ["Bo", "Ann"])]))
+  act(edit chronicle, :repays, ["Bo", "Ann"])
+  expect chronicle.events[0].settled == [debt("Bo", "Ann", none)]
+  expect chronicle.events[0].removed == [fact(:owes, ["Bo", "Ann"]), fact(:rich, ["Bo"])]
+}
+
 test "a matter that's already open isn't opened again" {
   var chronicle = Chronicle.new(village([Template { ..lending, conditions: [] }]))
   for _ in 0..2 { act(edit chronicle, :lends, ["Ann", "Bo"]) }
