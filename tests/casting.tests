@@ -88,6 +88,27 @@ test "a cast of ten is found among thirty characters" (seed: Int) {
   expect chronicle.draw_cast(edit rng, 0) is some(cast) and found.has(cast)
 }
 
+// These templates have 24 casts at most, so one that has a chance turns up long before the limit.
+test "each cast has a chance of being drawn" (seed: Int) {
+  var rng = random.new(seed)
+  chronicle = Chronicle.new(random_world(edit rng))
+  for kind, _ in chronicle.world.templates {
+    var unseen = chronicle.casts(kind), draws = 0
+    while not unseen.is_empty() {
+      expect draws < 10_000
+      drawn = chronicle.draw_cast(edit rng, kind)
+      unseen.retain(cast => cast != drawn)
+      draws += 1
+    }
+  }
+}
+
+test "a kind that has no template has no casts" {
+  var rng = random.new(1)
+  chronicle = Chronicle.new(village())
+  expect chronicle.casts(:weds).is_empty() and chronicle.draw_cast(edit rng, :weds) is none
+}
+
 test "casts that are alike are drawn about equally often" {
   chronicle = Chronicle.new(village(facts: [fact(:rich, ["Ann"]), fact(:rich, ["Bo"])]))
   var rng = random.new(1)

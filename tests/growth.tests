@@ -37,6 +37,13 @@ test "a template with no weight happens only by hand, even if it would settle a 
   act(edit chronicle, :repays, ["Bo", "Ann"])
 }
 
+test "the lightest template still happens when the heaviest can't" (seed: Int) {
+  heaviest: Size = 1 << 56
+  var chronicle = Chronicle.new(village([Template { ..repaying, weight: heaviest }, prospering]))
+  var rng = random.new(seed)
+  expect chronicle.grow(edit rng, 3, Pacing { max_gap: heaviest, urgency: heaviest }) == 3
+}
+
 test "a step takes any date that isn't past" {
   var chronicle = Chronicle.new(village(), 100), rng = random.new(1)
   expect chronicle.step(edit rng, 130) == 0

@@ -111,6 +111,19 @@ test "a grown history keeps every rule" (seed: Int) {
   }
 }
 
+test "any world's history is the same if it's grown in two parts" (seed: Int) {
+  var rng = random.new(seed)
+  world = random_world(edit rng)
+  first_part = rng.between(0, 20)
+  pacing = Pacing { min_gap: 0, max_gap: 2, urgency: rng.below(4) }
+
+  var whole = Chronicle.new(world), whole_rng = random.new(seed)
+  _ = whole.grow(edit whole_rng, 20, pacing)
+  var split = Chronicle.new(world), split_rng = random.new(seed)
+  for count in [first_part, 20 - first_part] { _ = split.grow(edit split_rng, count, pacing) }
+  expect split.events == whole.events
+}
+
 test "the random worlds are lively enough to test with" {
   lively = List.filled_by(100, seed => {
     var rng = random.new(seed)

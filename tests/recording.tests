@@ -1,4 +1,4 @@
-import chronicles { Cast, Chronicle, Template, fact, replay }
+import chronicles { Cast, Chronicle, Refusal, Template, fact, replay }
 import ./village { act, prospering, village }
 
 test "an event changes the facts, and a replay follows it" {
@@ -36,6 +36,16 @@ test "an event that breaks a rule is refused, and changes nothing" {
   expect act(edit chronicle, :lends, ["Ann", "Ann"]) fails :fills_two_roles("Ann")
   expect act(edit chronicle, :lends, ["Bo", "Cy"]) fails :unmet_condition(0)
   expect chronicle.events.is_empty() and chronicle.date == 10 and chronicle.facts().size == 1
+}
+
+test "a refusal is put into words" {
+  expect "{Refusal.date_is_past}" == "the chronicle has already passed that date"
+  expect "{Refusal.unknown_kind}" == "the world has no template for that kind of event"
+  expect "{Refusal.unfilled_role("debtor")}" == `nobody fills the role "debtor"`
+  expect "{Refusal.unknown_role("farmer")}" == `the template has no role "farmer"`
+  expect "{Refusal.unknown_character("Di")}" == `"Di" isn't a character`
+  expect "{Refusal.fills_two_roles("Ann")}" == `"Ann" fills two roles`
+  expect "{Refusal.unmet_condition(1)}" == "the template's conditions[1] doesn't hold"
 }
 
 test "a debt to anyone rules out another loan" {
