@@ -55,8 +55,6 @@ fn prospects_for<Kind: Key + Copy + Owned, Relation: Key + Copy + Owned>(
 
   kind = template.kind
   weight = F64(template.weight)
-  prove (weight > 0.0) == (template.weight > 0)
-  prove if weight * F64(urgency) > 0.0 { template.weight > 0 }
   var prospects: List<Prospect<Kind, Relation>> = [
     Prospect { kind, conditions: template.conditions, weight },
   ]

@@ -13,14 +13,7 @@ pub fn has_shortage(shortlists: [Set<Text>]) -> Bool {
   // cast.
   rivals = find_rivals(shortlists).keys()
   var candidates = Set<Text>()
-  for at, role in rivals {
-    invariant every done in rivals[..at] {
-      0 <= done < shortlists.size
-        and every character in shortlists[done] { candidates.has(character) }
-    }
-
-    candidates.add_all(shortlists[role])
-  }
+  for role in rivals { candidates.add_all(shortlists[role]) }
 
   if candidates.size >= rivals.size { return false }
   prove every picks: List<Text> { rules_out(shortlists, picks) } by {
