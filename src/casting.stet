@@ -25,7 +25,7 @@ spec fn Casting.completes(self, full: Cast, cast: Cast) -> Bool {
   @allows(full) and every role, character in cast { full.get(role) == character }
 }
 
-// What the search takes for granted, all of which a World has checked.
+// What the search takes for granted, all of which a Chronicle ensures.
 pub spec fn Casting.is_sound(self) -> Bool {
   not @roles.has(anyone)
     and @roles.all_distinct(role => role)
@@ -49,6 +49,7 @@ spec fn Casting.is_fine_so_far(self, cast: Cast) -> Bool {
   }) and every condition in @conditions { @is_met_so_far(condition, cast) }
 }
 
+// A condition isn't judged until all of its roles are filled.
 spec fn Casting.is_met_so_far(self, condition: Condition<Relation>, cast: Cast) -> Bool {
   (any role in condition.pattern().roles { role != anyone and not cast.has(role) })
     or (condition is :holds(_)) == any fact: Fact<Relation> {
@@ -83,6 +84,7 @@ fn Pool.character(self, at: Size) -> Str {
   }
 }
 
+// The pool's characters, in order. No fact is too short for its place, so the "" is never used.
 spec fn Pool.listed(self) -> [Text] {
   match self {
     :everyone(characters) => characters.keys()

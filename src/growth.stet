@@ -62,6 +62,7 @@ pub fn Chronicle.step(
 
   claim identical(@events[..old @events.size], old @events) and identical(@world, old @world)
 
+  // As in `grow`, it gives up only when nothing can happen, and picks only what has a weight.
   claim if succeeds { (result is none) == nothing_can_happen(@world, old @events) }
   claim if succeeds and result is some(id) { @world.templates[@events[id].kind].weight > 0 }
 
@@ -83,6 +84,7 @@ fn Chronicle.record_one_of(
 
   var weights = prospects.map(prospect => prospect.weight)
   while weights.any(weight => weight > 0.0) {
+    decreases weights.count(weight => weight > 0.0)  // No prospect is drawn twice.
     invariant identical(self, old self) and weights.size == prospects.size
     invariant every at, prospect in prospects {
       if weights[at] > 0.0 { prospect.weight > 0.0 }
@@ -100,7 +102,7 @@ fn Chronicle.record_one_of(
     prospect = prospects[at]
     roles = @world.templates[prospect.kind].roles
     if @casting(roles, prospect.conditions).draw(edit rng) is some(cast) {
-      // So `record` accepts it.
+      // This shows that `record` accepts the cast, and that the panic is never reached.
       prove is_possible(@world, @events, prospect.kind, cast)
       return @record(date, prospect.kind, cast) catch _ { panic("a cast that was found is valid") }
     }
