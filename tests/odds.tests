@@ -114,3 +114,11 @@ test "step has an urgency of 3 by default" (seed: Int) {
 
   expect by_default.events == spelled_out.events
 }
+
+test "each gap in the pacing's range is as likely as the others" {
+  var chronicle = Chronicle.new(village()), rng = random.new(1)
+  expect chronicle.grow(edit rng, trials, Pacing { min_gap: 2, max_gap: 5 }) == trials
+  dates = [0] + chronicle.events.map(event => event.date)
+  gaps = List.filled_by(trials, at => dates[at + 1] - dates[at])
+  for gap in 2..=5 { expect is_about(gaps.count(other => other == gap), 1, 4) }
+}
