@@ -69,6 +69,12 @@ test "dates don't wrap around" {
   expect chronicle.events.size == 2 and chronicle.date == Int.max_value()
 }
 
+test "a history that's over doesn't run out of dates" {
+  once_each = Template { ..prospering, conditions: [lacks(:rich, ["farmer"])] }
+  var chronicle = Chronicle.new(village([once_each]), Int.max_value() - 2), rng = random.new(1)
+  expect chronicle.grow(edit rng, 10) == 2
+}
+
 // Returns the first event of each of 2,000 histories. A count of them has a standard deviation of
 // 22 at most, so the tests below allow about three.
 fn first_events(world: World<Deed, Tie>, urgency: Size) -> List<Event<Deed, Tie>> {
