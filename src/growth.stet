@@ -36,6 +36,9 @@ pub fn Chronicle.grow(
     == if @events.size == old @events.size { old @date } else { @events[@events.size - 1].date }
   claim if fails { @date + pacing.max_gap > Int.max_value() }
 
+  // A history that's over needs no more dates.
+  claim if fails { not nothing_can_happen(@world, @events) }
+
   prospects = prospects_in(@world, pacing.urgency)
   for added in 0..count {
     date = @date.checked_add(rng.between(pacing.min_gap, pacing.max_gap)) else fail CalendarEnds {}
