@@ -20,5 +20,5 @@
 - A world is refused if two characters share a name, a starting fact names a stranger, two templates share a kind, a relation is used with different numbers of characters, or a template repeats a role, uses one that it doesn't list, or adds and removes the same fact.
 - A template with a weight of 0 happens only through `record`. A template's odds don't depend on how many casts it has. Each of its casts has a chance, though not always the same one.
 - A starting fact can be an open matter, and then no event opened it. Open matters are listed oldest first, and those that one event opened come in no set order.
-- A date is any Int, in the caller's unit, and events may share one. `grow` puts a gap before each event, including its first, and fails if a date wouldn't fit, even if nothing more could have happened.
+- A date is any Int, in the caller's unit, and events may share one. `grow` puts a gap before each event, including its first, and fails if something could happen but its date wouldn't fit.
 - The same world and seed give the same history, however it's split into calls of `grow`. A change to the search or the pacing may give a seed another history.

@@ -41,11 +41,25 @@ pub fn Chronicle.grow(
 
   prospects = prospects_in(@world, pacing.urgency)
   for added in 0..count {
-    date = @date.checked_add(rng.between(pacing.min_gap, pacing.max_gap)) else fail CalendarEnds {}
+    date = @date.checked_add(rng.between(pacing.min_gap, pacing.max_gap)) else {
+      if @is_over(edit rng) { return added }
+      fail CalendarEnds {}
+    }
+
     if @record_one_of(edit rng, prospects, date) is none { return added }
   }
 
   count
+}
+
+fn Chronicle.is_over(self, edit rng: random.Rng) -> Bool {
+  claim result == nothing_can_happen(@world, @events)
+
+  for kind, template in @world.templates {
+    if template.weight > 0 and @draw_cast(edit rng, kind) is not none { return false }
+  }
+
+  true
 }
 
 // Adds one random event on a date that the caller chooses. Returns its id, or none if nothing can
