@@ -149,3 +149,43 @@ test "a wedding that no couple can have is ruled out before its witnesses are ch
   var rng = random.new(1)
   expect chronicle.draw_cast(edit rng, :weds) is none and chronicle.casts(:weds).is_empty()
 }
+
+// All twelve of the rich are needed, and one of them has a grudge against every debtor.
+test "a trial that no jury could hear is ruled out without trying every seating" {
+  jurors = numbered("juror", 12)
+  trial = Template<Deed, Tie> {
+    kind: :feasts,
+    roles: jurors + ["accused"],
+    conditions: [holds(Tie.owes, ["accused", anyone])]
+      + jurors.flat_map(juror => [holds(Tie.rich, [juror]), lacks(Tie.grudge, [juror, "accused"])]),
+  }
+
+  var facts = List.filled_by(12, at => fact(Tie.rich, ["{at}"]))
+  for at in 20..40 {
+    facts.append([fact(:owes, ["{at}", "1"]), fact(:grudge, ["0", "{at}"])])
+  }
+
+  chronicle = crowd(trial, facts)
+  var rng = random.new(1)
+  expect chronicle.draw_cast(edit rng, :feasts) is none and chronicle.casts(:feasts).is_empty()
+}
+
+test "a wedding that no couple can have is ruled out before the married guests are chosen" {
+  var wedding = Template<Deed, Tie> {
+    kind: :weds,
+    roles: ["bride", "groom"],
+    conditions: [holds(:owes, ["bride", "groom"]), lacks(:grudge, ["bride", "groom"])],
+  }
+
+  for at in 0..4 {
+    wedding.roles.append(["wife {at}", "husband {at}"])
+    wedding.conditions.push(holds(:married, ["wife {at}", "husband {at}"]))
+  }
+
+  couples = List.filled_by(200, at => ["{at}", "{999 - at}"].list())
+  facts = couples.flat_map(couple => [fact(Tie.owes, couple), fact(Tie.grudge, couple)])
+    + couples[..100].map(couple => fact(Tie.married, couple))
+  chronicle = crowd(wedding, facts)
+  var rng = random.new(1)
+  expect chronicle.draw_cast(edit rng, :weds) is none and chronicle.casts(:weds).is_empty()
+}
