@@ -1,0 +1,54 @@
+// Templates with far too many ways to go wrong for a search to try them all. Such a search would
+// run out of time here.
+
+import chronicles { Chronicle, Fact, Template, World, fact, holds, lacks }
+import random
+import ./model { is_met, numbered }
+
+// The other relations are trades, and each role calls for its own.
+const at_odds = -1
+
+// Several parties gather, each with a leader and some followers who mustn't be at odds with them.
+// In one party, each who could lead is at odds with all who could fill one of the other roles,
+// except perhaps for one peacemaker.
+test "one party's obstacle is found, whatever the other roles are" (
+  seed: Int,
+  has_peacemaker: Bool,
+) {
+  var rng = random.new(seed)
+  parties = List.filled_by(rng.between(1, 4), at => numbered("party {at}", rng.between(2, 5)))
+  var template = Template<Int, Int> { kind: 0, roles: parties.join([]) }
+  rng.shuffle(edit template.roles)
+
+  var candidates = Map<Text, List<Text>>(), facts = List<Fact<Int>>()
+  for trade, role in template.roles {
+    candidates[role] = numbered(role, rng.between(5, 12))
+    template.conditions.push(holds(trade, [role]))
+    for name in candidates[role] { facts.push(fact(trade, [name])) }
+  }
+
+  for party in parties {
+    for follower in party[1..] {
+      template.conditions.push(lacks(at_odds, [party[0], follower]))
+    }
+  }
+
+  troubled = parties[rng.below(parties.size)]
+  leaders = candidates[troubled[0]]
+  peacemaker = leaders[rng.below(leaders.size)]
+  for leader in leaders {
+    if has_peacemaker and leader == peacemaker { continue }
+    follower = troubled[rng.between(1, troubled.size - 1)]
+    for name in candidates[follower] { facts.push(fact(at_odds, [leader, name])) }
+  }
+
+  chronicle = Chronicle.new(World.new(candidates.values().join([]), facts, [template]))
+  drawn = chronicle.draw_cast(edit rng, 0)
+  if has_peacemaker {
+    expect drawn is some(cast)
+      and cast[troubled[0]] == peacemaker
+      and template.conditions.all(condition => is_met(condition, cast, facts))
+  } else {
+    expect drawn is none and chronicle.casts(0).is_empty()
+  }
+}
