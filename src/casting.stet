@@ -1,6 +1,7 @@
 // Finds who could fill a template's roles, by filling one role at a time and backing out of dead
 // ends.
 
+import graph
 import random
 import ./fact_sets { FactSet }
 import ./facts { Cast, Fact, anyone }
@@ -38,6 +39,12 @@ spec fn Casting.is_left(self, cast: Cast, unfilled: [Text]) -> Bool {
   unfilled.all_distinct(role => role) and every role: Text {
     unfilled.has(role) == (@roles.has(role) and not cast.has(role))
   }
+}
+
+// These are some of those roles.
+spec fn Casting.are_unfilled(self, cast: Cast, roles: [Text]) -> Bool {
+  roles.all_distinct(role => role)
+    and every role in roles { @roles.has(role) and not cast.has(role) }
 }
 
 // The roles that have been filled so far break no rule.
@@ -132,6 +139,7 @@ fn Casting.add_completions(self, edit cast: Cast, unfilled: [Text], edit found: 
   (role, rest) = @next_role(cast, unfilled) else return found.push(cast)
   if not @has_enough_for(edit cast, unfilled) { return }
   pool = @pool(role, cast)
+  found_before = found.size
   var tried = Set<Text>()
   for at in 0..pool.size() {
     invariant cast.entry_list() == (old cast).entry_list()
@@ -150,11 +158,13 @@ fn Casting.add_completions(self, edit cast: Cast, unfilled: [Text], edit found: 
     }
 
     character = pool.character(at)
-    if not @try_fill(edit cast, role, character) { continue }
+    if tried.has(character) or not @try_fill(edit cast, role, character) { continue }
+    tried.add(character)
 
     // allow(deep-input): it goes one level deeper for each of a template's roles.
-    if tried.add(character) { @add_completions(edit cast, rest, edit found) }
+    @add_completions(edit cast, rest, edit found)
     cast.swap_remove(role)
+    if found.size == found_before and @should_give_up(edit cast, unfilled, tried.size) { return }
   }
 }
 
@@ -195,11 +205,13 @@ fn Casting.complete(self, edit cast: Cast, unfilled: [Text], edit rng: random.Rn
     }
 
     character = pool.character(untried.swap_remove(rng.below(untried.size)))
-    if not @try_fill(edit cast, role, character) { continue }
+    if tried.has(character) or not @try_fill(edit cast, role, character) { continue }
+    tried.add(character)
 
     // allow(deep-input): it goes one level deeper for each of a template's roles.
-    if tried.add(character) and @complete(edit cast, rest, edit rng) { return true }
+    if @complete(edit cast, rest, edit rng) { return true }
     cast.swap_remove(role)
+    if @should_give_up(edit cast, unfilled, tried.size) { return false }
   }
 
   false
@@ -208,17 +220,92 @@ fn Casting.complete(self, edit cast: Cast, unfilled: [Text], edit rng: random.Rn
 // This is where a condition that names no role gets tested.
 fn Casting.can_begin(self) -> Bool { @conditions.all(condition => @may_meet(condition, Map())) }
 
-// Whether the unfilled roles could each have a different character, if each is judged by itself.
-// Without this, a jury of twelve would try every order of its eleven candidates before giving up.
-// The cast is left as it was.
-fn Casting.has_enough_for(self, edit cast: Cast, unfilled: [Text]) -> Bool {
-  proved require @is_sound(), @is_left(cast, unfilled)
+// A dead end may have nothing to do with the role that was just filled, and then its other
+// candidates would all meet the same one. So after the first, this asks whether there's any hope.
+// It takes four roles to make two groups that have ties, so with fewer there's little to save.
+fn Casting.should_give_up(self, edit cast: Cast, unfilled: [Text], dead_ends: Size) -> Bool {
+  dead_ends == 1 and unfilled.size > 3 and not @has_hope_for(edit cast, unfilled)
+}
+
+// Whether each group of these roles could be filled, if it's judged apart from the others. Filling
+// one role can split its group, so the groups' costs add up where a search's would multiply. The
+// cast is left as it was.
+fn Casting.has_hope_for(self, edit cast: Cast, unfilled: [Text]) -> Bool {
+  decreases 2 * unfilled.size + 1
+  proved require @is_sound(), @are_unfilled(cast, unfilled)
   claim cast.entry_list() == (old cast).entry_list()
   claim if not result {
     every full: Cast { not @completes(full, cast) }
   }
 
-  if unfilled.size == 1 { return true }  // Searching for the last role is just as quick.
+  if not @has_enough_for(edit cast, unfilled) { return false }
+
+  // A group with few candidates is the quickest to rule out.
+  var judged = Set<Text>()
+  for role in unfilled.sorted_by(role => @pool(role, cast).size()) {
+    invariant cast.entry_list() == (old cast).entry_list()
+
+    if judged.has(role) { continue }
+    tied = graph.reachable([role], member => @ties_of(member, cast))
+    judged.add_all(tied)
+
+    // allow(deep-input): it goes one level deeper for each of a template's roles.
+    if not @has_hope_for_group(edit cast, unfilled.filter(member => tied.has(member))) {
+      return false
+    }
+  }
+
+  true
+}
+
+fn Casting.has_hope_for_group(self, edit cast: Cast, group: [Text]) -> Bool {
+  decreases 2 * group.size
+  proved require @is_sound(), @are_unfilled(cast, group)
+  claim cast.entry_list() == (old cast).entry_list()
+  claim if not result {
+    every full: Cast { not @completes(full, cast) }
+  }
+
+  hub = group.find_min_by(role => @cost_per_tie(role, cast)) else return true
+  var rest = copy group
+  role = rest.remove(hub)
+  pool = @pool(role, cast)
+  var tried = Set<Text>()
+  for at in 0..pool.size() {
+    invariant cast.entry_list() == (old cast).entry_list()
+    invariant every full: Cast {
+      if @completes(full, cast) {
+        not tried.has(full[role]) and not pool.listed()[..at].has(full[role])
+      }
+    }
+
+    character = pool.character(at)
+    if not tried.add(character) or not @try_fill(edit cast, role, character) { continue }
+    has_hope = @has_hope_for(edit cast, rest)
+    cast.swap_remove(role)
+    if has_hope { return true }
+  }
+
+  false
+}
+
+// Filling a role multiplies the work by the size of its pool, and cuts its ties. So a trial's
+// accused goes before its jurors, who then have no ties left.
+fn Casting.cost_per_tie(self, role: Text, cast: Cast) -> F64 {
+  F64(@pool(role, cast).size() + 1).ln() / F64(@ties_of(role, cast).size + 1)
+}
+
+// Whether the unfilled roles could each have a different character, if each is judged by itself.
+// Without this, a jury of twelve would try every order of its eleven candidates before giving up.
+// The cast is left as it was.
+fn Casting.has_enough_for(self, edit cast: Cast, unfilled: [Text]) -> Bool {
+  proved require @is_sound(), @are_unfilled(cast, unfilled)
+  claim cast.entry_list() == (old cast).entry_list()
+  claim if not result {
+    every full: Cast { not @completes(full, cast) }
+  }
+
+  if unfilled.size <= 1 { return true }  // Searching for the last role is just as quick.
 
   var shortlists = List<Set<Text>>()
   for at, role in unfilled {
@@ -339,6 +426,20 @@ fn Casting.is_tied(self, role: Text, cast: Cast) -> Bool {
     roles = condition.pattern().roles
     roles.has(role) and roles.any(other => other != role and is_unfilled(other, cast))
   })
+}
+
+// Returns those other roles. Every search asks `is_tied`, which is quicker for building no list.
+fn Casting.ties_of(self, role: Text, cast: Cast) -> List<Text> {
+  var ties = List<Text>()
+  for condition in @conditions {
+    roles = condition.pattern().roles
+    if not roles.has(role) { continue }
+    for other in roles {
+      if other != role and is_unfilled(other, cast) { ties.push_unique(other) }
+    }
+  }
+
+  ties
 }
 
 // Returns the smallest pool that any one of the role's conditions gives.
