@@ -1,4 +1,4 @@
-import chronicles { Chronicle, Template, adds, anyone, fact, holds, lacks, removes }
+import chronicles { Chronicle, Template, World, adds, anyone, fact, holds, lacks, removes }
 import ./village { Deed, Tie, act, village }
 
 test "a cause is the event that made a fact true, or that ended one" {
@@ -53,4 +53,40 @@ test "if several facts stood in the way, the cause is what removed the last" {
   act(edit chronicle, :weds, ["Ann", "Cy"])
   act(edit chronicle, :feasts, [])
   expect chronicle.events[3].causes == [1]
+}
+
+// A crowd of 200, who are named by their numbers.
+fn crowd(templates: [Template<Deed, Tie>]) -> Chronicle<Deed, Tie> {
+  Chronicle.new(World.new(List.filled_by(200, at => "{at}"), [], templates))
+}
+
+test "the oldest of many grudges is found without going through them all" {
+  var chronicle =
+    crowd([feuding[0], Template { kind: :feasts, conditions: [holds(:grudge, [anyone, anyone])] }])
+  for at in 0..10_000 {
+    act(edit chronicle, :insults, ["{at % 100}", "{100 + at / 100}"])
+  }
+
+  for _ in 0..20_000 { act(edit chronicle, :feasts, []) }
+  expect chronicle.events[10_000..].all(event => event.causes == [0])
+}
+
+test "that two people never had a debt is found without going through their other debts" {
+  loan: List<Text> = ["debtor", "lender", "witness"]
+  var chronicle = crowd([
+    Template { kind: :lends, roles: loan, effects: [adds(:owes, loan)] },
+    Template { kind: :repays, roles: loan, effects: [removes(:owes, loan)] },
+    Template {
+      kind: :weds,
+      roles: ["bride", "groom"],
+      conditions: [lacks(:owes, ["bride", "groom", anyone])],
+    },
+  ])
+  for _ in 0..15_000 {
+    act(edit chronicle, :lends, ["0", "1", "2"])
+    act(edit chronicle, :repays, ["0", "1", "2"])
+  }
+
+  for _ in 0..30_000 { act(edit chronicle, :weds, ["0", "3"]) }
+  expect chronicle.events.all(event => event.causes.is_empty())
 }
