@@ -1,8 +1,8 @@
 // Finds the earlier event that made a condition hold.
 
-import ./events { Event, is_true_after, last_change }
-import ./facts { Cast, Fact, Pattern }
-import ./headings { Heading, heading_for, headings_of }
+import ./events { Event, is_met_after, is_true_after, last_change, last_change_decides }
+import ./facts { Cast, Fact, Pattern, anyone }
+import ./queries { Query, Shape, queries_covering, query_for, shape_of }
 import ./templates { Condition }
 import ./worlds { World }
 
@@ -66,118 +66,105 @@ pub spec fn is_cause<Kind: Key + Copy + Owned, Relation: Key + Copy + Owned>(
   }
 }
 
+// The position of the last event that removed a fact which the query covers.
+spec fn last_to_remove<Kind: Key + Copy + Owned, Relation: Key + Copy + Owned>(
+  events: [Event<Kind, Relation>],
+  query: Query<Relation>,
+) -> Int? {
+  claim if result is some(id) {
+    0 <= id < events.size and any fact in events[id].removed { query.covers(fact) }
+  }
+
+  claim every id, event in events {
+    every fact in event.removed {
+      if query.covers(fact) { result is some(last) and id <= last }
+    }
+  }
+
+  last = try events.last()
+  if any fact in last.removed { query.covers(fact) } { return events.size - 1 }
+  last_to_remove(events[..events.size - 1], query)
+}
+
 // Says which events changed which facts, so that finding a cause needn't search the whole history.
 pub type ChangeIndex<Relation: Key + Copy + Owned> {
   latest: Map<Fact<Relation>, Size> = Map(),
 
-  // The events that removed a fact under each heading, in order.
-  removals: Map<Heading<Relation>, List<Size>> = Map(),
+  // The shapes of the world's `lacks` that use `anyone`, and the last removal under each query of
+  // those shapes.
+  lacked_shapes: List<Shape<Relation>>,
+  removals: Map<Query<Relation>, Size> = Map(),
 }
 
-pub fn ChangeIndex.new() -> ChangeIndex<Relation> { ChangeIndex {} }
+pub fn ChangeIndex.new<Relation: Key + Copy + Owned, Kind: Key + Copy + Owned>(
+  world: World<Kind, Relation>,
+) -> ChangeIndex<Relation> {
+  claim is_index_of(result, world, [])
+
+  vague = world.templates.values()
+    .flat_map(template => copy template.conditions)
+    .filter(condition => condition.pattern().roles.has(anyone))
+  ChangeIndex { lacked_shapes: shapes_of(vague.filter(condition => condition is :lacks(_))) }
+}
+
+fn shapes_of<Relation: Key + Copy + Owned>(
+  conditions: [Condition<Relation>],
+) -> List<Shape<Relation>> {
+  claim every condition in conditions { result.has(shape_of(condition.pattern())) }
+
+  Set.of(conditions.map(condition => shape_of(condition.pattern()))).keys()
+}
+
+// The index keeps what it takes to find this condition's cause.
+pub spec fn ChangeIndex.is_ready_for(self, condition: Condition<Relation>) -> Bool {
+  if condition is :lacks(pattern) and pattern.roles.has(anyone) {
+    @lacked_shapes.has(shape_of(pattern))
+  }
+}
 
 pub spec fn is_index_of<Kind: Key + Copy + Owned, Relation: Key + Copy + Owned>(
   index: ChangeIndex<Relation>,
+  world: World<Kind, Relation>,
   events: [Event<Kind, Relation>],
 ) -> Bool {
-  (every fact: Fact<Relation> { index.latest.get(fact) == last_change(events, fact) })
-    and is_in_order(index.removals)
-    and every heading: Heading<Relation> {
-      every id: Size {
-        is_listed(index.removals, heading, id)
-          == (id < events.size and any fact in events[id].removed { heading.covers(fact) })
+  (every _, template in world.templates {
+    every condition in template.conditions { index.is_ready_for(condition) }
+  })
+    and (every fact: Fact<Relation> { index.latest.get(fact) == last_change(events, fact) })
+    and every query: Query<Relation> {
+      if query.has_one_of(index.lacked_shapes) {
+        index.removals.get(query) == last_to_remove(events, query)
       }
     }
-}
-
-spec fn is_listed<Relation: Key + Copy + Owned>(
-  removals: Map<Heading<Relation>, List<Size>>,
-  heading: Heading<Relation>,
-  id: Size,
-) -> Bool {
-  removals.get(heading) is some(ids) and ids.has(id)
-}
-
-spec fn is_in_order<Relation: Key + Copy + Owned>(
-  removals: Map<Heading<Relation>, List<Size>>,
-) -> Bool {
-  every _, ids in removals {
-    every at, id in ids {
-      every earlier in 0..at { ids[earlier] <= id }
-    }
-  }
 }
 
 // Adds the last of these events to an index of the others.
 pub fn add_last<Kind: Key + Copy + Owned, Relation: Key + Copy + Owned>(
   edit index: ChangeIndex<Relation>,
+  world: World<Kind, Relation>,
   events: [Event<Kind, Relation>],
 ) {
   require not events.is_empty()
-  proved require is_index_of(index, events[..events.size - 1])
-  claim is_index_of(index, events)
+  proved require is_index_of(index, world, events[..events.size - 1])
+  claim is_index_of(index, world, events)
 
   id = events.size - 1
   note_changes(edit index.latest, events[id].added, id)
   note_changes(edit index.latest, events[id].removed, id)
-  for at, fact in events[id].removed {
-    invariant is_in_order(index.removals)
-    invariant every heading: Heading<Relation> {
-      every other: Size {
-        is_listed(index.removals, heading, other)
-          == (is_listed(old index.removals, heading, other)
-            or (other == id and any done in events[id].removed[..at] { heading.covers(done) }))
-      }
-    }
-
-    note_removal(edit index.removals, fact, id)
-  }
+  queries = events[id].removed.flat_map(fact => queries_covering(fact, index.lacked_shapes))
+  note_changes(edit index.removals, queries, id)
 }
 
-fn note_changes<Relation: Key + Copy + Owned>(
-  edit latest: Map<Fact<Relation>, Size>,
-  facts: [Fact<Relation>],
+fn note_changes<Subject: Key + Copy + Owned>(
+  edit latest: Map<Subject, Size>,
+  subjects: [Subject],
   id: Size,
 ) {
-  claim every fact: Fact<Relation> {
-    latest.get(fact) == if facts.has(fact) { some(id) } else { (old latest).get(fact) }
+  claim every subject: Subject {
+    latest.get(subject) == if subjects.has(subject) { some(id) } else { (old latest).get(subject) }
   }
 
-  for fact in facts { latest[fact] = id }
-}
-
-fn note_removal<Relation: Key + Copy + Owned>(
-  edit removals: Map<Heading<Relation>, List<Size>>,
-  fact: Fact<Relation>,
-  id: Size,
-) {
-  proved require is_in_order(removals)
-  proved require every heading: Heading<Relation> {
-    every other: Size {
-      if is_listed(removals, heading, other) { other <= id }
-    }
-  }
-
-  claim is_in_order(removals)
-  claim every heading: Heading<Relation> {
-    every other: Size {
-      is_listed(removals, heading, other)
-        == (is_listed(old removals, heading, other) or (other == id and heading.covers(fact)))
-    }
-  }
-
-  headings = headings_of(fact)
-  for at, heading in headings {
-    invariant is_in_order(removals)
-    invariant every key: Heading<Relation> {
-      every other: Size {
-        is_listed(removals, key, other)
-          == (is_listed(old removals, key, other) or (other == id and headings[..at].has(key)))
-      }
-    }
-
-    removals.get_or_insert(heading, []).push(id)
-  }
+  for subject in subjects { latest[subject] = id }
 }
 
 // Returns the event that last added or removed the fact.
@@ -198,32 +185,37 @@ pub fn ChangeIndex.oldest_change(self, facts: [Fact<Relation>]) -> Size? {
   oldest
 }
 
+// The index is ready for the condition, the cast fills its roles, and it's met.
+pub spec fn can_trace<Kind: Key + Copy + Owned, Relation: Key + Copy + Owned>(
+  index: ChangeIndex<Relation>,
+  world: World<Kind, Relation>,
+  events: [Event<Kind, Relation>],
+  condition: Condition<Relation>,
+  cast: Cast,
+) -> Bool {
+  index.is_ready_for(condition)
+    and (every role in condition.pattern().roles { cast.has(role) == (role != anyone) })
+    and is_met_after(world.starting_facts, events, condition, cast)
+}
+
 pub fn last_removal<Kind: Key + Copy + Owned, Relation: Key + Copy + Owned>(
   index: ChangeIndex<Relation>,
+  world: World<Kind, Relation>,
   events: [Event<Kind, Relation>],
   pattern: Pattern<Relation>,
   cast: Cast,
 ) -> Size? {
-  proved require is_index_of(index, events)
+  proved require is_index_of(index, world, events),
+    can_trace(index, world, events, :lacks(pattern), cast)
   claim every id: Size {
     (result == id) == removed_last_match(events, pattern, cast, id)
   }
 
-  // Most patterns name just one fact, which saves going back through its heading's other removals.
   if pattern.filled_by(cast) is some(fact) {
-    id = try index.last_change_to(fact)
-    if events[id].removed.has(fact) { return id }
+    // The fact is false, so any last change to it was its removal.
+    proof last_change_decides(world.starting_facts, events, fact)
+    return index.last_change_to(fact)
   }
 
-  heading = heading_for(pattern, cast)
-
-  // Every event that removed a match is listed under this heading.
-  prove every id, event in events {
-    every fact in event.removed {
-      if pattern.describes(cast, fact) { is_listed(index.removals, heading, id) }
-    }
-  }
-
-  ids = try index.removals.get(heading)
-  ids[try ids.find_last_where(id => events[id].removed.any(fact => pattern.matches(cast, fact)))]
+  index.removals.get(query_for(pattern, cast))
 }

@@ -79,6 +79,18 @@ pub spec fn last_change<Kind: Key + Copy + Owned, Relation: Key + Copy + Owned>(
   if last.changes(fact) { events.size - 1 } else { last_change(events[..events.size - 1], fact) }
 }
 
+pub proof fn last_change_decides<Kind: Key + Copy + Owned, Relation: Key + Copy + Owned>(
+  start: [Fact<Relation>],
+  events: [Event<Kind, Relation>],
+  fact: Fact<Relation>,
+) {
+  claim if last_change(events, fact) is some(id) {
+    is_true_after(start, events, fact) == events[id].added.has(fact)
+  }
+
+  if not events.is_empty() { last_change_decides(start, events[..events.size - 1], fact) }
+}
+
 pub spec fn Event.changes(self, fact: Fact<Relation>) -> Bool {
   @added.has(fact) or @removed.has(fact)
 }

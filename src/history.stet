@@ -4,7 +4,9 @@ part growth, matters
 
 import random
 import ./casting { Casting }
-import ./causes { ChangeIndex, add_last, has_its_causes, is_cause, is_index_of, last_removal }
+import ./causes {
+  ChangeIndex, add_last, can_trace, has_its_causes, is_cause, is_index_of, last_removal,
+}
 import ./events {
   Event, Matter, can_follow, is_possible, is_true_after, last_change, nothing_can_happen,
 }
@@ -40,7 +42,7 @@ pub type Chronicle<Kind: Key + Copy + Owned, Relation: Key + Copy + Owned> {
   claim every id, event in @events {
     every cause in event.causes { cause < id }
   }
-  claim is_index_of(@index, @events)
+  claim is_index_of(@index, @world, @events)
 
   // No event opens or settles a matter without saying so.
   claim every id, event in @events { lists_its_matters(@world, @events[..id], event) }
@@ -85,7 +87,8 @@ pub fn Chronicle.new(
   claim result.events.is_empty() and result.date == date and identical(result.world, old world)
 
   present = FactSet.new(world.starting_facts)
-  Chronicle { world, events: [], date, present, index: ChangeIndex.new() }
+  index = ChangeIndex.new(world)
+  Chronicle { world, events: [], date, present, index }
 }
 
 // The facts that are true now.
@@ -190,10 +193,14 @@ fn Chronicle.append(edit self, take event: Event<Kind, Relation>) {
   @date = event.date
   @present.apply(event.added, event.removed)
   @events.push(event)
-  add_last(edit @index, @events)
+  add_last(edit @index, @world, @events)
 }
 
 fn Chronicle.causes_of(self, conditions: [Condition<Relation>], cast: Cast) -> List<Size> {
+  proved require every condition in conditions {
+    can_trace(@index, @world, @events, condition, cast)
+  }
+
   claim every id: Size {
     result.has(id) == any condition in conditions {
       is_cause(@world.starting_facts, @events, condition, cast, id)
@@ -213,6 +220,7 @@ fn Chronicle.causes_of(self, conditions: [Condition<Relation>], cast: Cast) -> L
 
 // Returns the event that made a condition hold, or none if it has held from the start.
 fn Chronicle.cause_of(self, condition: Condition<Relation>, cast: Cast) -> Size? {
+  proved require can_trace(@index, @world, @events, condition, cast)
   claim every id: Size {
     (result == id) == is_cause(@world.starting_facts, @events, condition, cast, id)
   }
@@ -221,7 +229,7 @@ fn Chronicle.cause_of(self, condition: Condition<Relation>, cast: Cast) -> Size?
 
   match condition {
     :holds(pattern) => @index.oldest_change(@present.matching(pattern, cast))
-    :lacks(pattern) => last_removal(@index, @events, pattern, cast)
+    :lacks(pattern) => last_removal(@index, @world, @events, pattern, cast)
   }
 }
 

@@ -1,0 +1,68 @@
+// Patterns that a cast has filled in, which are the keys for looking up a condition's cause.
+
+import ./facts { Cast, Fact, Pattern, anyone }
+
+// Stands for the facts that have these characters in these places. A none matches every character.
+pub data Query<Relation: Key + Copy + Owned> { relation: Relation, characters: List<Text?> }
+
+// Which places a query names a character for. A fact is covered by just one query of each shape.
+pub data Shape<Relation: Key + Copy + Owned> { relation: Relation, is_named: List<Bool> }
+
+pub spec fn Query.covers(self, fact: Fact<Relation>) -> Bool {
+  @relation == fact.relation
+    and @characters.size == fact.characters.size
+    and every place, character in @characters {
+      character is none or character == fact.characters[place]
+    }
+}
+
+pub spec fn Query.has_shape(self, shape: Shape<Relation>) -> Bool {
+  @relation == shape.relation
+    and @characters.size == shape.is_named.size
+    and every place, character in @characters { (character is not none) == shape.is_named[place] }
+}
+
+pub spec fn Query.has_one_of(self, shapes: [Shape<Relation>]) -> Bool {
+  any shape in shapes { @has_shape(shape) }
+}
+
+pub fn shape_of<Relation: Key + Copy + Owned>(pattern: Pattern<Relation>) -> Shape<Relation> {
+  Shape { relation: pattern.relation, is_named: pattern.roles.map(role => role != anyone) }
+}
+
+pub fn query_for<Relation: Key + Copy + Owned>(
+  pattern: Pattern<Relation>,
+  cast: Cast,
+) -> Query<Relation> {
+  claim every fact: Fact<Relation> { result.covers(fact) == pattern.describes(cast, fact) }
+  claim if every role in pattern.roles { cast.has(role) == (role != anyone) } {
+    result.has_shape(shape_of(pattern))
+  }
+
+  Query { relation: pattern.relation, characters: pattern.roles.map(role => copy cast.get(role)) }
+}
+
+// Returns the queries of these shapes that cover the fact.
+pub fn queries_covering<Relation: Key + Copy + Owned>(
+  fact: Fact<Relation>,
+  shapes: [Shape<Relation>],
+) -> List<Query<Relation>> {
+  claim every query: Query<Relation> {
+    result.has(query) == (query.covers(fact) and query.has_one_of(shapes))
+  }
+
+  shapes.filter_map(shape => shape.query_covering(fact))
+}
+
+fn Shape.query_covering(self, fact: Fact<Relation>) -> Query<Relation>? {
+  claim every query: Query<Relation> {
+    (result == query) == (query.covers(fact) and query.has_shape(self))
+  }
+
+  if @relation != fact.relation or @is_named.size != fact.characters.size { return none }
+  characters = List.filled_by(@is_named.size, place => {
+    if @is_named[place] { some(copy fact.characters[place]) } else { none }
+  })
+
+  Query { relation: @relation, characters }
+}
