@@ -3,6 +3,7 @@
 import ./events { Event, is_met_after, is_true_after, last_change, last_change_decides }
 import ./facts { Cast, Fact, Pattern, anyone }
 import ./queries { Query, Shape, queries_covering, query_for, shape_of }
+import ./seniority { Seniority, Tenure }
 import ./templates { Condition }
 import ./worlds { World }
 
@@ -94,6 +95,9 @@ pub type ChangeIndex<Relation: Key + Copy + Owned> {
   // those shapes.
   lacked_shapes: List<Shape<Relation>>,
   removals: Map<Query<Relation>, Size> = Map(),
+
+  // The facts that could meet each `holds` that uses `anyone`, oldest first.
+  seniority: Seniority<Relation>,
 }
 
 pub fn ChangeIndex.new<Relation: Key + Copy + Owned, Kind: Key + Copy + Owned>(
@@ -104,7 +108,10 @@ pub fn ChangeIndex.new<Relation: Key + Copy + Owned, Kind: Key + Copy + Owned>(
   vague = world.templates.values()
     .flat_map(template => copy template.conditions)
     .filter(condition => condition.pattern().roles.has(anyone))
-  ChangeIndex { lacked_shapes: shapes_of(vague.filter(condition => condition is :lacks(_))) }
+  lacked_shapes = shapes_of(vague.filter(condition => condition is :lacks(_)))
+  var seniority = Seniority.new(shapes_of(vague.filter(condition => condition is :holds(_))))
+  seniority.add(world.starting_facts, none)
+  ChangeIndex { lacked_shapes, seniority }
 }
 
 fn shapes_of<Relation: Key + Copy + Owned>(
@@ -117,8 +124,9 @@ fn shapes_of<Relation: Key + Copy + Owned>(
 
 // The index keeps what it takes to find this condition's cause.
 pub spec fn ChangeIndex.is_ready_for(self, condition: Condition<Relation>) -> Bool {
-  if condition is :lacks(pattern) and pattern.roles.has(anyone) {
-    @lacked_shapes.has(shape_of(pattern))
+  not condition.pattern().roles.has(anyone) or match condition {
+    :holds(pattern) => @seniority.shapes.has(shape_of(pattern))
+    :lacks(pattern) => @lacked_shapes.has(shape_of(pattern))
   }
 }
 
@@ -131,20 +139,35 @@ pub spec fn is_index_of<Kind: Key + Copy + Owned, Relation: Key + Copy + Owned>(
     every condition in template.conditions { index.is_ready_for(condition) }
   })
     and (every fact: Fact<Relation> { index.latest.get(fact) == last_change(events, fact) })
-    and every query: Query<Relation> {
+    and (every query: Query<Relation> {
       if query.has_one_of(index.lacked_shapes) {
         index.removals.get(query) == last_to_remove(events, query)
+      }
+    })
+    and index.seniority.is_sound_until(events.size - 1)
+    and every query: Query<Relation> {
+      every fact: Fact<Relation> {
+        if query.has_one_of(index.seniority.shapes)
+            and query.covers(fact)
+            and is_true_after(world.starting_facts, events, fact) {
+          index.seniority.lists(query, Tenure { fact, since: index.latest.get(fact) })
+        }
       }
     }
 }
 
-// Adds the last of these events to an index of the others.
+// Adds the last of these events to an index of the others. `facts` are those that it left true.
 pub fn add_last<Kind: Key + Copy + Owned, Relation: Key + Copy + Owned>(
   edit index: ChangeIndex<Relation>,
   world: World<Kind, Relation>,
   events: [Event<Kind, Relation>],
+  facts: Set<Fact<Relation>>,
 ) {
   require not events.is_empty()
+  proved require every fact: Fact<Relation> {
+    facts.has(fact) == is_true_after(world.starting_facts, events, fact)
+  }
+
   proved require is_index_of(index, world, events[..events.size - 1])
   claim is_index_of(index, world, events)
 
@@ -153,6 +176,8 @@ pub fn add_last<Kind: Key + Copy + Owned, Relation: Key + Copy + Owned>(
   note_changes(edit index.latest, events[id].removed, id)
   queries = events[id].removed.flat_map(fact => queries_covering(fact, index.lacked_shapes))
   note_changes(edit index.removals, queries, id)
+  index.seniority.add(events[id].added, id)
+  index.seniority.trim(events[id].removed, facts, index.latest)
 }
 
 fn note_changes<Subject: Key + Copy + Owned>(
@@ -170,21 +195,6 @@ fn note_changes<Subject: Key + Copy + Owned>(
 // Returns the event that last added or removed the fact.
 pub fn ChangeIndex.last_change_to(self, fact: Fact<Relation>) -> Size? { @latest.get(fact) }
 
-// Returns the event that last changed whichever of these facts has gone the longest without a
-// change. That's none if one of them has never changed.
-pub fn ChangeIndex.oldest_change(self, facts: [Fact<Relation>]) -> Size? {
-  claim (result is none)
-    == (facts.is_empty() or any fact in facts { @last_change_to(fact) is none })
-  claim if result is some(id) {
-    (any fact in facts { @last_change_to(fact) == id })
-      and every fact in facts { @last_change_to(fact) is some(since) and since >= id }
-  }
-
-  var oldest = try @last_change_to(try facts.first())
-  for fact in facts { oldest = min(oldest, try @last_change_to(fact)) }
-  oldest
-}
-
 // The index is ready for the condition, the cast fills its roles, and it's met.
 pub spec fn can_trace<Kind: Key + Copy + Owned, Relation: Key + Copy + Owned>(
   index: ChangeIndex<Relation>,
@@ -196,6 +206,30 @@ pub spec fn can_trace<Kind: Key + Copy + Owned, Relation: Key + Copy + Owned>(
   index.is_ready_for(condition)
     and (every role in condition.pattern().roles { cast.has(role) == (role != anyone) })
     and is_met_after(world.starting_facts, events, condition, cast)
+}
+
+pub fn oldest_addition<Kind: Key + Copy + Owned, Relation: Key + Copy + Owned>(
+  index: ChangeIndex<Relation>,
+  world: World<Kind, Relation>,
+  events: [Event<Kind, Relation>],
+  facts: Set<Fact<Relation>>,
+  pattern: Pattern<Relation>,
+  cast: Cast,
+) -> Size? {
+  proved require is_index_of(index, world, events),
+    can_trace(index, world, events, :holds(pattern), cast)
+  proved require every fact: Fact<Relation> {
+    facts.has(fact) == is_true_after(world.starting_facts, events, fact)
+  }
+
+  claim every id: Size {
+    (result == id) == added_oldest_match(world.starting_facts, events, pattern, cast, id)
+  }
+
+  if pattern.filled_by(cast) is some(fact) { return index.last_change_to(fact) }
+  oldest = index.seniority.oldest(query_for(pattern, cast), facts, index.latest)
+    else panic("some fact meets the condition")
+  oldest.since
 }
 
 pub fn last_removal<Kind: Key + Copy + Owned, Relation: Key + Copy + Owned>(

@@ -97,19 +97,6 @@ pub fn FactSet.has_match(self, pattern: Pattern<Relation>, cast: Cast) -> Bool {
   @near(pattern, cast) is some(facts) and facts.any(fact => pattern.matches(cast, fact))
 }
 
-pub fn FactSet.matching(self, pattern: Pattern<Relation>, cast: Cast) -> List<Fact<Relation>> {
-  claim every fact: Fact<Relation> {
-    result.has(fact) == (@all.has(fact) and pattern.describes(cast, fact))
-  }
-
-  if pattern.filled_by(cast) is some(fact) {
-    return if @all.has(fact) { [fact] } else { [] }
-  }
-
-  facts = @near(pattern, cast) else return []
-  facts.keys().filter(fact => pattern.matches(cast, fact))
-}
-
 pub fn FactSet.meets(self, condition: Condition<Relation>, cast: Cast) -> Bool {
   @has_match(condition.pattern(), cast) == (condition is :holds(_))
 }

@@ -6,6 +6,7 @@ import random
 import ./casting { Casting }
 import ./causes {
   ChangeIndex, add_last, can_trace, has_its_causes, is_cause, is_index_of, last_removal,
+  oldest_addition,
 }
 import ./events {
   Event, Matter, can_follow, is_possible, is_true_after, last_change, nothing_can_happen,
@@ -193,7 +194,7 @@ fn Chronicle.append(edit self, take event: Event<Kind, Relation>) {
   @date = event.date
   @present.apply(event.added, event.removed)
   @events.push(event)
-  add_last(edit @index, @world, @events)
+  add_last(edit @index, @world, @events, @present.all)
 }
 
 fn Chronicle.causes_of(self, conditions: [Condition<Relation>], cast: Cast) -> List<Size> {
@@ -228,7 +229,7 @@ fn Chronicle.cause_of(self, condition: Condition<Relation>, cast: Cast) -> Size?
   claim if result is some(id) { id < @events.size }
 
   match condition {
-    :holds(pattern) => @index.oldest_change(@present.matching(pattern, cast))
+    :holds(pattern) => oldest_addition(@index, @world, @events, @present.all, pattern, cast)
     :lacks(pattern) => last_removal(@index, @world, @events, pattern, cast)
   }
 }
