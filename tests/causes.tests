@@ -90,3 +90,21 @@ test "that two people never had a debt is found without going through their othe
   for _ in 0..30_000 { act(edit chronicle, :weds, ["0", "3"]) }
   expect chronicle.events.all(event => event.causes.is_empty())
 }
+
+test "that a page owes the king nothing is found without going through the king's other debtors" {
+  loan: List<Text> = ["lender", "debtor", "witness"]
+  var chronicle = crowd([
+    Template { kind: :lends, roles: loan, effects: [adds(:owes, loan)] },
+    Template {
+      kind: :weds,
+      roles: ["bride", "groom"],
+      conditions: [lacks(:owes, ["bride", "groom", anyone])],
+    },
+  ])
+  for at in 0..9801 {
+    act(edit chronicle, :lends, ["0", "{2 + at % 99}", "{101 + at / 99}"])
+  }
+
+  for _ in 0..100_000 { act(edit chronicle, :weds, ["0", "1"]) }
+  expect chronicle.events.size == 109_801
+}
