@@ -1,7 +1,7 @@
 // The facts that are true at one moment, indexed for matching.
 
 import ./facts { Cast, Fact, Pattern }
-import ./headings { Heading, heading_for, headings_of }
+import ./headings { Heading, headings_of }
 import ./templates { Condition }
 
 pub type FactSet<Relation: Key + Copy + Owned> {
@@ -87,7 +87,15 @@ pub fn FactSet.near(self, pattern: Pattern<Relation>, cast: Cast) -> read Set<Fa
     every fact in facts { @all.has(fact) }
   }
 
-  @filed.get(heading_for(pattern, cast))
+  // Each filled role gives such a set. A king may be in many facts where his page is in few.
+  var smallest: read Set<Fact<Relation>>? = none
+  for place, role in pattern.roles {
+    character = cast.get(role) else continue
+    facts = try @filed.get(:place(pattern.relation, place, character))
+    if not (smallest is some(other) and other.size <= facts.size) { smallest = facts }
+  }
+
+  smallest else @filed.get(:relation(pattern.relation))
 }
 
 pub fn FactSet.has_match(self, pattern: Pattern<Relation>, cast: Cast) -> Bool {

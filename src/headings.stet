@@ -1,6 +1,6 @@
 // The keys that facts are filed under, so that a pattern needn't be tried on all of them.
 
-import ./facts { Cast, Fact, Pattern }
+import ./facts { Fact }
 
 // All the facts of a relation, or just those that have some character in some place.
 pub type Heading<Relation: Key + Copy + Owned> = relation(Relation) | place(Relation, Size, Text)
@@ -28,20 +28,4 @@ pub fn headings_of<Relation: Key + Copy + Owned>(fact: Fact<Relation>) -> List<H
   }
 
   headings
-}
-
-// Returns a heading that covers every fact that the pattern matches.
-pub fn heading_for<Relation: Key + Copy + Owned>(
-  pattern: Pattern<Relation>,
-  cast: Cast,
-) -> Heading<Relation> {
-  claim every fact: Fact<Relation> {
-    if pattern.describes(cast, fact) { result.covers(fact) }
-  }
-
-  for place, role in pattern.roles {
-    if cast.get(role) is some(character) { return :place(pattern.relation, place, character) }
-  }
-
-  :relation(pattern.relation)
 }
