@@ -1,6 +1,7 @@
 # Notes
 
 ## Open questions
+- If several facts stood in the way of an event, is each event that removed one a cause? Here only the last is. Say that Ann repays Bo and then Cy, and then weds under `lacks(:owes, ["bride", anyone])`. The wedding's thread has the second repayment and not the first, though it needed both. Listing them all would make every thread able to stand alone, but an event's causes would then grow with the history: the benchmark's million events would have over 56 million causes, where they have 1.7 million.
 - SPEC.md doesn't say what a matter is. Here it's a fact of a relation that the world lists as a matter, such as "owes". Making that fact true opens the matter, and ending it in any way settles it.
 - Can the same matter be open twice? Here it can't: a second loan between the same two people opens nothing new while the first is unpaid. A template can rule that loan out with a condition.
 
@@ -10,7 +11,7 @@
 3. An event changes just what its template says, and replaying the chronicle gives exactly the final facts.
 4. Each matter that an event opens is either settled later or listed as still open, and never both.
 5. Dates never go backward, and a cause comes before what it made possible.
-6. The thread behind an outcome has every event that led to it, and no other.
+6. The thread behind an outcome has its causes, their causes and so on, and no other event.
 7. Nobody who could fill a role is overlooked, so a history stops early only when nothing can happen.
 
 ## Other rules

@@ -1,6 +1,8 @@
 // Grows histories in random worlds, and audits each from just its events' kinds and casts.
 
-import chronicles { Cast, Chronicle, Condition, Fact, Matter, Pacing, Template, replay }
+import chronicles {
+  Cast, Chronicle, Condition, Fact, Matter, Pacing, Template, World, anyone, replay,
+}
 import random
 import ./model { fits, plain_casts, random_world }
 
@@ -107,6 +109,29 @@ test "a grown history keeps every rule" (seed: Int) {
     for _, template in world.templates {
       expect template.weight == 0
         or plain_casts(template, world.characters, moments[count]).is_empty()
+    }
+  }
+}
+
+// A thread that left out something which its outcome needed couldn't happen by itself. A `lacks` of
+// `anyone` does leave some out, which is NOTES.md's first question, so these worlds have none.
+test "a thread could have happened with no other events" (seed: Int) {
+  var rng = random.new(seed)
+  drawn = random_world(edit rng)
+  var templates = drawn.templates.values()
+  for edit template in templates {
+    template.conditions.retain(
+      condition => not (condition is :lacks(pattern) and pattern.roles.has(anyone))
+    )
+  }
+
+  world = World.new(drawn.characters.keys(), drawn.starting_facts, templates)
+  var chronicle = Chronicle.new(world)
+  _ = chronicle.grow(edit rng, 30)
+  for outcome in chronicle.events {
+    var alone = Chronicle.new(world)
+    for event in chronicle.thread(outcome.id) {
+      expect alone.record(event.date, event.kind, event.cast) succeeds
     }
   }
 }
