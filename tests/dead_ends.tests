@@ -9,6 +9,7 @@ import ./model { is_met, numbered }
 const at_odds = -1
 
 // Several parties gather, each with a leader and some followers who mustn't be at odds with them.
+// Nor may some other pairs be, which ties the parties into chains and webs.
 // In one party, each who could lead is at odds with all who could fill one of the other roles,
 // except perhaps for one peacemaker.
 test "one party's obstacle is found, whatever the other roles are" (
@@ -33,6 +34,10 @@ test "one party's obstacle is found, whatever the other roles are" (
     }
   }
 
+  for _ in 0..rng.below(template.roles.size) {
+    template.conditions.push(lacks(at_odds, rng.sample(template.roles, 2)))
+  }
+
   troubled = parties[rng.below(parties.size)]
   leaders = candidates[troubled[0]]
   peacemaker = leaders[rng.below(leaders.size)]
@@ -51,4 +56,15 @@ test "one party's obstacle is found, whatever the other roles are" (
   } else {
     expect drawn is none and chronicle.casts(0).is_empty()
   }
+}
+
+test "a feud at the foot of a table is found without trying every seating at its head" {
+  seats = numbered("seat", 12)
+  names = numbered("person", 40)
+  conditions = List.filled_by(11, at => lacks(at, [seats[at], seats[at + 1]]))
+  feuds = names.flat_map(name => names.map(other => fact(10, [name, other])))
+  feast = Template<Int, Int> { kind: 0, roles: seats, conditions }
+  chronicle = Chronicle.new(World.new(names, feuds, [feast]))
+  var rng = random.new(1)
+  expect chronicle.draw_cast(edit rng, 0) is none and chronicle.casts(0).is_empty()
 }
