@@ -246,7 +246,7 @@ fn Casting.has_hope_for(self, edit cast: Cast, unfilled: [Text]) -> Bool {
     invariant cast.entry_list() == (old cast).entry_list()
 
     if judged.has(role) { continue }
-    tied = graph.reachable([role], member => @ties_of(member, cast))
+    tied = graph.reachable([role], member => @ties_of(member, unfilled))
     judged.add_all(tied)
 
     // allow(deep-input): it goes one level deeper for each of a template's roles.
@@ -266,7 +266,7 @@ fn Casting.has_hope_for_group(self, edit cast: Cast, group: [Text]) -> Bool {
     every full: Cast { not @completes(full, cast) }
   }
 
-  hub = group.find_min_by(role => @cost_per_tie(role, cast)) else return true
+  hub = group.find_min_by(role => @cost_per_tie(role, group, cast)) else return true
   var rest = copy group
   role = rest.remove(hub)
   pool = @pool(role, cast)
@@ -280,10 +280,14 @@ fn Casting.has_hope_for_group(self, edit cast: Cast, group: [Text]) -> Bool {
     }
 
     character = pool.character(at)
-    if not tried.add(character) or not @try_fill(edit cast, role, character) { continue }
+    if tried.has(character) or not @try_fill(edit cast, role, character) { continue }
+    tried.add(character)
     has_hope = @has_hope_for(edit cast, rest)
     cast.swap_remove(role)
     if has_hope { return true }
+
+    // If the rest are hopeless even with this role left empty, no other candidate can help.
+    if tried.size == 1 and not @has_hope_for(edit cast, rest) { return false }
   }
 
   false
@@ -291,8 +295,8 @@ fn Casting.has_hope_for_group(self, edit cast: Cast, group: [Text]) -> Bool {
 
 // Filling a role multiplies the work by the size of its pool, and cuts its ties. So a trial's
 // accused goes before its jurors, who then have no ties left.
-fn Casting.cost_per_tie(self, role: Text, cast: Cast) -> F64 {
-  F64(@pool(role, cast).size() + 1).ln() / F64(@ties_of(role, cast).size + 1)
+fn Casting.cost_per_tie(self, role: Text, group: [Text], cast: Cast) -> F64 {
+  F64(@pool(role, cast).size() + 1).ln() / F64(@ties_of(role, group).size + 1)
 }
 
 // Whether the unfilled roles could each have a different character, if each is judged by itself.
@@ -428,14 +432,14 @@ fn Casting.is_tied(self, role: Text, cast: Cast) -> Bool {
   })
 }
 
-// Returns those other roles. Every search asks `is_tied`, which is quicker for building no list.
-fn Casting.ties_of(self, role: Text, cast: Cast) -> List<Text> {
+// Returns those of the group that share a condition with the role.
+fn Casting.ties_of(self, role: Text, group: [Text]) -> List<Text> {
   var ties = List<Text>()
   for condition in @conditions {
     roles = condition.pattern().roles
     if not roles.has(role) { continue }
     for other in roles {
-      if other != role and is_unfilled(other, cast) { ties.push_unique(other) }
+      if other != role and group.has(other) { ties.push_unique(other) }
     }
   }
 
