@@ -224,6 +224,8 @@ fn Casting.can_begin(self) -> Bool { @conditions.all(condition => @may_meet(cond
 // candidates would all meet the same one. So after the first, this asks whether there's any hope.
 // It takes four roles to make two groups that have ties, so with fewer there's little to save.
 fn Casting.should_give_up(self, edit cast: Cast, unfilled: [Text], dead_ends: Size) -> Bool {
+  proved require @is_sound(), @are_unfilled(cast, unfilled)
+
   dead_ends == 1 and unfilled.size > 3 and not @has_hope_for(edit cast, unfilled)
 }
 

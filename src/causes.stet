@@ -105,21 +105,41 @@ pub fn ChangeIndex.new<Relation: Key + Copy + Owned, Kind: Key + Copy + Owned>(
 ) -> ChangeIndex<Relation> {
   claim is_index_of(result, world, [])
 
-  vague = world.templates.values()
-    .flat_map(template => copy template.conditions)
-    .filter(condition => condition.pattern().roles.has(anyone))
-  lacked_shapes = shapes_of(vague.filter(condition => condition is :lacks(_)))
-  var seniority = Seniority.new(shapes_of(vague.filter(condition => condition is :holds(_))))
+  var seniority = Seniority.new(shapes_in(world, is_held: true))
   seniority.add(world.starting_facts, none)
-  ChangeIndex { lacked_shapes, seniority }
+  ChangeIndex { lacked_shapes: shapes_in(world, is_held: false), seniority }
 }
 
-fn shapes_of<Relation: Key + Copy + Owned>(
-  conditions: [Condition<Relation>],
+// Returns the shapes of the world's `holds` that use `anyone`, or else of its `lacks` that do.
+fn shapes_in<Kind: Key + Copy + Owned, Relation: Key + Copy + Owned>(
+  world: World<Kind, Relation>,
+  is_held: Bool,
 ) -> List<Shape<Relation>> {
-  claim every condition in conditions { result.has(shape_of(condition.pattern())) }
+  claim every _, template in world.templates {
+    every condition in template.conditions {
+      if is_vague(condition, is_held) { result.has(shape_of(condition.pattern())) }
+    }
+  }
 
-  Set.of(conditions.map(condition => shape_of(condition.pattern()))).keys()
+  conditions = world.templates.values().flat_map(template => copy template.conditions)
+  prove every _, template in world.templates {
+    every condition in template.conditions { conditions.has(condition) }
+  }
+
+  var shapes = List<Shape<Relation>>()
+  for at, condition in conditions {
+    invariant every done in conditions[..at] {
+      if is_vague(done, is_held) { shapes.has(shape_of(done.pattern())) }
+    }
+
+    if is_vague(condition, is_held) { shapes.push_unique(shape_of(condition.pattern())) }
+  }
+
+  shapes
+}
+
+fn is_vague<Relation: Key + Copy + Owned>(condition: Condition<Relation>, is_held: Bool) -> Bool {
+  (condition is :holds(_)) == is_held and condition.pattern().roles.has(anyone)
 }
 
 // The index keeps what it takes to find this condition's cause.

@@ -174,6 +174,10 @@ fn Chronicle.next_event(
   template: Template<Kind, Relation>,
   take cast: Cast,
 ) -> Event<Kind, Relation> {
+  proved require every condition in template.conditions {
+    can_trace(@index, @world, @events, condition, cast)
+  }
+
   id = @events.size
   (added, removed) = changes(template, cast, @present.all)
   causes = @causes_of(template.conditions, cast)
