@@ -41,17 +41,6 @@ pub fn Chronicle.grow(
 
   prospects = prospects_in(@world, pacing.urgency)
   for added in 0..count {
-    // Stated, since the search takes long to find them.
-    invariant @events.size == old @events.size + added
-    invariant identical(@events[..old @events.size], old @events) and identical(@world, old @world)
-    invariant @date == if added == 0 { old @date } else { @events[@events.size - 1].date }
-    invariant every id in old @events.size..@events.size {
-      previous = if id == old @events.size { old @date } else { @events[id - 1].date }
-      pacing.min_gap <= @events[id].date - previous <= pacing.max_gap
-        and @world.templates.get(@events[id].kind) is some(template)
-        and template.weight > 0
-    }
-
     date = @date.checked_add(rng.between(pacing.min_gap, pacing.max_gap)) else {
       if @is_over(edit rng) { return added }
       fail CalendarEnds {}

@@ -18,14 +18,7 @@ pub fn headings_of<Relation: Key + Copy + Owned>(fact: Fact<Relation>) -> List<H
   claim every heading: Heading<Relation> { result.has(heading) == heading.covers(fact) }
 
   var headings: List<Heading<Relation>> = [:relation(fact.relation)]
-  for place, character in fact.characters {
-    invariant every heading: Heading<Relation> {
-      headings.has(heading)
-        == (heading.covers(fact) and not (heading is :place(_, later, _) and later >= place))
-    }
-
-    headings.push(:place(fact.relation, place, character))
-  }
+  for place, character in fact.characters { headings.push(:place(fact.relation, place, character)) }
 
   headings
 }

@@ -30,7 +30,6 @@ pub fn prospects_in<Kind: Key + Copy + Owned, Relation: Key + Copy + Owned>(
 
   var prospects = List<Prospect<Kind, Relation>>()
   for _, template in world.templates {
-    invariant every prospect in prospects { prospect.is_from(world) }
     invariant every done, earlier in world.templates {
       _rest.has(done) or is_offered(earlier, prospects)
     }

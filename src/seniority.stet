@@ -73,7 +73,6 @@ pub fn Seniority.add(edit self, added: [Fact<Relation>], since: Size?) {
   })
 
   for at, (key, newest) in places {
-    invariant @shapes == old @shapes
     invariant every query: Query<Relation> {
       every tenure: Tenure<Relation> {
         @lists(query, tenure)
