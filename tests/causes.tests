@@ -71,6 +71,18 @@ test "the oldest of many grudges is found without going through them all" {
   expect chronicle.events[10_000..].all(event => event.causes == [0])
 }
 
+test "the oldest grudge is found without going through those that have ended" {
+  var chronicle = crowd(feuding)
+  for _ in 0..30_000 {
+    act(edit chronicle, :insults, ["0", "1"])
+    act(edit chronicle, :weds, ["0", "1"])
+  }
+
+  act(edit chronicle, :insults, ["0", "1"])
+  for _ in 0..60_000 { act(edit chronicle, :prospers, ["0"]) }
+  expect chronicle.events[60_001..].all(event => event.causes == [60_000])
+}
+
 test "that two people never had a debt is found without going through their other debts" {
   loan: List<Text> = ["debtor", "lender", "witness"]
   var chronicle = crowd([
