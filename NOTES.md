@@ -2,8 +2,8 @@
 
 ## Open questions
 - If several facts stood in the way of an event, is each event that removed one a cause? Here only the last is. Say that Ann repays Bo and then Cy, and then weds under `lacks(:owes, ["bride", anyone])`. The wedding's thread has the second repayment and not the first, though it needed both. Listing them all would make every thread able to stand alone, but an event's causes would then grow with the history: the benchmark's million events would have over 56 million causes, where they have 1.7 million.
-- SPEC.md doesn't say what a matter is. Here it's a fact of a relation that the world lists as a matter, such as "owes". Making that fact true opens the matter, and ending it in any way settles it.
-- Can the same matter be open twice? Here it can't: a second loan between the same two people opens nothing new while the first is unpaid. A template can rule that loan out with a condition.
+- SPEC.md doesn't say what a matter is. Here it's a fact of a relation that the world lists as a matter, such as "owes". Making that fact true opens the matter, and ending it in any way settles it. So passing a debt to an heir settles one matter and opens another, and is favored as much as repaying it.
+- Can the same matter be open twice? Here it can't: a second loan between the same two people opens nothing new while the first is unpaid, and one repayment settles both. A template can rule that loan out with a condition.
 
 ## Rules that must always hold
 1. Every event's conditions hold at the moment it happens.
