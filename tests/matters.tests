@@ -1,4 +1,4 @@
-import chronicles { Chronicle, Matter, Template, fact }
+import chronicles { Chronicle, Matter, Template, World, adds, fact, removes }
 import ./village { Tie, act, lending, repaying, village }
 
 fn debt(debtor: Str, lender: Str, opened_by: Size?) -> Matter<Tie> {
@@ -59,4 +59,24 @@ test "a matter that's already open isn't opened again" {
   for _ in 0..2 { act(edit chronicle, :lends, ["Ann", "Bo"]) }
   expect chronicle.events[1].opened.is_empty()
   expect chronicle.open_matters() == [debt("Bo", "Ann", 0)]
+}
+
+type Realm = interregnum
+type Succession = king_dies | heir_is_crowned
+
+test "a matter that names no character is opened, listed and settled" {
+  templates: List<Template<Succession, Realm>> = [
+    Template { kind: :king_dies, effects: [adds(:interregnum, [])] },
+    Template { kind: :heir_is_crowned, effects: [removes(:interregnum, [])] },
+  ]
+  var chronicle = Chronicle.new(World.new(["Ann"], [], templates, matters: [:interregnum]))
+  matter = Matter { fact: fact(Realm.interregnum, []), opened_by: 0 }
+
+  _ = chronicle.record(0, :king_dies, Map())
+  expect chronicle.events[0].opened == [matter]
+  expect chronicle.open_matters() == [matter]
+
+  _ = chronicle.record(1, :heir_is_crowned, Map())
+  expect chronicle.events[1].settled == [matter]
+  expect chronicle.open_matters().is_empty()
 }
