@@ -9,7 +9,7 @@
 1. Every event's conditions hold at the moment it happens.
 2. Every role of an event is filled by one of the world's characters, and nobody fills two.
 3. An event changes just what its template says, and replaying the chronicle gives exactly the final facts.
-4. Each matter that an event opens is either settled later or listed as still open, and never both.
+4. Each matter that an event opens is either settled later or listed as still open, and never both, whatever number of characters it names.
 5. Dates never go backward, and a cause comes before what it made possible.
 6. The thread behind an outcome has its causes, their causes and so on, and no other event.
 7. Nobody who could fill a role is overlooked, so a history stops early only when nothing can happen.

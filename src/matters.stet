@@ -1,4 +1,5 @@
-// Keeps account of a chronicle's matters.
+// Keeps account of a chronicle's matters. The claims read the world's list of them, and don't ask
+// `is_matter` as the code does, so that a slip there can't pass.
 
 part of history
 
@@ -6,7 +7,7 @@ part of history
 pub fn Chronicle.open_matters(self) -> List<Matter<Relation>> {
   claim every matter: Matter<Relation> {
     result.has(matter)
-      == (@world.is_matter(matter.fact)
+      == (@world.matters.has(matter.fact.relation)
         and is_true_after(@world.starting_facts, @events, matter.fact)
         and matter.opened_by == last_change(@events, matter.fact))
   }
@@ -36,7 +37,7 @@ fn Chronicle.matters_among(self, facts: [Fact<Relation>]) -> List<Matter<Relatio
   claim every matter: Matter<Relation> {
     result.has(matter)
       == (facts.has(matter.fact)
-        and @world.is_matter(matter.fact)
+        and @world.matters.has(matter.fact.relation)
         and matter.opened_by == last_change(@events, matter.fact))
   }
 
@@ -51,7 +52,9 @@ fn Chronicle.matters_among(self, facts: [Fact<Relation>]) -> List<Matter<Relatio
 fn Chronicle.matters_opened(self, added: [Fact<Relation>], id: Size) -> List<Matter<Relation>> {
   claim every matter: Matter<Relation> {
     result.has(matter)
-      == (added.has(matter.fact) and @world.is_matter(matter.fact) and matter.opened_by == id)
+      == (added.has(matter.fact)
+        and @world.matters.has(matter.fact.relation)
+        and matter.opened_by == id)
   }
 
   claim if added.all_distinct(fact => fact) { result.all_distinct(matter => matter) }
@@ -66,10 +69,11 @@ spec fn lists_its_matters<Kind: Key + Copy + Owned, Relation: Key + Copy + Owned
 ) -> Bool {
   every matter: Matter<Relation> {
     fact = matter.fact
+    is_listed = world.matters.has(fact.relation)
     event.opened.has(matter)
-        == (world.is_matter(fact) and event.added.has(fact) and matter.opened_by == earlier.size)
+        == (is_listed and event.added.has(fact) and matter.opened_by == earlier.size)
       and event.settled.has(matter)
-        == (world.is_matter(fact)
+        == (is_listed
           and event.removed.has(fact)
           and matter.opened_by == last_change(earlier, fact))
   }

@@ -65,7 +65,7 @@ fn audit_threads(chronicle: Chronicle<Int, Int>) {
   }
 }
 
-fn audit_matters(chronicle: Chronicle<Int, Int>) {
+fn audit_matters(chronicle: Chronicle<Int, Int>, moments: [Facts]) {
   world = chronicle.world
   var open = Set.of(
     world.starting_facts
@@ -82,6 +82,9 @@ fn audit_matters(chronicle: Chronicle<Int, Int>) {
       expect not open.has(matter)
       open.push(matter)
     }
+
+    expect Set.of(open.map(matter => matter.fact))
+      == Set.of(moments[event.id + 1].filter(fact => world.matters.has(fact.relation)))
   }
 
   // The oldest come first. Those that one event opened may be in any order.
@@ -98,7 +101,7 @@ test "a grown history keeps every rule" (seed: Int) {
 
   moments = audit_events(chronicle)
   audit_threads(chronicle)
-  audit_matters(chronicle)
+  audit_matters(chronicle, moments)
   expect chronicle.events.map(event => event.date).is_sorted()
   expect chronicle.facts() == Set.of(moments[count])
   for id, facts in moments {

@@ -5,6 +5,7 @@ import random
 
 // How many characters each relation has. A relation is its position here.
 const sizes = [0, 1, 1, 2, 2, 3]
+const matter_relations = [0, 1, 3, 5]  // One of each size.
 const all_names: List<Text> = ["Ann", "Bo", "Cy", "Di"]
 
 // One role has a character's name, to catch a mix-up of the two.
@@ -14,7 +15,7 @@ pub fn random_world(edit rng: random.Rng) -> World<Int, Int> {
   names = rng.sample(all_names, rng.below(8))
   facts = random_facts(edit rng, names, rng.below(25))
   templates = List.filled_by(rng.below(16), kind => random_template(edit rng, kind))
-  World.new(names, facts, templates, matters: [1, 3, 5])
+  World.new(names, facts, templates, matters: matter_relations)
 }
 
 fn random_template(edit rng: random.Rng, kind: Int) -> Template<Int, Int> {
@@ -51,7 +52,7 @@ pub fn tight_world(edit rng: random.Rng) -> World<Int, Int> {
     template
   })
 
-  World.new(names, random_facts(edit rng, names, 40), templates, matters: [1, 3, 5])
+  World.new(names, random_facts(edit rng, names, 40), templates, matters: matter_relations)
 }
 
 pub fn random_facts(edit rng: random.Rng, names: [Text], count: Size) -> List<Fact<Int>> {
