@@ -1,10 +1,10 @@
 // Grows histories in random worlds, and audits each from just its events' kinds and casts.
 
 import chronicles {
-  Cast, Chronicle, Condition, Fact, Matter, Pacing, Template, World, anyone, replay,
+  Cast, Chronicle, Condition, Event, Fact, Matter, Pacing, Template, World, anyone, replay,
 }
 import random
-import ./model { fits, plain_casts, random_world }
+import ./model { fits, obstructed_world, plain_casts, random_world }
 
 // The facts at one moment. `moments[id]` is from just before that event.
 type Facts = List<Fact<Int>>
@@ -55,13 +55,55 @@ fn audit_events(chronicle: Chronicle<Int, Int>) -> List<Facts> {
   moments
 }
 
-fn audit_threads(chronicle: Chronicle<Int, Int>) {
-  var threads = List<List<Size>>()
+// The facts that an event has an `adds` for.
+fn shown_by(world: World<Int, Int>, event: Event<Int, Int>) -> Facts {
+  after([], world.templates[event.kind], event.cast)
+}
+
+// The events that ended this one's obstacles, wherever the thread shows them before it.
+fn plain_endings(
+  chronicle: Chronicle<Int, Int>,
+  moments: [Facts],
+  thread: Set<Int>,
+  event: Event<Int, Int>,
+) -> List<Int> {
+  world = chronicle.world
+  var endings = List<Int>()
+  for condition in world.templates[event.kind].conditions {
+    :lacks(pattern) = condition else continue
+    if not pattern.roles.has(anyone) { continue }
+    for since in [-1] + thread.keys().filter(id => id < event.id) {
+      shown = if since < 0 { moments[0] } else { shown_by(world, chronicle.events[since]) }
+      for fact in shown.filter(fact => fits(pattern, event.cast, fact)) {
+        var ending = since + 1
+        while moments[ending + 1].has(fact) { ending += 1 }
+        endings.push(ending)
+      }
+    }
+  }
+
+  endings
+}
+
+// Adds what the rules call for, until they call for nothing more.
+fn plain_thread(chronicle: Chronicle<Int, Int>, moments: [Facts], outcome: Int) -> List<Int> {
+  var thread = Set.of([outcome])
+  loop {
+    size = thread.size
+    for id in thread.keys() {
+      event = chronicle.events[id]
+      thread.extend(event.causes.map(cause => Int(cause)))
+      thread.extend(plain_endings(chronicle, moments, thread, event))
+    }
+
+    if thread.size == size { return thread.keys().sorted() }
+  }
+}
+
+fn audit_threads(chronicle: Chronicle<Int, Int>, moments: [Facts]) {
   for event in chronicle.events {
-    threads.push(
-      Set.of(event.causes.flat_map(cause => threads[cause])).keys().sorted() + [event.id]
-    )
-    expect chronicle.thread(event.id).map(link => link.id) == threads[event.id]
+    expect chronicle.thread(event.id).map(link => Int(link.id))
+      == plain_thread(chronicle, moments, event.id)
   }
 }
 
@@ -100,7 +142,7 @@ test "a grown history keeps every rule" (seed: Int) {
   count = chronicle.grow(edit rng, 30, Pacing { min_gap: 0, max_gap: 2, urgency: rng.below(4) })
 
   moments = audit_events(chronicle)
-  audit_threads(chronicle)
+  audit_threads(chronicle, moments)
   audit_matters(chronicle, moments)
   expect chronicle.events.map(event => event.date).is_sorted()
   expect chronicle.facts() == Set.of(moments[count])
@@ -116,19 +158,17 @@ test "a grown history keeps every rule" (seed: Int) {
   }
 }
 
-// A thread that left out something which its outcome needed couldn't happen by itself. A `lacks` of
-// `anyone` does leave some out, which is NOTES.md's first question, so these worlds have none.
+test "among many obstacles, a thread has what the rules call for and no more" (seed: Int) {
+  var rng = random.new(seed)
+  var chronicle = Chronicle.new(obstructed_world(edit rng))
+  _ = chronicle.grow(edit rng, 30)
+  audit_threads(chronicle, audit_events(chronicle))
+}
+
+// A thread that left out something which its outcome needed couldn't happen by itself.
 test "a thread could have happened with no other events" (seed: Int) {
   var rng = random.new(seed)
-  drawn = random_world(edit rng)
-  var templates = drawn.templates.values()
-  for edit template in templates {
-    template.conditions.retain(
-      condition => not (condition is :lacks(pattern) and pattern.roles.has(anyone))
-    )
-  }
-
-  world = World.new(drawn.characters.keys(), drawn.starting_facts, templates)
+  world = if each(true, false) { random_world(edit rng) } else { obstructed_world(edit rng) }
   var chronicle = Chronicle.new(world)
   _ = chronicle.grow(edit rng, 30)
   for outcome in chronicle.events {

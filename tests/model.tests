@@ -55,6 +55,27 @@ pub fn tight_world(edit rng: random.Rng) -> World<Int, Int> {
   World.new(names, random_facts(edit rng, names, 40), templates, matters: matter_relations)
 }
 
+// Most of its templates end a fact, and many have a `lacks` of `anyone` that's met only now and
+// then. So the event that ends one obstacle often shows another, or has obstacles of its own.
+pub fn obstructed_world(edit rng: random.Rng) -> World<Int, Int> {
+  names = all_names[..3]
+  roles = all_roles[..2]
+  templates = List.filled_by(12, kind => {
+    var template = Template<Int, Int> { kind, roles: copy roles }
+    for pattern in random_patterns(edit rng, [roles[0], anyone], rng.below(3)) {
+      template.conditions.push(if rng.chance(0.2) { :holds(pattern) } else { :lacks(pattern) })
+    }
+
+    for at, pattern in Set.of(random_patterns(edit rng, roles, 4)).keys() {
+      template.effects.push(if at == 1 { :adds(pattern) } else { :removes(pattern) })
+    }
+
+    template
+  })
+
+  World.new(copy names, random_facts(edit rng, names, rng.below(12)), templates)
+}
+
 pub fn random_facts(edit rng: random.Rng, names: [Text], count: Size) -> List<Fact<Int>> {
   random_patterns(edit rng, names, count)
     .map(pattern => Fact { relation: pattern.relation, characters: pattern.roles })
