@@ -1,9 +1,7 @@
 # Notes
 
 ## Open questions
-- If several facts stood in the way of an event, is each event that removed one a cause? Here only the last is. Say that Ann repays Bo and then Cy, and then weds under `lacks(:owes, ["bride", anyone])`. The wedding's thread has the second repayment and not the first, though it needed both. Listing them all would make every thread able to stand alone, but an event's causes would then grow with the history: the benchmark's million events would have over 56 million causes, where they have 1.7 million.
-- SPEC.md doesn't say what a matter is. Here it's a fact of a relation that the world lists as a matter, such as "owes". Making that fact true opens the matter, and ending it in any way settles it. So passing a debt to an heir settles one matter and opens another, and is favored as much as repaying it.
-- Can the same matter be open twice? Here it can't: a second loan between the same two people opens nothing new while the first is unpaid, and one repayment settles both. A template can rule that loan out with a condition.
+None.
 
 ## Rules that must always hold
 1. Every event's conditions hold at the moment it happens.
@@ -11,11 +9,18 @@
 3. An event changes just what its template says, and replaying the chronicle gives exactly the final facts.
 4. Each matter that an event opens is either settled later or listed as still open, and never both, whatever number of characters it names.
 5. Dates never go backward, and a cause comes before what it made possible.
-6. The thread behind an outcome has its causes, their causes and so on, and no other event.
-7. Nobody who could fill a role is overlooked, so a history stops early only when nothing can happen.
+6. In every world, a thread could have happened by itself: a new chronicle of that world accepts each of its events, in order.
+7. A thread is the smallest set of events that has the outcome and keeps these two rules, oldest first.
+   - It has the causes of each of its events.
+   - Take any of its events that has a `lacks` of `anyone`. Each time that the thread shows a matching fact before that event, it also has the first later event that removed the fact. A thread shows each starting fact, and each fact that one of its events has an `adds` for, even if that was already true.
+8. Nobody who could fill a role is overlooked, so a history stops early only when nothing can happen.
 
 ## Other rules
-- Adding a fact that's true, or removing one that's false, is allowed and changes nothing. It's left out of the event's changes, and causes nothing later.
+- A matter is a fact of a relation that the world lists, and any removal settles it. So passing a debt to an heir settles one matter and opens another, and is favored as much as repaying it.
+- The same matter can't be open twice. A second loan between the same two people opens nothing new while the first is unpaid, and one repayment settles both.
+- The search for a cast has no budget, since a slow answer is better than an overlooked cast.
+- A thread's time never grows with the square of the history.
+- Adding a fact that's true, or removing one that's false, is allowed and changes nothing. It's left out of the event's changes, and is never a later event's cause.
 - The cause of a `holds` is the event that last made its fact true. If `anyone` lets several facts match, the one that has stood the longest counts. The cause of a `lacks` is the last event that removed a matching fact. A fact that has stood from the start, or a lack that has, gives no cause.
 - `anyone` also matches characters who have a role in the same event. It's spelled `*`, so no role can have that name, and an effect can't use it.
 - A world is refused if two characters share a name, a starting fact names a stranger, two templates share a kind, a relation is used with different numbers of characters, or a template repeats a role, uses one that it doesn't list, or adds and removes the same fact.

@@ -2,9 +2,10 @@
 
 import ./events { Event, is_met_after, is_true_after, last_change, last_change_decides }
 import ./facts { Cast, Fact, Pattern, anyone }
-import ./queries { Query, Shape, queries_covering, query_for, shape_of }
+import ./queries { Query, Shape, group_by_query, queries_covering, query_for, shape_of }
 import ./seniority { Seniority, Tenure }
 import ./templates { Condition }
+import ./timelines { Timelines }
 import ./worlds { World }
 
 pub spec fn has_its_causes<Kind: Key + Copy + Owned, Relation: Key + Copy + Owned>(
@@ -89,11 +90,12 @@ spec fn last_to_remove<Kind: Key + Copy + Owned, Relation: Key + Copy + Owned>(
 
 // Says which events changed which facts, so that finding a cause needn't search the whole history.
 pub type ChangeIndex<Relation: Key + Copy + Owned> {
-  latest: Map<Fact<Relation>, Size> = Map(),
+  timelines: Timelines<Relation> = Timelines.new(),
 
-  // The shapes of the world's `lacks` that use `anyone`, and the last removal under each query of
-  // those shapes.
-  lacked_shapes: List<Shape<Relation>>,
+  // The shapes of the world's `lacks` that use `anyone`, and for each query of those shapes, its
+  // starting facts and its last removal.
+  pub readonly lacked_shapes: List<Shape<Relation>>,
+  starting_facts: Map<Query<Relation>, List<Fact<Relation>>>,
   removals: Map<Query<Relation>, Size> = Map(),
 
   // The facts that could meet each `holds` that uses `anyone`, oldest first.
@@ -107,7 +109,9 @@ pub fn ChangeIndex.new<Relation: Key + Copy + Owned, Kind: Key + Copy + Owned>(
 
   var seniority = Seniority.new(shapes_in(world, is_held: true))
   seniority.add(world.starting_facts, none)
-  ChangeIndex { lacked_shapes: shapes_in(world, is_held: false), seniority }
+  lacked_shapes = shapes_in(world, is_held: false)
+  starting_facts = group_by_query(world.starting_facts, lacked_shapes)
+  ChangeIndex { lacked_shapes, starting_facts, seniority }
 }
 
 // Returns the shapes of the world's `holds` that use `anyone`, or else of its `lacks` that do.
@@ -158,7 +162,7 @@ pub spec fn is_index_of<Kind: Key + Copy + Owned, Relation: Key + Copy + Owned>(
   (every _, template in world.templates {
     every condition in template.conditions { index.is_ready_for(condition) }
   })
-    and (every fact: Fact<Relation> { index.latest.get(fact) == last_change(events, fact) })
+    and (every fact: Fact<Relation> { index.timelines.last(fact) == last_change(events, fact) })
     and (every query: Query<Relation> {
       if query.has_one_of(index.lacked_shapes) {
         index.removals.get(query) == last_to_remove(events, query)
@@ -170,7 +174,7 @@ pub spec fn is_index_of<Kind: Key + Copy + Owned, Relation: Key + Copy + Owned>(
         if query.has_one_of(index.seniority.shapes)
             and query.covers(fact)
             and is_true_after(world.starting_facts, events, fact) {
-          index.seniority.lists(query, Tenure { fact, since: index.latest.get(fact) })
+          index.seniority.lists(query, Tenure { fact, since: index.timelines.last(fact) })
         }
       }
     }
@@ -192,28 +196,40 @@ pub fn add_last<Kind: Key + Copy + Owned, Relation: Key + Copy + Owned>(
   claim is_index_of(index, world, events)
 
   id = events.size - 1
-  note_changes(edit index.latest, events[id].added, id)
-  note_changes(edit index.latest, events[id].removed, id)
+  index.timelines.add(events[id].added, id)
+  index.timelines.add(events[id].removed, id)
   queries = events[id].removed.flat_map(fact => queries_covering(fact, index.lacked_shapes))
-  note_changes(edit index.removals, queries, id)
+  note_removals(edit index.removals, queries, id)
   index.seniority.add(events[id].added, id)
-  index.seniority.trim(events[id].removed, facts, index.latest)
+  index.seniority.trim(events[id].removed, facts, index.timelines)
 }
 
-fn note_changes<Subject: Key + Copy + Owned>(
-  edit latest: Map<Subject, Size>,
-  subjects: [Subject],
+fn note_removals<Relation: Key + Copy + Owned>(
+  edit latest: Map<Query<Relation>, Size>,
+  queries: [Query<Relation>],
   id: Size,
 ) {
-  claim every subject: Subject {
-    latest.get(subject) == if subjects.has(subject) { some(id) } else { (old latest).get(subject) }
+  claim every query: Query<Relation> {
+    latest.get(query) == if queries.has(query) { some(id) } else { (old latest).get(query) }
   }
 
-  for subject in subjects { latest[subject] = id }
+  for query in queries { latest[query] = id }
 }
 
 // Returns the event that last added or removed the fact.
-pub fn ChangeIndex.last_change_to(self, fact: Fact<Relation>) -> Size? { @latest.get(fact) }
+pub fn ChangeIndex.last_change_to(self, fact: Fact<Relation>) -> Size? { @timelines.last(fact) }
+
+// Returns the first event after `since` that added or removed the fact.
+pub fn ChangeIndex.next_change_to(self, fact: Fact<Relation>, since: Int) -> Size? {
+  @timelines.next(fact, since)
+}
+
+// Returns the starting facts that a query covers, if it has one of the lacked shapes.
+pub fn ChangeIndex.starting_facts_under(self, query: Query<Relation>) -> [Fact<Relation>] {
+  from self
+
+  if @starting_facts.get(query) is some(facts) { facts } else { [] }
+}
 
 // The index is ready for the condition, the cast fills its roles, and it's met.
 pub spec fn can_trace<Kind: Key + Copy + Owned, Relation: Key + Copy + Owned>(
@@ -247,7 +263,7 @@ pub fn oldest_addition<Kind: Key + Copy + Owned, Relation: Key + Copy + Owned>(
   }
 
   if pattern.filled_by(cast) is some(fact) { return index.last_change_to(fact) }
-  oldest = index.seniority.oldest(query_for(pattern, cast), facts, index.latest)
+  oldest = index.seniority.oldest(query_for(pattern, cast), facts, index.timelines)
     else panic("some fact meets the condition")
   oldest.since
 }

@@ -101,15 +101,16 @@ pub fn Chronicle.facts(self) -> read Set<Fact<Relation>> {
   @present.all
 }
 
-// Returns the events that led to this one, oldest first, and then the event itself.
+// Returns the events that led to this one, oldest first, and then the event itself. Those are its
+// causes and theirs, and the events that ended each obstacle that the thread shows.
 pub fn Chronicle.thread(self, outcome: Size) -> List<Event<Kind, Relation>> {
   require outcome < @events.size
   claim identical(
     result,
-    @events[..outcome + 1].filter(event => leads_to(@events, event.id, outcome)),
+    @events[..outcome + 1].filter(event => leads_to(@world, @events, event.id, outcome)),
   )
 
-  marks = mark_thread(@events, outcome)
+  marks = mark_thread(@index, @world, @events, outcome)
   @events[..outcome + 1].filter(event => marks[event.id])
 }
 

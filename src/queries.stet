@@ -54,6 +54,19 @@ pub fn queries_covering<Relation: Key + Copy + Owned>(
   shapes.filter_map(shape => shape.query_covering(fact))
 }
 
+// Files each fact under the queries of these shapes that cover it.
+pub fn group_by_query<Relation: Key + Copy + Owned>(
+  facts: [Fact<Relation>],
+  shapes: [Shape<Relation>],
+) -> Map<Query<Relation>, List<Fact<Relation>>> {
+  var groups = Map<Query<Relation>, List<Fact<Relation>>>()
+  for fact in facts {
+    for query in queries_covering(fact, shapes) { groups.get_or_insert(query, []).push(fact) }
+  }
+
+  groups
+}
+
 fn Shape.query_covering(self, fact: Fact<Relation>) -> Query<Relation>? {
   claim every query: Query<Relation> {
     (result == query) == (query.covers(fact) and query.has_shape(self))

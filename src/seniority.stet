@@ -2,19 +2,16 @@
 
 import ./facts { Fact }
 import ./queries { Query, Shape, queries_covering }
+import ./timelines { Timelines }
 
 // A fact, and the event that made it true. That's none for a starting fact.
 pub data Tenure<Relation: Key + Copy + Owned> { fact: Fact<Relation>, since: Size? }
 
 pub spec fn Tenure.start(self) -> Int { @since else -1 }
 
-// The fact is true, and hasn't changed since. `latest` has the last event to change each fact.
-pub fn Tenure.is_current(
-  self,
-  facts: Set<Fact<Relation>>,
-  latest: Map<Fact<Relation>, Size>,
-) -> Bool {
-  facts.has(@fact) and latest.get(@fact) == @since
+// The fact is true, and hasn't changed since.
+pub fn Tenure.is_current(self, facts: Set<Fact<Relation>>, timelines: Timelines<Relation>) -> Bool {
+  facts.has(@fact) and timelines.last(@fact) == @since
 }
 
 // There's a queue for each query of these shapes. A tenure that has ended stays in its queue until
@@ -104,7 +101,7 @@ pub fn Seniority.trim(
   edit self,
   removed: [Fact<Relation>],
   facts: Set<Fact<Relation>>,
-  latest: Map<Fact<Relation>, Size>,
+  timelines: Timelines<Relation>,
 ) {
   claim @shapes == old @shapes
   claim every query: Query<Relation> {
@@ -112,29 +109,29 @@ pub fn Seniority.trim(
       if @lists(query, tenure) {
         (old self).lists(query, tenure)
       } else {
-        not ((old self).lists(query, tenure) and tenure.is_current(facts, latest))
+        not ((old self).lists(query, tenure) and tenure.is_current(facts, timelines))
       }
     }
   }
 
   for query in removed.flat_map(fact => queries_covering(fact, @shapes)) {
-    if edit @queues.get(query) is some(queue) { drop_ended(edit queue, facts, latest) }
+    if edit @queues.get(query) is some(queue) { drop_ended(edit queue, facts, timelines) }
   }
 }
 
 fn drop_ended<Relation: Key + Copy + Owned>(
   edit queue: Deque<Tenure<Relation>>,
   facts: Set<Fact<Relation>>,
-  latest: Map<Fact<Relation>, Size>,
+  timelines: Timelines<Relation>,
 ) {
   proved require is_in_order(queue.items())
   claim is_in_order(queue.items())
   claim every tenure in queue.items() { (old queue).items().has(tenure) }
   claim every tenure in (old queue).items() {
-    if tenure.is_current(facts, latest) { queue.items().has(tenure) }
+    if tenure.is_current(facts, timelines) { queue.items().has(tenure) }
   }
 
-  while queue.first() is some(first) and not first.is_current(facts, latest) {
+  while queue.first() is some(first) and not first.is_current(facts, timelines) {
     decreases queue.size
 
     queue.pop_front()
@@ -146,17 +143,17 @@ pub fn Seniority.oldest(
   self,
   query: Query<Relation>,
   facts: Set<Fact<Relation>>,
-  latest: Map<Fact<Relation>, Size>,
+  timelines: Timelines<Relation>,
 ) -> Tenure<Relation>? {
-  claim if result is some(first) { @lists(query, first) and first.is_current(facts, latest) }
+  claim if result is some(first) { @lists(query, first) and first.is_current(facts, timelines) }
   claim every tenure: Tenure<Relation> {
-    if @lists(query, tenure) and tenure.is_current(facts, latest) {
+    if @lists(query, tenure) and tenure.is_current(facts, timelines) {
       result is some(first) and first.start() <= tenure.start()
     }
   }
 
   for tenure in try @queues.get(query) {
-    if tenure.is_current(facts, latest) { return tenure }
+    if tenure.is_current(facts, timelines) { return tenure }
   }
 
   none
