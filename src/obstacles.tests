@@ -1,0 +1,24 @@
+type Id = Int where 0 <= it < 10
+type Step = lack(Bool, Id) | ending(Bool, Id)
+
+fn query_of(relation: Bool) -> Query<Bool> { Query { relation, characters: [none] } }
+
+test "an ending is due once a later event lacks its fact, in any order" (steps: List<Step>) {
+  var obstacles = Obstacles<Bool>.new(), due = List<Size>()
+  for step in steps {
+    match step {
+      :lack(relation, id) => obstacles.add_lack(query_of(relation), id, edit due)
+      :ending(relation, id) => obstacles.add_ending(query_of(relation), id, edit due)
+    }
+  }
+
+  var expected = List<Size>()
+  for step in steps {
+    :ending(relation, ending) = step else continue
+    if steps.any(other => other is :lack(lacked, id) and lacked == relation and id > ending) {
+      expected.push(ending)
+    }
+  }
+
+  expect due.sorted() == expected.sorted()
+}
