@@ -2,7 +2,7 @@
 
 import ./events { Event, is_met_after, is_true_after, last_change, last_change_decides }
 import ./facts { Cast, Fact, Pattern, anyone }
-import ./queries { Query, Shape, group_by_query, queries_covering, query_for, shape_of }
+import ./queries { Query, Shape, group_by_query, is_grouped, queries_covering, query_for, shape_of }
 import ./seniority { Seniority, Tenure }
 import ./templates { Condition }
 import ./timelines { Timelines }
@@ -162,7 +162,20 @@ pub spec fn is_index_of<Kind: Key + Copy + Owned, Relation: Key + Copy + Owned>(
   (every _, template in world.templates {
     every condition in template.conditions { index.is_ready_for(condition) }
   })
+    and (every fact: Fact<Relation> {
+      every id: Size {
+        index.timelines.lists(fact, id) == (id < events.size and events[id].changes(fact))
+      }
+    })
     and (every fact: Fact<Relation> { index.timelines.last(fact) == last_change(events, fact) })
+    and (every query: Query<Relation> {
+      every fact: Fact<Relation> {
+        is_grouped(index.starting_facts, query, fact)
+          == (world.starting_facts.has(fact)
+            and query.covers(fact)
+            and query.has_one_of(index.lacked_shapes))
+      }
+    })
     and (every query: Query<Relation> {
       if query.has_one_of(index.lacked_shapes) {
         index.removals.get(query) == last_to_remove(events, query)
@@ -227,6 +240,7 @@ pub fn ChangeIndex.next_change_to(self, fact: Fact<Relation>, since: Int) -> Siz
 // Returns the starting facts that a query covers, if it has one of the lacked shapes.
 pub fn ChangeIndex.starting_facts_under(self, query: Query<Relation>) -> [Fact<Relation>] {
   from self
+  claim every fact: Fact<Relation> { result.has(fact) == is_grouped(@starting_facts, query, fact) }
 
   if @starting_facts.get(query) is some(facts) { facts } else { [] }
 }

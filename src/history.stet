@@ -15,7 +15,8 @@ import ./fact_sets { FactSet }
 import ./facts { Cast, Fact }
 import ./pacing { Pacing, Prospect, are_prospects_in, default_urgency, prospects_in }
 import ./templates { Condition, Template, effects_never_clash }
-import ./threads { leads_to, mark_thread }
+import ./thread_rules { leads_to }
+import ./threads { mark_thread }
 import ./worlds { World }
 
 pub type Chronicle<Kind: Key + Copy + Owned, Relation: Key + Copy + Owned> {

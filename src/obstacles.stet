@@ -6,42 +6,144 @@ pub type Obstacles<Relation: Key + Copy + Owned> { watches: Map<Query<Relation>,
 
 // What a thread has so far about the facts that one query covers.
 type Watch {
-  // Its latest event that lacks them.
-  deadline: Size? = none,
+  // Its latest event that lacks them, or -1.
+  deadline: Int = -1,
 
   // The events that ended those which it shows, if they aren't before the deadline. That can rise
   // many times, so a heap saves going through them all each time.
   waiting: Heap<Size> = Heap(),
 }
+  claim @deadline >= -1
+  claim is_heap(@waiting.items(), is_earlier)
+  claim every ending in @waiting.items() { ending >= @deadline }
 
 fn is_earlier(a: Size, b: Size) -> Bool { a < b }
 
-pub fn Obstacles.new() -> Obstacles<Relation> { Obstacles {} }
+pub spec fn Obstacles.is_waiting(self, query: Query<Relation>, ending: Size) -> Bool {
+  opaque
 
-// Returns the latest event that's known to lack the query's facts.
-pub fn Obstacles.deadline(self, query: Query<Relation>) -> Size? {
-  watch = try @watches.get(query)
-  watch.deadline
+  @watches.get(query) is some(watch) and watch.waiting.items().has(ending)
 }
 
-// Notes an event that lacks the query's facts. The endings that were waiting for it become due.
-pub fn Obstacles.add_lack(edit self, query: Query<Relation>, id: Size, edit due: List<Size>) {
-  edit watch = @watches.get_or_insert(query, Watch {})
-  watch.deadline = max(watch.deadline else id, id)
-  while watch.waiting.peek() is some(ending) and ending < id {
-    decreases watch.waiting.size
+pub fn Obstacles.new() -> Obstacles<Relation> {
+  claim every query: Query<Relation> {
+    result.deadline(query) == -1 and every ending: Size { not result.is_waiting(query, ending) }
+  }
 
-    due.push(ending)
-    watch.waiting.pop(is_earlier)
+  Obstacles {}
+}
+
+// Returns the latest event that's known to lack the query's facts, or -1.
+pub fn Obstacles.deadline(self, query: Query<Relation>) -> Int {
+  claim result >= -1
+  claim every ending: Size {
+    if @is_waiting(query, ending) { ending >= result }
+  }
+
+  @watches.get(query)?.deadline else -1
+}
+
+// Notes an event that lacks these queries' facts. The endings that were waiting for it become due.
+pub fn Obstacles.add_lacks(edit self, queries: [Query<Relation>], id: Size, edit due: List<Size>) {
+  claim has_added_lacks(old self, old due, self, due, queries, id)
+
+  for at, query in queries {
+    invariant has_added_lacks(old self, old due, self, due, queries[..at], id)
+
+    edit watch = @watches.get_or_insert(query, Watch {})
+    move_before(edit watch.waiting, id, edit due)
+    watch.deadline = max(watch.deadline, id)
   }
 }
 
-// Notes the event that ended one of the query's facts. It's due once a later event lacks them.
-pub fn Obstacles.add_ending(edit self, query: Query<Relation>, ending: Size, edit due: List<Size>) {
-  edit watch = @watches.get_or_insert(query, Watch {})
-  if watch.deadline is some(deadline) and ending < deadline {
-    due.push(ending)
-  } else {
-    watch.waiting.push(ending, is_earlier)
+spec fn has_added_lacks<Relation: Key + Copy + Owned>(
+  before: Obstacles<Relation>,
+  was_due: [Size],
+  after: Obstacles<Relation>,
+  due: [Size],
+  queries: [Query<Relation>],
+  id: Size,
+) -> Bool {
+  (every query: Query<Relation> {
+    after.deadline(query)
+      == if queries.has(query) { max(before.deadline(query), id) } else { before.deadline(query) }
+  })
+    and (every query: Query<Relation> {
+      every ending: Size {
+        after.is_waiting(query, ending)
+          == (before.is_waiting(query, ending) and not (queries.has(query) and ending < id))
+      }
+    })
+    and every ending: Size {
+      due.has(ending)
+        == (was_due.has(ending)
+          or (ending < id and any query in queries { before.is_waiting(query, ending) }))
+    }
+}
+
+fn move_before(edit waiting: Heap<Size>, deadline: Size, edit due: List<Size>) {
+  proved require is_heap(waiting.items(), is_earlier)
+  claim is_heap(waiting.items(), is_earlier)
+  claim every id: Size {
+    waiting.items().has(id) == ((old waiting).items().has(id) and id >= deadline)
   }
+
+  claim every id: Size {
+    due.has(id) == ((old due).has(id) or ((old waiting).items().has(id) and id < deadline))
+  }
+
+  while waiting.peek() is some(first) and first < deadline {
+    invariant is_heap(waiting.items(), is_earlier)
+    invariant every id in waiting.items() { (old waiting).items().has(id) }
+    invariant every id in (old waiting).items() {
+      waiting.items().has(id) or (id < deadline and due.has(id))
+    }
+
+    invariant every id in old due { due.has(id) }
+    invariant every id in due {
+      (old due).has(id) or ((old waiting).items().has(id) and id < deadline)
+    }
+
+    decreases waiting.size
+
+    due.push(first)
+    waiting.pop(is_earlier)
+  }
+
+  proof heap_root_is_minimum(waiting.items(), is_earlier)
+}
+
+// Notes the events that ended some queries' facts. Each is due once a later event lacks them.
+pub fn Obstacles.add_endings(edit self, endings: [(Query<Relation>, Size)], edit due: List<Size>) {
+  claim has_added_endings(old self, old due, self, due, endings)
+
+  for at, (query, ending) in endings {
+    invariant has_added_endings(old self, old due, self, due, endings[..at])
+
+    edit watch = @watches.get_or_insert(query, Watch {})
+    if ending < watch.deadline { due.push(ending) } else { watch.waiting.push(ending, is_earlier) }
+  }
+}
+
+spec fn has_added_endings<Relation: Key + Copy + Owned>(
+  before: Obstacles<Relation>,
+  was_due: [Size],
+  after: Obstacles<Relation>,
+  due: [Size],
+  endings: [(Query<Relation>, Size)],
+) -> Bool {
+  (every query: Query<Relation> { after.deadline(query) == before.deadline(query) })
+    and (every query: Query<Relation> {
+      every ending: Size {
+        after.is_waiting(query, ending)
+          == (before.is_waiting(query, ending)
+            or (endings.has((query, ending)) and ending >= before.deadline(query)))
+      }
+    })
+    and every ending: Size {
+      due.has(ending)
+        == (was_due.has(ending) or any query: Query<Relation> {
+          endings.has((query, ending)) and ending < before.deadline(query)
+        })
+    }
 }

@@ -54,14 +54,37 @@ pub fn queries_covering<Relation: Key + Copy + Owned>(
   shapes.filter_map(shape => shape.query_covering(fact))
 }
 
+pub spec fn is_grouped<Relation: Key + Copy + Owned>(
+  groups: Map<Query<Relation>, List<Fact<Relation>>>,
+  query: Query<Relation>,
+  fact: Fact<Relation>,
+) -> Bool {
+  groups.get(query) is some(facts) and facts.has(fact)
+}
+
 // Files each fact under the queries of these shapes that cover it.
 pub fn group_by_query<Relation: Key + Copy + Owned>(
   facts: [Fact<Relation>],
   shapes: [Shape<Relation>],
 ) -> Map<Query<Relation>, List<Fact<Relation>>> {
+  claim every query: Query<Relation> {
+    every fact: Fact<Relation> {
+      is_grouped(result, query, fact)
+        == (facts.has(fact) and query.covers(fact) and query.has_one_of(shapes))
+    }
+  }
+
   var groups = Map<Query<Relation>, List<Fact<Relation>>>()
-  for fact in facts {
-    for query in queries_covering(fact, shapes) { groups.get_or_insert(query, []).push(fact) }
+  places =
+    facts.flat_map(fact => queries_covering(fact, shapes).map(query => (copy query, copy fact)))
+  for at, (key, member) in places {
+    invariant every query: Query<Relation> {
+      every fact: Fact<Relation> {
+        is_grouped(groups, query, fact) == places[..at].has((query, fact))
+      }
+    }
+
+    groups.get_or_insert(key, []).push(member)
   }
 
   groups

@@ -1,83 +1,17 @@
 // Extracts the causal thread behind an event.
 
-import ./causes { ChangeIndex }
+part thread_proofs
+
+import ./causes { ChangeIndex, is_index_of }
 import ./events { Event }
 import ./facts { Fact, anyone }
 import ./obstacles { Obstacles }
-import ./queries { queries_covering, query_for }
+import ./queries { Query, queries_covering, query_for }
+import ./thread_rules {
+  ends_before_its_lack, is_history, is_marked, is_obstacle, is_whole, leads_to, next_removal, shows,
+  stands_until_removed,
+}
 import ./worlds { World }
-
-// The smallest set that has the outcome and is whole has this event.
-pub spec fn leads_to<Kind: Key + Copy + Owned, Relation: Key + Copy + Owned>(
-  world: World<Kind, Relation>,
-  events: [Event<Kind, Relation>],
-  id: Int,
-  outcome: Int,
-) -> Bool {
-  every marks: List<Bool> {
-    if is_marked(marks, outcome) and is_whole(world, events, marks) { is_marked(marks, id) }
-  }
-}
-
-spec fn is_marked(marks: [Bool], id: Int) -> Bool { 0 <= id < marks.size and marks[id] }
-
-// The marked events have their causes. And wherever they or the starting facts show an obstacle to
-// one of them, they have the event that ended it.
-spec fn is_whole<Kind: Key + Copy + Owned, Relation: Key + Copy + Owned>(
-  world: World<Kind, Relation>,
-  events: [Event<Kind, Relation>],
-  marks: [Bool],
-) -> Bool {
-  every id, event in events {
-    if is_marked(marks, id) {
-      (every cause in event.causes { is_marked(marks, cause) }) and every fact: Fact<Relation> {
-        every since in -1..id {
-          if is_obstacle(world, event, fact)
-              and (since == -1 or is_marked(marks, since))
-              and shows(world, events, since, fact)
-              and next_removal(events, fact, since) is some(ending) {
-            is_marked(marks, ending)
-          }
-        }
-      }
-    }
-  }
-}
-
-// The event has a `lacks` of `anyone` that the fact matches.
-spec fn is_obstacle<Kind: Key + Copy + Owned, Relation: Key + Copy + Owned>(
-  world: World<Kind, Relation>,
-  event: Event<Kind, Relation>,
-  fact: Fact<Relation>,
-) -> Bool {
-  template = world.templates.get(event.kind) else return false
-  any condition in template.conditions {
-    condition is :lacks(pattern)
-      and pattern.roles.has(anyone)
-      and pattern.describes(event.cast, fact)
-  }
-}
-
-// The event has an `adds` for the fact, even if that was true already. -1 stands for the start.
-spec fn shows<Kind: Key + Copy + Owned, Relation: Key + Copy + Owned>(
-  world: World<Kind, Relation>,
-  events: [Event<Kind, Relation>],
-  id: Int,
-  fact: Fact<Relation>,
-) -> Bool {
-  if id == -1 { return world.starting_facts.has(fact) }
-  event = events.get(id) else return false
-  world.templates.get(event.kind) is some(template) and template.adds(event.cast, fact)
-}
-
-// The first event after `since` that removed the fact.
-spec fn next_removal<Kind: Key + Copy + Owned, Relation: Key + Copy + Owned>(
-  events: [Event<Kind, Relation>],
-  fact: Fact<Relation>,
-  since: Int,
-) -> Int? {
-  events.find_where(event => event.id > since and event.removed.has(fact))
-}
 
 // Marks the events of the outcome's thread. An obstacle's ending comes after the event that shows
 // it, so no one pass in order could find them all. Each is visited once, as it falls due.
@@ -88,61 +22,194 @@ pub fn mark_thread<Kind: Key + Copy + Owned, Relation: Key + Copy + Owned>(
   outcome: Size,
 ) -> List<Bool> {
   require outcome < events.size
-  claim result.size == outcome + 1
+  proved require is_history(world, events), is_index_of(index, world, events)
+  claim result.size == outcome + 1 and result[outcome] and is_whole(world, events, result)
   claim every id, mark in result { mark == leads_to(world, events, id, outcome) }
 
   var marks = List.filled(outcome + 1, false), due: List<Size> = [outcome]
   var obstacles = Obstacles<Relation>.new()
   while due.pop() is some(id) {
+    invariant marks.size == outcome + 1 and is_found(marks, due, outcome)
+    invariant has_nothing_extra(index, world, events, outcome, obstacles, marks, due)
+    invariant is_followed_up(index, world, events, obstacles, marks, due)
+
     if marks[id] { continue }
+    proof cause_joins(world, events, outcome, id)
     marks[id] = true
     due.extend(events[id].causes)
     if index.lacked_shapes.is_empty() { continue }  // This world has no obstacles to follow.
-    add_lacks(edit obstacles, edit due, index, world, events[id])
-    add_endings(edit obstacles, edit due, index, world, events[id])
+    follow_obstacles(edit obstacles, edit due, index, world, events, id)
   }
 
+  proof nothing_is_missing(index, world, events, obstacles, marks)
   marks
 }
 
-// Notes each `lacks` of `anyone` that the event has. The first of a kind makes the starting facts
-// in its way due to end.
-fn add_lacks<Kind: Key + Copy + Owned, Relation: Key + Copy + Owned>(
+// Notes what the event lacks and shows, and adds the endings which that calls for to those due.
+fn follow_obstacles<Kind: Key + Copy + Owned, Relation: Key + Copy + Owned>(
   edit obstacles: Obstacles<Relation>,
   edit due: List<Size>,
   index: ChangeIndex<Relation>,
   world: World<Kind, Relation>,
-  event: Event<Kind, Relation>,
+  events: [Event<Kind, Relation>],
+  id: Size,
 ) {
-  for condition in world.templates[event.kind].conditions {
-    if condition is :lacks(pattern) and pattern.roles.has(anyone) {
-      query = query_for(pattern, event.cast)
-      if obstacles.deadline(query) is none {
-        for fact in index.starting_facts_under(query) {
-          due.push(index.next_change_to(fact, -1) else panic("a fact that's lacked has ended"))
-        }
-      }
+  proved require id < events.size, is_history(world, events), is_index_of(index, world, events)
+  claim adds_only_from(index, world, events, id, old obstacles, old due, obstacles, due)
+  claim adds_all_from(index, world, events, id, old obstacles, old due, obstacles, due)
 
-      obstacles.add_lack(query, event.id, edit due)
+  lacked = lacked_by(index, world, events, id)
+  for at, query in lacked {
+    invariant every ending: Size {
+      due.has(ending)
+        == ((old due).has(ending) or any done in lacked[..at] {
+          obstacles.deadline(done) == -1 and is_ending(index, world, events, -1, done, ending)
+        })
     }
+
+    // Starting facts come before every event, so their endings needn't wait.
+    if obstacles.deadline(query) == -1 { due.append(starting_endings(index, world, events, query)) }
   }
+
+  obstacles.add_lacks(lacked, id, edit due)
+  obstacles.add_endings(shown_endings(index, world, events, id), edit due)
 }
 
-// Notes how each fact that the event shows came to end, if it could be an obstacle.
-fn add_endings<Kind: Key + Copy + Owned, Relation: Key + Copy + Owned>(
-  edit obstacles: Obstacles<Relation>,
-  edit due: List<Size>,
+// Returns a query for each `lacks` of `anyone` that the event has.
+fn lacked_by<Kind: Key + Copy + Owned, Relation: Key + Copy + Owned>(
   index: ChangeIndex<Relation>,
   world: World<Kind, Relation>,
-  event: Event<Kind, Relation>,
-) {
-  for effect in world.templates[event.kind].effects {
-    :adds(pattern) = effect else continue
-    fact = pattern.filled_by(event.cast) else panic("a cast fills every role that an effect has")
-    for query in queries_covering(fact, index.lacked_shapes) {
-      // The event leaves the fact true, so its next change is its removal.
-      ending = index.next_change_to(fact, event.id) else break
-      obstacles.add_ending(query, ending, edit due)
+  events: [Event<Kind, Relation>],
+  id: Size,
+) -> List<Query<Relation>> {
+  proved require id < events.size, is_history(world, events), is_index_of(index, world, events)
+  claim every query in result {
+    query.has_one_of(index.lacked_shapes) and lacks_all(world, events, id, query)
+  }
+
+  claim every fact: Fact<Relation> {
+    if is_obstacle(world, events[id], fact) {
+      any query in result { query.covers(fact) }
     }
   }
+
+  event = events[id]
+  conditions = world.templates[event.kind].conditions
+  var queries = List<Query<Relation>>()
+  for at, condition in conditions {
+    invariant every query in queries {
+      query.has_one_of(index.lacked_shapes) and lacks_all(world, events, id, query)
+    }
+
+    invariant every done in conditions[..at] {
+      every fact: Fact<Relation> {
+        if done is :lacks(pattern)
+            and pattern.roles.has(anyone)
+            and pattern.describes(event.cast, fact) {
+          any query in queries { query.covers(fact) }
+        }
+      }
+    }
+
+    if condition is :lacks(pattern) and pattern.roles.has(anyone) {
+      // Stated, since the search takes long to find it.
+      prove index.is_ready_for(condition)
+        and every role in pattern.roles { event.cast.has(role) == (role != anyone) }
+      queries.push(query_for(pattern, event.cast))
+    }
+  }
+
+  queries
+}
+
+// Returns the first removal of each starting fact that the query covers.
+fn starting_endings<Kind: Key + Copy + Owned, Relation: Key + Copy + Owned>(
+  index: ChangeIndex<Relation>,
+  world: World<Kind, Relation>,
+  events: [Event<Kind, Relation>],
+  query: Query<Relation>,
+) -> List<Size> {
+  proved require is_history(world, events), is_index_of(index, world, events)
+  claim every ending: Size {
+    result.has(ending) == is_ending(index, world, events, -1, query, ending)
+  }
+
+  var endings = List<Size>()
+  facts = index.starting_facts_under(query)
+  for at, fact in facts {
+    invariant every ending: Size {
+      endings.has(ending) == any done in facts[..at] { next_removal(events, done, -1) == ending }
+    }
+
+    if ending_of(index, world, events, -1, fact) is some(ending) { endings.push(ending) }
+  }
+
+  endings
+}
+
+// Returns the next removal of each fact that the event shows, with each query that could lack it.
+fn shown_endings<Kind: Key + Copy + Owned, Relation: Key + Copy + Owned>(
+  index: ChangeIndex<Relation>,
+  world: World<Kind, Relation>,
+  events: [Event<Kind, Relation>],
+  id: Size,
+) -> List<(Query<Relation>, Size)> {
+  proved require id < events.size, is_history(world, events), is_index_of(index, world, events)
+  claim every query: Query<Relation> {
+    every ending: Size {
+      result.has((query, ending)) == is_ending(index, world, events, id, query, ending)
+    }
+  }
+
+  var endings = List<(Query<Relation>, Size)>()
+  facts = shown_by(world, events, id)
+  for at, fact in facts {
+    invariant every query: Query<Relation> {
+      every ending: Size {
+        endings.has((query, ending))
+          == (query.has_one_of(index.lacked_shapes) and any done in facts[..at] {
+            query.covers(done) and next_removal(events, done, id) == ending
+          })
+      }
+    }
+
+    queries = queries_covering(fact, index.lacked_shapes)
+    if not queries.is_empty() and ending_of(index, world, events, id, fact) is some(ending) {
+      endings.append(queries.map(query => (copy query, ending)))
+    }
+  }
+
+  endings
+}
+
+fn shown_by<Kind: Key + Copy + Owned, Relation: Key + Copy + Owned>(
+  world: World<Kind, Relation>,
+  events: [Event<Kind, Relation>],
+  id: Size,
+) -> List<Fact<Relation>> {
+  proved require id < events.size, is_history(world, events)
+  claim every fact: Fact<Relation> { result.has(fact) == shows(world, events, id, fact) }
+
+  event = events[id]
+  world.templates[event.kind].effects.filter_map(effect => {
+    :adds(pattern) = effect else return none
+    pattern.filled_by(event.cast)
+  })
+}
+
+// A fact is true once it has been shown, so its next change is its removal.
+fn ending_of<Kind: Key + Copy + Owned, Relation: Key + Copy + Owned>(
+  index: ChangeIndex<Relation>,
+  world: World<Kind, Relation>,
+  events: [Event<Kind, Relation>],
+  since: Int,
+  fact: Fact<Relation>,
+) -> Size? {
+  proved require is_history(world, events), is_index_of(index, world, events)
+  proved require shows(world, events, since, fact)
+  claim result == next_removal(events, fact, since) by {
+    if result is some(id) { stands_until_removed(world, events, since, fact, id) }
+  }
+
+  index.next_change_to(fact, since)
 }
