@@ -14,6 +14,7 @@ import ./events {
 import ./fact_sets { FactSet }
 import ./facts { Cast, Fact }
 import ./pacing { Pacing, Prospect, are_prospects_in, default_urgency, prospects_in }
+import ./retelling { could_stand_alone, whole_stands_alone }
 import ./templates { Condition, Template, effects_never_clash }
 import ./thread_rules { leads_to }
 import ./threads { mark_thread }
@@ -111,7 +112,11 @@ pub fn Chronicle.thread(self, outcome: Size) -> List<Event<Kind, Relation>> {
     @events[..outcome + 1].filter(event => leads_to(@world, @events, event.id, outcome)),
   )
 
+  // It leaves out nothing that one of its events needed.
+  claim could_stand_alone(@world, result)
+
   marks = mark_thread(@index, @world, @events, outcome)
+  proof whole_stands_alone(@world, @events, marks, outcome + 1)
   @events[..outcome + 1].filter(event => marks[event.id])
 }
 
