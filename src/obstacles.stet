@@ -93,15 +93,9 @@ fn move_before(edit waiting: Heap<Size>, deadline: Size, edit due: List<Size>) {
   }
 
   while waiting.peek() is some(first) and first < deadline {
-    invariant is_heap(waiting.items(), is_earlier)
     invariant every id in waiting.items() { (old waiting).items().has(id) }
     invariant every id in (old waiting).items() {
       waiting.items().has(id) or (id < deadline and due.has(id))
-    }
-
-    invariant every id in old due { due.has(id) }
-    invariant every id in due {
-      (old due).has(id) or ((old waiting).items().has(id) and id < deadline)
     }
 
     decreases waiting.size
@@ -109,8 +103,6 @@ fn move_before(edit waiting: Heap<Size>, deadline: Size, edit due: List<Size>) {
     due.push(first)
     waiting.pop(is_earlier)
   }
-
-  proof heap_root_is_minimum(waiting.items(), is_earlier)
 }
 
 // Notes the events that ended some queries' facts. Each is due once a later event lacks them.

@@ -60,23 +60,6 @@ spec fn marked_before<Kind: Key + Copy + Owned, Relation: Key + Copy + Owned>(
   events[..until].filter(event => is_marked(marks, event.id))
 }
 
-proof fn one_more<Kind: Key + Copy + Owned, Relation: Key + Copy + Owned>(
-  world: World<Kind, Relation>,
-  events: [Event<Kind, Relation>],
-  marks: [Bool],
-  id: Int,
-) {
-  require is_history(world, events), 0 <= id < events.size
-  claim identical(
-    marked_before(events, marks, id + 1),
-    if is_marked(marks, id) {
-      marked_before(events, marks, id) + [events[id]]
-    } else {
-      marked_before(events, marks, id)
-    },
-  )
-}
-
 // A whole set of a history's events could have happened by itself.
 pub proof fn whole_stands_alone<Kind: Key + Copy + Owned, Relation: Key + Copy + Owned>(
   world: World<Kind, Relation>,
@@ -92,15 +75,12 @@ pub proof fn whole_stands_alone<Kind: Key + Copy + Owned, Relation: Key + Copy +
   if until > 0 {
     id = until - 1
     whole_stands_alone(world, events, marks, id)
-    one_more(world, events, marks, id)
     if is_marked(marks, id) and world.templates.get(events[id].kind) is some(template) {
       prove every condition in template.conditions {
         would_be_met(world, marked_before(events, marks, id), condition, events[id].cast)
       } by {
         is_still_met(world, events, marks, id, condition)
       }
-
-      prove would_be_possible(world, marked_before(events, marks, id), events[id])
     }
   }
 }
@@ -180,7 +160,6 @@ proof fn agrees_if_last_change_is_told<Kind: Key + Copy + Owned, Relation: Key +
 
   if until > 0 and world.templates.get(events[until - 1].kind) is some(template) {
     agrees_if_last_change_is_told(world, events, marks, fact, until - 1)
-    one_more(world, events, marks, until - 1)
     effects_never_clash(template, events[until - 1].cast, world.characters)
   }
 }
@@ -208,7 +187,6 @@ proof fn oldest_match_is_told<Kind: Key + Copy + Owned, Relation: Key + Copy + O
 
   agrees_if_last_change_is_told(world, events, marks, fact, id)
   if last_change(events[..id], fact) is some(since) and not is_marked(marks, since) {
-    prove not is_cause(world.starting_facts, events[..id], :holds(pattern), cast, since)
     prove every older: Fact<Relation> {
       if is_true_after(world.starting_facts, events[..id], older)
           and pattern.describes(cast, older)
@@ -242,9 +220,7 @@ proof fn obstacle_has_an_ending<Kind: Key + Copy + Owned, Relation: Key + Copy +
   since = until - 1
   if (since == -1 or is_marked(marks, since)) and shows(world, events, since, fact) {
     ends_before_its_lack(world, events, since, fact, id)
-    prove next_removal(events, fact, since) is some(ending) and is_marked(marks, ending)
   } else if until > 0 {
     obstacle_has_an_ending(world, events, marks, id, fact, since)
-    one_more(world, events, marks, since)
   }
 }

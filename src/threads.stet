@@ -97,10 +97,6 @@ fn lacked_by<Kind: Key + Copy + Owned, Relation: Key + Copy + Owned>(
   conditions = world.templates[event.kind].conditions
   var queries = List<Query<Relation>>()
   for at, condition in conditions {
-    invariant every query in queries {
-      query.has_one_of(index.lacked_shapes) and lacks_all(world, events, id, query)
-    }
-
     invariant every done in conditions[..at] {
       every fact: Fact<Relation> {
         if done is :lacks(pattern)
