@@ -1,8 +1,7 @@
 // Claims that are about several calls, on functions that make them.
 
+import ./chronicles { Chronicle, Fact, Refusal }
 import ./src/events { is_true_after }
-import ./src/facts { Fact }
-import ./src/history { Chronicle, Refusal }
 import ./src/retelling { would_be_true }
 
 // A new chronicle of the same world accepts each event of a thread, unless it starts too late.

@@ -5,7 +5,7 @@ import ./facts { Fact, anyone }
 import ./templates { effects_never_clash }
 import ./worlds { World }
 
-// The smallest set that has the outcome and is whole has this event.
+// The event is in every whole set that has the outcome, and so in the smallest.
 pub spec fn leads_to<Kind: Key + Copy + Owned, Relation: Key + Copy + Owned>(
   world: World<Kind, Relation>,
   events: [Event<Kind, Relation>],

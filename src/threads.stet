@@ -178,6 +178,7 @@ fn shown_endings<Kind: Key + Copy + Owned, Relation: Key + Copy + Owned>(
   endings
 }
 
+// Returns each fact that the event has an `adds` for, even one that was true already.
 fn shown_by<Kind: Key + Copy + Owned, Relation: Key + Copy + Owned>(
   world: World<Kind, Relation>,
   events: [Event<Kind, Relation>],
