@@ -13,6 +13,7 @@ import ./src/worlds
 pub type Fact<Relation> = facts.Fact<Relation>
 pub type Pattern<Relation> = facts.Pattern<Relation>
 pub type Cast = facts.Cast
+pub type Span = facts.Span
 pub type Condition<Relation> = templates.Condition<Relation>
 pub type Effect<Relation> = templates.Effect<Relation>
 pub type Template<Kind, Relation> = templates.Template<Kind, Relation>

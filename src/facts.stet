@@ -8,6 +8,9 @@ pub spec fn Fact.is_about(self, characters: Set<Text>) -> Bool {
   every name in @characters { characters.has(name) }
 }
 
+// A length of time, in the unit of the dates.
+pub type Span = Int where it >= 0
+
 // A fact that has roles in place of characters.
 pub data Pattern<Relation: Key + Copy + Owned> { relation: Relation, roles: List<Text> }
 

@@ -29,7 +29,16 @@ pub fn Chronicle.open_matters(self) -> List<Matter<Relation>> {
     }
   }
 
-  @matters_among(@facts().keys()).sorted_by(matter => matter.opened_by else -1)
+  claim every at, matter in result {
+    every later in at + 1..result.size {
+      if result[later].opened_by is none {
+        @world.starting_age(result[later].fact) <= @world.starting_age(matter.fact)
+      }
+    }
+  }
+
+  @matters_among(@facts().keys())
+    .sorted_by(matter => matter.opened_by else (-1 - @world.starting_age(matter.fact)))
 }
 
 // Picks out the matters among some facts that are true now.

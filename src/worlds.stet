@@ -1,6 +1,6 @@
 // What a worldbuilder supplies, checked for the slips that would silently spoil a history.
 
-import ./facts { Fact, Pattern }
+import ./facts { Fact, Pattern, Span }
 import ./templates { Flaw, Template }
 
 pub type World<Kind: Key + Copy + Owned, Relation: Key + Copy + Owned> {
@@ -8,6 +8,7 @@ pub type World<Kind: Key + Copy + Owned, Relation: Key + Copy + Owned> {
   pub readonly starting_facts: List<Fact<Relation>>,
   pub readonly templates: Map<Kind, Template<Kind, Relation>>,
   pub readonly matters: Set<Relation>,
+  pub readonly starting_ages: Map<Fact<Relation>, Span>,
 }
   claim every kind, template in @templates { template.kind == kind and template.is_sound() }
   claim every fact in @starting_facts { fact.is_about(@characters) }
@@ -18,6 +19,8 @@ pub type WorldError<Kind, Relation> =
   | duplicate_kind(Kind)
   | flawed_template(Kind, Flaw)
   | mixed_sizes(Relation)
+  | two_ages(Relation, List<Text>)
+  | age_without_fact(Relation, List<Text>)
 
 WorldError<Kind: Shown, Relation: Shown> is Shown {
   fn text(self) -> Text {
@@ -27,17 +30,22 @@ WorldError<Kind: Shown, Relation: Shown> is Shown {
       :duplicate_kind(kind) => "there are two templates for {kind}"
       :flawed_template(kind, flaw) => "the template for {kind} {flaw}"
       :mixed_sizes(relation) => "{relation} is used with different numbers of characters"
+      :two_ages(relation, names) => "{relation}({names.join(", ")}) is given two different ages"
+      :age_without_fact(relation, names) =>
+        "{relation}({names.join(", ")}) is given an age, but isn't a starting fact"
     }
   }
 }
 
 // A character is anything that can fill a role, so a tower is one too. `matters` lists the
-// relations whose facts are open matters for as long as they hold, such as a debt.
+// relations whose facts are open matters for as long as they hold, such as a debt. `ages` says
+// how old some of the starting facts are on a chronicle's starting date, and the rest are aged 0.
 pub fn World.new(
   characters: List<Text>,
   take starting_facts: List<Fact<Relation>>,
   templates: [Template<Kind, Relation>],
   matters: [Relation] = [],
+  ages: [(Fact<Relation>, Span)] = [],
 ) -> World<Kind, Relation> fails WorldError<Kind, Relation> {
   // It refuses just the worlds that have a mistake.
   claim succeeds
@@ -47,14 +55,19 @@ pub fn World.new(
       })
       and templates.all_distinct(template => template.kind)
       and (every template in templates { template.is_sound() })
-      and every relation: Relation { not has_mixed_sizes(old starting_facts, templates, relation) })
+      and (every relation: Relation {
+        not has_mixed_sizes(old starting_facts, templates, relation)
+      })
+      and are_ages_of(old starting_facts, ages))
 
   claim if succeeds {
     result.starting_facts == old starting_facts
       and (every name: Text { result.characters.has(name) == characters.has(name) })
       and (every template in templates { result.templates.get(template.kind) == template })
       and (every _, template in result.templates { templates.has(template) })
-      and every relation: Relation { result.matters.has(relation) == matters.has(relation) }
+      and (every relation: Relation { result.matters.has(relation) == matters.has(relation) })
+      and (every given in ages { result.starting_ages.get(given.0) == given.1 })
+      and every fact, age in result.starting_ages { ages.has((fact, age)) }
   }
 
   var names = Set<Text>()
@@ -88,7 +101,48 @@ pub fn World.new(
     fail :mixed_sizes(relation)
   }
 
-  World { characters: names, starting_facts, templates: by_kind, matters: Set.of(matters) }
+  starting_ages = ages_by_fact<Kind, Relation>(starting_facts, ages)
+  World {
+    characters: names,
+    starting_facts,
+    templates: by_kind,
+    matters: Set.of(matters),
+    starting_ages,
+  }
+}
+
+fn ages_by_fact<Kind: Key + Copy + Owned, Relation: Key + Copy + Owned>(
+  facts: [Fact<Relation>],
+  ages: [(Fact<Relation>, Span)],
+) -> Map<Fact<Relation>, Span> fails WorldError<Kind, Relation> {
+  claim succeeds == are_ages_of(facts, ages)
+  claim if succeeds {
+    (every given in ages { result.get(given.0) == given.1 })
+      and every fact, age in result { ages.has((fact, age)) }
+  }
+
+  var by_fact = Map<Fact<Relation>, Span>()
+  if ages.is_empty() { return by_fact }
+  known = Set.of(facts)
+  for at, (fact, age) in ages {
+    invariant every given in ages[..at] { facts.has(given.0) and by_fact.get(given.0) == given.1 }
+    invariant every done, kept in by_fact { ages[..at].has((done, kept)) }
+
+    if not known.has(fact) { fail :age_without_fact(fact.relation, fact.characters) }
+    if by_fact.get_or_insert(fact, age) != age { fail :two_ages(fact.relation, fact.characters) }
+  }
+
+  by_fact
+}
+
+// Each age is for one of the facts, and no fact has two that differ.
+spec fn are_ages_of<Relation: Key + Copy + Owned>(
+  facts: [Fact<Relation>],
+  ages: [(Fact<Relation>, Span)],
+) -> Bool {
+  every given in ages {
+    facts.has(given.0) and every other in ages { other.0 != given.0 or other.1 == given.1 }
+  }
 }
 
 // A pattern that leaves out a role would never match its relation's facts.
@@ -160,3 +214,10 @@ spec fn has_mixed_sizes<Kind: Key + Copy + Owned, Relation: Key + Copy + Owned>(
 }
 
 pub fn World.is_matter(self, fact: Fact<Relation>) -> Bool { @matters.has(fact.relation) }
+
+// The age that a starting fact has on a chronicle's starting date.
+pub fn World.starting_age(self, fact: Fact<Relation>) -> Span {
+  claim result == (@starting_ages.get(fact) else 0)
+
+  @starting_ages.get(fact) else 0
+}

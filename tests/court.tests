@@ -1,0 +1,39 @@
+// The world of the ticket that let time matter.
+
+import chronicles { Cast, Chronicle, Fact, Span, Template, World, adds, fact, holds, removes }
+
+pub type Tie = alive | guards
+pub type Deed = born | crowned | swears | leaves | sacks | strikes
+
+const templates: List<Template<Deed, Tie>> = [
+  Template { kind: :born, roles: ["K"], effects: [adds(:alive, ["K"])], weight: 0 },
+  Template { kind: :swears, roles: ["K"], effects: [adds(:guards, ["K"])], weight: 0 },
+  Template {
+    kind: :leaves,
+    roles: ["K"],
+    conditions: [holds(:guards, ["K"])],
+    effects: [removes(:guards, ["K"])],
+    weight: 0,
+  },
+]
+
+pub fn alive(name: Str) -> Fact<Tie> { fact(:alive, [name]) }
+pub fn guards(name: Str) -> Fact<Tie> { fact(:guards, [name]) }
+
+// It starts with the facts that have an age, and then the others.
+pub fn court(
+  ages: List<(Fact<Tie>, Span)> = [],
+  others: List<Fact<Tie>> = [],
+) -> Chronicle<Deed, Tie> {
+  facts = ages.map(((aged, _)) => copy aged) + others
+  Chronicle.new(
+    World.new(["Ann", "Bo", "Cy"], facts, templates, matters: [:guards], ages: ages),
+    1200,
+  )
+}
+
+pub fn only(name: Str) -> Cast { Map.of_pairs([("K", name)]) }
+
+pub fn act(edit chronicle: Chronicle<Deed, Tie>, date: Int, name: Str, deed: Deed) {
+  _ = chronicle.record(date, deed, only(name))
+}
