@@ -38,20 +38,25 @@ pub fn fact<Relation: Key + Copy + Owned>(
   Fact { relation, characters }
 }
 
-// The condition that a fact is true, as in `holds(:owes, ["debtor", "lender"])`.
+// The condition that a fact is true, as in `holds(:owes, ["debtor", "lender"])`. The fact's age may
+// be limited, as in `holds(:alive, ["heir"], min_age: 16, max_age: 60)`, which includes both ends.
 pub fn holds<Relation: Key + Copy + Owned>(
   take relation: Relation,
   take roles: List<Text>,
+  min_age: Span = 0,
+  max_age: Span? = none,
 ) -> Condition<Relation> {
-  :holds(Pattern { relation, roles })
+  :holds(Pattern { relation, roles, min_age, max_age })
 }
 
-// The condition that no such fact is true, as in `lacks(:married, ["bride", anyone])`.
+// The condition that no such fact is true, as in `lacks(:married, ["bride", anyone])`. With a
+// wait, the last removal of one has to be at least that long ago.
 pub fn lacks<Relation: Key + Copy + Owned>(
   take relation: Relation,
   take roles: List<Text>,
+  wait: Span = 0,
 ) -> Condition<Relation> {
-  :lacks(Pattern { relation, roles })
+  :lacks(Pattern { relation, roles, wait })
 }
 
 // The effect of making a fact true. If the fact is a matter, this opens it.

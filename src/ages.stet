@@ -14,6 +14,8 @@ Onset is Ordered
 // Some dates in a row, including both ends. They may lie outside the calendar.
 pub data Period { first: i128, last: i128 }
 
+pub fn Period.only(date: i128) -> Period { Period { first: date, last: date } }
+
 pub spec fn Period.has(self, date: Int) -> Bool { @first <= date <= @last }
 
 pub type Ages<Relation: Key + Copy + Owned> {

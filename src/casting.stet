@@ -3,22 +3,29 @@
 
 import graph
 import random
+import ./ages { Period }
 import ./fact_sets { FactSet }
 import ./facts { Cast, Fact, anyone }
 import ./shortages { has_shortage, rules_out }
 import ./templates { Condition, fills }
+import ./timing { Timing, onsets_for }
 
 pub data Casting<Relation: Key + Copy + Owned> {
   roles: [Text],
   conditions: [Condition<Relation>],
   characters: read Set<Text>,
   facts: read FactSet<Relation>,
+  timing: read Timing<Relation>,
+
+  // Each condition's limits have to be kept on one of these dates, though not all on the same one.
+  period: Period,
 }
 
 // The cast fills every role properly, and meets every condition.
 pub spec fn Casting.allows(self, cast: Cast) -> Bool {
-  fills(cast, @roles, @characters)
-    and every condition in @conditions { @facts.meets(condition, cast) }
+  fills(cast, @roles, @characters) and every condition in @conditions {
+    @facts.meets(condition, cast) and @timing.keeps(condition, cast, @period)
+  }
 }
 
 // `full` is allowed, and leaves everyone in the roles that `cast` has given them.
@@ -31,7 +38,8 @@ pub spec fn Casting.is_sound(self) -> Bool {
   not @roles.has(anyone)
     and @roles.all_distinct(role => role)
     and (every condition in @conditions { condition.is_within(@roles) })
-    and every fact in @facts.all { fact.is_about(@characters) }
+    and (every fact in @facts.all { fact.is_about(@characters) })
+    and every fact, _ in @timing.ages.onsets { fact.is_about(@characters) }
 }
 
 // These are the roles that the cast has yet to fill.
@@ -59,9 +67,10 @@ spec fn Casting.is_fine_so_far(self, cast: Cast) -> Bool {
 // A condition isn't judged until all of its roles are filled.
 spec fn Casting.is_met_so_far(self, condition: Condition<Relation>, cast: Cast) -> Bool {
   (any role in condition.pattern().roles { role != anyone and not cast.has(role) })
-    or (condition is :holds(_)) == any fact: Fact<Relation> {
-      @facts.all.has(fact) and condition.pattern().describes(cast, fact)
-    }
+    or (@timing.keeps(condition, cast, @period)
+      and (condition is :holds(_)) == any fact: Fact<Relation> {
+        @facts.all.has(fact) and condition.pattern().describes(cast, fact)
+      })
 }
 
 // The characters worth trying in a role: all of them, or those in one place of some facts. A pool
@@ -69,6 +78,7 @@ spec fn Casting.is_met_so_far(self, condition: Condition<Relation>, cast: Cast) 
 type Pool<Relation: Key + Copy + Owned> =
   | everyone(read Set<Text>)
   | named_in(read Set<Fact<Relation>>, Size)
+  | few(List<Text>)
   | nobody
 
 fn Pool.size(self) -> Size {
@@ -77,6 +87,7 @@ fn Pool.size(self) -> Size {
   match self {
     :everyone(characters) => characters.size
     :named_in(facts, _) => facts.size
+    :few(names) => names.size
     :nobody => 0
   }
 }
@@ -87,6 +98,7 @@ fn Pool.character(self, at: Size) -> Str {
   match self {
     :everyone(characters) => characters.key_at(at)
     :named_in(facts, place) => facts.key_at(at).characters[place]
+    :few(names) => names[at]
     :nobody => panic("an empty pool has no characters")
   }
 }
@@ -96,6 +108,7 @@ spec fn Pool.listed(self) -> [Text] {
   match self {
     :everyone(characters) => characters.keys()
     :named_in(facts, place) => facts.keys().map(fact => fact.characters.get(place) else "")
+    :few(names) => names
     :nobody => []
   }
 }
@@ -104,6 +117,7 @@ spec fn Pool.is_among(self, characters: Set<Text>) -> Bool {
   match self {
     :everyone(names) => every name in names { characters.has(name) }
     :named_in(facts, _) => every fact in facts { fact.is_about(characters) }
+    :few(names) => every name in names { characters.has(name) }
     :nobody => true
   }
 }
@@ -404,7 +418,7 @@ fn Casting.may_meet(self, condition: Condition<Relation>, cast: Cast) -> Bool {
   claim if result { @is_met_so_far(condition, cast) }
 
   must_wait = condition is :lacks(pattern) and pattern.roles.any(role => is_unfilled(role, cast))
-  must_wait or @facts.meets(condition, cast)
+  must_wait or (@timing.permits(condition, cast, @period) and @facts.meets(condition, cast))
 }
 
 fn is_unfilled(role: Str, cast: Cast) -> Bool { role != anyone and not cast.has(role) }
@@ -463,6 +477,18 @@ fn Casting.pool(self, role: Text, cast: Cast) -> Pool<Relation> {
     place = pattern.roles.find(role) else continue
     facts = @facts.near(pattern, cast) else return :nobody
     if facts.size < smallest.size() { smallest = :named_in(facts, place) }
+  }
+
+  // Facts that are too old or too young can pile up as a history grows. The rest have to be copied
+  // to make a pool, which pays only if they're a small part of it.
+  for condition in @conditions {
+    :holds(pattern) = condition else continue
+    if not pattern.has_limits() { continue }
+    place = pattern.roles.find(role) else continue
+    onsets = onsets_for(pattern, @period)
+    names =
+      @timing.ages.characters_in(place, pattern, cast, onsets, smallest.size() / 8) else continue
+    smallest = :few(names)
   }
 
   smallest

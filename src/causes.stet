@@ -2,6 +2,7 @@
 
 import ./events { Event, is_met_after, is_true_after, last_change, last_change_decides }
 import ./facts { Cast, Fact, Pattern, anyone }
+import ./limits { is_of_age }
 import ./queries { Query, Shape, group_by_query, is_grouped, queries_covering, query_for, shape_of }
 import ./seniority { Seniority, Tenure }
 import ./templates { Condition }
@@ -10,33 +11,36 @@ import ./worlds { World }
 
 pub spec fn has_its_causes<Kind: Key + Copy + Owned, Relation: Key + Copy + Owned>(
   world: World<Kind, Relation>,
+  start_date: Int,
   earlier: [Event<Kind, Relation>],
   event: Event<Kind, Relation>,
 ) -> Bool {
   template = world.templates.get(event.kind) else return false
   every id: Size {
     event.causes.has(id) == any condition in template.conditions {
-      is_cause(world.starting_facts, earlier, condition, event.cast, id)
+      is_cause(world, start_date, earlier, condition, event.cast, event.date, id)
     }
   }
 }
 
-// Of the facts that now match the pattern, this event added the one that has stood the longest. So
-// it's false for every event if one of those facts has stood from the start.
-spec fn added_oldest_match<Kind: Key + Copy + Owned, Relation: Key + Copy + Owned>(
-  start: [Fact<Relation>],
+// Of the facts that now match the pattern and are within its ages, this event added the one that
+// has stood the longest. So it's false for every event if one of those facts has stood from the
+// start.
+pub spec fn added_oldest_match<Kind: Key + Copy + Owned, Relation: Key + Copy + Owned>(
+  world: World<Kind, Relation>,
+  start_date: Int,
   events: [Event<Kind, Relation>],
   pattern: Pattern<Relation>,
   cast: Cast,
+  date: Int,
   id: Int,
 ) -> Bool {
   (any fact: Fact<Relation> {
-    is_true_after(start, events, fact)
-      and pattern.describes(cast, fact)
+    is_of_age(world, start_date, events, pattern, cast, date, fact)
       and last_change(events, fact) == id
   })
     and every fact: Fact<Relation> {
-      if is_true_after(start, events, fact) and pattern.describes(cast, fact) {
+      if is_of_age(world, start_date, events, pattern, cast, date, fact) {
         last_change(events, fact) is some(since) and since >= id
       }
     }
@@ -56,20 +60,22 @@ spec fn removed_last_match<Kind: Key + Copy + Owned, Relation: Key + Copy + Owne
 }
 
 pub spec fn is_cause<Kind: Key + Copy + Owned, Relation: Key + Copy + Owned>(
-  start: [Fact<Relation>],
+  world: World<Kind, Relation>,
+  start_date: Int,
   events: [Event<Kind, Relation>],
   condition: Condition<Relation>,
   cast: Cast,
+  date: Int,
   id: Int,
 ) -> Bool {
   match condition {
-    :holds(pattern) => added_oldest_match(start, events, pattern, cast, id)
+    :holds(pattern) => added_oldest_match(world, start_date, events, pattern, cast, date, id)
     :lacks(pattern) => removed_last_match(events, pattern, cast, id)
   }
 }
 
 // The position of the last event that removed a fact which the query covers.
-spec fn last_to_remove<Kind: Key + Copy + Owned, Relation: Key + Copy + Owned>(
+pub spec fn last_to_remove<Kind: Key + Copy + Owned, Relation: Key + Copy + Owned>(
   events: [Event<Kind, Relation>],
   query: Query<Relation>,
 ) -> Int? {
@@ -125,11 +131,7 @@ fn shapes_in<Kind: Key + Copy + Owned, Relation: Key + Copy + Owned>(
     }
   }
 
-  conditions = world.templates.values().flat_map(template => copy template.conditions)
-  prove every _, template in world.templates {
-    every condition in template.conditions { conditions.has(condition) }
-  }
-
+  conditions = world.conditions()
   var shapes = List<Shape<Relation>>()
   for at, condition in conditions {
     invariant every done in conditions[..at] {
@@ -272,8 +274,13 @@ pub fn oldest_addition<Kind: Key + Copy + Owned, Relation: Key + Copy + Owned>(
     facts.has(fact) == is_true_after(world.starting_facts, events, fact)
   }
 
-  claim every id: Size {
-    (result == id) == added_oldest_match(world.starting_facts, events, pattern, cast, id)
+  proved require pattern.is_timeless()
+  claim every start_date: Int {
+    every date: Int {
+      every id: Size {
+        (result == id) == added_oldest_match(world, start_date, events, pattern, cast, date, id)
+      }
+    }
   }
 
   if pattern.filled_by(cast) is some(fact) { return index.last_change_to(fact) }

@@ -12,7 +12,24 @@ pub spec fn Fact.is_about(self, characters: Set<Text>) -> Bool {
 pub type Span = Int where it >= 0
 
 // A fact that has roles in place of characters.
-pub data Pattern<Relation: Key + Copy + Owned> { relation: Relation, roles: List<Text> }
+pub data Pattern<Relation: Key + Copy + Owned> {
+  relation: Relation,
+  roles: List<Text>,
+
+  // The limits of a `holds`, and then of a `lacks`. They aren't cases of Condition, since a new
+  // case would break each caller that matches on one.
+  min_age: Span = 0,
+  max_age: Span? = none,
+  wait: Span = 0,
+}
+
+pub fn Pattern.has_limits(self) -> Bool {
+  claim result != @is_timeless()
+
+  @min_age > 0 or @max_age is not none or @wait > 0
+}
+
+pub spec fn Pattern.is_timeless(self) -> Bool { @min_age == 0 and @max_age is none and @wait == 0 }
 
 // The character who fills each role, by the role's name.
 pub type Cast = Map<Text, Text>

@@ -125,7 +125,7 @@ fn Chronicle.record_one_of(
     at = rng.weighted(weights) else panic("one of the weights is positive, and their sum is finite")
     prospect = prospects[at]
     roles = @world.templates[prospect.kind].roles
-    if @casting(roles, prospect.conditions).draw(edit rng) is some(cast) {
+    if @casting(roles, prospect.conditions, Period.only(date)).draw(edit rng) is some(cast) {
       // This shows that `record` accepts the cast, and that the panic is never reached.
       prove is_possible(@world, @events, prospect.kind, cast)
       return @record(date, prospect.kind, cast) catch _ { panic("a cast that was found is valid") }
@@ -137,32 +137,52 @@ fn Chronicle.record_one_of(
   none
 }
 
-// Returns every way to fill a template's roles now. Three roles that anybody can fill have about n³
-// casts among n characters, so use `draw_cast` if one will do.
-pub fn Chronicle.casts(self, kind: Kind) -> List<Cast> {
+// Returns every way to fill a template's roles that `record` would accept on a date, which is the
+// chronicle's by default. Three roles that anybody can fill have about n³ casts among n characters,
+// so use `draw_cast` if one will do.
+pub fn Chronicle.casts(self, kind: Kind, date: Int? = none) -> List<Cast> {
   claim every cast: Cast {
-    if is_possible(@world, @events, kind, cast) { result.has(cast) }
+    if @accepts(kind, cast, date else @date) { result.has(cast) }
   }
 
-  claim every cast in result { is_possible(@world, @events, kind, cast) }
+  claim every cast in result { @accepts(kind, cast, date else @date) }
   claim result.all_distinct(cast => cast)
 
-  template = @world.templates.get(kind) else return []
-  @casting(template.roles, template.conditions).every_cast()
+  casting = @casting_on(kind, date else @date) else return []
+  casting.every_cast()
 }
 
 // Returns one of the `casts` at random, or none if there are none.
-pub fn Chronicle.draw_cast(self, edit rng: random.Rng, kind: Kind) -> Cast? {
+pub fn Chronicle.draw_cast(self, edit rng: random.Rng, kind: Kind, date: Int? = none) -> Cast? {
   claim if result is some(cast) {
-    is_possible(@world, @events, kind, cast)
+    @accepts(kind, cast, date else @date)
   } else {
-    every cast: Cast { not is_possible(@world, @events, kind, cast) }
+    every cast: Cast { not @accepts(kind, cast, date else @date) }
   }
 
-  template = try @world.templates.get(kind)
-  @casting(template.roles, template.conditions).draw(edit rng)
+  casting = try @casting_on(kind, date else @date)
+  casting.draw(edit rng)
 }
 
-fn Chronicle.casting(self, roles: [Text], conditions: [Condition<Relation>]) -> Casting<Relation> {
-  Casting { roles, conditions, characters: @world.characters, facts: @present }
+// Returns none if the world has no such template, or the date is past.
+fn Chronicle.casting_on(self, kind: Kind, date: i128) -> Casting<Relation>? {
+  if date < @date { return none }
+  template = try @world.templates.get(kind)
+  @casting(template.roles, template.conditions, Period.only(date))
+}
+
+fn Chronicle.casting(
+  self,
+  roles: [Text],
+  conditions: [Condition<Relation>],
+  period: Period,
+) -> Casting<Relation> {
+  Casting {
+    roles,
+    conditions,
+    characters: @world.characters,
+    facts: @present,
+    timing: @timing,
+    period,
+  }
 }

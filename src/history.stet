@@ -3,6 +3,7 @@
 part growth, matters
 
 import random
+import ./ages { Period }
 import ./casting { Casting }
 import ./causes {
   ChangeIndex, add_last, can_trace, has_its_causes, is_cause, is_index_of, last_removal,
@@ -13,24 +14,34 @@ import ./events {
 }
 import ./fact_sets { FactSet }
 import ./facts { Cast, Fact }
+import ./limits { is_timely, keeps_limits }
 import ./pacing { Pacing, Prospect, are_prospects_in, default_urgency, prospects_in }
 import ./retelling { could_stand_alone, whole_stands_alone }
 import ./templates { Condition, Template, effects_never_clash }
 import ./thread_rules { leads_to }
 import ./threads { mark_thread }
+import ./timing { Timing, is_timing_of }
 import ./worlds { World }
 
 pub type Chronicle<Kind: Key + Copy + Owned, Relation: Key + Copy + Owned> {
   pub readonly world: World<Kind, Relation>,
   pub readonly events: List<Event<Kind, Relation>>,
+  pub readonly start_date: Int,
 
   // The date of the last event, or the starting date if there's none.
   pub readonly date: Int,
   present: FactSet<Relation>,
   index: ChangeIndex<Relation>,
+  timing: Timing<Relation>,
 }
   // Every event's conditions held when it happened, and nobody filled two of its roles.
   claim every id, event in @events { event.id == id and can_follow(@world, @events[..id], event) }
+
+  // Every event kept its limits on its date.
+  claim every id, event in @events {
+    is_timely(@world, @start_date, @events[..id], event.kind, event.cast, event.date)
+  }
+  claim is_timing_of(@timing, @world, @start_date, @events)
 
   // Replaying the events gives exactly the present facts.
   claim every fact: Fact<Relation> {
@@ -41,7 +52,7 @@ pub type Chronicle<Kind: Key + Copy + Owned, Relation: Key + Copy + Owned> {
   claim every fact in @present.all { fact.is_about(@world.characters) }
 
   // An event's causes are just the earlier events that made its conditions hold.
-  claim every id, event in @events { has_its_causes(@world, @events[..id], event) }
+  claim every id, event in @events { has_its_causes(@world, @start_date, @events[..id], event) }
   claim every id, event in @events {
     every cause in event.causes { cause < id }
   }
@@ -54,8 +65,10 @@ pub type Chronicle<Kind: Key + Copy + Owned, Relation: Key + Copy + Owned> {
   claim every event in @events { event.has_no_repeats() }
 
   // Dates never go backward.
+  claim @start_date <= @date
   claim every id, event in @events {
-    event.date <= @date and every earlier in 0..id { @events[earlier].date <= event.date }
+    @start_date <= event.date <= @date
+      and every earlier in 0..id { @events[earlier].date <= event.date }
   }
 
 // Why an event can't be recorded.
@@ -88,10 +101,12 @@ pub fn Chronicle.new(
   date: Int = 0,
 ) -> Chronicle<Kind, Relation> {
   claim result.events.is_empty() and result.date == date and identical(result.world, old world)
+  claim result.start_date == date
 
   present = FactSet.new(world.starting_facts)
   index = ChangeIndex.new(world)
-  Chronicle { world, events: [], date, present, index }
+  timing = Timing.new(world, date)
+  Chronicle { world, events: [], start_date: date, date, present, index, timing }
 }
 
 // The facts that are true now.
@@ -116,7 +131,7 @@ pub fn Chronicle.thread(self, outcome: Size) -> List<Event<Kind, Relation>> {
   claim could_stand_alone(@world, result)
 
   marks = mark_thread(@index, @world, @events, outcome)
-  proof whole_stands_alone(@world, @events, marks, outcome + 1)
+  proof whole_stands_alone(@world, @start_date, @events, marks, outcome + 1)
   @events[..outcome + 1].filter(event => marks[event.id])
 }
 
@@ -133,11 +148,19 @@ pub fn Chronicle.explain(self, fact: Fact<Relation>) -> List<Event<Kind, Relatio
   @thread(id)
 }
 
+// The date isn't past, and the cast fills the template's roles and meets its conditions on that
+// date, limits included.
+pub spec fn Chronicle.accepts(self, kind: Kind, cast: Cast, date: Int) -> Bool {
+  date >= @date
+    and is_possible(@world, @events, kind, cast)
+    and is_timely(@world, @start_date, @events, kind, cast, date)
+}
+
 // Adds an event that the caller has chosen, and returns its id.
 pub fn Chronicle.record(edit self, date: Int, take kind: Kind, take cast: Cast) -> Size
     fails Refusal {
   // It refuses only what breaks a rule.
-  claim succeeds == (date >= old @date and is_possible(@world, old @events, old kind, old cast))
+  claim succeeds == (old self).accepts(old kind, old cast, date)
 
   claim if succeeds {
     result == old @events.size
@@ -151,7 +174,7 @@ pub fn Chronicle.record(edit self, date: Int, take kind: Kind, take cast: Cast) 
     identical(self, old self)
   }
 
-  claim identical(@world, old @world)
+  claim identical(@world, old @world) and @start_date == old @start_date
 
   // No effect is lost to another: afterward all that the template adds is true, and all that it
   // removes is false.
@@ -166,7 +189,10 @@ pub fn Chronicle.record(edit self, date: Int, take kind: Kind, take cast: Cast) 
   template = @world.templates.get(kind) else fail :unknown_kind
   check_cast(template, cast, @world.characters)
   for at, condition in template.conditions {
-    if not @present.meets(condition, cast) { fail :unmet_condition(at) }
+    if not (@present.meets(condition, cast)
+        and @timing.permits(condition, cast, Period.only(date))) {
+      fail :unmet_condition(at)
+    }
   }
 
   proof effects_never_clash(template, cast, @world.characters)
@@ -181,13 +207,11 @@ fn Chronicle.next_event(
   template: Template<Kind, Relation>,
   take cast: Cast,
 ) -> Event<Kind, Relation> {
-  proved require every condition in template.conditions {
-    can_trace(@index, @world, @events, condition, cast)
-  }
+  proved require every condition in template.conditions { @can_trace(condition, cast, date) }
 
   id = @events.size
   (added, removed) = changes(template, cast, @present.all)
-  causes = @causes_of(template.conditions, cast)
+  causes = @causes_of(template.conditions, cast, date)
   opened = @matters_opened(added, id)
   settled = @matters_among(removed)
   Event { id, date, kind: template.kind, cast, added, removed, causes, opened, settled }
@@ -196,26 +220,38 @@ fn Chronicle.next_event(
 fn Chronicle.append(edit self, take event: Event<Kind, Relation>) {
   proved require event.id == @events.size and event.date >= @date
   proved require can_follow(@world, @events, event)
-  proved require has_its_causes(@world, @events, event)
+  proved require is_timely(@world, @start_date, @events, event.kind, event.cast, event.date)
+  proved require has_its_causes(@world, @start_date, @events, event)
     and every cause in event.causes { cause < event.id }
   proved require lists_its_matters(@world, @events, event) and event.has_no_repeats()
   claim identical(@events, old @events + [old event])
-  claim @date == old event.date and identical(@world, old @world)
+  claim @date == old event.date and identical(@world, old @world) and @start_date == old @start_date
 
   @date = event.date
   @present.apply(event.added, event.removed)
+  @timing.note(event)
   @events.push(event)
   add_last(edit @index, @world, @events, @present.all)
 }
 
-fn Chronicle.causes_of(self, conditions: [Condition<Relation>], cast: Cast) -> List<Size> {
-  proved require every condition in conditions {
-    can_trace(@index, @world, @events, condition, cast)
-  }
+// The condition is one that the chronicle keeps track of, and the cast meets it on the date.
+spec fn Chronicle.can_trace(self, condition: Condition<Relation>, cast: Cast, date: Int) -> Bool {
+  can_trace(@index, @world, @events, condition, cast)
+    and @timing.is_ready_for(condition)
+    and keeps_limits(@world, @start_date, @events, condition, cast, date)
+}
+
+fn Chronicle.causes_of(
+  self,
+  conditions: [Condition<Relation>],
+  cast: Cast,
+  date: Int,
+) -> List<Size> {
+  proved require every condition in conditions { @can_trace(condition, cast, date) }
 
   claim every id: Size {
     result.has(id) == any condition in conditions {
-      is_cause(@world.starting_facts, @events, condition, cast, id)
+      is_cause(@world, @start_date, @events, condition, cast, date, id)
     }
   }
 
@@ -224,22 +260,26 @@ fn Chronicle.causes_of(self, conditions: [Condition<Relation>], cast: Cast) -> L
 
   var ids = List<Size>()
   for condition in conditions {
-    if @cause_of(condition, cast) is some(id) { ids.push_unique(id) }
+    if @cause_of(condition, cast, date) is some(id) { ids.push_unique(id) }
   }
 
   ids
 }
 
 // Returns the event that made a condition hold, or none if it has held from the start.
-fn Chronicle.cause_of(self, condition: Condition<Relation>, cast: Cast) -> Size? {
-  proved require can_trace(@index, @world, @events, condition, cast)
+fn Chronicle.cause_of(self, condition: Condition<Relation>, cast: Cast, date: Int) -> Size? {
+  proved require @can_trace(condition, cast, date)
   claim every id: Size {
-    (result == id) == is_cause(@world.starting_facts, @events, condition, cast, id)
+    (result == id) == is_cause(@world, @start_date, @events, condition, cast, date, id)
   }
 
   claim if result is some(id) { id < @events.size }
 
   match condition {
+    :holds(pattern) if pattern.has_limits() => {
+      onset = @timing.oldest(pattern, cast, Period.only(date)) else panic("some fact is of age")
+      if onset.event == -1 { none } else { Size(onset.event) }
+    }
     :holds(pattern) => oldest_addition(@index, @world, @events, @present.all, pattern, cast)
     :lacks(pattern) => last_removal(@index, @world, @events, pattern, cast)
   }

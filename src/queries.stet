@@ -30,11 +30,18 @@ pub fn shape_of<Relation: Key + Copy + Owned>(pattern: Pattern<Relation>) -> Sha
   Shape { relation: pattern.relation, is_named: pattern.roles.map(role => role != anyone) }
 }
 
+pub spec fn Query.is_for(self, pattern: Pattern<Relation>, cast: Cast) -> Bool {
+  @relation == pattern.relation
+    and @characters.size == pattern.roles.size
+    and every place, role in pattern.roles { @characters[place] == cast.get(role) }
+}
+
 pub fn query_for<Relation: Key + Copy + Owned>(
   pattern: Pattern<Relation>,
   cast: Cast,
 ) -> Query<Relation> {
   claim every fact: Fact<Relation> { result.covers(fact) == pattern.describes(cast, fact) }
+  claim every query: Query<Relation> { query.is_for(pattern, cast) == (query == result) }
   claim if every role in pattern.roles { cast.has(role) == (role != anyone) } {
     result.has_shape(shape_of(pattern))
   }

@@ -63,23 +63,24 @@ spec fn marked_before<Kind: Key + Copy + Owned, Relation: Key + Copy + Owned>(
 // A whole set of a history's events could have happened by itself.
 pub proof fn whole_stands_alone<Kind: Key + Copy + Owned, Relation: Key + Copy + Owned>(
   world: World<Kind, Relation>,
+  start_date: Int,
   events: [Event<Kind, Relation>],
   marks: [Bool],
   until: Int,
 ) {
   require is_history(world, events), is_whole(world, events, marks), 0 <= until <= events.size
-  require every id, event in events { has_its_causes(world, events[..id], event) }
+  require every id, event in events { has_its_causes(world, start_date, events[..id], event) }
   decreases until
   claim could_stand_alone(world, events[..until].filter(event => is_marked(marks, event.id)))
 
   if until > 0 {
     id = until - 1
-    whole_stands_alone(world, events, marks, id)
+    whole_stands_alone(world, start_date, events, marks, id)
     if is_marked(marks, id) and world.templates.get(events[id].kind) is some(template) {
       prove every condition in template.conditions {
         would_be_met(world, marked_before(events, marks, id), condition, events[id].cast)
       } by {
-        is_still_met(world, events, marks, id, condition)
+        is_still_met(world, start_date, events, marks, id, condition)
       }
     }
   }
@@ -87,6 +88,7 @@ pub proof fn whole_stands_alone<Kind: Key + Copy + Owned, Relation: Key + Copy +
 
 proof fn is_still_met<Kind: Key + Copy + Owned, Relation: Key + Copy + Owned>(
   world: World<Kind, Relation>,
+  start_date: Int,
   events: [Event<Kind, Relation>],
   marks: [Bool],
   id: Int,
@@ -95,7 +97,7 @@ proof fn is_still_met<Kind: Key + Copy + Owned, Relation: Key + Copy + Owned>(
   require is_history(world, events), is_whole(world, events, marks)
   require 0 <= id < events.size,
     is_marked(marks, id),
-    has_its_causes(world, events[..id], events[id])
+    has_its_causes(world, start_date, events[..id], events[id])
   require world.templates.get(events[id].kind) is some(template)
     and template.conditions.has(condition)
   claim would_be_met(world, marked_before(events, marks, id), condition, events[id].cast)
@@ -104,7 +106,7 @@ proof fn is_still_met<Kind: Key + Copy + Owned, Relation: Key + Copy + Owned>(
   told = marked_before(events, marks, id)
   prove is_met_after(world.starting_facts, events[..id], condition, cast)
   prove every cause: Size {
-    if is_cause(world.starting_facts, events[..id], condition, cast, cause) {
+    if is_cause(world, start_date, events[..id], condition, cast, events[id].date, cause) {
       is_marked(marks, cause)
     }
   }
@@ -117,7 +119,7 @@ proof fn is_still_met<Kind: Key + Copy + Owned, Relation: Key + Copy + Owned>(
           would_be_met(world, told, condition, cast)
         }
       } by {
-        oldest_match_is_told(world, events, marks, id, pattern, cast, fact)
+        oldest_match_is_told(world, start_date, events, marks, id, pattern, cast, fact)
       }
     }
     :lacks(pattern) => if pattern.roles.has(anyone) {
@@ -136,7 +138,7 @@ proof fn is_still_met<Kind: Key + Copy + Owned, Relation: Key + Copy + Owned>(
 
         last_change_decides(world.starting_facts, events[..id], fact)
         prove if last_change(events[..id], fact) is some(cause) {
-          is_cause(world.starting_facts, events[..id], condition, cast, cause)
+          is_cause(world, start_date, events[..id], condition, cast, events[id].date, cause)
         }
 
         agrees_if_last_change_is_told(world, events, marks, fact, id)
@@ -167,6 +169,7 @@ proof fn agrees_if_last_change_is_told<Kind: Key + Copy + Owned, Relation: Key +
 // Either the fact is the oldest match, whose cause is marked, or there's an older one to try.
 proof fn oldest_match_is_told<Kind: Key + Copy + Owned, Relation: Key + Copy + Owned>(
   world: World<Kind, Relation>,
+  start_date: Int,
   events: [Event<Kind, Relation>],
   marks: [Bool],
   id: Int,
@@ -174,10 +177,10 @@ proof fn oldest_match_is_told<Kind: Key + Copy + Owned, Relation: Key + Copy + O
   cast: Cast,
   fact: Fact<Relation>,
 ) {
-  require is_history(world, events), 0 <= id <= events.size
+  require is_history(world, events), 0 <= id < events.size
   require is_true_after(world.starting_facts, events[..id], fact), pattern.describes(cast, fact)
   require every cause: Size {
-    if is_cause(world.starting_facts, events[..id], :holds(pattern), cast, cause) {
+    if is_cause(world, start_date, events[..id], :holds(pattern), cast, events[id].date, cause) {
       is_marked(marks, cause)
     }
   }
@@ -194,7 +197,7 @@ proof fn oldest_match_is_told<Kind: Key + Copy + Owned, Relation: Key + Copy + O
         would_be_met(world, marked_before(events, marks, id), :holds(pattern), cast)
       }
     } by {
-      oldest_match_is_told(world, events, marks, id, pattern, cast, older)
+      oldest_match_is_told(world, start_date, events, marks, id, pattern, cast, older)
     }
   }
 }

@@ -17,6 +17,15 @@ pub spec fn Condition.is_within(self, roles: [Text]) -> Bool {
   every role in @pattern().roles { role == anyone or roles.has(role) }
 }
 
+// It has only the limits that its kind can have, and some age is within them.
+spec fn Condition.has_sound_limits(self) -> Bool {
+  match self {
+    :holds(pattern) =>
+      pattern.wait == 0 and not (pattern.max_age is some(most) and most < pattern.min_age)
+    :lacks(pattern) => pattern.min_age == 0 and pattern.max_age is none
+  }
+}
+
 pub type Effect<Relation: Key + Copy + Owned> = adds(Pattern<Relation>) | removes(Pattern<Relation>)
 
 pub fn Effect.pattern(self) -> read Pattern<Relation> {
@@ -43,6 +52,8 @@ pub type Flaw =
   | anyone_as_role
   | anyone_in_effect
   | adds_what_it_removes
+  | min_age_above_max
+  | misplaced_limit
 
 Flaw is Shown {
   fn text(self) -> Text {
@@ -52,6 +63,8 @@ Flaw is Shown {
       :anyone_as_role => "lists `anyone` as a role"
       :anyone_in_effect => "uses `anyone` in an effect"
       :adds_what_it_removes => "adds and removes the same fact"
+      :min_age_above_max => "has a least age above its greatest"
+      :misplaced_limit => "has an age outside a `holds`, or a wait outside a `lacks`"
     }
   }
 }
@@ -68,9 +81,12 @@ pub fn Template.flaw(self) -> Flaw? {
     for role in condition.pattern().roles {
       if role != anyone and not @roles.has(role) { return :unknown_role(role) }
     }
+
+    if condition.flaw_in_limits() is some(flaw) { return flaw }
   }
 
   for effect in @effects {
+    if effect.pattern().has_limits() { return :misplaced_limit }
     for role in effect.pattern().roles {
       if role == anyone { return :anyone_in_effect }
       if not @roles.has(role) { return :unknown_role(role) }
@@ -82,12 +98,27 @@ pub fn Template.flaw(self) -> Flaw? {
   none
 }
 
+fn Condition.flaw_in_limits(self) -> Flaw? {
+  claim (result is none) == @has_sound_limits()
+
+  match self {
+    :holds(pattern) if pattern.wait > 0 => :misplaced_limit
+    :holds(pattern) if pattern.max_age is some(most) and most < pattern.min_age =>
+      :min_age_above_max
+    :lacks(pattern) if pattern.min_age > 0 or pattern.max_age is not none => :misplaced_limit
+    else => none
+  }
+}
+
 pub spec fn Template.is_sound(self) -> Bool {
   not @roles.has(anyone)
     and (every at, role in @roles { not @roles[..at].has(role) })
-    and (every condition in @conditions { condition.is_within(@roles) })
+    and (every condition in @conditions {
+      condition.is_within(@roles) and condition.has_sound_limits()
+    })
     and every effect in @effects {
       (every role in effect.pattern().roles { @roles.has(role) })
+        and effect.pattern().is_timeless()
         and not (effect is :adds(pattern) and @effects.has(:removes(pattern)))
     }
 }

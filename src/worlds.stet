@@ -1,7 +1,7 @@
 // What a worldbuilder supplies, checked for the slips that would silently spoil a history.
 
 import ./facts { Fact, Pattern, Span }
-import ./templates { Flaw, Template }
+import ./templates { Condition, Flaw, Template }
 
 pub type World<Kind: Key + Copy + Owned, Relation: Key + Copy + Owned> {
   pub readonly characters: Set<Text>,
@@ -220,4 +220,13 @@ pub fn World.starting_age(self, fact: Fact<Relation>) -> Span {
   claim result == (@starting_ages.get(fact) else 0)
 
   @starting_ages.get(fact) else 0
+}
+
+// The conditions of all its templates.
+pub fn World.conditions(self) -> List<Condition<Relation>> {
+  claim every _, template in @templates {
+    every condition in template.conditions { result.has(condition) }
+  }
+
+  @templates.values().flat_map(template => copy template.conditions)
 }

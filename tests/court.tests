@@ -1,6 +1,9 @@
 // The world of the ticket that let time matter.
 
-import chronicles { Cast, Chronicle, Fact, Span, Template, World, adds, fact, holds, removes }
+import chronicles {
+  Cast, Chronicle, Condition, Fact, Span, Template, World, adds, anyone, fact, holds, lacks,
+  removes,
+}
 
 pub type Tie = alive | guards
 pub type Deed = born | crowned | swears | leaves | sacks | strikes
@@ -15,6 +18,18 @@ const templates: List<Template<Deed, Tie>> = [
     effects: [removes(:guards, ["K"])],
     weight: 0,
   },
+  Template {
+    kind: :sacks,
+    roles: ["K"],
+    conditions: [lacks(:guards, [anyone], wait: 10)],
+    weight: 0,
+  },
+  Template {
+    kind: :strikes,
+    roles: ["K"],
+    conditions: [holds(:guards, [anyone], max_age: 2)],
+    weight: 0,
+  },
 ]
 
 pub fn alive(name: Str) -> Fact<Tie> { fact(:alive, [name]) }
@@ -24,10 +39,12 @@ pub fn guards(name: Str) -> Fact<Tie> { fact(:guards, [name]) }
 pub fn court(
   ages: List<(Fact<Tie>, Span)> = [],
   others: List<Fact<Tie>> = [],
+  crowning: Condition<Tie> = holds(:alive, ["K"], min_age: 16, max_age: 60),
 ) -> Chronicle<Deed, Tie> {
   facts = ages.map(((aged, _)) => copy aged) + others
+  crowned = Template<Deed, Tie> { kind: :crowned, roles: ["K"], conditions: [crowning] }
   Chronicle.new(
-    World.new(["Ann", "Bo", "Cy"], facts, templates, matters: [:guards], ages: ages),
+    World.new(["Ann", "Bo", "Cy"], facts, templates + [crowned], matters: [:guards], ages: ages),
     1200,
   )
 }

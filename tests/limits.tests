@@ -1,0 +1,123 @@
+import chronicles { Chronicle, Flaw, Pattern, Template, World, anyone, holds }
+import random
+import ./court { Deed, Tie, act, alive, court, guards, only }
+
+fn last_causes(chronicle: Chronicle<Deed, Tie>) -> List<Size> {
+  copy chronicle.events[chronicle.events.size - 1].causes
+}
+
+test "casts are those that could be recorded on the date" {
+  chronicle = court([(alive("Ann"), 50)], [alive("Bo")])
+  var rng = random.new(1)
+  expect chronicle.casts(:crowned) == [only("Ann")]
+  expect chronicle.draw_cast(edit rng, :crowned) == only("Ann")
+
+  (date, name) = each((1210, "Ann"), (1216, "Bo"))
+  expect chronicle.casts(:crowned, date) == [only(name)]
+  expect chronicle.draw_cast(edit rng, :crowned, date) == only(name)
+
+  barren = each(1211, 1215, 1199)
+  expect chronicle.casts(:crowned, barren).is_empty()
+  expect chronicle.draw_cast(edit rng, :crowned, barren) is none
+}
+
+test "a step judges limits on its date" {
+  var chronicle = court([(alive("Ann"), 50)], [alive("Bo")]), rng = random.new(1)
+  expect chronicle.step(edit rng, 1213) is none
+  expect chronicle.events.is_empty() and chronicle.date == 1200
+  expect chronicle.step(edit rng, 1216) == 0
+  expect chronicle.events[0].cast == only("Bo")
+}
+
+test "an age counts from when the fact became true, and limits include their ends" {
+  var chronicle = court()
+  act(edit chronicle, 1200, "Cy", :born)
+  act(edit chronicle, 1210, "Cy", :born)
+  expect act(edit chronicle, each(1215, 1261), "Cy", :crowned) fails :unmet_condition(0)
+  act(edit chronicle, each(1216, 1260), "Cy", :crowned)
+  expect last_causes(chronicle) == [0]
+}
+
+test "a wait counts from the last removal" {
+  var chronicle = court([(guards("Ann"), 3), (guards("Bo"), 9)])
+  act(edit chronicle, 1201, "Ann", :leaves)
+  expect act(edit chronicle, 1300, "Cy", :sacks) fails :unmet_condition(0)
+  act(edit chronicle, 1205, "Bo", :leaves)
+  expect act(edit chronicle, 1214, "Cy", :sacks) fails :unmet_condition(0)
+  act(edit chronicle, 1215, "Cy", :sacks)
+  expect last_causes(chronicle) == [1]
+  expect chronicle.thread(2).map(event => event.id) == [0, 1, 2]
+}
+
+test "there's no wait if no such fact was ever true" {
+  var chronicle = court()
+  expect act(edit chronicle, 1200, "Cy", :sacks) succeeds
+}
+
+test "the cause is the longest-standing of the facts that are within the limits" {
+  var chronicle = court()
+  act(edit chronicle, 1200, "Ann", :swears)
+  act(edit chronicle, 1204, "Bo", :swears)
+  act(edit chronicle, 1205, "Cy", :swears)
+  act(edit chronicle, 1206, "Ann", :strikes)
+  expect last_causes(chronicle) == [1]
+  expect chronicle.thread(3).map(event => event.id) == [1, 3]
+
+  expect act(edit chronicle, 1208, "Ann", :strikes) fails :unmet_condition(0)
+  act(edit chronicle, 1207, "Ann", :strikes)
+  expect last_causes(chronicle) == [2]
+}
+
+test "a starting fact gives no cause while it's within the limits" {
+  var chronicle = court(others: [guards("Cy")])
+  act(edit chronicle, 1200, "Ann", :swears)
+  act(edit chronicle, 1202, "Bo", :swears)
+  act(edit chronicle, 1202, "Ann", :strikes)
+  act(edit chronicle, 1203, "Ann", :strikes)
+  expect chronicle.events[2..].map(event => event.causes) == [[], [1]]
+}
+
+test "one fact has to be within both limits" {
+  crowning = holds(Tie.alive, [anyone], min_age: 16, max_age: 60)
+  var chronicle = court([(alive("Ann"), 15), (alive("Bo"), 61)], crowning: crowning)
+  expect act(edit chronicle, 1200, "Cy", :crowned) fails :unmet_condition(0)
+}
+
+test "an age can be more than an Int holds" {
+  most = Int.max_value()
+  var old_enough = Chronicle.new(
+    court([(alive("Ann"), most)], crowning: holds(:alive, ["K"], min_age: most)).world,
+    Int.min_value(),
+  )
+  expect act(edit old_enough, each(Int.min_value(), most), "Ann", :crowned) succeeds
+
+  var too_old = Chronicle.new(
+    court([(alive("Ann"), most)], crowning: holds(:alive, ["K"], max_age: most)).world,
+    Int.min_value(),
+  )
+  expect act(edit too_old, each(Int.min_value() + 1, most), "Ann", :crowned) fails :unmet_condition(
+    0
+  )
+}
+
+test "a least age can't be above its greatest" {
+  expect court(crowning: holds(:alive, ["K"], min_age: 60, max_age: 60)) succeeds
+  expect court(crowning: holds(:alive, ["K"], min_age: 61, max_age: 60)) fails :flawed_template(
+    :crowned, :min_age_above_max,
+  )
+  expect "{Flaw.min_age_above_max}" == "has a least age above its greatest"
+}
+
+test "a limit that would have no meaning is refused" {
+  plain = Pattern<Tie> { relation: :alive, roles: [] }
+  aged = each(Pattern { ..plain, min_age: 1 }, Pattern { ..plain, max_age: 0 })
+  awaited = Pattern { ..plain, wait: 1 }
+  template = each(
+    Template<Deed, Tie> { kind: :born, conditions: [:holds(awaited)] },
+    Template<Deed, Tie> { kind: :born, conditions: [:lacks(aged)] },
+    Template<Deed, Tie> { kind: :born, effects: [:adds(aged)] },
+    Template<Deed, Tie> { kind: :born, effects: [:removes(awaited)] },
+  )
+  expect World.new([], [], [template]) fails :flawed_template(:born, :misplaced_limit)
+  expect "{Flaw.misplaced_limit}" == "has an age outside a `holds`, or a wait outside a `lacks`"
+}
