@@ -132,18 +132,6 @@ pub spec fn is_possible<Kind: Key + Copy + Owned, Relation: Key + Copy + Owned>(
   }
 }
 
-// After these events, no template that has a weight can be cast.
-pub spec fn nothing_can_happen<Kind: Key + Copy + Owned, Relation: Key + Copy + Owned>(
-  world: World<Kind, Relation>,
-  events: [Event<Kind, Relation>],
-) -> Bool {
-  every kind, template in world.templates {
-    every cast: Cast {
-      template.weight == 0 or not is_possible(world, events, kind, cast)
-    }
-  }
-}
-
 // The event is possible after the earlier ones, and it changes just what its template says.
 pub spec fn can_follow<Kind: Key + Copy + Owned, Relation: Key + Copy + Owned>(
   world: World<Kind, Relation>,

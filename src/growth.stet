@@ -9,6 +9,11 @@ CalendarEnds is Shown {
   fn text(self) -> Text { "the next event would fall after the last possible date" }
 }
 
+// An event that has been picked, and could be recorded next.
+data Choice<Kind: Key + Copy + Owned> { date: Int, kind: Kind, cast: Cast }
+
+type Next<Kind: Key + Copy + Owned> = chosen(Choice<Kind>) | past_the_calendar
+
 // Adds `count` random events, or fewer if nothing more can happen, and returns how many it added.
 // If it fails, the events that it has added so far are kept.
 pub fn Chronicle.grow(
@@ -19,51 +24,123 @@ pub fn Chronicle.grow(
 ) -> Size fails CalendarEnds {
   claim old @events.size <= @events.size <= old @events.size + count
   claim identical(@events[..old @events.size], old @events) and identical(@world, old @world)
+  claim @start_date == old @start_date
   claim if succeeds { result == @events.size - old @events.size }
 
   // It stops early only when nothing can happen, and never picks a template that has no weight.
-  claim if succeeds and result < count { nothing_can_happen(@world, @events) }
+  claim if succeeds and result < count { @is_quiet(@date + pacing.min_gap, end_of_time) }
   claim every id in old @events.size..@events.size { @world.templates[@events[id].kind].weight > 0 }
 
-  // Each new event comes one of the pacing's gaps after the last, and it fails only if one of those
-  // gaps wouldn't fit.
+  // Each new event comes one of the pacing's gaps after the last, or else as soon as it can.
   claim every id in old @events.size..@events.size {
     previous = if id == old @events.size { old @date } else { @events[id - 1].date }
-    pacing.min_gap <= @events[id].date - previous <= pacing.max_gap
+    is_paced(@world, @start_date, @events[..id], pacing, previous, @events[id].date)
   }
 
   claim @date
     == if @events.size == old @events.size { old @date } else { @events[@events.size - 1].date }
-  claim if fails { @date + pacing.max_gap > Int.max_value() }
 
-  // A history that's over needs no more dates.
-  claim if fails { not nothing_can_happen(@world, @events) }
+  // It fails only for an event that wouldn't fit, so a history that's over needs no more dates.
+  claim if fails { @could_fall_after(Int.max_value(), pacing) }
 
   prospects = prospects_in(@world, pacing.urgency)
   for added in 0..count {
-    date = @date.checked_add(rng.between(pacing.min_gap, pacing.max_gap)) else {
-      if @is_over(edit rng) { return added }
-      fail CalendarEnds {}
-    }
-
-    if @record_one_of(edit rng, prospects, date) is none { return added }
+    drawn = i128(@date) + rng.between(pacing.min_gap, pacing.max_gap)
+    next = @next_from(edit rng, prospects, drawn, i128(@date) + pacing.min_gap) else return added
+    :chosen(choice) = next else fail CalendarEnds {}
+    _ = @record_choice(choice)
   }
 
   count
 }
 
-fn Chronicle.is_over(self, edit rng: random.Rng) -> Bool {
-  claim result == nothing_can_happen(@world, @events)
+spec fn is_paced<Kind: Key + Copy + Owned, Relation: Key + Copy + Owned>(
+  world: World<Kind, Relation>,
+  start_date: Int,
+  earlier: [Event<Kind, Relation>],
+  pacing: Pacing,
+  previous: Int,
+  date: Int,
+) -> Bool {
+  earliest = previous + pacing.min_gap
+  date >= earliest
+    and (date <= previous + pacing.max_gap
+      or nothing_can_happen(world, start_date, earlier, earliest, date - 1))
+}
 
-  for kind, template in @world.templates {
-    if template.weight > 0 and @draw_cast(edit rng, kind) is not none { return false }
+// Something can happen after `last`, either at one of the pacing's gaps or with nothing before it.
+spec fn Chronicle.could_fall_after(self, last: Int, pacing: Pacing) -> Bool {
+  earliest = @date + pacing.min_gap
+  not @is_quiet(max(earliest, last + 1), @date + pacing.max_gap)
+    or (@is_quiet(earliest, last) and not @is_quiet(earliest, end_of_time))
+}
+
+// Picks an event for the drawn date, or else for the first date from `earliest` on that has one.
+fn Chronicle.next_from(
+  self,
+  edit rng: random.Rng,
+  prospects: [Prospect<Kind, Relation>],
+  drawn: i128,
+  earliest: i128,
+) -> Next<Kind>? {
+  proved require are_prospects_in(@world, prospects), @date <= earliest <= drawn
+  claim if result is some(next) {
+    any date: i128 { @is_due(date, drawn, earliest) and @falls_on(next, date) }
+  } else {
+    @is_quiet(earliest, end_of_time)
   }
 
-  true
+  if @next_on(edit rng, prospects, drawn) is some(next) { return next }
+  date = try @first_date_from(earliest)
+  @next_on(edit rng, prospects, date) else panic("something can happen on that date")
+}
+
+spec fn Chronicle.is_due(self, date: Int, drawn: Int, earliest: Int) -> Bool {
+  not @is_quiet(date, date)
+    and if @is_quiet(drawn, drawn) {
+      date >= earliest and @is_quiet(earliest, date - 1)
+    } else {
+      date == drawn
+    }
+}
+
+spec fn Chronicle.falls_on(self, next: Next<Kind>, date: Int) -> Bool {
+  match next {
+    :chosen(choice) => choice.date == date and @can_pick(choice)
+    :past_the_calendar => date > Int.max_value()
+  }
+}
+
+spec fn Chronicle.can_pick(self, choice: Choice<Kind>) -> Bool {
+  @accepts(choice.kind, choice.cast, choice.date)
+    and @world.templates.get(choice.kind) is some(template)
+    and template.weight > 0
+}
+
+fn Chronicle.next_on(
+  self,
+  edit rng: random.Rng,
+  prospects: [Prospect<Kind, Relation>],
+  date: i128,
+) -> Next<Kind>? {
+  proved require are_prospects_in(@world, prospects), date >= @date
+  claim (result is none) == @is_quiet(date, date)
+  claim if result is some(next) { @falls_on(next, date) }
+
+  if Int.of(date) is some(fitting) { return :chosen(try @choose(edit rng, prospects, fitting)) }
+  for kind, template in @world.templates {
+    if template.weight > 0
+        and @casting_on(kind, date) is some(casting)
+        and casting.draw(edit rng) is not none {
+      return :past_the_calendar
+    }
+  }
+
+  none
 }
 
 // Adds one random event on a date that the caller chooses. Returns its id, or none if nothing can
-// happen. `urgency` is as in `Pacing`.
+// happen on that date. `urgency` is as in `Pacing`.
 pub fn Chronicle.step(
   edit self,
   edit rng: random.Rng,
@@ -78,38 +155,44 @@ pub fn Chronicle.step(
   }
 
   claim identical(@events[..old @events.size], old @events) and identical(@world, old @world)
+  claim @start_date == old @start_date
 
   // As in `grow`, it gives up only when nothing can happen, and picks only what has a weight.
-  claim if succeeds { (result is none) == nothing_can_happen(@world, old @events) }
+  claim if succeeds { (result is none) == (old self).is_quiet(date, date) }
   claim if succeeds and result is some(id) { @world.templates[@events[id].kind].weight > 0 }
 
   if date < @date { fail :date_is_past }
-  @record_one_of(edit rng, prospects_in(@world, urgency), date)
+  @record_choice(try @choose(edit rng, prospects_in(@world, urgency), date))
+}
+
+fn Chronicle.record_choice(edit self, take choice: Choice<Kind>) -> Size {
+  // This shows that `record` accepts it, and that the panic is never reached.
+  proved require @accepts(choice.kind, choice.cast, choice.date)
+  claim result == old @events.size and @events.size == result + 1
+  claim @events[result].kind == old choice.kind
+  claim @events[result].date == old choice.date and @date == old choice.date
+  claim identical(@events[..result], old @events)
+  claim identical(@world, old @world) and @start_date == old @start_date
+
+  @record(choice.date, choice.kind, choice.cast) catch _ { panic("a cast that was found is valid") }
 }
 
 // Draws prospects until one can be cast. That gives the same odds as first finding all those that
 // can, and searches far fewer.
-fn Chronicle.record_one_of(
-  edit self,
+fn Chronicle.choose(
+  self,
   edit rng: random.Rng,
   prospects: [Prospect<Kind, Relation>],
   date: Int,
-) -> Size? {
-  proved require are_prospects_in(@world, prospects)
-  claim if result is some(id) {
-    id == old @events.size and @events.size == id + 1 and @events[id].date == date and @date == date
-  } else {
-    identical(self, old self)
-  }
-
-  claim identical(@events[..old @events.size], old @events) and identical(@world, old @world)
-  claim if result is none { nothing_can_happen(@world, @events) }
-  claim if result is some(id) { @world.templates[@events[id].kind].weight > 0 }
+) -> Choice<Kind>? {
+  proved require are_prospects_in(@world, prospects), date >= @date
+  claim (result is none) == @is_quiet(date, date)
+  claim if result is some(choice) { choice.date == date and @can_pick(choice) }
 
   var weights = prospects.map(prospect => prospect.weight)
   while weights.any(weight => weight > 0.0) {
     decreases weights.count(weight => weight > 0.0)  // No prospect is drawn twice.
-    invariant identical(self, old self) and weights.size == prospects.size
+    invariant weights.size == prospects.size
     invariant every at, prospect in prospects {
       if weights[at] > 0.0 { prospect.weight > 0.0 }
     }
@@ -118,7 +201,7 @@ fn Chronicle.record_one_of(
       if prospect.weight > 0.0
           and not (weights[at] > 0.0)
           and prospect.conditions == @world.templates[prospect.kind].conditions {
-        every cast: Cast { not is_possible(@world, @events, prospect.kind, cast) }
+        not @can_cast(prospect.kind, date)
       }
     }
 
@@ -126,9 +209,7 @@ fn Chronicle.record_one_of(
     prospect = prospects[at]
     roles = @world.templates[prospect.kind].roles
     if @casting(roles, prospect.conditions, Period.only(date)).draw(edit rng) is some(cast) {
-      // This shows that `record` accepts the cast, and that the panic is never reached.
-      prove is_possible(@world, @events, prospect.kind, cast)
-      return @record(date, prospect.kind, cast) catch _ { panic("a cast that was found is valid") }
+      return Choice { date, kind: prospect.kind, cast }
     }
 
     weights[at] = 0.0

@@ -1,6 +1,6 @@
 // The chronicle itself. Every event gets into one through `record`, whoever chose it.
 
-part growth, matters
+part growth, matters, waiting
 
 import random
 import ./ages { Period }
@@ -9,12 +9,10 @@ import ./causes {
   ChangeIndex, add_last, can_trace, has_its_causes, is_cause, is_index_of, last_removal,
   oldest_addition,
 }
-import ./events {
-  Event, Matter, can_follow, is_possible, is_true_after, last_change, nothing_can_happen,
-}
+import ./events { Event, Matter, can_follow, is_possible, is_true_after, last_change }
 import ./fact_sets { FactSet }
 import ./facts { Cast, Fact }
-import ./limits { is_timely, keeps_limits }
+import ./limits { can_happen, is_timely, keeps_limits, nothing_can_happen }
 import ./pacing { Pacing, Prospect, are_prospects_in, default_urgency, prospects_in }
 import ./retelling { could_stand_alone, whole_stands_alone }
 import ./templates { Condition, Template, effects_never_clash }

@@ -1,6 +1,6 @@
 // What it means for an event to keep its limits. Nothing here runs.
 
-import ./events { Event, is_true_after, last_change }
+import ./events { Event, is_possible, is_true_after, last_change }
 import ./facts { Cast, Fact, Pattern }
 import ./templates { Condition }
 import ./worlds { World }
@@ -68,5 +68,36 @@ pub spec fn is_timely<Kind: Key + Copy + Owned, Relation: Key + Copy + Owned>(
   template = world.templates.get(kind) else return false
   every condition in template.conditions {
     keeps_limits(world, start_date, events, condition, cast, date)
+  }
+}
+
+// After these events, the template can be cast on the date.
+pub spec fn can_happen<Kind: Key + Copy + Owned, Relation: Key + Copy + Owned>(
+  world: World<Kind, Relation>,
+  start_date: Int,
+  events: [Event<Kind, Relation>],
+  kind: Kind,
+  date: Int,
+) -> Bool {
+  any cast: Cast {
+    is_possible(world, events, kind, cast)
+      and is_timely(world, start_date, events, kind, cast, date)
+  }
+}
+
+// After these events, no template that has a weight can be cast on any date from `first` to `last`.
+pub spec fn nothing_can_happen<Kind: Key + Copy + Owned, Relation: Key + Copy + Owned>(
+  world: World<Kind, Relation>,
+  start_date: Int,
+  events: [Event<Kind, Relation>],
+  first: Int,
+  last: Int,
+) -> Bool {
+  every kind, template in world.templates {
+    every date: i128 {
+      if template.weight > 0 and first <= date <= last {
+        not can_happen(world, start_date, events, kind, date)
+      }
+    }
   }
 }

@@ -7,6 +7,8 @@ pub const default_urgency = 3
 
 pub data Pacing {
   // The time from one event to the next is drawn evenly from this range, which includes both ends.
+  // If nothing can happen on that date, it's the shortest time from `min_gap` up that lets
+  // something.
   min_gap: Size = 1,
   max_gap: Size = 1,
 

@@ -1,0 +1,90 @@
+// Finds the first date on which something can happen, without trying each date in turn.
+
+part of history
+
+// No limit reaches this far.
+const end_of_time = i128.max_value()
+
+// No template that has a weight can be cast on any date from `first` to `last`.
+spec fn Chronicle.is_quiet(self, first: Int, last: Int) -> Bool {
+  nothing_can_happen(@world, @start_date, @events, first, last)
+}
+
+spec fn Chronicle.can_cast(self, kind: Kind, date: Int) -> Bool {
+  can_happen(@world, @start_date, @events, kind, date)
+}
+
+// Returns the first date, from `earliest` on, when a template that has a weight can be cast.
+fn Chronicle.first_date_from(self, earliest: i128) -> i128? {
+  proved require any date: i128 { @is_quiet(date, date) }
+  claim if result is some(date) {
+    date >= earliest and @is_quiet(earliest, date - 1) and not @is_quiet(date, date)
+  } else {
+    @is_quiet(earliest, end_of_time)
+  }
+
+  // A template with no limits has just failed on another date, so it would fail on this one.
+  kinds = @world.templates.filter_map((kind, template) => {
+    has_limits = template.conditions.any(condition => condition.pattern().has_limits())
+    if template.weight > 0 and has_limits { copy kind } else { none }
+  })
+
+  // The draws decide only how soon the date is found, so they leave the caller's generator alone.
+  var rng = random.new(0)
+  @first_date_in(Period { first: earliest, last: end_of_time }, kinds, edit rng)
+}
+
+// Returns the first date of the period on which one of these templates can be cast. It splits the
+// period at a date when some random cast stops waiting, so as with quicksort's pivots, the work
+// depends on how many such dates there are, and not on how far apart they lie.
+fn Chronicle.first_date_in(self, period: Period, kinds: [Kind], edit rng: random.Rng) -> i128? {
+  proved require period.first <= period.last
+  claim if result is some(date) {
+    period.has(date) and any kind in kinds { @can_cast(kind, date) }
+  }
+
+  claim every kind in kinds {
+    every date: i128 {
+      if period.has(date) and @can_cast(kind, date) { result is some(first) and first <= date }
+    }
+  }
+
+  var rest = period
+  loop {
+    var hopeful = List<Kind>(), split = rest.last
+    for kind in kinds {
+      date = @guess_date(kind, rest, edit rng) else continue
+      if date == rest.first { return date }
+      hopeful.push(kind)
+      split = min(split, date)
+    }
+
+    if hopeful.is_empty() { return none }
+
+    // allow(deep-input): each level has about half the casts of the one above.
+    earlier = @first_date_in(Period { first: rest.first, last: split - 1 }, hopeful, edit rng)
+    if earlier is not none { return earlier }
+    rest.first = split
+  }
+}
+
+// Draws a cast that keeps each of its limits at some time in the period, and returns the date by
+// which it has kept them all. Unless that's the period's first, some may have lapsed by then.
+fn Chronicle.guess_date(self, kind: Kind, period: Period, edit rng: random.Rng) -> i128? {
+  proved require period.first <= period.last
+  claim if result is some(date) {
+    period.has(date) and if date == period.first { @can_cast(kind, date) }
+  } else {
+    every date: i128 { not (period.has(date) and @can_cast(kind, date)) }
+  }
+
+  template = try @world.templates.get(kind)
+  cast = try @casting(template.roles, template.conditions, period).draw(edit rng)
+  var latest = period.first
+  for condition in template.conditions {
+    date = @timing.first_date(condition, cast, period) else panic("the cast keeps each limit")
+    latest = max(latest, date)
+  }
+
+  latest
+}
