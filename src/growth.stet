@@ -15,20 +15,31 @@ data Choice<Kind: Key + Copy + Owned> { date: Int, kind: Kind, cast: Cast }
 type Next<Kind: Key + Copy + Owned> = chosen(Choice<Kind>) | past_the_calendar
 
 // Adds `count` random events, or fewer if nothing more can happen, and returns how many it added.
-// If it fails, the events that it has added so far are kept.
+// With a last date, it also stops before the first event that would fall after that, and leaves the
+// generator ready to draw that event again. If it fails, the events that it has added are kept.
 pub fn Chronicle.grow(
   edit self,
   edit rng: random.Rng,
   count: Size,
   pacing: Pacing = Pacing {},
+  last_date: Int? = none,
 ) -> Size fails CalendarEnds {
   claim old @events.size <= @events.size <= old @events.size + count
   claim identical(@events[..old @events.size], old @events) and identical(@world, old @world)
   claim @start_date == old @start_date
   claim if succeeds { result == @events.size - old @events.size }
 
-  // It stops early only when nothing can happen, and never picks a template that has no weight.
-  claim if succeeds and result < count { @is_quiet(@date + pacing.min_gap, end_of_time) }
+  // It stops early only when nothing can happen, or at its last date, which it never passes.
+  claim if succeeds and result < count {
+    @is_quiet(@date + pacing.min_gap, end_of_time)
+      or (last_date is some(last) and @could_fall_after(last, pacing))
+  }
+
+  claim every id in old @events.size..@events.size {
+    if last_date is some(last) { @events[id].date <= last }
+  }
+
+  // It never picks a template that has no weight.
   claim every id in old @events.size..@events.size { @world.templates[@events[id].kind].weight > 0 }
 
   // Each new event comes one of the pacing's gaps after the last, or else as soon as it can.
@@ -41,12 +52,20 @@ pub fn Chronicle.grow(
     == if @events.size == old @events.size { old @date } else { @events[@events.size - 1].date }
 
   // It fails only for an event that wouldn't fit, so a history that's over needs no more dates.
-  claim if fails { @could_fall_after(Int.max_value(), pacing) }
+  claim if fails {
+    last_date is none and @could_fall_after(Int.max_value(), pacing)
+  }
 
   prospects = prospects_in(@world, pacing.urgency)
   for added in 0..count {
+    undrawn = copy rng
     drawn = i128(@date) + rng.between(pacing.min_gap, pacing.max_gap)
     next = @next_from(edit rng, prospects, drawn, i128(@date) + pacing.min_gap) else return added
+    if last_date is some(last) and not (next is :chosen(event) and event.date <= last) {
+      rng = undrawn
+      return added
+    }
+
     :chosen(choice) = next else fail CalendarEnds {}
     _ = @record_choice(choice)
   }
