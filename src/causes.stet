@@ -3,7 +3,9 @@
 import ./events { Event, is_met_after, is_true_after, last_change, last_change_decides }
 import ./facts { Cast, Fact, Pattern, anyone }
 import ./limits { is_of_age }
-import ./queries { Query, Shape, group_by_query, is_grouped, queries_covering, query_for, shape_of }
+import ./queries {
+  Query, Shape, exact_shape_of, group_by_query, is_grouped, queries_covering, query_for, shape_of,
+}
 import ./seniority { Seniority, Tenure }
 import ./templates { Condition }
 import ./timelines { Timelines }
@@ -98,13 +100,13 @@ pub spec fn last_to_remove<Kind: Key + Copy + Owned, Relation: Key + Copy + Owne
 pub type ChangeIndex<Relation: Key + Copy + Owned> {
   timelines: Timelines<Relation> = Timelines.new(),
 
-  // The shapes of the world's `lacks` that use `anyone`, and for each query of those shapes, its
-  // starting facts and its last removal.
+  // The shapes of the queries whose facts a thread may have to show the end of, and for each query
+  // of those shapes, its starting facts and its last removal.
   pub readonly lacked_shapes: List<Shape<Relation>>,
   starting_facts: Map<Query<Relation>, List<Fact<Relation>>>,
   removals: Map<Query<Relation>, Size> = Map(),
 
-  // The facts that could meet each `holds` that uses `anyone`, oldest first.
+  // The facts that could meet each `holds` that uses `anyone` and has no limits, oldest first.
   seniority: Seniority<Relation>,
 }
 
@@ -120,14 +122,14 @@ pub fn ChangeIndex.new<Relation: Key + Copy + Owned, Kind: Key + Copy + Owned>(
   ChangeIndex { lacked_shapes, starting_facts, seniority }
 }
 
-// Returns the shapes of the world's `holds` that use `anyone`, or else of its `lacks` that do.
+// Returns the shapes that the world's conditions need a seniority for, or else the lacked shapes.
 fn shapes_in<Kind: Key + Copy + Owned, Relation: Key + Copy + Owned>(
   world: World<Kind, Relation>,
   is_held: Bool,
 ) -> List<Shape<Relation>> {
   claim every _, template in world.templates {
     every condition in template.conditions {
-      if is_vague(condition, is_held) { result.has(shape_of(condition.pattern())) }
+      if needed_shape(condition, is_held) is some(shape) { result.has(shape) }
     }
   }
 
@@ -135,24 +137,36 @@ fn shapes_in<Kind: Key + Copy + Owned, Relation: Key + Copy + Owned>(
   var shapes = List<Shape<Relation>>()
   for at, condition in conditions {
     invariant every done in conditions[..at] {
-      if is_vague(done, is_held) { shapes.has(shape_of(done.pattern())) }
+      if needed_shape(done, is_held) is some(shape) { shapes.has(shape) }
     }
 
-    if is_vague(condition, is_held) { shapes.push_unique(shape_of(condition.pattern())) }
+    if needed_shape(condition, is_held) is some(shape) { shapes.push_unique(shape) }
   }
 
   shapes
 }
 
-fn is_vague<Relation: Key + Copy + Owned>(condition: Condition<Relation>, is_held: Bool) -> Bool {
-  (condition is :holds(_)) == is_held and condition.pattern().roles.has(anyone)
+fn needed_shape<Relation: Key + Copy + Owned>(
+  condition: Condition<Relation>,
+  is_held: Bool,
+) -> Shape<Relation>? {
+  is_vague = condition.pattern().roles.has(anyone)
+  match condition {
+    :holds(pattern) if is_held and is_vague and not pattern.has_limits() => shape_of(pattern)
+    :holds(pattern) if not is_held and pattern.max_age is not none => exact_shape_of(pattern)
+    :lacks(pattern) if not is_held and is_vague => shape_of(pattern)
+    else => none
+  }
 }
 
-// The index keeps what it takes to find this condition's cause.
+// The index keeps what it takes to find this condition's cause, and to follow it in a thread.
 pub spec fn ChangeIndex.is_ready_for(self, condition: Condition<Relation>) -> Bool {
-  not condition.pattern().roles.has(anyone) or match condition {
-    :holds(pattern) => @seniority.shapes.has(shape_of(pattern))
-    :lacks(pattern) => @lacked_shapes.has(shape_of(pattern))
+  is_vague = condition.pattern().roles.has(anyone)
+  match condition {
+    :holds(pattern) => (if is_vague and pattern.is_timeless() {
+      @seniority.shapes.has(shape_of(pattern))
+    }) and if pattern.max_age is not none { @lacked_shapes.has(exact_shape_of(pattern)) }
+    :lacks(pattern) => if is_vague { @lacked_shapes.has(shape_of(pattern)) }
   }
 }
 

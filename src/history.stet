@@ -14,6 +14,7 @@ import ./fact_sets { FactSet }
 import ./facts { Cast, Fact }
 import ./limits { can_happen, is_timely, keeps_limits, nothing_can_happen }
 import ./pacing { Pacing, Prospect, are_prospects_in, default_urgency, prospects_in }
+import ./renewals { Renewals, are_renewals_of, is_renewal, renews }
 import ./retelling { could_stand_alone, whole_stands_alone }
 import ./templates { Condition, Template, effects_never_clash }
 import ./thread_rules { leads_to }
@@ -31,6 +32,7 @@ pub type Chronicle<Kind: Key + Copy + Owned, Relation: Key + Copy + Owned> {
   present: FactSet<Relation>,
   index: ChangeIndex<Relation>,
   timing: Timing<Relation>,
+  renewals: Renewals<Relation> = Map(),
 }
   // Every event's conditions held when it happened, and nobody filled two of its roles.
   claim every id, event in @events { event.id == id and can_follow(@world, @events[..id], event) }
@@ -55,6 +57,7 @@ pub type Chronicle<Kind: Key + Copy + Owned, Relation: Key + Copy + Owned> {
     every cause in event.causes { cause < id }
   }
   claim is_index_of(@index, @world, @events)
+  claim are_renewals_of(@renewals, @world, @start_date, @events)
 
   // No event opens or settles a matter without saying so.
   claim every id, event in @events { lists_its_matters(@world, @events[..id], event) }
@@ -117,18 +120,21 @@ pub fn Chronicle.facts(self) -> read Set<Fact<Relation>> {
 }
 
 // Returns the events that led to this one, oldest first, and then the event itself. Those are its
-// causes and theirs, and the events that ended each obstacle that the thread shows.
+// causes and theirs, and the events that ended each obstacle that the thread shows, or that let a
+// fact be young again.
 pub fn Chronicle.thread(self, outcome: Size) -> List<Event<Kind, Relation>> {
   require outcome < @events.size
   claim identical(
     result,
-    @events[..outcome + 1].filter(event => leads_to(@world, @events, event.id, outcome)),
+    @events[..outcome + 1].filter(
+      event => leads_to(@world, @start_date, @events, event.id, outcome)
+    ),
   )
 
   // It leaves out nothing that one of its events needed.
   claim could_stand_alone(@world, result)
 
-  marks = mark_thread(@index, @world, @events, outcome)
+  marks = mark_thread(@index, @renewals, @world, @start_date, @events, outcome)
   proof whole_stands_alone(@world, @start_date, @events, marks, outcome + 1)
   @events[..outcome + 1].filter(event => marks[event.id])
 }
@@ -194,7 +200,8 @@ pub fn Chronicle.record(edit self, date: Int, take kind: Kind, take cast: Cast) 
   }
 
   proof effects_never_clash(template, cast, @world.characters)
-  @append(@next_event(date, template, cast))
+  renewals = @renewals_for(template.conditions, cast, date)
+  @append(@next_event(date, template, cast), renewals)
   @events.size - 1
 }
 
@@ -215,19 +222,30 @@ fn Chronicle.next_event(
   Event { id, date, kind: template.kind, cast, added, removed, causes, opened, settled }
 }
 
-fn Chronicle.append(edit self, take event: Event<Kind, Relation>) {
+fn Chronicle.append(
+  edit self,
+  take event: Event<Kind, Relation>,
+  take renewals: List<(Fact<Relation>, Size)>,
+) {
   proved require event.id == @events.size and event.date >= @date
   proved require can_follow(@world, @events, event)
   proved require is_timely(@world, @start_date, @events, event.kind, event.cast, event.date)
   proved require has_its_causes(@world, @start_date, @events, event)
     and every cause in event.causes { cause < event.id }
   proved require lists_its_matters(@world, @events, event) and event.has_no_repeats()
+  proved require every fact: Fact<Relation> {
+    every cause: Size {
+      renewals.has((fact, cause)) == is_renewal(@world, @start_date, @events, event, fact, cause)
+    }
+  }
+
   claim identical(@events, old @events + [old event])
   claim @date == old event.date and identical(@world, old @world) and @start_date == old @start_date
 
   @date = event.date
   @present.apply(event.added, event.removed)
   @timing.note(event)
+  if not renewals.is_empty() { @renewals[event.id] = renewals }
   @events.push(event)
   add_last(edit @index, @world, @events, @present.all)
 }
@@ -262,6 +280,34 @@ fn Chronicle.causes_of(
   }
 
   ids
+}
+
+// Returns the cause of each `holds` that has a greatest age, with each matching fact that it added.
+fn Chronicle.renewals_for(
+  self,
+  conditions: [Condition<Relation>],
+  cast: Cast,
+  date: Int,
+) -> List<(Fact<Relation>, Size)> {
+  proved require every condition in conditions { @can_trace(condition, cast, date) }
+  claim every fact: Fact<Relation> {
+    every cause: Size {
+      result.has((fact, cause)) == any condition in conditions {
+        renews(@world, @start_date, @events, condition, cast, date, fact, cause)
+      }
+    }
+  }
+
+  var renewals = List<(Fact<Relation>, Size)>()
+  for condition in conditions {
+    :holds(pattern) = condition else continue
+    if pattern.max_age is none { continue }
+    cause = @cause_of(condition, cast, date) else continue
+    matches = @events[cause].added.filter(fact => pattern.matches(cast, fact))
+    renewals.append(matches.map(fact => (copy fact, cause)))
+  }
+
+  renewals
 }
 
 // Returns the event that made a condition hold, or none if it has held from the start.

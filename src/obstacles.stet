@@ -1,4 +1,5 @@
 // Pairs the obstacles that a thread shows with its events that lack them, whichever is found first.
+// The cause that made a fact young enough counts as lacking that fact, since it did.
 
 import ./queries { Query }
 
@@ -43,12 +44,13 @@ pub fn Obstacles.deadline(self, query: Query<Relation>) -> Int {
   @watches.get(query)?.deadline else -1
 }
 
-// Notes an event that lacks these queries' facts. The endings that were waiting for it become due.
-pub fn Obstacles.add_lacks(edit self, queries: [Query<Relation>], id: Size, edit due: List<Size>) {
-  claim has_added_lacks(old self, old due, self, due, queries, id)
+// Notes the events that lack some queries' facts. The endings that were waiting for them become
+// due.
+pub fn Obstacles.add_lacks(edit self, lacks: [(Query<Relation>, Size)], edit due: List<Size>) {
+  claim has_added_lacks(old self, old due, self, due, lacks)
 
-  for at, query in queries {
-    invariant has_added_lacks(old self, old due, self, due, queries[..at], id)
+  for at, (query, id) in lacks {
+    invariant has_added_lacks(old self, old due, self, due, lacks[..at])
 
     edit watch = @watches.get_or_insert(query, Watch {})
     move_before(edit watch.waiting, id, edit due)
@@ -61,23 +63,25 @@ spec fn has_added_lacks<Relation: Key + Copy + Owned>(
   was_due: [Size],
   after: Obstacles<Relation>,
   due: [Size],
-  queries: [Query<Relation>],
-  id: Size,
+  lacks: [(Query<Relation>, Size)],
 ) -> Bool {
-  (every query: Query<Relation> {
-    after.deadline(query)
-      == if queries.has(query) { max(before.deadline(query), id) } else { before.deadline(query) }
-  })
+  (every lack in lacks { after.deadline(lack.0) >= lack.1 })
+    and (every query: Query<Relation> {
+      after.deadline(query) == before.deadline(query) or any lack in lacks {
+        lack.0 == query and before.deadline(query) < lack.1 and lack.1 == after.deadline(query)
+      }
+    })
     and (every query: Query<Relation> {
       every ending: Size {
         after.is_waiting(query, ending)
-          == (before.is_waiting(query, ending) and not (queries.has(query) and ending < id))
+          == (before.is_waiting(query, ending) and ending >= after.deadline(query))
       }
     })
     and every ending: Size {
       due.has(ending)
-        == (was_due.has(ending)
-          or (ending < id and any query in queries { before.is_waiting(query, ending) }))
+        == (was_due.has(ending) or any query: Query<Relation> {
+          before.is_waiting(query, ending) and ending < after.deadline(query)
+        })
     }
 }
 

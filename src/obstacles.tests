@@ -7,7 +7,7 @@ test "an ending is due once a later event lacks its fact, in any order" (steps: 
   var obstacles = Obstacles<Bool>.new(), due = List<Size>()
   for step in steps {
     match step {
-      :lack(relation, id) => obstacles.add_lacks([query_of(relation)], id, edit due)
+      :lack(relation, id) => obstacles.add_lacks([(query_of(relation), Size(id))], edit due)
       :ending(relation, id) => obstacles.add_endings([(query_of(relation), Size(id))], edit due)
     }
   }

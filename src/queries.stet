@@ -30,6 +30,17 @@ pub fn shape_of<Relation: Key + Copy + Owned>(pattern: Pattern<Relation>) -> Sha
   Shape { relation: pattern.relation, is_named: pattern.roles.map(role => role != anyone) }
 }
 
+// The shape of the queries that each stand for just one of the pattern's facts.
+pub fn exact_shape_of<Relation: Key + Copy + Owned>(pattern: Pattern<Relation>) -> Shape<Relation> {
+  Shape { relation: pattern.relation, is_named: pattern.roles.map(_ => true) }
+}
+
+pub fn exact_query_for<Relation: Key + Copy + Owned>(fact: Fact<Relation>) -> Query<Relation> {
+  claim every other: Fact<Relation> { result.covers(other) == (other == fact) }
+
+  Query { relation: fact.relation, characters: fact.characters.map(name => some(copy name)) }
+}
+
 pub spec fn Query.is_for(self, pattern: Pattern<Relation>, cast: Cast) -> Bool {
   @relation == pattern.relation
     and @characters.size == pattern.roles.size

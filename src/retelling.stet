@@ -5,7 +5,7 @@ import ./events { Event, is_met_after, is_true_after, last_change, last_change_d
 import ./facts { Cast, Fact, Pattern, anyone }
 import ./templates { Condition, effects_never_clash }
 import ./thread_rules {
-  ends_before_its_lack, is_history, is_marked, is_obstacle, is_whole, next_removal, shows,
+  ends_before_deadline, needs_ended, is_history, is_marked, is_whole, next_removal, shows,
 }
 import ./worlds { World }
 
@@ -68,7 +68,9 @@ pub proof fn whole_stands_alone<Kind: Key + Copy + Owned, Relation: Key + Copy +
   marks: [Bool],
   until: Int,
 ) {
-  require is_history(world, events), is_whole(world, events, marks), 0 <= until <= events.size
+  require is_history(world, events),
+    is_whole(world, start_date, events, marks),
+    0 <= until <= events.size
   require every id, event in events { has_its_causes(world, start_date, events[..id], event) }
   decreases until
   claim could_stand_alone(world, events[..until].filter(event => is_marked(marks, event.id)))
@@ -94,7 +96,7 @@ proof fn is_still_met<Kind: Key + Copy + Owned, Relation: Key + Copy + Owned>(
   id: Int,
   condition: Condition<Relation>,
 ) {
-  require is_history(world, events), is_whole(world, events, marks)
+  require is_history(world, events), is_whole(world, start_date, events, marks)
   require 0 <= id < events.size,
     is_marked(marks, id),
     has_its_causes(world, start_date, events[..id], events[id])
@@ -126,7 +128,7 @@ proof fn is_still_met<Kind: Key + Copy + Owned, Relation: Key + Copy + Owned>(
       prove every fact: Fact<Relation> {
         if pattern.describes(cast, fact) { not would_be_true(world, told, fact) }
       } by {
-        obstacle_has_an_ending(world, events, marks, id, fact, id)
+        obstacle_has_an_ending(world, start_date, events, marks, id, fact, id, id)
       }
     } else {
       prove every fact: Fact<Relation> {
@@ -202,28 +204,33 @@ proof fn oldest_match_is_told<Kind: Key + Copy + Owned, Relation: Key + Copy + O
   }
 }
 
-// While an obstacle to a marked event stands, a marked event that removes it is still to come.
+// While a fact stands that a marked event needs to have ended, a marked event that removes it is
+// still to come.
 proof fn obstacle_has_an_ending<Kind: Key + Copy + Owned, Relation: Key + Copy + Owned>(
   world: World<Kind, Relation>,
+  start_date: Int,
   events: [Event<Kind, Relation>],
   marks: [Bool],
   id: Int,
   fact: Fact<Relation>,
+  deadline: Size,
   until: Int,
 ) {
-  require is_history(world, events), is_whole(world, events, marks)
-  require 0 <= until <= id < events.size, is_marked(marks, id), is_obstacle(world, events[id], fact)
+  require is_history(world, events), is_whole(world, start_date, events, marks)
+  require 0 <= until <= deadline < events.size,
+    is_marked(marks, id),
+    needs_ended(world, start_date, events, id, fact, deadline)
   decreases until
   claim if would_be_true(world, marked_before(events, marks, until), fact) {
-    any ending in until..id {
+    any ending in until..deadline {
       is_marked(marks, ending) and events[ending].removed.has(fact)
     }
   }
 
   since = until - 1
   if (since == -1 or is_marked(marks, since)) and shows(world, events, since, fact) {
-    ends_before_its_lack(world, events, since, fact, id)
+    ends_before_deadline(world, start_date, events, since, fact, id, deadline)
   } else if until > 0 {
-    obstacle_has_an_ending(world, events, marks, id, fact, since)
+    obstacle_has_an_ending(world, start_date, events, marks, id, fact, deadline, since)
   }
 }

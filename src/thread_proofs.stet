@@ -6,17 +6,19 @@ spec fn is_found(marks: [Bool], due: [Size], id: Size) -> Bool {
   is_marked(marks, id) or due.has(id)
 }
 
-// Every fact that the query covers is an obstacle to the event.
+// The event needs every fact that the query covers to have ended before the deadline.
 spec fn lacks_all<Kind: Key + Copy + Owned, Relation: Key + Copy + Owned>(
   world: World<Kind, Relation>,
+  start_date: Int,
   events: [Event<Kind, Relation>],
   id: Int,
   query: Query<Relation>,
+  deadline: Int,
 ) -> Bool {
   opaque
 
-  0 <= id < events.size and every fact: Fact<Relation> {
-    if query.covers(fact) { is_obstacle(world, events[id], fact) }
+  0 <= deadline <= id < events.size and every fact: Fact<Relation> {
+    if query.covers(fact) { needs_ended(world, start_date, events, id, fact, deadline) }
   }
 }
 
@@ -43,6 +45,7 @@ spec fn is_ending<Kind: Key + Copy + Owned, Relation: Key + Copy + Owned>(
 spec fn has_nothing_extra<Kind: Key + Copy + Owned, Relation: Key + Copy + Owned>(
   index: ChangeIndex<Relation>,
   world: World<Kind, Relation>,
+  start_date: Int,
   events: [Event<Kind, Relation>],
   outcome: Size,
   obstacles: Obstacles<Relation>,
@@ -50,11 +53,13 @@ spec fn has_nothing_extra<Kind: Key + Copy + Owned, Relation: Key + Copy + Owned
   due: [Size],
 ) -> Bool {
   (every id: Size {
-    if is_found(marks, due, id) { leads_to(world, events, id, outcome) }
+    if is_found(marks, due, id) { leads_to(world, start_date, events, id, outcome) }
   })
     and (every query: Query<Relation> {
       deadline = obstacles.deadline(query)
-      deadline == -1 or (is_marked(marks, deadline) and lacks_all(world, events, deadline, query))
+      deadline == -1 or any id: Size {
+        is_marked(marks, id) and lacks_all(world, start_date, events, id, query, deadline)
+      }
     })
     and every query: Query<Relation> {
       every ending: Size {
@@ -71,6 +76,7 @@ spec fn has_nothing_extra<Kind: Key + Copy + Owned, Relation: Key + Copy + Owned
 spec fn is_followed_up<Kind: Key + Copy + Owned, Relation: Key + Copy + Owned>(
   index: ChangeIndex<Relation>,
   world: World<Kind, Relation>,
+  start_date: Int,
   events: [Event<Kind, Relation>],
   obstacles: Obstacles<Relation>,
   marks: [Bool],
@@ -82,7 +88,9 @@ spec fn is_followed_up<Kind: Key + Copy + Owned, Relation: Key + Copy + Owned>(
     }
   })
     and (every id, mark in marks {
-      if mark { is_lack_noted(index, world, events, obstacles, id) }
+      if mark {
+        is_lack_noted(index, world, start_date, events, obstacles, id)
+      }
     })
     and every query: Query<Relation> {
       every ending: Size {
@@ -102,6 +110,7 @@ spec fn is_followed_up<Kind: Key + Copy + Owned, Relation: Key + Copy + Owned>(
 spec fn adds_only_from<Kind: Key + Copy + Owned, Relation: Key + Copy + Owned>(
   index: ChangeIndex<Relation>,
   world: World<Kind, Relation>,
+  start_date: Int,
   events: [Event<Kind, Relation>],
   id: Size,
   before: Obstacles<Relation>,
@@ -111,7 +120,7 @@ spec fn adds_only_from<Kind: Key + Copy + Owned, Relation: Key + Copy + Owned>(
 ) -> Bool {
   (every query: Query<Relation> {
     after.deadline(query) == before.deadline(query)
-      or (after.deadline(query) == id and lacks_all(world, events, id, query))
+      or lacks_all(world, start_date, events, id, query, after.deadline(query))
   })
     and (every query: Query<Relation> {
       every ending: Size {
@@ -134,6 +143,7 @@ spec fn adds_only_from<Kind: Key + Copy + Owned, Relation: Key + Copy + Owned>(
 spec fn adds_all_from<Kind: Key + Copy + Owned, Relation: Key + Copy + Owned>(
   index: ChangeIndex<Relation>,
   world: World<Kind, Relation>,
+  start_date: Int,
   events: [Event<Kind, Relation>],
   id: Size,
   before: Obstacles<Relation>,
@@ -143,7 +153,7 @@ spec fn adds_all_from<Kind: Key + Copy + Owned, Relation: Key + Copy + Owned>(
 ) -> Bool {
   (every ending in was_due { due.has(ending) })
     and (every query: Query<Relation> { after.deadline(query) >= before.deadline(query) })
-    and is_lack_noted(index, world, events, after, id)
+    and is_lack_noted(index, world, start_date, events, after, id)
     and every query: Query<Relation> {
       every ending: Size {
         (if before.deadline(query) == -1
@@ -162,16 +172,19 @@ spec fn adds_all_from<Kind: Key + Copy + Owned, Relation: Key + Copy + Owned>(
 spec fn is_lack_noted<Kind: Key + Copy + Owned, Relation: Key + Copy + Owned>(
   index: ChangeIndex<Relation>,
   world: World<Kind, Relation>,
+  start_date: Int,
   events: [Event<Kind, Relation>],
   obstacles: Obstacles<Relation>,
   id: Int,
 ) -> Bool {
-  0 <= id < events.size and every fact: Fact<Relation> {
-    if is_obstacle(world, events[id], fact) {
-      any query: Query<Relation> {
-        query.covers(fact)
-          and query.has_one_of(index.lacked_shapes)
-          and obstacles.deadline(query) >= id
+  every fact: Fact<Relation> {
+    every deadline: Size {
+      if needs_ended(world, start_date, events, id, fact, deadline) {
+        any query: Query<Relation> {
+          query.covers(fact)
+            and query.has_one_of(index.lacked_shapes)
+            and obstacles.deadline(query) >= deadline
+        }
       }
     }
   }
@@ -179,53 +192,64 @@ spec fn is_lack_noted<Kind: Key + Copy + Owned, Relation: Key + Copy + Owned>(
 
 proof fn cause_joins<Kind: Key + Copy + Owned, Relation: Key + Copy + Owned>(
   world: World<Kind, Relation>,
+  start_date: Int,
   events: [Event<Kind, Relation>],
   outcome: Size,
   id: Size,
 ) {
-  require id < events.size, leads_to(world, events, id, outcome)
-  claim every cause in events[id].causes { leads_to(world, events, cause, outcome) }
+  require id < events.size, leads_to(world, start_date, events, id, outcome)
+  claim every cause in events[id].causes { leads_to(world, start_date, events, cause, outcome) }
 }
 
 proof fn ending_joins<Kind: Key + Copy + Owned, Relation: Key + Copy + Owned>(
   index: ChangeIndex<Relation>,
   world: World<Kind, Relation>,
+  start_date: Int,
   events: [Event<Kind, Relation>],
   outcome: Size,
   query: Query<Relation>,
   since: Int,
   ending: Size,
   id: Int,
+  deadline: Int,
 ) {
-  about is_ending(index, world, events, since, query, ending), leads_to(world, events, id, outcome)
+  about is_ending(index, world, events, since, query, ending),
+    leads_to(world, start_date, events, id, outcome),
+    lacks_all(world, start_date, events, id, query, deadline)
   claim if is_ending(index, world, events, since, query, ending)
-      and (since == -1 or (leads_to(world, events, since, outcome) and ending < id))
-      and lacks_all(world, events, id, query)
-      and leads_to(world, events, id, outcome) {
-    leads_to(world, events, ending, outcome)
+      and (since == -1
+        or (leads_to(world, start_date, events, since, outcome) and ending < deadline))
+      and lacks_all(world, start_date, events, id, query, deadline)
+      and leads_to(world, start_date, events, id, outcome) {
+    leads_to(world, start_date, events, ending, outcome)
   }
 }
 
-// An obstacle ends before the event that lacks it, so its ending can't still be waiting.
+// A fact ends before its deadline, so its ending can't still be waiting.
 proof fn nothing_is_missing<Kind: Key + Copy + Owned, Relation: Key + Copy + Owned>(
   index: ChangeIndex<Relation>,
   world: World<Kind, Relation>,
+  start_date: Int,
   events: [Event<Kind, Relation>],
   obstacles: Obstacles<Relation>,
   marks: [Bool],
 ) {
-  require is_history(world, events), is_followed_up(index, world, events, obstacles, marks, [])
-  claim is_whole(world, events, marks)
+  require is_history(world, events),
+    is_followed_up(index, world, start_date, events, obstacles, marks, [])
+  claim is_whole(world, start_date, events, marks)
 
-  prove every id, event in events {
+  prove every id in 0..events.size {
     every fact: Fact<Relation> {
-      every since in -1..id {
-        if is_obstacle(world, event, fact) and shows(world, events, since, fact) {
-          next_removal(events, fact, since) is some(ending) and ending < id
+      every deadline: Size {
+        every since in -1..deadline {
+          if needs_ended(world, start_date, events, id, fact, deadline)
+              and shows(world, events, since, fact) {
+            next_removal(events, fact, since) is some(ending) and ending < deadline
+          }
         }
       }
     }
   } by {
-    ends_before_its_lack(world, events, since, fact, id)
+    ends_before_deadline(world, start_date, events, since, fact, id, deadline)
   }
 }

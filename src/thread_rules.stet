@@ -2,12 +2,14 @@
 
 import ./events { Event, can_follow, is_true_after }
 import ./facts { Fact, anyone }
+import ./renewals { is_renewal }
 import ./templates { effects_never_clash }
 import ./worlds { World }
 
 // The event is in every whole set that has the outcome, and so in the smallest.
 pub spec fn leads_to<Kind: Key + Copy + Owned, Relation: Key + Copy + Owned>(
   world: World<Kind, Relation>,
+  start_date: Int,
   events: [Event<Kind, Relation>],
   id: Int,
   outcome: Int,
@@ -15,33 +17,53 @@ pub spec fn leads_to<Kind: Key + Copy + Owned, Relation: Key + Copy + Owned>(
   opaque
 
   every marks: List<Bool> {
-    if is_marked(marks, outcome) and is_whole(world, events, marks) { is_marked(marks, id) }
+    if is_marked(marks, outcome) and is_whole(world, start_date, events, marks) {
+      is_marked(marks, id)
+    }
   }
 }
 
 pub spec fn is_marked(marks: [Bool], id: Int) -> Bool { 0 <= id < marks.size and marks[id] }
 
-// The marked events have their causes. And wherever they or the starting facts show an obstacle to
-// one of them, they have the event that ended it.
+// The marked events have their causes. And wherever they or the starting facts show a fact that
+// one of them needs to have ended, they have the event that ended it.
 pub spec fn is_whole<Kind: Key + Copy + Owned, Relation: Key + Copy + Owned>(
   world: World<Kind, Relation>,
+  start_date: Int,
   events: [Event<Kind, Relation>],
   marks: [Bool],
 ) -> Bool {
   every id, event in events {
     if is_marked(marks, id) {
       (every cause in event.causes { is_marked(marks, cause) }) and every fact: Fact<Relation> {
-        every since in -1..id {
-          if is_obstacle(world, event, fact)
-              and (since == -1 or is_marked(marks, since))
-              and shows(world, events, since, fact)
-              and next_removal(events, fact, since) is some(ending) {
-            is_marked(marks, ending)
+        every deadline: Size {
+          every since in -1..deadline {
+            if needs_ended(world, start_date, events, id, fact, deadline)
+                and (since == -1 or is_marked(marks, since))
+                and shows(world, events, since, fact)
+                and next_removal(events, fact, since) is some(ending) {
+              is_marked(marks, ending)
+            }
           }
         }
       }
     }
   }
+}
+
+// The event needs the fact to have been false just before the deadline. That's the event itself if
+// it lacks the fact, or the cause that made the fact young enough for it.
+pub spec fn needs_ended<Kind: Key + Copy + Owned, Relation: Key + Copy + Owned>(
+  world: World<Kind, Relation>,
+  start_date: Int,
+  events: [Event<Kind, Relation>],
+  id: Int,
+  fact: Fact<Relation>,
+  deadline: Int,
+) -> Bool {
+  event = events.get(id) else return false
+  (deadline == id and is_obstacle(world, event, fact))
+    or is_renewal(world, start_date, events[..id], event, fact, deadline)
 }
 
 // The event has a `lacks` of `anyone` that the fact matches.
@@ -116,16 +138,18 @@ pub proof fn stands_until_removed<Kind: Key + Copy + Owned, Relation: Key + Copy
   }
 }
 
-pub proof fn ends_before_its_lack<Kind: Key + Copy + Owned, Relation: Key + Copy + Owned>(
+pub proof fn ends_before_deadline<Kind: Key + Copy + Owned, Relation: Key + Copy + Owned>(
   world: World<Kind, Relation>,
+  start_date: Int,
   events: [Event<Kind, Relation>],
   since: Int,
   fact: Fact<Relation>,
   id: Int,
+  deadline: Int,
 ) {
-  require is_history(world, events), shows(world, events, since, fact), since < id < events.size
-  require is_obstacle(world, events[id], fact)
-  claim next_removal(events, fact, since) is some(ending) and ending < id
+  require is_history(world, events), shows(world, events, since, fact), since < deadline
+  require needs_ended(world, start_date, events, id, fact, deadline)
+  claim next_removal(events, fact, since) is some(ending) and ending < deadline
 
-  stands_until_removed(world, events, since, fact, id)
+  stands_until_removed(world, events, since, fact, deadline)
 }

@@ -6,10 +6,11 @@ import ./causes { ChangeIndex, is_index_of }
 import ./events { Event }
 import ./facts { Fact, anyone }
 import ./obstacles { Obstacles }
-import ./queries { Query, queries_covering, query_for }
+import ./queries { Query, exact_query_for, queries_covering, query_for }
+import ./renewals { Renewals, are_renewals_of }
 import ./thread_rules {
-  ends_before_its_lack, is_history, is_marked, is_obstacle, is_whole, leads_to, next_removal, shows,
-  stands_until_removed,
+  ends_before_deadline, needs_ended, is_history, is_marked, is_obstacle, is_whole, leads_to,
+  next_removal, shows, stands_until_removed,
 }
 import ./worlds { World }
 
@@ -17,31 +18,36 @@ import ./worlds { World }
 // it, so no one pass in order could find them all. Each is visited once, as it falls due.
 pub fn mark_thread<Kind: Key + Copy + Owned, Relation: Key + Copy + Owned>(
   index: ChangeIndex<Relation>,
+  renewals: Renewals<Relation>,
   world: World<Kind, Relation>,
+  start_date: Int,
   events: [Event<Kind, Relation>],
   outcome: Size,
 ) -> List<Bool> {
   require outcome < events.size
   proved require is_history(world, events), is_index_of(index, world, events)
-  claim result.size == outcome + 1 and result[outcome] and is_whole(world, events, result)
-  claim every id, mark in result { mark == leads_to(world, events, id, outcome) }
+  proved require are_renewals_of(renewals, world, start_date, events)
+  claim result.size == outcome + 1
+    and result[outcome]
+    and is_whole(world, start_date, events, result)
+  claim every id, mark in result { mark == leads_to(world, start_date, events, id, outcome) }
 
   var marks = List.filled(outcome + 1, false), due: List<Size> = [outcome]
   var obstacles = Obstacles<Relation>.new()
   while due.pop() is some(id) {
     invariant marks.size == outcome + 1 and is_found(marks, due, outcome)
-    invariant has_nothing_extra(index, world, events, outcome, obstacles, marks, due)
-    invariant is_followed_up(index, world, events, obstacles, marks, due)
+    invariant has_nothing_extra(index, world, start_date, events, outcome, obstacles, marks, due)
+    invariant is_followed_up(index, world, start_date, events, obstacles, marks, due)
 
     if marks[id] { continue }
-    proof cause_joins(world, events, outcome, id)
+    proof cause_joins(world, start_date, events, outcome, id)
     marks[id] = true
     due.extend(events[id].causes)
     if index.lacked_shapes.is_empty() { continue }  // This world has no obstacles to follow.
-    follow_obstacles(edit obstacles, edit due, index, world, events, id)
+    follow_obstacles(edit obstacles, edit due, index, renewals, world, start_date, events, id)
   }
 
-  proof nothing_is_missing(index, world, events, obstacles, marks)
+  proof nothing_is_missing(index, world, start_date, events, obstacles, marks)
   marks
 }
 
@@ -50,20 +56,23 @@ fn follow_obstacles<Kind: Key + Copy + Owned, Relation: Key + Copy + Owned>(
   edit obstacles: Obstacles<Relation>,
   edit due: List<Size>,
   index: ChangeIndex<Relation>,
+  renewals: Renewals<Relation>,
   world: World<Kind, Relation>,
+  start_date: Int,
   events: [Event<Kind, Relation>],
   id: Size,
 ) {
   proved require id < events.size, is_history(world, events), is_index_of(index, world, events)
-  claim adds_only_from(index, world, events, id, old obstacles, old due, obstacles, due)
-  claim adds_all_from(index, world, events, id, old obstacles, old due, obstacles, due)
+  proved require are_renewals_of(renewals, world, start_date, events)
+  claim adds_only_from(index, world, start_date, events, id, old obstacles, old due, obstacles, due)
+  claim adds_all_from(index, world, start_date, events, id, old obstacles, old due, obstacles, due)
 
-  lacked = lacked_by(index, world, events, id)
-  for at, query in lacked {
+  lacked = lacked_by(index, renewals, world, start_date, events, id)
+  for at, (query, _) in lacked {
     invariant every ending: Size {
       due.has(ending)
         == ((old due).has(ending) or any done in lacked[..at] {
-          obstacles.deadline(done) == -1 and is_ending(index, world, events, -1, done, ending)
+          obstacles.deadline(done.0) == -1 and is_ending(index, world, events, -1, done.0, ending)
         })
     }
 
@@ -71,12 +80,44 @@ fn follow_obstacles<Kind: Key + Copy + Owned, Relation: Key + Copy + Owned>(
     if obstacles.deadline(query) == -1 { due.append(starting_endings(index, world, events, query)) }
   }
 
-  obstacles.add_lacks(lacked, id, edit due)
+  obstacles.add_lacks(lacked, edit due)
   obstacles.add_endings(shown_endings(index, world, events, id), edit due)
 }
 
-// Returns a query for each `lacks` of `anyone` that the event has.
+// Returns queries for the facts that the event needs to have ended, each with its deadline.
 fn lacked_by<Kind: Key + Copy + Owned, Relation: Key + Copy + Owned>(
+  index: ChangeIndex<Relation>,
+  renewals: Renewals<Relation>,
+  world: World<Kind, Relation>,
+  start_date: Int,
+  events: [Event<Kind, Relation>],
+  id: Size,
+) -> List<(Query<Relation>, Size)> {
+  proved require id < events.size, is_history(world, events), is_index_of(index, world, events)
+  proved require are_renewals_of(renewals, world, start_date, events)
+  claim every lack in result {
+    lack.0.has_one_of(index.lacked_shapes)
+      and lacks_all(world, start_date, events, id, lack.0, lack.1)
+  }
+
+  claim every fact: Fact<Relation> {
+    every deadline: Size {
+      if needs_ended(world, start_date, events, id, fact, deadline) {
+        any lack in result { lack.0.covers(fact) and lack.1 == deadline }
+      }
+    }
+  }
+
+  var lacks = obstacles_of(index, world, events, id).map(query => (copy query, id))
+  if renewals.get(id) is some(renewed) {
+    lacks.append(renewed.map(((fact, cause)) => (exact_query_for(fact), cause)))
+  }
+
+  lacks
+}
+
+// Returns a query for each `lacks` of `anyone` that the event has.
+fn obstacles_of<Kind: Key + Copy + Owned, Relation: Key + Copy + Owned>(
   index: ChangeIndex<Relation>,
   world: World<Kind, Relation>,
   events: [Event<Kind, Relation>],
@@ -84,7 +125,9 @@ fn lacked_by<Kind: Key + Copy + Owned, Relation: Key + Copy + Owned>(
 ) -> List<Query<Relation>> {
   proved require id < events.size, is_history(world, events), is_index_of(index, world, events)
   claim every query in result {
-    query.has_one_of(index.lacked_shapes) and lacks_all(world, events, id, query)
+    query.has_one_of(index.lacked_shapes) and every fact: Fact<Relation> {
+      if query.covers(fact) { is_obstacle(world, events[id], fact) }
+    }
   }
 
   claim every fact: Fact<Relation> {

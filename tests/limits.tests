@@ -68,6 +68,32 @@ test "the cause is the longest-standing of the facts that are within the limits"
   expect last_causes(chronicle) == [2]
 }
 
+test "a thread shows how a fact came to be young again" {
+  var chronicle = court(others: [guards("Ann")])
+  act(edit chronicle, 1203, "Ann", :leaves)
+  act(edit chronicle, 1210, "Ann", :swears)
+  act(edit chronicle, 1211, "Cy", :strikes)
+  expect last_causes(chronicle) == [1]
+  expect chronicle.thread(2).map(event => event.id) == [0, 1, 2]
+}
+
+test "an earlier watch that the thread never shows brings nothing in" {
+  var chronicle = court()
+  act(edit chronicle, 1200, "Ann", :swears)
+  act(edit chronicle, 1203, "Ann", :leaves)
+  act(edit chronicle, 1210, "Ann", :swears)
+  act(edit chronicle, 1211, "Cy", :strikes)
+  expect chronicle.thread(3).map(event => event.id) == [2, 3]
+}
+
+test "a thread needn't show why a fact was old enough" {
+  var chronicle = court(others: [guards("Ann")], crowning: holds(:guards, ["K"], min_age: 1))
+  act(edit chronicle, 1203, "Ann", :leaves)
+  act(edit chronicle, 1210, "Ann", :swears)
+  act(edit chronicle, 1211, "Ann", :crowned)
+  expect chronicle.thread(2).map(event => event.id) == [1, 2]
+}
+
 test "a starting fact gives no cause while it's within the limits" {
   var chronicle = court(others: [guards("Cy")])
   act(edit chronicle, 1200, "Ann", :swears)
