@@ -1,10 +1,13 @@
 // Grows histories in random worlds, and audits each from just its events' kinds and casts.
 
 import chronicles {
-  Cast, Chronicle, Condition, Event, Fact, Matter, Pacing, Template, World, anyone, replay,
+  Cast, Chronicle, Condition, Event, Fact, Matter, Pacing, Pattern, Template, World, anyone, replay,
 }
 import random
-import ./model { fits, obstructed_world, plain_casts, random_world }
+import ./model {
+  crowded_world, fits, longest_limit, obstructed_world, plain_casts, random_world, restless_world,
+  with_limits,
+}
 
 // The facts at one moment. `moments[id]` is from just before that event.
 type Facts = List<Fact<Int>>
@@ -26,14 +29,56 @@ fn since(moments: [Facts], fact: Fact<Int>) -> Int? {
   moments.find_last_where(facts => not facts.has(fact))
 }
 
-fn plain_cause(moments: [Facts], condition: Condition<Int>, cast: Cast) -> Int? {
+// The last event before which some matching fact was true.
+fn last_ending(moments: [Facts], pattern: Pattern<Int>, cast: Cast) -> Int? {
+  moments.find_last_where(facts => facts.any(fact => fits(pattern, cast, fact)))
+}
+
+// The matching facts of the last moment that are within the pattern's ages on the date.
+fn of_age(
+  chronicle: Chronicle<Int, Int>,
+  moments: [Facts],
+  pattern: Pattern<Int>,
+  cast: Cast,
+  date: Int,
+) -> Facts {
+  moments[moments.size - 1].filter(fact => {
+    if not fits(pattern, cast, fact) { return false }
+    age = if since(moments, fact) is some(id) {
+      date - chronicle.events[id].date
+    } else {
+      date - chronicle.start_date + (chronicle.world.starting_ages.get(fact) else 0)
+    }
+
+    pattern.min_age <= age <= (pattern.max_age else age)
+  })
+}
+
+// Every cast that could be recorded on the date, after the last moment.
+fn casts_on(chronicle: Chronicle<Int, Int>, moments: [Facts], kind: Int, date: Int) -> List<Cast> {
+  template = chronicle.world.templates[kind]
+  plain_casts(template, chronicle.world.characters, moments[moments.size - 1]).filter(cast => {
+    template.conditions.all(condition => match condition {
+      :holds(pattern) => not of_age(chronicle, moments, pattern, cast, date).is_empty()
+      :lacks(pattern) => not (last_ending(moments, pattern, cast) is some(id)
+        and date - chronicle.events[id].date < pattern.wait)
+    })
+  })
+}
+
+fn plain_cause(
+  chronicle: Chronicle<Int, Int>,
+  moments: [Facts],
+  condition: Condition<Int>,
+  event: Event<Int, Int>,
+) -> Int? {
+  before = moments[..event.id + 1]
   match condition {
     :holds(pattern) => {
-      matches = moments[moments.size - 1].filter(fact => fits(pattern, cast, fact))
-      since(moments, try matches.min_by(fact => since(moments, fact) else -1))
+      matches = of_age(chronicle, before, pattern, event.cast, event.date)
+      since(before, try matches.min_by(fact => since(before, fact) else -1))
     }
-    :lacks(pattern) =>
-      moments.find_last_where(facts => facts.any(fact => fits(pattern, cast, fact)))
+    :lacks(pattern) => last_ending(before, pattern, event.cast)
   }
 }
 
@@ -44,10 +89,10 @@ fn audit_events(chronicle: Chronicle<Int, Int>) -> List<Facts> {
   for event in chronicle.events {
     template = world.templates[event.kind]
     expect template.weight > 0
-    expect plain_casts(template, world.characters, moments[event.id]).has(event.cast)
+    expect casts_on(chronicle, moments, event.kind, event.date).has(event.cast)
 
     causes =
-      template.conditions.filter_map(condition => plain_cause(moments, condition, event.cast))
+      template.conditions.filter_map(condition => plain_cause(chronicle, moments, condition, event))
     expect event.causes.map(id => Int(id)) == Set.of(causes).keys()
     moments.push(after(moments[event.id], template, event.cast))
   }
@@ -60,29 +105,48 @@ fn shown_by(world: World<Int, Int>, event: Event<Int, Int>) -> Facts {
   after([], world.templates[event.kind], event.cast)
 }
 
-// The events that ended this one's obstacles, wherever the thread shows them before it.
+// The first later removal of each wanted fact, wherever the thread shows it before the deadline.
+fn endings_before(
+  chronicle: Chronicle<Int, Int>,
+  moments: [Facts],
+  thread: Set<Int>,
+  deadline: Int,
+  is_wanted: fn(Fact<Int>) -> Bool,
+) -> List<Int> {
+  var endings = List<Int>()
+  for since in [-1] + thread.keys().filter(id => id < deadline) {
+    shown = if since < 0 { moments[0] } else { shown_by(chronicle.world, chronicle.events[since]) }
+    for fact in shown.filter(fact => is_wanted(fact)) {
+      var ending = since + 1
+      while moments[ending + 1].has(fact) { ending += 1 }
+      endings.push(ending)
+    }
+  }
+
+  endings
+}
+
+// The events that ended this one's obstacles, and the earlier lives of the facts that it needs
+// young.
 fn plain_endings(
   chronicle: Chronicle<Int, Int>,
   moments: [Facts],
   thread: Set<Int>,
   event: Event<Int, Int>,
 ) -> List<Int> {
-  world = chronicle.world
-  var endings = List<Int>()
-  for condition in world.templates[event.kind].conditions {
-    :lacks(pattern) = condition else continue
-    if not pattern.roles.has(anyone) { continue }
-    for since in [-1] + thread.keys().filter(id => id < event.id) {
-      shown = if since < 0 { moments[0] } else { shown_by(world, chronicle.events[since]) }
-      for fact in shown.filter(fact => fits(pattern, event.cast, fact)) {
-        var ending = since + 1
-        while moments[ending + 1].has(fact) { ending += 1 }
-        endings.push(ending)
-      }
+  chronicle.world.templates[event.kind].conditions.flat_map(condition => match condition {
+    :lacks(pattern) if pattern.roles.has(anyone) =>
+      endings_before(chronicle, moments, thread, event.id, fact => fits(pattern, event.cast, fact))
+    :holds(pattern) if pattern.max_age is not none => {
+      cause = plain_cause(chronicle, moments, condition, event) else return []
+      endings_before(chronicle, moments, thread, cause, fact => {
+        fits(pattern, event.cast, fact)
+          and moments[cause + 1].has(fact)
+          and not moments[cause].has(fact)
+      })
     }
-  }
-
-  endings
+    else => []
+  })
 }
 
 // Adds what the rules call for, until they call for nothing more.
@@ -133,6 +197,8 @@ fn audit_matters(chronicle: Chronicle<Int, Int>, moments: [Facts]) {
   listed = chronicle.open_matters()
   expect Set.of(listed) == Set.of(open)
   expect listed.map(matter => matter.opened_by) == open.map(matter => matter.opened_by)
+  starting = listed.filter(matter => matter.opened_by is none)
+  expect starting.map(matter => world.starting_ages.get(matter.fact) else 0).reversed().is_sorted()
 }
 
 test "a grown history keeps every rule" (seed: Int) {
@@ -202,4 +268,121 @@ test "the random worlds are lively enough to test with" {
   })
 
   expect lively.count(is_lively => is_lively) >= 25
+}
+
+// One of several sorts of world that have limits.
+fn timed_world(edit rng: random.Rng) -> World<Int, Int> {
+  match rng.below(3) {
+    0 => with_limits(random_world(edit rng), edit rng)
+    1 => with_limits(obstructed_world(edit rng), edit rng)
+    else => restless_world(edit rng)
+  }
+}
+
+fn random_pacing(edit rng: random.Rng) -> Pacing {
+  min_gap = rng.below(3)
+  Pacing { min_gap, max_gap: min_gap + rng.below(8), urgency: rng.below(4) }
+}
+
+test "with limits, a grown history keeps every rule, and each thread stands alone" (seed: Int) {
+  var rng = random.new(seed)
+  world = timed_world(edit rng)
+  var chronicle = Chronicle.new(world, -10)
+  _ = chronicle.grow(edit rng, 30, random_pacing(edit rng))
+
+  moments = audit_events(chronicle)
+  audit_threads(chronicle, moments)
+  audit_matters(chronicle, moments)
+  for outcome in chronicle.events {
+    var alone = Chronicle.new(world, -10)
+    for event in chronicle.thread(outcome.id) {
+      expect alone.record(event.date, event.kind, event.cast) succeeds
+    }
+  }
+}
+
+// The date of the next event, by trying each date in turn.
+fn plain_date(chronicle: Chronicle<Int, Int>, pacing: Pacing, gap: Int) -> Int? {
+  moments = audit_events(chronicle)
+  gaps = [gap] + List.filled_by(longest_limit, at => pacing.min_gap + at)
+  gaps.map(tried => chronicle.date + tried).first_where(date => {
+    chronicle.world.templates.any((kind, template) => {
+      template.weight > 0 and not casts_on(chronicle, moments, kind, date).is_empty()
+    })
+  })
+}
+
+test "each event falls on its drawn date, or else on the first that has one" (seed: Int) {
+  var rng = random.new(seed)
+  world = timed_world(edit rng)
+  pacing = random_pacing(edit rng)
+
+  // With few templates, there's often nothing to do but wait.
+  few = rng.sample(world.templates.values(), rng.between(1, 5))
+  ages = world.starting_ages.map((fact, age) => (copy fact, age))
+  var chronicle =
+    Chronicle.new(World.new(world.characters.keys(), world.starting_facts, few, ages: ages))
+  for _ in 0..12 {
+    var preview = copy rng
+    expected = plain_date(chronicle, pacing, preview.between(pacing.min_gap, pacing.max_gap))
+    if chronicle.grow(edit rng, 1, pacing) == 0 {
+      expect expected is none
+      return
+    }
+
+    expect chronicle.date == expected
+  }
+}
+
+test "the casts for a date are those that trying everything finds, and that can be recorded" (
+  seed: Int,
+) {
+  var rng = random.new(seed)
+  world = if rng.chance(0.2) {
+    with_limits(crowded_world(edit rng), edit rng)
+  } else {
+    timed_world(edit rng)
+  }
+
+  var chronicle = Chronicle.new(world)
+  _ = chronicle.grow(edit rng, rng.below(10), random_pacing(edit rng))
+  moments = audit_events(chronicle)
+  for kind, template in world.templates {
+    date = chronicle.date + rng.below(longest_limit)
+    expected = casts_on(chronicle, moments, kind, date)
+    found = chronicle.casts(kind, date)
+    expect found.size == expected.size and expected.all(cast => found.has(cast))
+
+    drawn = chronicle.draw_cast(edit rng, kind, date)
+    expect if drawn is some(cast) { expected.has(cast) } else { expected.is_empty() }
+
+    for cast in rng.sample(plain_casts(template, world.characters, chronicle.facts().keys()), 4) {
+      var trial = copy chronicle
+      if expected.has(cast) {
+        expect trial.record(date, kind, cast) succeeds
+      } else {
+        expect trial.record(date, kind, cast) fails :unmet_condition(_)
+      }
+    }
+  }
+}
+
+test "any world's history is the same however it's split by counts and last dates" (seed: Int) {
+  var rng = random.new(seed)
+  world = if each(true, false) { timed_world(edit rng) } else { random_world(edit rng) }
+  pacing = random_pacing(edit rng)
+  var whole = Chronicle.new(world), whole_rng = random.new(seed)
+  _ = whole.grow(edit whole_rng, 20, pacing)
+
+  var split = Chronicle.new(world), split_rng = random.new(seed)
+  for _ in 0..8 {
+    done = split.events.size
+    count = rng.between(0, 20 - done)
+    last = split.date + rng.between(-1, 8)
+    expect split.grow(edit split_rng, count, pacing, last_date: last)
+      == min(count, whole.events[done..].count(event => event.date <= last))
+  }
+
+  _ = split.grow(edit split_rng, 20 - split.events.size, pacing)
+  expect split.events == whole.events
 }

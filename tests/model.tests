@@ -1,6 +1,6 @@
 // Random worlds, and a slow, plain reading of the rules that calls none of the package's logic.
 
-import chronicles { Cast, Condition, Fact, Pattern, Template, World, anyone }
+import chronicles { Cast, Condition, Effect, Fact, Pattern, Span, Template, World, anyone }
 import random
 
 // How many characters each relation has. A relation is its position here.
@@ -74,6 +74,69 @@ pub fn obstructed_world(edit rng: random.Rng) -> World<Int, Int> {
   })
 
   World.new(copy names, random_facts(edit rng, names, rng.below(12)), templates)
+}
+
+// It has enough characters and facts that those of the right age can be a small part of them.
+pub fn crowded_world(edit rng: random.Rng) -> World<Int, Int> {
+  names = numbered("person", 20)
+  roles = all_roles[..2]
+  templates = List.filled_by(3, kind => {
+    conditions =
+      random_patterns(edit rng, roles + [anyone], 2).map(pattern => Condition<Int>.holds(pattern))
+    effects = random_patterns(edit rng, roles, 2).map(pattern => Effect<Int>.adds(pattern))
+    Template<Int, Int> { kind, roles: copy roles, conditions, effects }
+  })
+
+  World.new(names, random_facts(edit rng, names, 100), templates)
+}
+
+// Nothing in a world from `with_limits` changes by itself after this long.
+pub const longest_limit = 12
+
+// Gives limits to most of a world's conditions, and ages to most of its starting facts.
+pub fn with_limits(world: World<Int, Int>, edit rng: random.Rng) -> World<Int, Int> {
+  var templates = world.templates.values()
+  for edit template in templates {
+    template.conditions = template.conditions.map(condition => limited(condition, edit rng))
+  }
+
+  var ages = List<(Fact<Int>, Span)>()
+  for fact in Set.of(world.starting_facts) {
+    if rng.chance(0.7) { ages.push((fact, rng.below(longest_limit))) }
+  }
+
+  World.new(
+    world.characters.keys(),
+    world.starting_facts,
+    templates,
+    matters: world.matters.keys(),
+    ages: ages,
+  )
+}
+
+fn limited(condition: Condition<Int>, edit rng: random.Rng) -> Condition<Int> {
+  least = if rng.chance(0.6) { rng.below(longest_limit / 2 + 1) } else { 0 }
+  match condition {
+    :holds(pattern) => {
+      max_age: Span? = if rng.chance(0.6) { least + rng.below(longest_limit / 2) } else { none }
+      :holds(Pattern { ..pattern, min_age: least, max_age })
+    }
+    :lacks(pattern) => :lacks(Pattern { ..pattern, wait: least })
+  }
+}
+
+// Its facts come and go often, and most events need one to be young. So a thread often shows a fact
+// before the event that renews it.
+pub fn restless_world(edit rng: random.Rng) -> World<Int, Int> {
+  world = obstructed_world(edit rng)
+  var templates = world.templates.values()
+  for edit template in templates {
+    template.conditions = template.conditions.map(condition => {
+      if rng.chance(0.6) { :holds(condition.pattern()) } else { copy condition }
+    })
+  }
+
+  with_limits(World.new(world.characters.keys(), world.starting_facts, templates), edit rng)
 }
 
 pub fn random_facts(edit rng: random.Rng, names: [Text], count: Size) -> List<Fact<Int>> {
