@@ -338,12 +338,7 @@ test "the casts for a date are those that trying everything finds, and that can 
   seed: Int,
 ) {
   var rng = random.new(seed)
-  world = if rng.chance(0.2) {
-    with_limits(crowded_world(edit rng), edit rng)
-  } else {
-    timed_world(edit rng)
-  }
-
+  world = if each(true, false) { crowded_world(edit rng) } else { timed_world(edit rng) }
   var chronicle = Chronicle.new(world)
   _ = chronicle.grow(edit rng, rng.below(10), random_pacing(edit rng))
   moments = audit_events(chronicle)

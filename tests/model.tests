@@ -76,18 +76,24 @@ pub fn obstructed_world(edit rng: random.Rng) -> World<Int, Int> {
   World.new(copy names, random_facts(edit rng, names, rng.below(12)), templates)
 }
 
-// It has enough characters and facts that those of the right age can be a small part of them.
+// Its facts' ages are so spread out that those within a condition's limits are a small part of
+// them.
 pub fn crowded_world(edit rng: random.Rng) -> World<Int, Int> {
-  names = numbered("person", 20)
+  names = numbered("person", 16)
   roles = all_roles[..2]
   templates = List.filled_by(3, kind => {
-    conditions =
-      random_patterns(edit rng, roles + [anyone], 2).map(pattern => Condition<Int>.holds(pattern))
+    conditions = random_patterns(edit rng, roles + [anyone], rng.between(1, 2)).map(pattern => {
+      least = rng.between(longest_limit, 30)
+      Condition<Int>.holds(Pattern { ..pattern, min_age: least, max_age: least + rng.below(3) })
+    })
+
     effects = random_patterns(edit rng, roles, 2).map(pattern => Effect<Int>.adds(pattern))
     Template<Int, Int> { kind, roles: copy roles, conditions, effects }
   })
 
-  World.new(names, random_facts(edit rng, names, 100), templates)
+  facts = Set.of(random_facts(edit rng, names, 120)).keys()
+  ages = facts.map(fact => (copy fact, Span(rng.below(30))))
+  World.new(names, facts, templates, ages: ages)
 }
 
 // Nothing in a world from `with_limits` changes by itself after this long.
