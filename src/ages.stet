@@ -11,6 +11,10 @@ pub data Onset { date: i128, event: Int, serial: Int }
 
 Onset is Ordered
 
+pub spec fn Onset.is_no_later_than(self, other: Onset) -> Bool {
+  @date < other.date or (@date == other.date and @event <= other.event)
+}
+
 // Some dates in a row, including both ends. They may lie outside the calendar.
 pub data Period { first: i128, last: i128 }
 
@@ -18,9 +22,11 @@ pub fn Period.only(date: i128) -> Period { Period { first: date, last: date } }
 
 pub spec fn Period.has(self, date: Int) -> Bool { @first <= date <= @last }
 
+type Files<Relation: Key + Copy + Owned> = Map<Heading<Relation>, SortedMap<Onset, Fact<Relation>>>
+
 pub type Ages<Relation: Key + Copy + Owned> {
   pub readonly onsets: Map<Fact<Relation>, Onset> = Map(),
-  filed: Map<Heading<Relation>, SortedMap<Onset, Fact<Relation>>> = Map(),
+  filed: Files<Relation> = Map(),
   next_serial: Int = 0,
 }
   claim every _, onset in @onsets { onset.serial < @next_serial }
@@ -37,7 +43,7 @@ pub type Ages<Relation: Key + Copy + Owned> {
   }
 
 spec fn is_filed<Relation: Key + Copy + Owned>(
-  filed: Map<Heading<Relation>, SortedMap<Onset, Fact<Relation>>>,
+  filed: Files<Relation>,
   heading: Heading<Relation>,
   onset: Onset,
   fact: Fact<Relation>,
@@ -65,9 +71,7 @@ pub fn Ages.add(edit self, fact: Fact<Relation>, date: i128, event: Int) {
   onset = Onset { date, event, serial: @next_serial }
   @next_serial += 1
   @onsets[fact] = onset
-  for heading in headings_of(fact) {
-    _ = @filed.get_or_insert(heading, SortedMap.new()).put(onset, fact)
-  }
+  file(edit @filed, headings_of(fact), onset, fact)
 }
 
 pub fn Ages.remove(edit self, fact: Fact<Relation>) {
@@ -76,8 +80,59 @@ pub fn Ages.remove(edit self, fact: Fact<Relation>) {
   }
 
   onset = @onsets.swap_remove(fact) else return
-  for heading in headings_of(fact) {
-    if edit @filed.get(heading) is some(facts) { _ = facts.remove(onset) }
+  unfile(edit @filed, headings_of(fact), onset)
+}
+
+fn file<Relation: Key + Copy + Owned>(
+  edit filed: Files<Relation>,
+  headings: [Heading<Relation>],
+  onset: Onset,
+  fact: Fact<Relation>,
+) {
+  proved require every _, facts in filed { facts.is_valid() }
+  claim is_refiled(old filed, filed, headings, onset, fact)
+
+  for at, heading in headings {
+    invariant is_refiled(old filed, filed, headings[..at], onset, fact)
+
+    _ = filed.get_or_insert(heading, SortedMap.new()).put(onset, fact)
+  }
+}
+
+fn unfile<Relation: Key + Copy + Owned>(
+  edit filed: Files<Relation>,
+  headings: [Heading<Relation>],
+  onset: Onset,
+) {
+  proved require every _, facts in filed { facts.is_valid() }
+  claim is_refiled(old filed, filed, headings, onset, none)
+
+  for at, heading in headings {
+    invariant is_refiled(old filed, filed, headings[..at], onset, none)
+
+    if edit filed.get(heading) is some(facts) { _ = facts.remove(onset) }
+  }
+}
+
+// Under these headings the onset now has this fact, or none, and nothing else has changed.
+spec fn is_refiled<Relation: Key + Copy + Owned>(
+  before: Files<Relation>,
+  after: Files<Relation>,
+  headings: [Heading<Relation>],
+  changed: Onset,
+  now: Fact<Relation>?,
+) -> Bool {
+  (every _, facts in after { facts.is_valid() }) and every heading: Heading<Relation> {
+    every onset: Onset {
+      every fact: Fact<Relation> {
+        is_filed(after, heading, onset, fact)
+          == if onset == changed and headings.has(heading) {
+            now == fact
+          } else {
+            is_filed(before, heading, onset, fact)
+          }
+      }
+    }
   }
 }
 
@@ -102,8 +157,7 @@ pub fn Ages.oldest(self, pattern: Pattern<Relation>, cast: Cast, period: Period)
 
   claim every fact, onset in @onsets {
     if @is_match(pattern, cast, period, fact) {
-      result is some(first)
-        and (first.date < onset.date or (first.date == onset.date and first.event <= onset.event))
+      result is some(first) and first.is_no_later_than(onset)
     }
   }
 
@@ -141,7 +195,16 @@ pub fn Ages.characters_in(
   var names = List<Text>()
   entries = @near(pattern, cast, period) else return names
   if entries.count() > most { return none }
-  for entry in entries {
+  for at, entry in entries {
+    invariant _rest.is_valid()
+      and at <= entries.remaining().size
+      and identical(_rest.remaining(), entries.remaining()[at..])
+    invariant every name: Text {
+      names.has(name) == any done in entries.remaining()[..at] {
+        pattern.describes(cast, done.value) and done.value.characters[place] == name
+      }
+    }
+
     if pattern.matches(cast, entry.value) { names.push(entry.value.characters[place]) }
   }
 
@@ -156,10 +219,20 @@ fn Ages.near(
   period: Period,
 ) -> Iter<Onset, Fact<Relation>>? {
   from self
+  claim if result is some(entries) { @is_in_order(entries, period) }
+  claim every fact: Fact<Relation> {
+    if @is_match(pattern, cast, period, fact) { result is some(entries) and lists(entries, fact) }
+  }
 
   // Each filled role gives such a range, as in `FactSet.near`.
   var smallest: Iter<Onset, Fact<Relation>>? = none
   for place, role in pattern.roles {
+    invariant if smallest is some(entries) {
+      @is_in_order(entries, period) and every fact: Fact<Relation> {
+        if @is_match(pattern, cast, period, fact) { lists(entries, fact) }
+      }
+    }
+
     character = cast.get(role) else continue
     entries = try @under(:place(pattern.relation, place, character), period)
     if not (smallest is some(other) and other.count() <= entries.count()) { smallest = entries }
@@ -170,9 +243,38 @@ fn Ages.near(
 
 fn Ages.under(self, heading: Heading<Relation>, period: Period) -> Iter<Onset, Fact<Relation>>? {
   from self
+  claim if result is some(entries) { @is_in_order(entries, period) }
+  claim every fact, onset in @onsets {
+    if heading.covers(fact) and period.has(onset.date) {
+      result is some(entries) and lists(entries, fact)
+    }
+  }
 
   facts = try @filed.get(heading)
-  facts.iter()
+  entries = facts.iter()
     .at_least(Onset { date: period.first, event: Int.min_value(), serial: Int.min_value() })
     .at_most(Onset { date: period.last, event: Int.max_value(), serial: Int.max_value() })
+  proof entries.is_ascending_when_valid()
+  prove every entry in entries.remaining() { is_filed(@filed, heading, entry.key, entry.value) }
+  prove every fact, onset in @onsets {
+    if heading.covers(fact) { is_filed(@filed, heading, onset, fact) }
+  }
+
+  entries
+}
+
+spec fn lists<Relation: Key + Copy + Owned>(
+  entries: Iter<Onset, Fact<Relation>>,
+  fact: Fact<Relation>,
+) -> Bool {
+  any entry in entries.remaining() { entry.value == fact }
+}
+
+// These are facts that became true in the period, with their onsets, oldest first.
+spec fn Ages.is_in_order(self, entries: Iter<Onset, Fact<Relation>>, period: Period) -> Bool {
+  entries.is_valid() and every at, entry in entries.remaining() {
+    @onsets.get(entry.value) == entry.key
+      and period.has(entry.key.date)
+      and every earlier in 0..at { entries.remaining()[earlier].key.is_no_later_than(entry.key) }
+  }
 }

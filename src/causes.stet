@@ -4,7 +4,8 @@ import ./events { Event, is_met_after, is_true_after, last_change, last_change_d
 import ./facts { Cast, Fact, Pattern, anyone }
 import ./limits { is_of_age }
 import ./queries {
-  Query, Shape, exact_shape_of, group_by_query, is_grouped, queries_covering, query_for, shape_of,
+  Query, Shape, exact_shape_of, group_by_query, is_grouped, note_latest, queries_covering,
+  query_for, shape_of,
 }
 import ./seniority { Seniority, Tenure }
 import ./templates { Condition }
@@ -228,21 +229,9 @@ pub fn add_last<Kind: Key + Copy + Owned, Relation: Key + Copy + Owned>(
   index.timelines.add(events[id].added, id)
   index.timelines.add(events[id].removed, id)
   queries = events[id].removed.flat_map(fact => queries_covering(fact, index.lacked_shapes))
-  note_removals(edit index.removals, queries, id)
+  note_latest(edit index.removals, queries, id)
   index.seniority.add(events[id].added, id)
   index.seniority.trim(events[id].removed, facts, index.timelines)
-}
-
-fn note_removals<Relation: Key + Copy + Owned>(
-  edit latest: Map<Query<Relation>, Size>,
-  queries: [Query<Relation>],
-  id: Size,
-) {
-  claim every query: Query<Relation> {
-    latest.get(query) == if queries.has(query) { some(id) } else { (old latest).get(query) }
-  }
-
-  for query in queries { latest[query] = id }
 }
 
 // Returns the event that last added or removed the fact.

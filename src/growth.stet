@@ -147,15 +147,23 @@ fn Chronicle.next_on(
   claim if result is some(next) { @falls_on(next, date) }
 
   if Int.of(date) is some(fitting) { return :chosen(try @choose(edit rng, prospects, fitting)) }
+  if @is_barren(edit rng, date) { none } else { :past_the_calendar }
+}
+
+fn Chronicle.is_barren(self, edit rng: random.Rng, date: i128) -> Bool {
+  claim result == @is_quiet(date, date)
+
   for kind, template in @world.templates {
-    if template.weight > 0
-        and @casting_on(kind, date) is some(casting)
-        and casting.draw(edit rng) is not none {
-      return :past_the_calendar
+    invariant every done, earlier in @world.templates {
+      _rest.has(done) or earlier.weight == 0 or not @can_cast(done, date)
+    }
+
+    if template.weight > 0 and @draw_on(edit rng, kind, template.conditions, date) is not none {
+      return false
     }
   }
 
-  none
+  true
 }
 
 // Adds one random event on a date that the caller chooses. Returns its id, or none if nothing can
@@ -226,8 +234,8 @@ fn Chronicle.choose(
 
     at = rng.weighted(weights) else panic("one of the weights is positive, and their sum is finite")
     prospect = prospects[at]
-    roles = @world.templates[prospect.kind].roles
-    if @casting(roles, prospect.conditions, Period.only(date)).draw(edit rng) is some(cast) {
+    if @draw_on(edit rng, prospect.kind, prospect.conditions, date) is some(cast) {
+      prove @can_cast(prospect.kind, date) and @world.templates[prospect.kind].weight > 0
       return Choice { date, kind: prospect.kind, cast }
     }
 
@@ -248,8 +256,10 @@ pub fn Chronicle.casts(self, kind: Kind, date: Int? = none) -> List<Cast> {
   claim every cast in result { @accepts(kind, cast, date else @date) }
   claim result.all_distinct(cast => cast)
 
-  casting = @casting_on(kind, date else @date) else return []
-  casting.every_cast()
+  chosen = date else @date
+  template = @world.templates.get(kind) else return []
+  if chosen < @date { return [] }
+  @casting(kind, template.conditions, Period.only(chosen)).every_cast()
 }
 
 // Returns one of the `casts` at random, or none if there are none.
@@ -260,25 +270,72 @@ pub fn Chronicle.draw_cast(self, edit rng: random.Rng, kind: Kind, date: Int? = 
     every cast: Cast { not @accepts(kind, cast, date else @date) }
   }
 
-  casting = try @casting_on(kind, date else @date)
-  casting.draw(edit rng)
+  chosen = date else @date
+  template = try @world.templates.get(kind)
+  if chosen < @date { return none }
+  @draw_on(edit rng, kind, template.conditions, chosen)
 }
 
-// Returns none if the world has no such template, or the date is past.
-fn Chronicle.casting_on(self, kind: Kind, date: i128) -> Casting<Relation>? {
-  if date < @date { return none }
-  template = try @world.templates.get(kind)
-  @casting(template.roles, template.conditions, Period.only(date))
+fn Chronicle.draw_on(
+  self,
+  edit rng: random.Rng,
+  kind: Kind,
+  conditions: [Condition<Relation>],
+  date: i128,
+) -> Cast? {
+  proved require @can_search(kind, conditions)
+  claim if result is some(cast) {
+    is_possible(@world, @events, kind, cast)
+      and is_timely(@world, @start_date, @events, kind, cast, date)
+  } else {
+    conditions != @world.templates[kind].conditions or not @can_cast(kind, date)
+  }
+
+  @casting(kind, conditions, Period.only(date)).draw(edit rng)
+}
+
+// These are a template's own conditions, and perhaps some more about its roles.
+spec fn Chronicle.can_search(self, kind: Kind, conditions: [Condition<Relation>]) -> Bool {
+  @world.templates.get(kind) is some(template)
+    and (every condition in template.conditions { conditions.has(condition) })
+    and every condition in conditions { condition.is_within(template.roles) }
 }
 
 fn Chronicle.casting(
   self,
-  roles: [Text],
+  kind: Kind,
   conditions: [Condition<Relation>],
   period: Period,
 ) -> Casting<Relation> {
+  proved require @can_search(kind, conditions)
+  claim result.is_sound()
+  claim every cast: Cast {
+    if result.allows(cast) {
+      is_possible(@world, @events, kind, cast)
+        and (every condition in conditions { @timing.keeps(condition, cast, period) })
+        and if period.first == period.last {
+          is_timely(@world, @start_date, @events, kind, cast, period.first)
+        }
+    }
+  } by {
+    if period.first == period.last { @judges_limits(kind, cast, period, period.first) }
+  }
+
+  claim every cast: Cast {
+    every date: i128 {
+      if conditions == @world.templates[kind].conditions
+          and period.has(date)
+          and is_possible(@world, @events, kind, cast)
+          and is_timely(@world, @start_date, @events, kind, cast, date) {
+        result.allows(cast)
+      }
+    }
+  } by {
+    @judges_limits(kind, cast, period, date)
+  }
+
   Casting {
-    roles,
+    roles: @world.templates[kind].roles,
     conditions,
     characters: @world.characters,
     facts: @present,

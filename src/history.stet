@@ -19,7 +19,7 @@ import ./retelling { could_stand_alone, whole_stands_alone }
 import ./templates { Condition, Template, effects_never_clash }
 import ./thread_rules { leads_to }
 import ./threads { mark_thread }
-import ./timing { Timing, is_timing_of }
+import ./timing { Timing, is_timing_of, timing_agrees }
 import ./worlds { World }
 
 pub type Chronicle<Kind: Key + Copy + Owned, Relation: Key + Copy + Owned> {
@@ -132,7 +132,7 @@ pub fn Chronicle.thread(self, outcome: Size) -> List<Event<Kind, Relation>> {
   )
 
   // It leaves out nothing that one of its events needed.
-  claim could_stand_alone(@world, result)
+  claim could_stand_alone(@world, @start_date, result)
 
   marks = mark_thread(@index, @renewals, @world, @start_date, @events, outcome)
   proof whole_stands_alone(@world, @start_date, @events, marks, outcome + 1)
@@ -192,6 +192,7 @@ pub fn Chronicle.record(edit self, date: Int, take kind: Kind, take cast: Cast) 
   if date < @date { fail :date_is_past }
   template = @world.templates.get(kind) else fail :unknown_kind
   check_cast(template, cast, @world.characters)
+  proof @judges_limits(kind, cast, Period.only(date), date)
   for at, condition in template.conditions {
     if not (@present.meets(condition, cast)
         and @timing.permits(condition, cast, Period.only(date))) {
@@ -244,10 +245,10 @@ fn Chronicle.append(
 
   @date = event.date
   @present.apply(event.added, event.removed)
-  @timing.note(event)
   if not renewals.is_empty() { @renewals[event.id] = renewals }
   @events.push(event)
   add_last(edit @index, @world, @events, @present.all)
+  @timing.add_last(@world, @start_date, @events)
 }
 
 // The condition is one that the chronicle keeps track of, and the cast meets it on the date.
@@ -299,7 +300,15 @@ fn Chronicle.renewals_for(
   }
 
   var renewals = List<(Fact<Relation>, Size)>()
-  for condition in conditions {
+  for at, condition in conditions {
+    invariant every fact: Fact<Relation> {
+      every cause: Size {
+        renewals.has((fact, cause)) == any done in conditions[..at] {
+          renews(@world, @start_date, @events, done, cast, date, fact, cause)
+        }
+      }
+    }
+
     :holds(pattern) = condition else continue
     if pattern.max_age is none { continue }
     cause = @cause_of(condition, cast, date) else continue
@@ -308,6 +317,33 @@ fn Chronicle.renewals_for(
   }
 
   renewals
+}
+
+// The timing judges each of the template's conditions as the whole history would.
+proof fn Chronicle.judges_limits(self, kind: Kind, cast: Cast, period: Period, date: Int) {
+  require period.has(date)
+  claim if @world.templates.get(kind) is some(template)
+      and template.is_filled(cast, @world.characters) {
+    is_kept = every condition in template.conditions { @timing.keeps(condition, cast, period) }
+    if is_timely(@world, @start_date, @events, kind, cast, date) {
+      is_kept
+    } else {
+      not is_kept or period.first < period.last
+    }
+  }
+
+  if @world.templates.get(kind) is some(template) and template.is_filled(cast, @world.characters) {
+    prove every condition in template.conditions {
+      is_kept = @timing.keeps(condition, cast, period)
+      if keeps_limits(@world, @start_date, @events, condition, cast, date) {
+        is_kept
+      } else {
+        not is_kept or period.first < period.last
+      }
+    } by {
+      timing_agrees(@timing, @world, @start_date, @events, condition, cast, period, date)
+    }
+  }
 }
 
 // Returns the event that made a condition hold, or none if it has held from the start.

@@ -5,6 +5,15 @@ import ./facts { Cast, Fact, Pattern }
 import ./templates { Condition }
 import ./worlds { World }
 
+pub spec fn is_in_date_order<Kind: Key + Copy + Owned, Relation: Key + Copy + Owned>(
+  start_date: Int,
+  events: [Event<Kind, Relation>],
+) -> Bool {
+  every id, event in events {
+    start_date <= event.date and every earlier in 0..id { events[earlier].date <= event.date }
+  }
+}
+
 // The date on which a fact last became true, if it's true after these events.
 pub spec fn true_since<Kind: Key + Copy + Owned, Relation: Key + Copy + Owned>(
   world: World<Kind, Relation>,

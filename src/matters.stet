@@ -32,7 +32,8 @@ pub fn Chronicle.open_matters(self) -> List<Matter<Relation>> {
   claim every at, matter in result {
     every later in at + 1..result.size {
       if result[later].opened_by is none {
-        @world.starting_age(result[later].fact) <= @world.starting_age(matter.fact)
+        (@world.starting_ages.get(result[later].fact) else 0)
+          <= (@world.starting_ages.get(matter.fact) else 0)
       }
     }
   }

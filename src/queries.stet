@@ -37,6 +37,11 @@ pub fn exact_shape_of<Relation: Key + Copy + Owned>(pattern: Pattern<Relation>) 
 
 pub fn exact_query_for<Relation: Key + Copy + Owned>(fact: Fact<Relation>) -> Query<Relation> {
   claim every other: Fact<Relation> { result.covers(other) == (other == fact) }
+  claim every pattern: Pattern<Relation> {
+    if pattern.relation == fact.relation and pattern.roles.size == fact.characters.size {
+      result.has_shape(exact_shape_of(pattern))
+    }
+  }
 
   Query { relation: fact.relation, characters: fact.characters.map(name => some(copy name)) }
 }
@@ -106,6 +111,19 @@ pub fn group_by_query<Relation: Key + Copy + Owned>(
   }
 
   groups
+}
+
+// Gives each of these queries the same value, in place of any that it had.
+pub fn note_latest<Relation: Key + Copy + Owned, Value: Copy + Owned + Equal>(
+  edit latest: Map<Query<Relation>, Value>,
+  queries: [Query<Relation>],
+  value: Value,
+) {
+  claim every query: Query<Relation> {
+    latest.get(query) == if queries.has(query) { some(value) } else { (old latest).get(query) }
+  }
+
+  for query in queries { latest[query] = value }
 }
 
 fn Shape.query_covering(self, fact: Fact<Relation>) -> Query<Relation>? {

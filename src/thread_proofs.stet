@@ -190,6 +190,28 @@ spec fn is_lack_noted<Kind: Key + Copy + Owned, Relation: Key + Copy + Owned>(
   }
 }
 
+proof fn needs_a_shape<Kind: Key + Copy + Owned, Relation: Key + Copy + Owned>(
+  index: ChangeIndex<Relation>,
+  world: World<Kind, Relation>,
+  start_date: Int,
+  events: [Event<Kind, Relation>],
+  id: Size,
+) {
+  require is_index_of(index, world, events), id < events.size
+  claim if index.lacked_shapes.is_empty() {
+    every fact: Fact<Relation> {
+      every deadline: Size {
+        not needs_ended(world, start_date, events, id, fact, deadline)
+      }
+    }
+  }
+
+  if index.lacked_shapes.is_empty() and world.templates.get(events[id].kind) is some(template) {
+    prove every condition in template.conditions { index.is_ready_for(condition) }
+    prove every fact: Fact<Relation> { not is_obstacle(world, events[id], fact) }
+  }
+}
+
 proof fn cause_joins<Kind: Key + Copy + Owned, Relation: Key + Copy + Owned>(
   world: World<Kind, Relation>,
   start_date: Int,

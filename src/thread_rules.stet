@@ -61,6 +61,8 @@ pub spec fn needs_ended<Kind: Key + Copy + Owned, Relation: Key + Copy + Owned>(
   fact: Fact<Relation>,
   deadline: Int,
 ) -> Bool {
+  opaque
+
   event = events.get(id) else return false
   (deadline == id and is_obstacle(world, event, fact))
     or is_renewal(world, start_date, events[..id], event, fact, deadline)

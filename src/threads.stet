@@ -7,7 +7,7 @@ import ./events { Event }
 import ./facts { Fact, anyone }
 import ./obstacles { Obstacles }
 import ./queries { Query, exact_query_for, queries_covering, query_for }
-import ./renewals { Renewals, are_renewals_of }
+import ./renewals { Renewals, are_renewals_of, is_renewal }
 import ./thread_rules {
   ends_before_deadline, needs_ended, is_history, is_marked, is_obstacle, is_whole, leads_to,
   next_removal, shows, stands_until_removed,
@@ -43,6 +43,7 @@ pub fn mark_thread<Kind: Key + Copy + Owned, Relation: Key + Copy + Owned>(
     proof cause_joins(world, start_date, events, outcome, id)
     marks[id] = true
     due.extend(events[id].causes)
+    proof needs_a_shape(index, world, start_date, events, id)
     if index.lacked_shapes.is_empty() { continue }  // This world has no obstacles to follow.
     follow_obstacles(edit obstacles, edit due, index, renewals, world, start_date, events, id)
   }
@@ -108,9 +109,51 @@ fn lacked_by<Kind: Key + Copy + Owned, Relation: Key + Copy + Owned>(
     }
   }
 
-  var lacks = obstacles_of(index, world, events, id).map(query => (copy query, id))
-  if renewals.get(id) is some(renewed) {
-    lacks.append(renewed.map(((fact, cause)) => (exact_query_for(fact), cause)))
+  obstacles = obstacles_of(index, world, events, id).map(query => (copy query, id))
+  renewed = renewed_by(index, renewals, world, start_date, events, id)
+  obstacles + renewed
+}
+
+fn renewed_by<Kind: Key + Copy + Owned, Relation: Key + Copy + Owned>(
+  index: ChangeIndex<Relation>,
+  renewals: Renewals<Relation>,
+  world: World<Kind, Relation>,
+  start_date: Int,
+  events: [Event<Kind, Relation>],
+  id: Size,
+) -> List<(Query<Relation>, Size)> {
+  proved require id < events.size, is_index_of(index, world, events)
+  proved require are_renewals_of(renewals, world, start_date, events)
+  claim every lack in result {
+    lack.0.has_one_of(index.lacked_shapes)
+      and lacks_all(world, start_date, events, id, lack.0, lack.1)
+  }
+
+  claim every fact: Fact<Relation> {
+    every cause: Size {
+      if is_renewal(world, start_date, events[..id], events[id], fact, cause) {
+        any lack in result { lack.0.covers(fact) and lack.1 == cause }
+      }
+    }
+  }
+
+  var lacks = List<(Query<Relation>, Size)>()
+  listed = renewals.get(id) else return lacks
+  for at, (fact, cause) in listed {
+    invariant every lack in lacks {
+      lack.0.has_one_of(index.lacked_shapes)
+        and lacks_all(world, start_date, events, id, lack.0, lack.1)
+    }
+
+    invariant every done in listed[..at] {
+      any lack in lacks { lack.0.covers(done.0) and lack.1 == done.1 }
+    }
+
+    prove is_renewal(world, start_date, events[..id], events[id], fact, cause)
+    query = exact_query_for(fact)
+    prove query.has_one_of(index.lacked_shapes)
+    prove lacks_all(world, start_date, events, id, query, cause)
+    lacks.push((query, cause))
   }
 
   lacks

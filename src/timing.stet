@@ -4,9 +4,9 @@
 import ./ages { Ages, Onset, Period }
 import ./causes { last_to_remove }
 import ./events { Event, is_true_after, last_change }
-import ./facts { Cast, Fact, Pattern }
-import ./limits { true_since }
-import ./queries { Query, Shape, queries_covering, query_for, shape_of }
+import ./facts { Cast, Fact, Pattern, anyone }
+import ./limits { is_in_date_order, keeps_limits, true_since }
+import ./queries { Query, Shape, note_latest, queries_covering, query_for, shape_of }
 import ./templates { Condition }
 import ./worlds { World }
 
@@ -27,16 +27,19 @@ pub fn Timing.new<Relation: Key + Copy + Owned, Kind: Key + Copy + Owned>(
 ) -> Timing<Relation> {
   claim is_timing_of(result, world, start_date, [])
 
-  var timing = Timing<Relation> {}
-  for condition in world.conditions() {
-    if not condition.pattern().has_limits() { continue }
-    match condition {
-      :holds(pattern) => _ = timing.aged_relations.add(pattern.relation)
-      :lacks(pattern) => _ = timing.awaited_shapes.push_unique(shape_of(pattern))
+  var timing = Timing.for_conditions(world.conditions())
+  spec empty = timing
+  for at, fact in world.starting_facts {
+    invariant timing.has_same_scope(empty) and timing.removals.is_empty()
+    invariant every other: Fact<Relation> {
+      is_kept = timing.aged_relations.has(other.relation) and world.starting_facts[..at].has(other)
+      if timing.ages.onsets.get(other) is some(onset) {
+        is_kept and onset.date == start_date - world.starting_age(other) and onset.event == -1
+      } else {
+        not is_kept
+      }
     }
-  }
 
-  for fact in world.starting_facts {
     if timing.aged_relations.has(fact.relation) {
       timing.ages.add(fact, i128(start_date) - world.starting_age(fact), -1)
     }
@@ -45,18 +48,104 @@ pub fn Timing.new<Relation: Key + Copy + Owned, Kind: Key + Copy + Owned>(
   timing
 }
 
-// Notes what the newest event changed.
-pub fn Timing.note<Relation: Key + Copy + Owned, Kind: Key + Copy + Owned>(
-  edit self,
-  event: Event<Kind, Relation>,
-) {
-  for fact in event.removed {
-    @ages.remove(fact)
-    for query in queries_covering(fact, @awaited_shapes) { @removals[query] = event.date }
+fn Timing.for_conditions(conditions: [Condition<Relation>]) -> Timing<Relation> {
+  claim every condition in conditions { result.is_ready_for(condition) }
+  claim result.ages.onsets.is_empty() and result.removals.is_empty()
+
+  var aged_relations = Set<Relation>(), awaited_shapes = List<Shape<Relation>>()
+  for at, condition in conditions {
+    invariant every done in conditions[..at] {
+      done.pattern().is_timeless() or match done {
+        :holds(pattern) => aged_relations.has(pattern.relation)
+        :lacks(pattern) => awaited_shapes.has(shape_of(pattern))
+      }
+    }
+
+    if not condition.pattern().has_limits() { continue }
+    match condition {
+      :holds(pattern) => _ = aged_relations.add(pattern.relation)
+      :lacks(pattern) => _ = awaited_shapes.push_unique(shape_of(pattern))
+    }
   }
 
-  for fact in event.added {
-    if @aged_relations.has(fact.relation) { @ages.add(fact, event.date, event.id) }
+  Timing { aged_relations, awaited_shapes }
+}
+
+spec fn Timing.has_same_scope(self, other: Timing<Relation>) -> Bool {
+  identical(@aged_relations, other.aged_relations) and @awaited_shapes == other.awaited_shapes
+}
+
+// Adds the last of these events to the timing of the others.
+pub fn Timing.add_last<Relation: Key + Copy + Owned, Kind: Key + Copy + Owned>(
+  edit self,
+  world: World<Kind, Relation>,
+  start_date: Int,
+  events: [Event<Kind, Relation>],
+) {
+  require not events.is_empty()
+  spec id = events.size - 1
+  proved require is_timing_of(self, world, start_date, events[..id])
+  proved require every fact in events[id].added {
+    not is_true_after(world.starting_facts, events[..id], fact)
+  }
+
+  claim is_timing_of(self, world, start_date, events)
+
+  event = events[events.size - 1]
+  @note_removals(event.removed, event.date)
+  @note_additions(event.added, event.date, events.size - 1)
+}
+
+fn Timing.note_removals(edit self, removed: [Fact<Relation>], date: Int) {
+  claim @has_noted_removals(old self, removed, date)
+
+  for at, fact in removed {
+    invariant @has_noted_removals(old self, removed[..at], date)
+
+    @ages.remove(fact)
+    note_latest(edit @removals, queries_covering(fact, @awaited_shapes), date)
+  }
+}
+
+spec fn Timing.has_noted_removals(
+  self,
+  before: Timing<Relation>,
+  removed: [Fact<Relation>],
+  date: Int,
+) -> Bool {
+  @has_same_scope(before)
+    and (every fact: Fact<Relation> {
+      @ages.onsets.get(fact) == if removed.has(fact) { none } else { before.ages.onsets.get(fact) }
+    })
+    and every query: Query<Relation> {
+      is_hit = query.has_one_of(@awaited_shapes) and any fact in removed { query.covers(fact) }
+      @removals.get(query) == if is_hit { some(date) } else { before.removals.get(query) }
+    }
+}
+
+fn Timing.note_additions(edit self, added: [Fact<Relation>], date: Int, id: Int) {
+  claim @has_noted_additions(old self, added, date, id)
+
+  for at, fact in added {
+    invariant @has_noted_additions(old self, added[..at], date, id)
+
+    if @aged_relations.has(fact.relation) { @ages.add(fact, date, id) }
+  }
+}
+
+spec fn Timing.has_noted_additions(
+  self,
+  before: Timing<Relation>,
+  added: [Fact<Relation>],
+  date: Int,
+  id: Int,
+) -> Bool {
+  @has_same_scope(before) and identical(@removals, before.removals) and every fact: Fact<Relation> {
+    if added.has(fact) and @aged_relations.has(fact.relation) and not before.ages.onsets.has(fact) {
+      @ages.onsets.get(fact) is some(onset) and onset.date == date and onset.event == id
+    } else {
+      @ages.onsets.get(fact) == before.ages.onsets.get(fact)
+    }
   }
 }
 
@@ -82,7 +171,11 @@ pub spec fn is_timing_of<Kind: Key + Copy + Owned, Relation: Key + Copy + Owned>
     })
     and every query: Query<Relation> {
       if query.has_one_of(timing.awaited_shapes) {
-        timing.removals.get(query) == last_to_remove(events, query).map(id => events[id].date)
+        if last_to_remove(events, query) is some(id) {
+          timing.removals.get(query) == events[id].date
+        } else {
+          not timing.removals.has(query)
+        }
       }
     }
 }
@@ -117,6 +210,34 @@ pub spec fn Timing.has_of_age(
     and if pattern.max_age is some(most) { period.first - onset.date <= most }
 }
 
+// What's kept here gives the same answers as the whole history would.
+pub proof fn timing_agrees<Kind: Key + Copy + Owned, Relation: Key + Copy + Owned>(
+  timing: Timing<Relation>,
+  world: World<Kind, Relation>,
+  start_date: Int,
+  events: [Event<Kind, Relation>],
+  condition: Condition<Relation>,
+  cast: Cast,
+  period: Period,
+  date: Int,
+) {
+  require is_timing_of(timing, world, start_date, events), is_in_date_order(start_date, events)
+  require timing.is_ready_for(condition), period.has(date)
+  require every role in condition.pattern().roles { cast.has(role) == (role != anyone) }
+  claim if keeps_limits(world, start_date, events, condition, cast, date) {
+    timing.keeps(condition, cast, period)
+  }
+
+  claim if period.first == period.last and timing.keeps(condition, cast, period) {
+    keeps_limits(world, start_date, events, condition, cast, date)
+  }
+
+  if condition is :lacks(pattern) and not pattern.is_timeless() {
+    query = query_for(pattern, cast)
+    prove query.has_one_of(timing.awaited_shapes) and query.is_for(pattern, cast)
+  }
+}
+
 // Returns the first date of the period on which the cast keeps the condition's limits. In a `holds`
 // an unfilled role matches every character, but a `lacks` needs all of its roles.
 pub fn Timing.first_date(
@@ -125,6 +246,10 @@ pub fn Timing.first_date(
   cast: Cast,
   period: Period,
 ) -> i128? {
+  claim (result is not none) == @keeps(condition, cast, period)
+  claim if result is some(date) and period.first <= period.last { period.has(date) }
+  claim if result == period.first { @keeps(condition, cast, Period.only(period.first)) }
+
   if not condition.pattern().has_limits() { return period.first }
   earliest = match condition {
     :holds(pattern) => (try @oldest(pattern, cast, period)).date + pattern.min_age

@@ -49,22 +49,36 @@ fn Chronicle.first_date_in(self, period: Period, kinds: [Kind], edit rng: random
     }
   }
 
-  var rest = period
+  var first = period.first
   loop {
-    var hopeful = List<Kind>(), split = rest.last
-    for kind in kinds {
+    invariant period.has(first)
+    invariant every kind in kinds {
+      every date: i128 { not (period.first <= date < first and @can_cast(kind, date)) }
+    }
+
+    decreases period.last - first
+
+    rest = Period { first, last: period.last }
+    var hopeful = List<Kind>(), split = period.last
+    for at, kind in kinds {
+      invariant if hopeful.is_empty() { split == period.last } else { first < split <= period.last }
+      invariant every other in hopeful { kinds.has(other) }
+      invariant every done in kinds[..at] {
+        hopeful.has(done) or every date: i128 { not (rest.has(date) and @can_cast(done, date)) }
+      }
+
       date = @guess_date(kind, rest, edit rng) else continue
-      if date == rest.first { return date }
+      if date == first { return date }
       hopeful.push(kind)
       split = min(split, date)
     }
 
     if hopeful.is_empty() { return none }
 
-    // allow(deep-input): each level has about half the casts of the one above.
-    earlier = @first_date_in(Period { first: rest.first, last: split - 1 }, hopeful, edit rng)
+    // allow(may-not-terminate): each level has a shorter period, with about half the casts.
+    earlier = @first_date_in(Period { first, last: split - 1 }, hopeful, edit rng)
     if earlier is not none { return earlier }
-    rest.first = split
+    first = split
   }
 }
 
@@ -79,12 +93,20 @@ fn Chronicle.guess_date(self, kind: Kind, period: Period, edit rng: random.Rng) 
   }
 
   template = try @world.templates.get(kind)
-  cast = try @casting(template.roles, template.conditions, period).draw(edit rng)
+  cast = try @casting(kind, template.conditions, period).draw(edit rng)
   var latest = period.first
-  for condition in template.conditions {
+  for at, condition in template.conditions {
+    invariant period.has(latest)
+    invariant if latest == period.first {
+      every done in template.conditions[..at] {
+        @timing.keeps(done, cast, Period.only(period.first))
+      }
+    }
+
     date = @timing.first_date(condition, cast, period) else panic("the cast keeps each limit")
     latest = max(latest, date)
   }
 
+  proof @judges_limits(kind, cast, Period.only(period.first), period.first)
   latest
 }

@@ -216,11 +216,7 @@ spec fn has_mixed_sizes<Kind: Key + Copy + Owned, Relation: Key + Copy + Owned>(
 pub fn World.is_matter(self, fact: Fact<Relation>) -> Bool { @matters.has(fact.relation) }
 
 // The age that a starting fact has on a chronicle's starting date.
-pub fn World.starting_age(self, fact: Fact<Relation>) -> Span {
-  claim result == (@starting_ages.get(fact) else 0)
-
-  @starting_ages.get(fact) else 0
-}
+pub fn World.starting_age(self, fact: Fact<Relation>) -> Span { @starting_ages.get(fact) else 0 }
 
 // The conditions of all its templates.
 pub fn World.conditions(self) -> List<Condition<Relation>> {
