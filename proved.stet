@@ -1,12 +1,9 @@
 // Claims that are about several calls, on functions that make them.
 
 import ./chronicles { Chronicle, Fact, Refusal }
-import ./src/events { is_possible, is_true_after }
+import ./src/events { is_true_after }
 import ./src/limits { keeps_limits, true_since }
-import ./src/retelling {
-  could_stand_alone, would_be_gone_by, would_be_met, would_be_possible, would_be_true,
-  would_be_true_since,
-}
+import ./src/retelling { could_stand_alone, would_be_met, would_be_true, would_be_true_since }
 
 // A new chronicle of the same world accepts each event of a thread, if it has the same starting
 // date. In a world with no limits, it only mustn't start too late.
@@ -48,28 +45,12 @@ pub fn retell_thread<Kind: Key + Copy + Owned, Relation: Key + Copy + Owned>(
         and every fact in retold.removed { would_be_true(world, thread[..id], fact) }
     }
 
-    prove would_be_possible(world, start, thread[..at], event)
     prove every condition in world.templates[event.kind].conditions {
       would_be_met(world, start, thread[..at], condition, event.cast, event.date)
     }
 
-    prove is_possible(world, alone.events, event.kind, event.cast)
     prove every condition in world.templates[event.kind].conditions {
       keeps_limits(world, start, alone.events, condition, event.cast, event.date)
-    } by {
-      if condition is :lacks(pattern) and not pattern.is_timeless() {
-        prove every id, retold in alone.events {
-          every fact in retold.removed {
-            if pattern.describes(event.cast, fact) { event.date - retold.date >= pattern.wait }
-          }
-        } by {
-          prove if pattern.describes(event.cast, fact) {
-            would_be_gone_by(world, thread[..at], fact, event.date - pattern.wait)
-          }
-
-          prove would_be_true(world, thread[..at][..id], fact)
-        }
-      }
     }
 
     _ = alone.record(event.date, event.kind, event.cast)

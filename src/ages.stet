@@ -256,9 +256,6 @@ fn Ages.under(self, heading: Heading<Relation>, period: Period) -> Iter<Onset, F
     .at_most(Onset { date: period.last, event: Int.max_value(), serial: Int.max_value() })
   proof entries.is_ascending_when_valid()
   prove every entry in entries.remaining() { is_filed(@filed, heading, entry.key, entry.value) }
-  prove every fact, onset in @onsets {
-    if heading.covers(fact) { is_filed(@filed, heading, onset, fact) }
-  }
 
   entries
 }

@@ -114,6 +114,7 @@ fn Chronicle.next_from(
   @next_on(edit rng, prospects, date) else panic("something can happen on that date")
 }
 
+// The date is the drawn one if something can happen then, and otherwise the first when it can.
 spec fn Chronicle.is_due(self, date: Int, drawn: Int, earliest: Int) -> Bool {
   not @is_quiet(date, date)
     and if @is_quiet(drawn, drawn) {
@@ -150,6 +151,7 @@ fn Chronicle.next_on(
   if @is_barren(edit rng, date) { none } else { :past_the_calendar }
 }
 
+// Whether no template that has a weight can be cast on the date.
 fn Chronicle.is_barren(self, edit rng: random.Rng, date: i128) -> Bool {
   claim result == @is_quiet(date, date)
 
@@ -219,7 +221,6 @@ fn Chronicle.choose(
   var weights = prospects.map(prospect => prospect.weight)
   while weights.any(weight => weight > 0.0) {
     decreases weights.count(weight => weight > 0.0)  // No prospect is drawn twice.
-    invariant weights.size == prospects.size
     invariant every at, prospect in prospects {
       if weights[at] > 0.0 { prospect.weight > 0.0 }
     }
@@ -235,7 +236,6 @@ fn Chronicle.choose(
     at = rng.weighted(weights) else panic("one of the weights is positive, and their sum is finite")
     prospect = prospects[at]
     if @draw_on(edit rng, prospect.kind, prospect.conditions, date) is some(cast) {
-      prove @can_cast(prospect.kind, date) and @world.templates[prospect.kind].weight > 0
       return Choice { date, kind: prospect.kind, cast }
     }
 

@@ -3,12 +3,10 @@
 import ./causes { added_oldest_match, has_its_causes, is_cause }
 import ./events { Event, is_met_after, is_true_after, last_change, last_change_decides }
 import ./facts { Cast, Fact, Pattern, anyone }
-import ./limits { admits_age, is_in_date_order, is_of_age, is_timely, keeps_limits, true_since }
+import ./limits { admits_age, is_in_date_order, is_of_age, is_timely, keeps_limits }
 import ./renewals { renews }
 import ./templates { Condition, effects_never_clash }
-import ./thread_rules {
-  ends_before_deadline, is_history, is_marked, is_whole, needs_ended, next_removal, shows,
-}
+import ./thread_rules { ends_before_deadline, is_history, is_marked, is_whole, needs_ended, shows }
 import ./worlds { World }
 
 // The fact would be true if just these events had happened. That goes by their templates, since
@@ -191,13 +189,8 @@ proof fn is_still_met<Kind: Key + Copy + Owned, Relation: Key + Copy + Owned>(
   cast = events[id].cast
   date = events[id].date
   told = marked_before(events, marks, id)
-  prove is_met_after(world.starting_facts, events[..id], condition, cast)
   match condition {
     :holds(pattern) => {
-      prove any fact: Fact<Relation> {
-        is_of_age(world, start_date, events[..id], pattern, cast, date, fact)
-      }
-
       prove every fact: Fact<Relation> {
         if is_of_age(world, start_date, events[..id], pattern, cast, date, fact) {
           would_be_met(world, start_date, told, condition, cast, date)
@@ -419,10 +412,8 @@ proof fn cause_gives_an_age<Kind: Key + Copy + Owned, Relation: Key + Copy + Own
   )
 
   event = events[id]
-  prove is_cause(world, start_date, events[..id], :holds(pattern), event.cast, event.date, cause)
   prove is_marked(marks, cause)
   last_change_decides(world.starting_facts, events[..id], fact)
-  stays_as_it_was(world, events, fact, cause + 1, id)
   agrees_if_last_change_is_told(world, events, marks, fact, cause + 1)
   keeps_its_age(world, start_date, events, marks, fact, cause + 1, id)
   is_never_born_late(world, start_date, events, marks, fact, cause + 1, events[cause].date)
@@ -438,8 +429,6 @@ proof fn cause_gives_an_age<Kind: Key + Copy + Owned, Relation: Key + Copy + Own
       cause,
     )
     obstacle_has_an_ending(world, start_date, events, marks, id, fact, cause, cause)
-    prove would_be_true_since(world, start_date, marked_before(events, marks, cause + 1), fact)
-      == events[cause].date
   }
 }
 

@@ -205,11 +205,6 @@ proof fn needs_a_shape<Kind: Key + Copy + Owned, Relation: Key + Copy + Owned>(
       }
     }
   }
-
-  if index.lacked_shapes.is_empty() and world.templates.get(events[id].kind) is some(template) {
-    prove every condition in template.conditions { index.is_ready_for(condition) }
-    prove every fact: Fact<Relation> { not is_obstacle(world, events[id], fact) }
-  }
 }
 
 proof fn cause_joins<Kind: Key + Copy + Owned, Relation: Key + Copy + Owned>(

@@ -152,7 +152,6 @@ fn renewed_by<Kind: Key + Copy + Owned, Relation: Key + Copy + Owned>(
     prove is_renewal(world, start_date, events[..id], events[id], fact, cause)
     query = exact_query_for(fact)
     prove query.has_one_of(index.lacked_shapes)
-    prove lacks_all(world, start_date, events, id, query, cause)
     lacks.push((query, cause))
   }
 

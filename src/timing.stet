@@ -53,14 +53,7 @@ fn Timing.for_conditions(conditions: [Condition<Relation>]) -> Timing<Relation> 
   claim result.ages.onsets.is_empty() and result.removals.is_empty()
 
   var aged_relations = Set<Relation>(), awaited_shapes = List<Shape<Relation>>()
-  for at, condition in conditions {
-    invariant every done in conditions[..at] {
-      done.pattern().is_timeless() or match done {
-        :holds(pattern) => aged_relations.has(pattern.relation)
-        :lacks(pattern) => awaited_shapes.has(shape_of(pattern))
-      }
-    }
-
+  for condition in conditions {
     if not condition.pattern().has_limits() { continue }
     match condition {
       :holds(pattern) => _ = aged_relations.add(pattern.relation)
@@ -99,9 +92,7 @@ pub fn Timing.add_last<Relation: Key + Copy + Owned, Kind: Key + Copy + Owned>(
 fn Timing.note_removals(edit self, removed: [Fact<Relation>], date: Int) {
   claim @has_noted_removals(old self, removed, date)
 
-  for at, fact in removed {
-    invariant @has_noted_removals(old self, removed[..at], date)
-
+  for fact in removed {
     @ages.remove(fact)
     note_latest(edit @removals, queries_covering(fact, @awaited_shapes), date)
   }
@@ -126,9 +117,7 @@ spec fn Timing.has_noted_removals(
 fn Timing.note_additions(edit self, added: [Fact<Relation>], date: Int, id: Int) {
   claim @has_noted_additions(old self, added, date, id)
 
-  for at, fact in added {
-    invariant @has_noted_additions(old self, added[..at], date, id)
-
+  for fact in added {
     if @aged_relations.has(fact.relation) { @ages.add(fact, date, id) }
   }
 }

@@ -88,9 +88,7 @@ pub fn World.new(
   for at, template in templates {
     // Stated, since the search takes long to find it.
     invariant every kind, kept in by_kind { kept.kind == kind and kept.is_sound() }
-    invariant every done in templates[..at] { by_kind.get(done.kind) == done }
     invariant every _, kept in by_kind { templates[..at].has(kept) }
-    invariant templates[..at].all_distinct(done => done.kind)
 
     if by_kind.has(template.kind) { fail :duplicate_kind(template.kind) }
     if template.flaw() is some(flaw) { fail :flawed_template(template.kind, flaw) }
