@@ -263,6 +263,17 @@ pub fn Timing.oldest(self, pattern: Pattern<Relation>, cast: Cast, period: Perio
   @ages.oldest(pattern, cast, onsets_for(pattern, period))
 }
 
+// Returns the first date after this one on which any fact reaches the condition's least age.
+pub fn Timing.next_coming_of_age(self, condition: Condition<Relation>, date: i128) -> i128? {
+  claim if result is some(next) { next > date }
+
+  :holds(pattern) = condition else return none
+  if pattern.min_age == 0 { return none }
+  too_young = Period { first: date - pattern.min_age + 1, last: i128.max_value() }
+  onset = try @ages.oldest(pattern, Map(), too_young)
+  onset.date + pattern.min_age
+}
+
 // When a fact has to have become true, to be within the pattern's ages at some time in the period.
 pub fn onsets_for<Relation: Key + Copy + Owned>(
   pattern: Pattern<Relation>,

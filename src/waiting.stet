@@ -23,15 +23,52 @@ fn Chronicle.first_date_from(self, earliest: i128) -> i128? {
     @is_quiet(earliest, end_of_time)
   }
 
-  // A template with no limits has just failed on another date, so it would fail on this one.
-  kinds = @world.templates.filter_map((kind, template) => {
-    has_limits = template.conditions.any(condition => condition.pattern().has_limits())
-    if template.weight > 0 and has_limits { copy kind } else { none }
-  })
+  kinds = @kinds_worth_waiting_for()
 
   // The draws decide only how soon the date is found, so they leave the caller's generator alone.
   var rng = random.new(0)
+
+  // The next coming of age usually ends the wait, and then the facts that are younger still, which
+  // can pile up as a history grows, needn't be looked at.
+  if @next_coming_of_age(kinds, earliest) is some(soon) {
+    date = @first_date_in(Period { first: earliest, last: soon }, kinds, edit rng)
+    if date is not none { return date }
+  }
+
   @first_date_in(Period { first: earliest, last: end_of_time }, kinds, edit rng)
+}
+
+fn Chronicle.kinds_worth_waiting_for(self) -> List<Kind> {
+  proved require any date: i128 { @is_quiet(date, date) }
+  claim every kind in result {
+    @world.templates.get(kind) is some(template) and template.weight > 0
+  }
+
+  claim every kind, template in @world.templates {
+    every date: i128 {
+      if template.weight > 0 and @can_cast(kind, date) { result.has(kind) }
+    }
+  }
+
+  // A template with no limits has just failed on another date, so it would fail on all.
+  @world.templates.filter_map((kind, template) => {
+    has_limits = template.conditions.any(condition => condition.pattern().has_limits())
+    if template.weight > 0 and has_limits { copy kind } else { none }
+  })
+}
+
+fn Chronicle.next_coming_of_age(self, kinds: [Kind], date: i128) -> i128? {
+  claim if result is some(next) { next > date }
+
+  var soonest: i128? = none
+  for kind in kinds {
+    for condition in @world.templates[kind].conditions {
+      next = @timing.next_coming_of_age(condition, date) else continue
+      soonest = min(next, soonest else next)
+    }
+  }
+
+  soonest
 }
 
 // Returns the first date of the period on which one of these templates can be cast. It splits the

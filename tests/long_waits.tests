@@ -86,17 +86,34 @@ fn heirs(count: Size, template: Template<Deed, Tie>) -> Chronicle<Deed, Tie> {
   Chronicle.new(World.new(names, facts, [template], ages: ages))
 }
 
-test "each of many heirs is waited for, without trying the others' birthdays one by one" {
+test "each of many heirs is waited for, without going through those who are younger" {
   age = 1_000_000_000
-  var chronicle = heirs(2000, Template {
+  var chronicle = heirs(100_000, Template {
     kind: :crowns,
     roles: ["heir"],
     conditions: [holds(:alive, ["heir"], min_age: age, max_age: age)],
   })
 
   var rng = random.new(1)
-  expect chronicle.grow(edit rng, 3000) == 2000
-  expect chronicle.events.all(event => event.date == age - (1999 - event.id) * 1000)
+  expect chronicle.grow(edit rng, 200_000) == 100_000
+  expect chronicle.events.all(event => event.date == age - (99_999 - event.id) * 1000)
+}
+
+test "the one heir who may be crowned is found without waiting for each of the others" {
+  count = 20_000
+  names = numbered("heir", count)
+  facts = names.map(name => fact(Tie.alive, [name]))
+  ages = List.filled_by(count, at => (facts[at], Span(at)))
+  barred = names[1..].map(name => fact(Tie.grudge, [name]))
+  crowning = Template<Deed, Tie> {
+    kind: :crowns,
+    roles: ["heir"],
+    conditions: [holds(:alive, ["heir"], min_age: count), lacks(:grudge, ["heir"])],
+  }
+
+  var chronicle = Chronicle.new(World.new(names, facts + barred, [crowning], ages: ages))
+  var rng = random.new(1)
+  expect chronicle.grow(edit rng, 1) == 1 and chronicle.date == count
 }
 
 test "a wait is sat out as quickly after many others" {
