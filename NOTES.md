@@ -1,7 +1,7 @@
 # Notes
 
 ## Open questions
-None.
+- May letting time matter break a program that takes the package's types apart in full? One that matches every case of `WorldError` or `Flaw` needs an `else` for the new refusals, and one that unpacks a `Pattern` needs a `..` for its limits. Stet has no way to add either unseen. The limits went into `Pattern` so that matching on a `Condition`, which is commoner, still builds.
 
 ## Rules that must always hold
 1. Every event's conditions hold on its date, limits included, and `record` refuses no event that keeps these rules.
