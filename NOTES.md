@@ -1,12 +1,12 @@
 # Notes
 
 ## Open questions
-- May letting time matter break a program that takes the package's types apart in full? One that matches every case of `WorldError` or `Flaw` needs an `else` for the new refusals, and one that unpacks a `Pattern` needs a `..` for its limits. Stet has no way to add either unseen. The limits went into `Pattern` so that matching on a `Condition`, which is commoner, still builds.
+- What should happen when an event adds a fact that its own `removes` of `anyone` ends, as when a ruler usurps their own throne? The effect is to end every matching fact, even of those who have a role, so the fact ends and then begins afresh: it's listed as both removed and added, its matter is settled and a new one opened, and its age is 0. The other choice is to leave it untouched. A template can rule the case out with a `lacks`.
 
 ## Rules that must always hold
 1. Every event's conditions hold on its date, limits included, and `record` refuses no event that keeps these rules.
 2. Every role of an event is filled by one of the world's characters, and nobody fills two.
-3. An event changes just what its template says, and replaying the chronicle gives exactly the final facts.
+3. An event changes just what its template says, and replaying the chronicle gives exactly the final facts. A `removes` never ends a fact that doesn't match it.
 4. Each matter that an event opens is either settled later or listed as still open, and never both, whatever number of characters it names.
 5. Dates never go backward, and a cause comes before what it made possible.
 6. In every world, a thread could have happened by itself: a new chronicle of that world accepts each of its events, in order and on their dates. Where the world has limits, that chronicle has the same starting date.
@@ -24,10 +24,11 @@
 - A true fact's age on a date is that date less the date on which it last became true. Adding it while it's true doesn't renew it. A starting fact has the age that the world gives it, or 0, on the chronicle's starting date.
 - Ages and limits are any Int from 0 up, and limits include their ends. A `holds` is met when some one matching fact is true and within its ages. A `lacks` is met when no matching fact is true, and none was removed less than its wait ago. Limits permit an event, and never force one.
 - There are no casts for a date that the chronicle has passed, since `record` would refuse them.
-- Adding a fact that's true, or removing one that's false, is allowed and changes nothing. It's left out of the event's changes, and is never a later event's cause.
+- A `removes` ends every matching fact that was true just before the event, and never stops a template from being cast. Each is an ordinary removal, and is listed once, in no set order. For urgency it's one effect, however many matters it would settle.
+- An event's removals come before its additions, whatever the order of its effects. Adding a fact that's still true then, or removing one that's false, is allowed and changes nothing. It's left out of the event's changes, and is never a later event's cause.
 - The cause of a `holds` is the event that last made its fact true. If `anyone` lets several facts match, the one that has stood the longest of those within its ages counts. The cause of a `lacks` is the last event that removed a matching fact. A fact that has stood from the start, or a lack that has, gives no cause.
-- `anyone` also matches characters who have a role in the same event. It's spelled `*`, so no role can have that name, and an effect can't use it.
-- A world is refused if two characters share a name, a starting fact names a stranger, two templates share a kind, a relation is used with different numbers of characters, or a template repeats a role, uses one that it doesn't list, or adds and removes the same fact.
+- `anyone` also matches characters who have a role in the same event. It's spelled `*`, so no role can have that name. A condition or a `removes` can use it in any number of places, and an `adds` can't use it.
+- A world is refused if two characters share a name, a starting fact names a stranger, two templates share a kind, a relation is used with different numbers of characters, or a template repeats a role, uses one that it doesn't list, or has an `adds` and a `removes` with the same relation and roles.
 - It's also refused if a least age is above its greatest, a starting fact is given two different ages, an age is given to a fact that isn't a starting fact, or a `Pattern` that was built by hand has a limit that its condition or effect can't have.
 - A template with a weight of 0 happens only through `record`. A template's odds don't depend on how many casts it has. Each of its casts has a chance, though not always the same one.
 - A starting fact can be an open matter, and then no event opened it. Open matters are listed oldest first, with the starting ones in order of age, and those that one event opened come in no set order.
