@@ -27,7 +27,7 @@ pub type Refusal = history.Refusal
 pub type CalendarEnds = history.CalendarEnds
 pub type Pacing = pacing.Pacing
 
-// In a condition, this stands in place of a role, and matches every character.
+// In a condition or a `removes`, this stands in place of a role, and matches every character.
 pub const anyone: Str = facts.anyone
 
 // Makes a fact, as in `fact(:owes, ["Ann", "Bo"])`.
@@ -67,7 +67,8 @@ pub fn adds<Relation: Key + Copy + Owned>(
   :adds(Pattern { relation, roles })
 }
 
-// The effect of ending a fact. If the fact is a matter, this settles it.
+// The effect of ending a fact, or every one that matches, as in `removes(:owes, ["heir", anyone])`.
+// If a fact is a matter, this settles it.
 pub fn removes<Relation: Key + Copy + Owned>(
   take relation: Relation,
   take roles: List<Text>,

@@ -11,7 +11,8 @@ pub data Event<Kind: Key + Copy + Owned, Relation: Key + Copy + Owned> {
   kind: Kind,
   cast: Cast,
 
-  // What it really changed, so these leave out a fact that was already as the template wanted.
+  // What it really changed, so these leave out a fact that was already as the template wanted. A
+  // fact is in both if a `removes` of `anyone` ended it, and an `adds` then began it afresh.
   added: List<Fact<Relation>>,
   removed: List<Fact<Relation>>,
 
@@ -141,7 +142,8 @@ pub spec fn can_follow<Kind: Key + Copy + Owned, Relation: Key + Copy + Owned>(
   template = world.templates.get(event.kind) else return false
   is_possible(world, earlier, event.kind, event.cast) and every fact: Fact<Relation> {
     was_true = is_true_after(world.starting_facts, earlier, fact)
-    event.added.has(fact) == (template.adds(event.cast, fact) and not was_true)
-      and event.removed.has(fact) == (template.removes(event.cast, fact) and was_true)
+    is_ended = template.removes(event.cast, fact) and was_true
+    event.removed.has(fact) == is_ended
+      and event.added.has(fact) == (template.adds(event.cast, fact) and (is_ended or not was_true))
   }
 }

@@ -105,6 +105,19 @@ pub fn FactSet.has_match(self, pattern: Pattern<Relation>, cast: Cast) -> Bool {
   @near(pattern, cast) is some(facts) and facts.any(fact => pattern.matches(cast, fact))
 }
 
+pub fn FactSet.matches_of(self, pattern: Pattern<Relation>, cast: Cast) -> List<Fact<Relation>> {
+  claim every fact: Fact<Relation> {
+    result.has(fact) == (@all.has(fact) and pattern.describes(cast, fact))
+  }
+
+  if pattern.filled_by(cast) is some(fact) {
+    return if @all.has(fact) { [fact] } else { [] }
+  }
+
+  facts = @near(pattern, cast) else return []
+  facts.filter_map(fact => if pattern.matches(cast, fact) { copy fact } else { none })
+}
+
 pub fn FactSet.meets(self, condition: Condition<Relation>, cast: Cast) -> Bool {
   @has_match(condition.pattern(), cast) == (condition is :holds(_))
 }

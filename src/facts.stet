@@ -34,7 +34,7 @@ pub spec fn Pattern.is_timeless(self) -> Bool { @min_age == 0 and @max_age is no
 // The character who fills each role, by the role's name.
 pub type Cast = Map<Text, Text>
 
-// In a condition, this stands in place of a role, and matches every character.
+// In a condition or a `removes`, this stands in place of a role, and matches every character.
 pub const anyone = "*"
 
 // Whether the pattern stands for this fact. A role that the cast leaves unfilled matches every

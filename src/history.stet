@@ -181,11 +181,14 @@ pub fn Chronicle.record(edit self, date: Int, take kind: Kind, take cast: Cast) 
   claim identical(@world, old @world) and @start_date == old @start_date
 
   // No effect is lost to another: afterward all that the template adds is true, and all that it
-  // removes is false.
+  // removes is false, unless it took `anyone` to match a fact that's also added.
   claim if succeeds and @world.templates.get(old kind) is some(rule) {
     every fact: Fact<Relation> {
       (if rule.adds(old cast, fact) { @facts().has(fact) })
-        and (if rule.removes(old cast, fact) { not @facts().has(fact) })
+        and if rule.removes(old cast, fact) {
+          @facts().has(fact)
+            == (rule.adds(old cast, fact) and not rule.removes_by_name(old cast, fact))
+        }
     }
   }
 
@@ -216,7 +219,7 @@ fn Chronicle.next_event(
   proved require every condition in template.conditions { @can_trace(condition, cast, date) }
 
   id = @events.size
-  (added, removed) = changes(template, cast, @present.all)
+  (added, removed) = changes(template, cast, @present)
   causes = @causes_of(template.conditions, cast, date)
   opened = @matters_opened(added, id)
   settled = @matters_among(removed)
@@ -386,29 +389,35 @@ fn check_cast<Kind: Key + Copy + Owned, Relation: Key + Copy + Owned>(
 }
 
 // Returns the facts that the template's effects would make true, and those that they would end.
+// Removals come first, so a fact can be among both.
 fn changes<Kind: Key + Copy + Owned, Relation: Key + Copy + Owned>(
   template: Template<Kind, Relation>,
   cast: Cast,
-  facts: Set<Fact<Relation>>,
+  facts: FactSet<Relation>,
 ) -> (List<Fact<Relation>>, List<Fact<Relation>>) {
   claim every fact: Fact<Relation> {
-    result.0.has(fact) == (template.adds(cast, fact) and not facts.has(fact))
+    result.0.has(fact)
+      == (template.adds(cast, fact) and (not facts.all.has(fact) or template.removes(cast, fact)))
   }
 
   claim every fact: Fact<Relation> {
-    result.1.has(fact) == (template.removes(cast, fact) and facts.has(fact))
+    result.1.has(fact) == (template.removes(cast, fact) and facts.all.has(fact))
   }
 
   claim result.0.all_distinct(fact => fact) and result.1.all_distinct(fact => fact)
 
-  var added = List<Fact<Relation>>(), removed = List<Fact<Relation>>()
+  // One effect may end a great many facts, so a list would be too slow to check for repeats.
+  var removed = Set<Fact<Relation>>()
   for effect in template.effects {
-    fact = effect.pattern().filled_by(cast) else panic("a cast fills every role that an effect has")
-    match effect {
-      :adds(_) => if not facts.has(fact) { added.push_unique(fact) }
-      :removes(_) => if facts.has(fact) { removed.push_unique(fact) }
-    }
+    if effect is :removes(pattern) { removed.extend(facts.matches_of(pattern, cast)) }
   }
 
-  (added, removed)
+  var added = List<Fact<Relation>>()
+  for effect in template.effects {
+    :adds(pattern) = effect else continue
+    fact = pattern.filled_by(cast) else panic("a cast fills every role that an `adds` has")
+    if not facts.all.has(fact) or removed.has(fact) { added.push_unique(fact) }
+  }
+
+  (added, removed.into_list())
 }

@@ -61,7 +61,7 @@ Flaw is Shown {
       :duplicate_role(role) => "lists the role \"{role}\" twice"
       :unknown_role(role) => "uses the role \"{role}\" without listing it"
       :anyone_as_role => "lists `anyone` as a role"
-      :anyone_in_effect => "uses `anyone` in an effect"
+      :anyone_in_effect => "uses `anyone` in an effect that adds a fact"
       :adds_what_it_removes => "adds and removes the same fact"
       :min_age_above_max => "has a least age above its greatest"
       :misplaced_limit => "has an age outside a `holds`, or a wait outside a `lacks`"
@@ -88,8 +88,8 @@ pub fn Template.flaw(self) -> Flaw? {
   for effect in @effects {
     if effect.pattern().has_limits() { return :misplaced_limit }
     for role in effect.pattern().roles {
-      if role == anyone { return :anyone_in_effect }
-      if not @roles.has(role) { return :unknown_role(role) }
+      if role == anyone and effect is :adds(_) { return :anyone_in_effect }
+      if role != anyone and not @roles.has(role) { return :unknown_role(role) }
     }
 
     if effect is :adds(pattern) and @effects.has(:removes(pattern)) { return :adds_what_it_removes }
@@ -117,7 +117,9 @@ pub spec fn Template.is_sound(self) -> Bool {
       condition.is_within(@roles) and condition.has_sound_limits()
     })
     and every effect in @effects {
-      (every role in effect.pattern().roles { @roles.has(role) })
+      (every role in effect.pattern().roles {
+        @roles.has(role) or (role == anyone and effect is :removes(_))
+      })
         and effect.pattern().is_timeless()
         and not (effect is :adds(pattern) and @effects.has(:removes(pattern)))
     }
@@ -145,6 +147,13 @@ pub spec fn Template.removes(self, cast: Cast, fact: Fact<Relation>) -> Bool {
   }
 }
 
+// It has a `removes` for the fact that doesn't use `anyone`.
+pub spec fn Template.removes_by_name(self, cast: Cast, fact: Fact<Relation>) -> Bool {
+  any effect in @effects {
+    effect is :removes(pattern) and not pattern.roles.has(anyone) and pattern.describes(cast, fact)
+  }
+}
+
 pub spec fn Template.is_filled(self, cast: Cast, characters: Set<Text>) -> Bool {
   fills(cast, @roles, characters)
 }
@@ -158,7 +167,7 @@ pub spec fn fills(cast: Cast, roles: [Text], characters: Set<Text>) -> Bool {
     }
 }
 
-// Nobody fills two roles, so different patterns give different facts.
+// Nobody fills two roles, so different patterns without `anyone` give different facts.
 pub proof fn effects_never_clash<Kind: Key + Copy + Owned, Relation: Key + Copy + Owned>(
   template: Template<Kind, Relation>,
   cast: Cast,
@@ -166,6 +175,6 @@ pub proof fn effects_never_clash<Kind: Key + Copy + Owned, Relation: Key + Copy 
 ) {
   require template.is_sound(), template.is_filled(cast, characters)
   claim every fact: Fact<Relation> {
-    not (template.adds(cast, fact) and template.removes(cast, fact))
+    not (template.adds(cast, fact) and template.removes_by_name(cast, fact))
   }
 }

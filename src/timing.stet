@@ -79,7 +79,7 @@ pub fn Timing.add_last<Relation: Key + Copy + Owned, Kind: Key + Copy + Owned>(
   spec id = events.size - 1
   proved require is_timing_of(self, world, start_date, events[..id])
   proved require every fact in events[id].added {
-    not is_true_after(world.starting_facts, events[..id], fact)
+    events[id].removed.has(fact) or not is_true_after(world.starting_facts, events[..id], fact)
   }
 
   claim is_timing_of(self, world, start_date, events)

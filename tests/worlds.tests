@@ -49,8 +49,10 @@ test "a template's mistake is named" {
     == `the template for lends uses the role "Ann" without listing it`
   expect complaint(Template { ..lending, roles: ["lender", "debtor", anyone] })
     == "the template for lends lists `anyone` as a role"
-  expect complaint(Template { ..lending, effects: [removes(:rich, [anyone])] })
-    == "the template for lends uses `anyone` in an effect"
+  expect complaint(Template { ..lending, effects: [adds(:rich, [anyone])] })
+    == "the template for lends uses `anyone` in an effect that adds a fact"
+  expect complaint(Template { ..lending, effects: [removes(:owes, [anyone, "lnder"])] })
+    == `the template for lends uses the role "lnder" without listing it`
   expect complaint(Template {
     ..lending,
     effects: [removes(:rich, ["lender"]), adds(:rich, ["lender"])],
