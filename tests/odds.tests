@@ -3,6 +3,7 @@
 
 import chronicles { Chronicle, Event, Pacing, Template, adds, anyone, fact, holds, lacks, removes }
 import random
+import ./estates { dying, estates, jubilee, lending, owes }
 import ./village { Deed, Tie, prospering, repaying, village }
 
 // The two calls that add a random event.
@@ -11,13 +12,17 @@ type Call = grow | step
 const trials = 4000
 
 // Tries the next event afresh many times.
-fn next_events(start: Chronicle<Deed, Tie>, call: Call, urgency: Size) -> List<Event<Deed, Tie>> {
+fn next_events<Kind: Key + Copy + Owned, Relation: Key + Copy + Owned>(
+  start: Chronicle<Kind, Relation>,
+  call: Call,
+  urgency: Size,
+) -> List<Event<Kind, Relation>> {
   var rng = random.new(1)
   List.filled_by(trials, _ => {
     var chronicle = start
     match call {
       :grow => _ = chronicle.grow(edit rng, 1, Pacing { urgency })
-      :step => _ = chronicle.step(edit rng, 1, urgency)
+      :step => _ = chronicle.step(edit rng, start.date + 1, urgency)
     }
 
     chronicle.events[start.events.size]
@@ -70,6 +75,24 @@ test "an effect gains nothing while no matter of its own is open" {
   events = next_events(Chronicle.new(world), each(Call.all), 1)
   expect is_about(events.count(event => event.kind == :prospers), 6, 18)
   expect is_about(events.count(event => not event.settled.is_empty()), 7, 18)
+}
+
+test "a removes of anyone is one effect, however many matters it would settle" {
+  (count, shares) = each((0, 1), (1, 4), (3, 4))
+  debts = [owes("Bo", "Ann"), owes("Cy", "Ann"), owes("Ann", "Bo")]
+  events = next_events(estates(copy debts[..count], [lending, jubilee]), each(Call.all), 3)
+  expect is_about(events.count(event => event.kind == :jubilee), shares, shares + 1)
+}
+
+// Of 15 shares, lending has 3, each of the three deaths has 1, and Ann's has 9 more.
+test "a removes of anyone favors the casts for which it would settle something" {
+  start = estates(
+    [owes("Ann", "Bo"), owes("Ann", "Cy")],
+    [lending, Template { ..dying, effects: [removes(:owes, ["K", anyone])] }],
+  )
+  events = next_events(start, each(Call.all), 3)
+  expect is_about(events.count(event => event.kind == :lends), 3, 15)
+  expect is_about(events.count(event => not event.settled.is_empty()), 10, 15)
 }
 
 // The first event has to be the insult. Then the wedding has 1 + 3 shares, and the feast has 4.
