@@ -6,27 +6,40 @@ import chronicles {
 import random
 import ./model {
   crowded_world, fits, longest_limit, obstructed_world, plain_casts, random_world, restless_world,
-  with_limits,
+  with_limits, with_sweeps,
 }
 
 // The facts at one moment. `moments[id]` is from just before that event.
 type Facts = List<Fact<Int>>
 
+fn is_swept(template: Template<Int, Int>, cast: Cast, fact: Fact<Int>) -> Bool {
+  template.effects.any(effect => effect is :removes(pattern) and fits(pattern, cast, fact))
+}
+
 fn after(before: Facts, template: Template<Int, Int>, cast: Cast) -> Facts {
-  var facts = before
+  var facts = before.filter(fact => not is_swept(template, cast, fact))
   for effect in template.effects {
-    pattern = effect.pattern()
-    fact = Fact { relation: pattern.relation, characters: pattern.roles.map(role => cast[role]) }
-    facts.retain(other => other != fact)
-    if effect is :adds(_) { facts.push(fact) }
+    :adds(pattern) = effect else continue
+    facts.push_unique(Fact {
+      relation: pattern.relation,
+      characters: pattern.roles.map(role => cast[role]),
+    })
   }
 
   facts
 }
 
-// The event since which a fact has been true.
-fn since(moments: [Facts], fact: Fact<Int>) -> Int? {
-  moments.find_last_where(facts => not facts.has(fact))
+// The fact was true before the event, which didn't end it, even to begin it afresh.
+fn outlasts(chronicle: Chronicle<Int, Int>, moments: [Facts], id: Int, fact: Fact<Int>) -> Bool {
+  event = chronicle.events[id]
+  moments[id].has(fact) and not is_swept(chronicle.world.templates[event.kind], event.cast, fact)
+}
+
+// The event since which a fact of the last moment has been true.
+fn since(chronicle: Chronicle<Int, Int>, moments: [Facts], fact: Fact<Int>) -> Int? {
+  chronicle.events[..moments.size - 1].find_last_where(
+    event => not outlasts(chronicle, moments, event.id, fact)
+  )
 }
 
 // The last event before which some matching fact was true.
@@ -44,7 +57,7 @@ fn of_age(
 ) -> Facts {
   moments[moments.size - 1].filter(fact => {
     if not fits(pattern, cast, fact) { return false }
-    age = if since(moments, fact) is some(id) {
+    age = if since(chronicle, moments, fact) is some(id) {
       date - chronicle.events[id].date
     } else {
       date - chronicle.start_date + (chronicle.world.starting_ages.get(fact) else 0)
@@ -76,7 +89,7 @@ fn plain_cause(
   match condition {
     :holds(pattern) => {
       matches = of_age(chronicle, before, pattern, event.cast, event.date)
-      since(before, try matches.min_by(fact => since(before, fact) else -1))
+      since(chronicle, before, try matches.min_by(fact => since(chronicle, before, fact) else -1))
     }
     :lacks(pattern) => last_ending(before, pattern, event.cast)
   }
@@ -95,6 +108,12 @@ fn audit_events(chronicle: Chronicle<Int, Int>) -> List<Facts> {
       template.conditions.filter_map(condition => plain_cause(chronicle, moments, condition, event))
     expect event.causes.map(id => Int(id)) == Set.of(causes).keys()
     moments.push(after(moments[event.id], template, event.cast))
+
+    for (listed, moment) in [(event.removed, event.id), (event.added, event.id + 1)] {
+      changed =
+        Set.of(moments[moment].filter(fact => not outlasts(chronicle, moments, event.id, fact)))
+      expect Set.of(listed) == changed and listed.size == changed.size
+    }
   }
 
   moments
@@ -118,7 +137,7 @@ fn endings_before(
     shown = if since < 0 { moments[0] } else { shown_by(chronicle.world, chronicle.events[since]) }
     for fact in shown.filter(fact => is_wanted(fact)) {
       var ending = since + 1
-      while moments[ending + 1].has(fact) { ending += 1 }
+      while outlasts(chronicle, moments, ending, fact) { ending += 1 }
       endings.push(ending)
     }
   }
@@ -142,7 +161,7 @@ fn plain_endings(
       endings_before(chronicle, moments, thread, cause, fact => {
         fits(pattern, event.cast, fact)
           and moments[cause + 1].has(fact)
-          and not moments[cause].has(fact)
+          and not outlasts(chronicle, moments, cause, fact)
       })
     }
     else => []
@@ -284,21 +303,56 @@ fn random_pacing(edit rng: random.Rng) -> Pacing {
   Pacing { min_gap, max_gap: min_gap + rng.below(8), urgency: rng.below(4) }
 }
 
-test "with limits, a grown history keeps every rule, and each thread stands alone" (seed: Int) {
-  var rng = random.new(seed)
-  world = timed_world(edit rng)
+fn grow_and_audit(world: World<Int, Int>, edit rng: random.Rng) {
   var chronicle = Chronicle.new(world, -10)
   _ = chronicle.grow(edit rng, 30, random_pacing(edit rng))
 
   moments = audit_events(chronicle)
   audit_threads(chronicle, moments)
   audit_matters(chronicle, moments)
+  expect chronicle.facts() == Set.of(moments[chronicle.events.size])
+  expect replay(world, chronicle.events) == chronicle.facts()
   for outcome in chronicle.events {
     var alone = Chronicle.new(world, -10)
     for event in chronicle.thread(outcome.id) {
       expect alone.record(event.date, event.kind, event.cast) succeeds
     }
   }
+}
+
+test "with limits, a grown history keeps every rule, and each thread stands alone" (seed: Int) {
+  var rng = random.new(seed)
+  grow_and_audit(timed_world(edit rng), edit rng)
+}
+
+// One of several sorts of world whose effects remove facts about anyone.
+fn swept_world(edit rng: random.Rng) -> World<Int, Int> {
+  world = match rng.below(4) {
+    0 => random_world(edit rng)
+    1 => obstructed_world(edit rng)
+    else => timed_world(edit rng)
+  }
+
+  with_sweeps(world, edit rng)
+}
+
+test "with removals about anyone, a history keeps every rule, and threads stand alone" (seed: Int) {
+  var rng = random.new(seed)
+  grow_and_audit(swept_world(edit rng), edit rng)
+}
+
+test "the swept worlds often end many facts at once, and begin some afresh" {
+  var rng = random.new(1)
+  histories = List.filled_by(100, _ => {
+    var chronicle = Chronicle.new(swept_world(edit rng))
+    _ = chronicle.grow(edit rng, 30)
+    chronicle.events
+  })
+
+  expect histories.count(events => events.any(event => event.removed.size >= 4)) >= 25
+  expect histories.count(
+    events => events.any(event => Set.of(event.added).has_any(Set.of(event.removed)))
+  ) >= 25
 }
 
 // The date of the next event, by trying each date in turn.
@@ -364,7 +418,12 @@ test "the casts for a date are those that trying everything finds, and that can 
 
 test "any world's history is the same however it's split by counts and last dates" (seed: Int) {
   var rng = random.new(seed)
-  world = if each(true, false) { timed_world(edit rng) } else { random_world(edit rng) }
+  world = match each(0..3) {
+    0 => random_world(edit rng)
+    1 => timed_world(edit rng)
+    else => swept_world(edit rng)
+  }
+
   pacing = random_pacing(edit rng)
   var whole = Chronicle.new(world), whole_rng = random.new(seed)
   _ = whole.grow(edit whole_rng, 20, pacing)

@@ -145,6 +145,33 @@ pub fn restless_world(edit rng: random.Rng) -> World<Int, Int> {
   with_limits(World.new(world.characters.keys(), world.starting_facts, templates), edit rng)
 }
 
+// Puts `anyone` in some places of a world's `removes`, and gives them more facts to end. Some
+// `adds` also gain a `removes` of `anyone` that matches their fact, so that it begins afresh.
+pub fn with_sweeps(world: World<Int, Int>, edit rng: random.Rng) -> World<Int, Int> {
+  var templates = world.templates.values()
+  for edit template in templates {
+    template.effects = template.effects.flat_map(effect => {
+      pattern = effect.pattern()
+      roles = pattern.roles.map(role => if rng.chance(0.4) { copy anyone } else { copy role })
+      sweep = Effect<Int>.removes(Pattern { ..pattern, roles })
+      match effect {
+        :removes(_) => [sweep].list()
+        :adds(_) if roles.has(anyone) and rng.chance(0.5) => rng.sample([copy effect, sweep], 2)
+        :adds(_) => [copy effect].list()
+      }
+    })
+  }
+
+  names = world.characters.keys()
+  World.new(
+    names,
+    world.starting_facts + random_facts(edit rng, names, rng.below(20)),
+    templates,
+    matters: matter_relations,
+    ages: world.starting_ages.map((fact, age) => (copy fact, age)),
+  )
+}
+
 pub fn random_facts(edit rng: random.Rng, names: [Text], count: Size) -> List<Fact<Int>> {
   random_patterns(edit rng, names, count)
     .map(pattern => Fact { relation: pattern.relation, characters: pattern.roles })
