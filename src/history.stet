@@ -11,7 +11,7 @@ import ./causes {
 }
 import ./events { Event, Matter, can_follow, is_possible, is_true_after, last_change }
 import ./fact_sets { FactSet }
-import ./facts { Cast, Fact }
+import ./facts { Cast, Fact, anyone }
 import ./limits { can_happen, is_timely, keeps_limits, nothing_can_happen }
 import ./pacing { Pacing, Prospect, are_prospects_in, default_urgency, prospects_in }
 import ./renewals { Renewals, are_renewals_of, is_renewal, renews }
@@ -189,6 +189,24 @@ pub fn Chronicle.record(edit self, date: Int, take kind: Kind, take cast: Cast) 
           @facts().has(fact)
             == (rule.adds(old cast, fact) and not rule.removes_by_name(old cast, fact))
         }
+    }
+  }
+
+  // Nothing ends unless a `removes` names its relation, and in each place has either `anyone` or
+  // the role of the character who's there.
+  claim if succeeds and @world.templates.get(old kind) is some(rule) {
+    every fact: Fact<Relation> {
+      if @events[result].removed.has(fact)
+          or ((old self).facts().has(fact) and not @facts().has(fact)) {
+        any effect in rule.effects {
+          effect is :removes(pattern)
+            and pattern.relation == fact.relation
+            and pattern.roles.size == fact.characters.size
+            and every place, role in pattern.roles {
+              role == anyone or (old cast).get(role) == fact.characters[place]
+            }
+        }
+      }
     }
   }
 
@@ -408,12 +426,26 @@ fn changes<Kind: Key + Copy + Owned, Relation: Key + Copy + Owned>(
 
   // One effect may end a great many facts, so a list would be too slow to check for repeats.
   var removed = Set<Fact<Relation>>()
-  for effect in template.effects {
+  for at, effect in template.effects {
+    invariant every fact: Fact<Relation> {
+      removed.has(fact)
+        == (facts.all.has(fact) and any done in template.effects[..at] {
+          done is :removes(pattern) and pattern.describes(cast, fact)
+        })
+    }
+
     if effect is :removes(pattern) { removed.extend(facts.matches_of(pattern, cast)) }
   }
 
   var added = List<Fact<Relation>>()
-  for effect in template.effects {
+  for at, effect in template.effects {
+    invariant every fact: Fact<Relation> {
+      added.has(fact)
+        == ((not facts.all.has(fact) or removed.has(fact)) and any done in template.effects[..at] {
+          done is :adds(pattern) and pattern.describes(cast, fact)
+        })
+    }
+
     :adds(pattern) = effect else continue
     fact = pattern.filled_by(cast) else panic("a cast fills every role that an `adds` has")
     if not facts.all.has(fact) or removed.has(fact) { added.push_unique(fact) }

@@ -89,7 +89,8 @@ spec fn lists_its_matters<Kind: Key + Copy + Owned, Relation: Key + Copy + Owned
   }
 }
 
-// Only a false fact is ever added, so the next change to an open matter's fact settles it.
+// A true fact is added only if it's removed first, so the next change to an open matter's fact
+// settles it.
 proof fn open_or_settled<Kind: Key + Copy + Owned, Relation: Key + Copy + Owned>(
   world: World<Kind, Relation>,
   events: [Event<Kind, Relation>],

@@ -1,5 +1,5 @@
 // Pairs the obstacles that a thread shows with its events that lack them, whichever is found first.
-// The cause that made a fact young enough counts as lacking that fact, since it did.
+// The cause that made a fact young enough counts as lacking that fact, since it did, or ended it.
 
 import ./queries { Query }
 

@@ -5,8 +5,8 @@ import ./events { Event, is_met_after, is_true_after, last_change, last_change_d
 import ./facts { Cast, Fact, Pattern, anyone }
 import ./limits { admits_age, is_in_date_order, is_of_age, is_timely, keeps_limits }
 import ./renewals { renews }
-import ./templates { Condition, effects_never_clash }
-import ./thread_rules { ends_before_deadline, is_history, is_marked, is_whole, needs_ended, shows }
+import ./templates { Condition }
+import ./thread_rules { ends_by_deadline, is_history, is_marked, is_whole, needs_ended, shows }
 import ./worlds { World }
 
 // The fact would be true if just these events had happened. That goes by their templates, since
@@ -31,7 +31,8 @@ pub spec fn would_be_true_since<Kind: Key + Copy + Owned, Relation: Key + Copy +
 ) -> Int {
   last = told.last() else return start_date - (world.starting_ages.get(fact) else 0)
   earlier = told[..told.size - 1]
-  if would_be_true(world, earlier, fact) {
+  is_ended = world.templates.get(last.kind) is some(template) and template.removes(last.cast, fact)
+  if would_be_true(world, earlier, fact) and not is_ended {
     would_be_true_since(world, start_date, earlier, fact)
   } else {
     last.date
@@ -315,9 +316,8 @@ proof fn agrees_if_last_change_is_told<Kind: Key + Copy + Owned, Relation: Key +
     or would_be_true(world, marked_before(events, marks, until), fact)
       == is_true_after(world.starting_facts, events[..until], fact)
 
-  if until > 0 and world.templates.get(events[until - 1].kind) is some(template) {
+  if until > 0 {
     agrees_if_last_change_is_told(world, events, marks, fact, until - 1)
-    effects_never_clash(template, events[until - 1].cast, world.characters)
   }
 }
 
@@ -477,7 +477,7 @@ proof fn is_never_born_late<Kind: Key + Copy + Owned, Relation: Key + Copy + Own
 }
 
 // While a fact stands that a marked event needs to have ended, a marked event that removes it is
-// still to come.
+// still to come. That may be the very cause that makes it young again.
 proof fn obstacle_has_an_ending<Kind: Key + Copy + Owned, Relation: Key + Copy + Owned>(
   world: World<Kind, Relation>,
   start_date: Int,
@@ -494,14 +494,14 @@ proof fn obstacle_has_an_ending<Kind: Key + Copy + Owned, Relation: Key + Copy +
     needs_ended(world, start_date, events, id, fact, deadline)
   decreases until
   claim if would_be_true(world, marked_before(events, marks, until), fact) {
-    any ending in until..deadline {
-      is_marked(marks, ending) and events[ending].removed.has(fact)
+    any ending in until..deadline + 1 {
+      is_marked(marks, ending) and events[ending].removed.has(fact) and ending < id
     }
   }
 
   since = until - 1
   if (since == -1 or is_marked(marks, since)) and shows(world, events, since, fact) {
-    ends_before_deadline(world, start_date, events, since, fact, id, deadline)
+    ends_by_deadline(world, start_date, events, since, fact, id, deadline)
   } else if until > 0 {
     obstacle_has_an_ending(world, start_date, events, marks, id, fact, deadline, since)
   }

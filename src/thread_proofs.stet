@@ -6,7 +6,7 @@ spec fn is_found(marks: [Bool], due: [Size], id: Size) -> Bool {
   is_marked(marks, id) or due.has(id)
 }
 
-// The event needs every fact that the query covers to have ended before the deadline.
+// The event needs every fact that the query covers to have ended by the deadline.
 spec fn lacks_all<Kind: Key + Copy + Owned, Relation: Key + Copy + Owned>(
   world: World<Kind, Relation>,
   start_date: Int,
@@ -242,7 +242,6 @@ proof fn ending_joins<Kind: Key + Copy + Owned, Relation: Key + Copy + Owned>(
   }
 }
 
-// A fact ends before its deadline, so its ending can't still be waiting.
 proof fn nothing_is_missing<Kind: Key + Copy + Owned, Relation: Key + Copy + Owned>(
   index: ChangeIndex<Relation>,
   world: World<Kind, Relation>,
@@ -253,20 +252,61 @@ proof fn nothing_is_missing<Kind: Key + Copy + Owned, Relation: Key + Copy + Own
 ) {
   require is_history(world, events),
     is_followed_up(index, world, start_date, events, obstacles, marks, [])
+  require every id, event in events { has_its_causes(world, start_date, events[..id], event) }
   claim is_whole(world, start_date, events, marks)
 
   prove every id in 0..events.size {
     every fact: Fact<Relation> {
       every deadline: Size {
         every since in -1..deadline {
-          if needs_ended(world, start_date, events, id, fact, deadline)
+          if is_marked(marks, id)
+              and needs_ended(world, start_date, events, id, fact, deadline)
+              and (since == -1 or is_marked(marks, since))
               and shows(world, events, since, fact) {
-            next_removal(events, fact, since) is some(ending) and ending < deadline
+            next_removal(events, fact, since) is some(ending) and is_marked(marks, ending)
           }
         }
       }
     }
   } by {
-    ends_before_deadline(world, start_date, events, since, fact, id, deadline)
+    ending_is_marked(index, world, start_date, events, obstacles, marks, since, fact, id, deadline)
+  }
+}
+
+// A fact's ending is before its deadline, and so can't still be waiting, or else it's a cause.
+proof fn ending_is_marked<Kind: Key + Copy + Owned, Relation: Key + Copy + Owned>(
+  index: ChangeIndex<Relation>,
+  world: World<Kind, Relation>,
+  start_date: Int,
+  events: [Event<Kind, Relation>],
+  obstacles: Obstacles<Relation>,
+  marks: [Bool],
+  since: Int,
+  fact: Fact<Relation>,
+  id: Size,
+  deadline: Size,
+) {
+  require is_history(world, events),
+    is_followed_up(index, world, start_date, events, obstacles, marks, [])
+  require id < events.size, has_its_causes(world, start_date, events[..id], events[id])
+  require is_marked(marks, id), needs_ended(world, start_date, events, id, fact, deadline)
+  require since == -1 or is_marked(marks, since),
+    shows(world, events, since, fact),
+    since < deadline
+  claim next_removal(events, fact, since) is some(ending) and is_marked(marks, ending)
+
+  ends_by_deadline(world, start_date, events, since, fact, id, deadline)
+  if next_removal(events, fact, since) is some(ending) {
+    if ending == deadline {
+      prove events[id].causes.has(deadline)
+      prove is_marked(marks, ending)
+    } else {
+      prove is_lack_noted(index, world, start_date, events, obstacles, id)
+      prove every query: Query<Relation> {
+        if query.covers(fact) and query.has_one_of(index.lacked_shapes) {
+          is_ending(index, world, events, since, query, ending)
+        }
+      }
+    }
   }
 }

@@ -3,7 +3,6 @@
 import ./events { Event, can_follow, is_true_after }
 import ./facts { Fact, anyone }
 import ./renewals { is_renewal }
-import ./templates { effects_never_clash }
 import ./worlds { World }
 
 // The event is in every whole set that has the outcome, and so in the smallest.
@@ -51,8 +50,8 @@ pub spec fn is_whole<Kind: Key + Copy + Owned, Relation: Key + Copy + Owned>(
   }
 }
 
-// The event needs the fact to have been false just before the deadline. That's the event itself if
-// it lacks the fact, or the cause that made the fact young enough for it.
+// The event needs the fact to have ended by the deadline. That's the event itself if it lacks the
+// fact, or the cause that made the fact young enough for it.
 pub spec fn needs_ended<Kind: Key + Copy + Owned, Relation: Key + Copy + Owned>(
   world: World<Kind, Relation>,
   start_date: Int,
@@ -133,14 +132,11 @@ pub proof fn stands_until_removed<Kind: Key + Copy + Owned, Relation: Key + Copy
   claim is_true_after(world.starting_facts, events[..until], fact)
     or (next_removal(events, fact, since) is some(ending) and ending < until)
 
-  if until - 1 > since {
-    stands_until_removed(world, events, since, fact, until - 1)
-  } else if since >= 0 and world.templates.get(events[since].kind) is some(template) {
-    effects_never_clash(template, events[since].cast, world.characters)
-  }
+  if until - 1 > since { stands_until_removed(world, events, since, fact, until - 1) }
 }
 
-pub proof fn ends_before_deadline<Kind: Key + Copy + Owned, Relation: Key + Copy + Owned>(
+// The deadline itself can be the ending only if it's a cause that ends the fact and adds it again.
+pub proof fn ends_by_deadline<Kind: Key + Copy + Owned, Relation: Key + Copy + Owned>(
   world: World<Kind, Relation>,
   start_date: Int,
   events: [Event<Kind, Relation>],
@@ -151,7 +147,7 @@ pub proof fn ends_before_deadline<Kind: Key + Copy + Owned, Relation: Key + Copy
 ) {
   require is_history(world, events), shows(world, events, since, fact), since < deadline
   require needs_ended(world, start_date, events, id, fact, deadline)
-  claim next_removal(events, fact, since) is some(ending) and ending < deadline
+  claim next_removal(events, fact, since) is some(ending) and ending <= deadline and ending < id
 
   stands_until_removed(world, events, since, fact, deadline)
 }

@@ -2,14 +2,14 @@
 
 part thread_proofs
 
-import ./causes { ChangeIndex, is_index_of }
+import ./causes { ChangeIndex, has_its_causes, is_index_of }
 import ./events { Event }
 import ./facts { Fact, anyone }
 import ./obstacles { Obstacles }
 import ./queries { Query, exact_query_for, queries_covering, query_for }
 import ./renewals { Renewals, are_renewals_of, is_renewal }
 import ./thread_rules {
-  ends_before_deadline, needs_ended, is_history, is_marked, is_obstacle, is_whole, leads_to,
+  ends_by_deadline, needs_ended, is_history, is_marked, is_obstacle, is_whole, leads_to,
   next_removal, shows, stands_until_removed,
 }
 import ./worlds { World }
@@ -27,6 +27,10 @@ pub fn mark_thread<Kind: Key + Copy + Owned, Relation: Key + Copy + Owned>(
   require outcome < events.size
   proved require is_history(world, events), is_index_of(index, world, events)
   proved require are_renewals_of(renewals, world, start_date, events)
+  proved require every id, event in events {
+    has_its_causes(world, start_date, events[..id], event)
+  }
+
   claim result.size == outcome + 1
     and result[outcome]
     and is_whole(world, start_date, events, result)
