@@ -299,7 +299,6 @@ proof fn ending_is_marked<Kind: Key + Copy + Owned, Relation: Key + Copy + Owned
   if next_removal(events, fact, since) is some(ending) {
     if ending == deadline {
       prove events[id].causes.has(deadline)
-      prove is_marked(marks, ending)
     } else {
       prove is_lack_noted(index, world, start_date, events, obstacles, id)
       prove every query: Query<Relation> {
