@@ -1,6 +1,7 @@
 // Claims that are about several calls, on functions that make them.
 
-import ./chronicles { Chronicle, Fact, Refusal }
+import random
+import ./chronicles { CalendarEnds, Chronicle, Fact, Pacing, Refusal }
 import ./src/events { is_true_after }
 import ./src/limits { keeps_limits, true_since }
 import ./src/retelling { could_stand_alone, would_be_met, would_be_true, would_be_true_since }
@@ -55,4 +56,37 @@ pub fn retell_thread<Kind: Key + Copy + Owned, Relation: Key + Copy + Owned>(
 
     _ = alone.record(event.date, event.kind, event.cast)
   }
+}
+
+// One call of `grow`, which may have any generator.
+pub data Call { rng: random.Rng, count: Size, pacing: Pacing, last_date: Int? }
+
+fn make<Kind: Key + Copy + Owned, Relation: Key + Copy + Owned>(
+  call: Call,
+  edit chronicle: Chronicle<Kind, Relation>,
+) -> Size fails CalendarEnds {
+  var rng = copy call.rng
+  chronicle.grow(edit rng, call.count, call.pacing, call.last_date)
+}
+
+// After a stop at a last date, a call with the same gaps puts no event on or before that date. Any
+// calls may come in between, so long as they add nothing.
+pub fn carry_on<Kind: Key + Copy + Owned, Relation: Key + Copy + Owned>(
+  edit chronicle: Chronicle<Kind, Relation>,
+  stopping: Call,
+  between: [Call],
+  later: Call,
+) fails CalendarEnds {
+  require later.pacing.min_gap == stopping.pacing.min_gap
+  require later.pacing.max_gap == stopping.pacing.max_gap
+
+  last = stopping.last_date else return
+  if make(stopping, edit chronicle) == stopping.count { return }
+  grown = chronicle.events.size
+  for call in between {
+    if make(call, edit chronicle) > 0 { return }
+  }
+
+  _ = make(later, edit chronicle)
+  prove every id in grown..chronicle.events.size { chronicle.events[id].date > last }
 }

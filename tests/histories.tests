@@ -440,3 +440,27 @@ test "any world's history is the same however it's split by counts and last date
   _ = split.grow(edit split_rng, 20 - split.events.size, pacing)
   expect split.events == whole.events
 }
+
+// Two pacings take turns, so a stop with one is often followed by an idle call with the other.
+test "no call goes back behind a stop that had its gaps, until an event is added" (seed: Int) {
+  var rng = random.new(seed)
+  world = if each(true, false) { random_world(edit rng) } else { timed_world(edit rng) }
+  pacings = [random_pacing(edit rng), random_pacing(edit rng)]
+  var chronicle = Chronicle.new(world), stops = List<(Pacing, Int)>()
+  for _ in 0..30 {
+    pacing = Pacing { ..pacings[rng.below(2)], urgency: rng.below(4) }
+    last = chronicle.date + rng.below(8)
+    done = chronicle.events.size
+    count = chronicle.grow(edit rng, 3, pacing, last_date: last)
+    if count > 0 {
+      for (earlier, stop) in stops {
+        has_same_gaps = earlier.min_gap == pacing.min_gap and earlier.max_gap == pacing.max_gap
+        expect not has_same_gaps or chronicle.events[done].date > stop
+      }
+
+      stops.clear()
+    }
+
+    if count < 3 { stops.push((pacing, last)) }
+  }
+}
