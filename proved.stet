@@ -84,6 +84,9 @@ pub fn carry_on<Kind: Key + Copy + Owned, Relation: Key + Copy + Owned>(
   if make(stopping, edit chronicle) == stopping.count { return }
   grown = chronicle.events.size
   for call in between {
+    invariant chronicle.events.size == grown
+    invariant chronicle.has_passed(last, (later.pacing.min_gap, later.pacing.max_gap))
+
     if make(call, edit chronicle) > 0 { return }
   }
 

@@ -15,8 +15,9 @@ data Choice<Kind: Key + Copy + Owned> { date: Int, kind: Kind, cast: Cast }
 type Next<Kind: Key + Copy + Owned> = chosen(Choice<Kind>) | past_the_calendar
 
 // Adds `count` random events, or fewer if nothing more can happen, and returns how many it added.
-// With a last date, it also stops before the first event that would fall after that, and leaves the
-// generator ready to draw that event again. If it fails, the events that it has added are kept.
+// With a last date, it also stops before the first event that would fall after that. That event
+// keeps its date for a later call with the same gaps, unless another is added first. If it fails,
+// the events that it has added are kept.
 pub fn Chronicle.grow(
   edit self,
   edit rng: random.Rng,
@@ -56,13 +57,26 @@ pub fn Chronicle.grow(
     last_date is none and @could_fall_after(Int.max_value(), pacing)
   }
 
+  // A stop holds for its gaps until an event is added, and that event falls after it.
+  claim if succeeds and result < count and last_date is some(last) {
+    @has_passed(last, pacing.gaps())
+  }
+
+  claim @keeps_stops_of(old self, pacing.gaps())
+
   prospects = prospects_in(@world, pacing.urgency)
+  spec before = self
   for added in 0..count {
+    invariant @keeps_stops_of(before, pacing.gaps())
+
+    // A gap is drawn even if it isn't needed, so that a stop doesn't change what a seed gives.
     undrawn = copy rng
-    drawn = i128(@date) + rng.between(pacing.min_gap, pacing.max_gap)
+    gap = rng.between(pacing.min_gap, pacing.max_gap)
+    drawn = @put_off.get(pacing.gaps()) else (i128(@date) + gap)
     next = @next_from(edit rng, prospects, drawn, i128(@date) + pacing.min_gap) else return added
     if last_date is some(last) and not (next is :chosen(event) and event.date <= last) {
       rng = undrawn
+      @put_off[pacing.gaps()] = drawn
       return added
     }
 
@@ -71,6 +85,30 @@ pub fn Chronicle.grow(
   }
 
   count
+}
+
+// If the next event is grown with these gaps, it can't fall on or before `last`.
+pub spec fn Chronicle.has_passed(self, last: Int, gaps: (Size, Size)) -> Bool {
+  @is_quiet(@date + gaps.0, last)
+    or (@put_off.get(gaps) is some(drawn) and drawn > last and not @is_quiet(drawn, drawn))
+}
+
+// Growing with these gaps has added no event on a date that had been passed. If it has added none
+// at all, each such date is still passed, whatever its gaps.
+pub spec fn Chronicle.keeps_stops_of(
+  self,
+  before: Chronicle<Kind, Relation>,
+  gaps: (Size, Size),
+) -> Bool {
+  every last: Int {
+    if @events.get(before.events.size) is some(next) {
+      if before.has_passed(last, gaps) { next.date > last }
+    } else {
+      every other: (Size, Size) {
+        if before.has_passed(last, other) { @has_passed(last, other) }
+      }
+    }
+  }
 }
 
 spec fn is_paced<Kind: Key + Copy + Owned, Relation: Key + Copy + Owned>(

@@ -33,6 +33,10 @@ pub type Chronicle<Kind: Key + Copy + Owned, Relation: Key + Copy + Owned> {
   index: ChangeIndex<Relation>,
   timing: Timing<Relation>,
   renewals: Renewals<Relation> = Map(),
+
+  // The date that was drawn for the next event, for each smallest and largest gap with which `grow`
+  // has stopped at a last date since the last event.
+  put_off: Map<(Size, Size), i128> = Map(),
 }
   // Every event's conditions held when it happened, and nobody filled two of its roles.
   claim every id, event in @events { event.id == id and can_follow(@world, @events[..id], event) }
@@ -71,6 +75,9 @@ pub type Chronicle<Kind: Key + Copy + Owned, Relation: Key + Copy + Owned> {
     @start_date <= event.date <= @date
       and every earlier in 0..id { @events[earlier].date <= event.date }
   }
+
+  // No date is left over from before the last event.
+  claim every gaps, drawn in @put_off { @date + gaps.0 <= drawn <= @date + gaps.1 }
 
 // Why an event can't be recorded.
 pub type Refusal =
@@ -265,6 +272,7 @@ fn Chronicle.append(
   claim @date == old event.date and identical(@world, old @world) and @start_date == old @start_date
 
   @date = event.date
+  @put_off = Map()
   @present.apply(event.added, event.removed)
   if not renewals.is_empty() { @renewals[event.id] = renewals }
   @events.push(event)

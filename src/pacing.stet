@@ -17,6 +17,8 @@ pub data Pacing {
   urgency: Size = default_urgency,
 } where min_gap <= max_gap
 
+internal fn Pacing.gaps(self) -> (Size, Size) { (@min_gap, @max_gap) }
+
 // One way to pick the next event: a template, and the conditions to cast it under.
 pub data Prospect<Kind: Key + Copy + Owned, Relation: Key + Copy + Owned> {
   kind: Kind,
