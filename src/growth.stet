@@ -64,6 +64,9 @@ pub fn Chronicle.grow(
 
   claim @keeps_stops_of(old self, pacing.gaps())
 
+  // Only an event that's added uses up any of the generator, however the call ends.
+  claim if @events.size == old @events.size { identical(rng, old rng) }
+
   prospects = prospects_in(@world, pacing.urgency)
   spec before = self
   for added in 0..count {
@@ -218,7 +221,7 @@ pub fn Chronicle.step(
   claim if succeeds and result is some(id) {
     id == old @events.size and @events.size == id + 1 and @events[id].date == date and @date == date
   } else {
-    identical(self, old self)
+    identical(self, old self) and identical(rng, old rng)
   }
 
   claim identical(@events[..old @events.size], old @events) and identical(@world, old @world)

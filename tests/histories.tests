@@ -298,6 +298,13 @@ fn timed_world(edit rng: random.Rng) -> World<Int, Int> {
   }
 }
 
+// With few templates, there's often nothing to do but wait.
+fn thinned(world: World<Int, Int>, edit rng: random.Rng) -> World<Int, Int> {
+  few = rng.sample(world.templates.values(), rng.between(1, 5))
+  ages = world.starting_ages.map((fact, age) => (copy fact, age))
+  World.new(world.characters.keys(), world.starting_facts, few, ages: ages)
+}
+
 fn random_pacing(edit rng: random.Rng) -> Pacing {
   min_gap = rng.below(3)
   Pacing { min_gap, max_gap: min_gap + rng.below(8), urgency: rng.below(4) }
@@ -371,11 +378,7 @@ test "each event falls on its drawn date, or else on the first that has one" (se
   world = timed_world(edit rng)
   pacing = random_pacing(edit rng)
 
-  // With few templates, there's often nothing to do but wait.
-  few = rng.sample(world.templates.values(), rng.between(1, 5))
-  ages = world.starting_ages.map((fact, age) => (copy fact, age))
-  var chronicle =
-    Chronicle.new(World.new(world.characters.keys(), world.starting_facts, few, ages: ages))
+  var chronicle = Chronicle.new(thinned(world, edit rng))
   for _ in 0..12 {
     var preview = copy rng
     expected = plain_date(chronicle, pacing, preview.between(pacing.min_gap, pacing.max_gap))
@@ -463,4 +466,22 @@ test "no call goes back behind a stop that had its gaps, until an event is added
 
     if count < 3 { stops.push((pacing, last)) }
   }
+}
+
+// With few templates a history often ends, and near the calendar's end it often fails.
+test "however a call ends, the generator is left as the last event left it" (seed: Int) {
+  var rng = random.new(seed)
+  world = thinned(timed_world(edit rng), edit rng)
+  pacing = random_pacing(edit rng)
+  start = Chronicle.new(world, each(0, Int.max_value() - 20))
+
+  var split = copy start, split_rng = random.new(seed)
+  for _ in 0..4 {
+    last: Int? = if rng.chance(0.5) { start.date + rng.below(20) } else { none }
+    _ = split.grow(edit split_rng, rng.below(8), pacing, last) catch _ {}
+  }
+
+  var exact = copy start, exact_rng = random.new(seed)
+  _ = exact.grow(edit exact_rng, split.events.size, pacing)
+  expect split.events == exact.events and split_rng.next() == exact_rng.next()
 }
