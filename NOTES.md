@@ -16,6 +16,7 @@
    - Take any of its events that has a `holds` with a greatest age and a cause, and each matching fact which that cause made true. Each time that the thread shows this fact before the cause, it also has the first later event that removed it.
 8. Nobody who could fill a role is overlooked, so `grow` stops short of its count only at its last date, or when nothing can happen on any date from the smallest gap on.
 9. With the same gaps and no other event added, a call that follows a stop at a last date never puts an event on or before that date.
+10. The same world and seed give the same history, however the growing is split into calls, by counts or by last dates. That includes calls that add nothing or fail, and whatever is then recorded or grown from that generator, in any chronicle.
 
 ## Other rules
 - A matter is a fact of a relation that the world lists, and any removal settles it. So passing a debt to an heir settles one matter and opens another, and is favored as much as repaying it.
@@ -36,4 +37,4 @@
 - A date is any Int, in the caller's unit, and events may share one. `grow` draws a gap before each event, including its first. If no template with a weight can be cast on that date, the event falls on the first date on which one can, from the smallest gap on.
 - `grow` fails if the next event's date wouldn't fit in an Int. A drawn date that wouldn't fit is judged like any other, so the event falls earlier if nothing could be cast on it. With a last date `grow` never fails, since such an event would fall after that.
 - `grow` stops before the first event that would fall after its last date. Only that event's date is kept, so its template and cast come from the later call's generator and urgency. A call with other gaps that adds nothing leaves the date in place. A call that reaches its count puts nothing off.
-- The same world and seed give the same history, however it's split into calls of `grow`, by counts or by last dates. A change to the search or the pacing may give a seed another history.
+- A change to the search or the pacing may give a seed another history.

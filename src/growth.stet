@@ -76,15 +76,17 @@ pub fn Chronicle.grow(
     undrawn = copy rng
     gap = rng.between(pacing.min_gap, pacing.max_gap)
     drawn = @put_off.get(pacing.gaps()) else (i128(@date) + gap)
-    next = @next_from(edit rng, prospects, drawn, i128(@date) + pacing.min_gap) else return added
-    if last_date is some(last) and not (next is :chosen(event) and event.date <= last) {
-      rng = undrawn
-      @put_off[pacing.gaps()] = drawn
-      return added
+    next = @next_from(edit rng, prospects, drawn, i128(@date) + pacing.min_gap)
+    if next is some(:chosen(choice)) and not (last_date is some(last) and choice.date > last) {
+      _ = @record_choice(choice)
+      continue
     }
 
-    :chosen(choice) = next else fail CalendarEnds {}
-    _ = @record_choice(choice)
+    rng = undrawn
+    if next is none { return added }
+    if last_date is none { fail CalendarEnds {} }
+    @put_off[pacing.gaps()] = drawn
+    return added
   }
 
   count
@@ -232,7 +234,10 @@ pub fn Chronicle.step(
   claim if succeeds and result is some(id) { @world.templates[@events[id].kind].weight > 0 }
 
   if date < @date { fail :date_is_past }
-  @record_choice(try @choose(edit rng, prospects_in(@world, urgency), date))
+  var used = copy rng
+  choice = try @choose(edit used, prospects_in(@world, urgency), date)
+  rng = used
+  @record_choice(choice)
 }
 
 fn Chronicle.record_choice(edit self, take choice: Choice<Kind>) -> Size {

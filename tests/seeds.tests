@@ -6,7 +6,7 @@ import random
 import ./model { obstructed_world, random_world, restless_world }
 
 // The hash covers every part of every event, and the order of each list.
-test "worlds whose effects name only roles keep their histories" {
+test "seeds keep their histories" {
   var told = ""
   for seed in 0..100 {
     var rng = random.new(seed)
@@ -17,5 +17,5 @@ test "worlds whose effects name only roles keep their histories" {
     }
   }
 
-  expect fnv.hash_32(told) == 270_564_233
+  expect fnv.hash_32(told) == 3_716_010_429
 }
