@@ -178,7 +178,7 @@ fn Casting.add_completions(self, edit cast: Cast, unfilled: [Text], edit found: 
     // allow(deep-input): it goes one level deeper for each of a template's roles.
     @add_completions(edit cast, rest, edit found)
     cast.swap_remove(role)
-    if found.size == found_before and @should_give_up(edit cast, unfilled, tried.size) { return }
+    if found.size == found_before and @should_give_up(edit cast, unfilled, role, tried) { return }
   }
 }
 
@@ -225,7 +225,7 @@ fn Casting.complete(self, edit cast: Cast, unfilled: [Text], edit rng: random.Rn
     // allow(deep-input): it goes one level deeper for each of a template's roles.
     if @complete(edit cast, rest, edit rng) { return true }
     cast.swap_remove(role)
-    if @should_give_up(edit cast, unfilled, tried.size) { return false }
+    if @should_give_up(edit cast, unfilled, role, tried) { return false }
   }
 
   false
@@ -235,12 +235,37 @@ fn Casting.complete(self, edit cast: Cast, unfilled: [Text], edit rng: random.Rn
 fn Casting.can_begin(self) -> Bool { @conditions.all(condition => @may_meet(condition, Map())) }
 
 // A dead end may have nothing to do with the role that was just filled, and then its other
-// candidates would all meet the same one. So after the first, this asks whether there's any hope.
-// It takes four roles to make two groups that have ties, so with fewer there's little to save.
-fn Casting.should_give_up(self, edit cast: Cast, unfilled: [Text], dead_ends: Size) -> Bool {
+// candidates would all meet the same one. So this asks whether there's any hope. Each of those who
+// were tried in the role has led to a dead end.
+fn Casting.should_give_up(
+  self,
+  edit cast: Cast,
+  unfilled: [Text],
+  role: Text,
+  tried: Set<Text>,
+) -> Bool {
   proved require @is_sound(), @are_unfilled(cast, unfilled)
 
-  dead_ends == 1 and unfilled.size > 3 and not @has_hope_for(edit cast, unfilled)
+  // It takes four roles to make two groups that have ties.
+  if unfilled.size > 3 {
+    return tried.size == 1 and not @has_hope_for(edit cast, unfilled)
+  }
+
+  if unfilled.size < 3 or not tried.size.is_power_of_two() { return false }
+
+  // The other two may be hopeless by themselves, as a couple can be whoever their witness is. But
+  // if this role narrows their pools, finding that out can cost far more than a dead end. So it
+  // waits until the dead ends have cost as much, going by the latest each time that they double.
+  pair = unfilled.filter(other => other != role)
+  var dead_end = copy cast
+  dead_end[role] = tried.key_at(tried.size - 1)
+  tried.size * @least_to_try(pair, dead_end) >= @least_to_try(pair, cast)
+    and not @has_hope_for(edit cast, pair)
+}
+
+// It takes at least this many candidates to rule out two roles.
+fn Casting.least_to_try(self, pair: [Text], cast: Cast) -> Size {
+  min(@pool(pair[0], cast).size(), @pool(pair[1], cast).size())
 }
 
 // Whether each group of these roles could be filled, if it's judged apart from the others. Filling
@@ -425,7 +450,7 @@ fn is_unfilled(role: Str, cast: Cast) -> Bool { role != anyone and not cast.has(
 
 // Returns the role to fill next, and the rest. Only a role that's tied to another can lead to a
 // dead end, so those go first. Of them, the one with the smallest pool leaves the least to back out
-// of.
+// of, and among equals, the one with the most ties meets an obstacle soonest.
 fn Casting.next_role(self, cast: Cast, unfilled: [Text]) -> (Text, List<Text>)? {
   claim (result is none) == unfilled.is_empty()
   claim if result is some((first, others)) {
@@ -434,15 +459,19 @@ fn Casting.next_role(self, cast: Cast, unfilled: [Text]) -> (Text, List<Text>)? 
 
   claim if result is some((_, others)) { others.size < unfilled.size }
 
-  at = try unfilled.find_min_by(role => (not @is_tied(role, cast), @pool(role, cast).size()))
+  at = try unfilled.find_min_by(role => {
+    ties = @tie_count(role, cast)
+    (ties == 0, @pool(role, cast).size(), -ties)
+  })
+
   var rest = copy unfilled
   role = rest.remove(at)
   (role, rest)
 }
 
-// Whether the role shares a condition with another that's unfilled.
-fn Casting.is_tied(self, role: Text, cast: Cast) -> Bool {
-  @conditions.any(condition => {
+// How many conditions the role shares with others that are unfilled.
+fn Casting.tie_count(self, role: Text, cast: Cast) -> Int {
+  @conditions.count(condition => {
     roles = condition.pattern().roles
     roles.has(role) and roles.any(other => other != role and is_unfilled(other, cast))
   })

@@ -17,5 +17,5 @@ test "seeds keep their histories" {
     }
   }
 
-  expect fnv.hash_32(told) == 3_716_010_429
+  expect fnv.hash_32(told) == 115_672_424
 }
