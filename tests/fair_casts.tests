@@ -1,11 +1,13 @@
 // Where no two of a template's casts have the same character in the same role, its casts are
 // equally likely.
 
-import chronicles { Cast, Chronicle, Fact, Pacing, Span, Template, World, anyone, fact, holds }
+import chronicles {
+  Cast, Chronicle, Fact, Pacing, Span, Template, World, anyone, fact, holds, lacks,
+}
 import random
 import ./model { numbered }
 
-type Tie = grudge
+type Tie = grudge | barred
 type Deed = acts
 
 // The calls that draw a cast.
@@ -58,4 +60,77 @@ test "having more grudges makes nobody likelier to swear an oath" {
   }
 
   expect_even_avengers(oath, each(Call.all))
+}
+
+// Each party is a cast, and has nobody in common with another. Some are in many more facts than
+// others: for many reasons, or too old to count, or with someone who's barred. The sizes vary, so
+// that candidates come from all the characters, from a relation's facts, or from its fresh ones.
+fn lopsided_world(parties: [List<Text>], edit rng: random.Rng) -> World<Deed, Tie> {
+  roles = numbered("role", parties[0].size)
+  extras = numbered("extra", if rng.chance(0.3) { 40 } else { 2000 })
+  var facts = List<Fact<Tie>>(), cold = Set<Fact<Tie>>()
+  for party in parties {
+    for reason in extras[..1 + rng.below(2) * rng.below(10)] {
+      facts.push(fact(:grudge, party + [reason]))
+    }
+
+    for extra in extras[10..10 + rng.below(2) * rng.below(30)] {
+      var near_miss = party + [extra]
+      near_miss[rng.below(near_miss.size)] = extra
+      if near_miss[..party.size] == party or rng.chance(0.5) { cold.add(fact(:grudge, near_miss)) }
+      facts.push(fact(:grudge, near_miss))
+    }
+  }
+
+  if rng.chance(0.5) {
+    for extra in extras[..extras.size / 2] {
+      padding = fact(Tie.grudge, List.filled(roles.size + 1, extra))
+      facts.push(padding)
+      cold.add(padding)
+    }
+  }
+
+  facts.append(extras[10..40].map(extra => fact(Tie.barred, [extra])))
+  rng.shuffle(edit facts)
+  template = Template<Deed, Tie> {
+    kind: :acts,
+    roles: rng.sample(roles, roles.size),
+    conditions: [holds(Tie.grudge, roles + [anyone], max_age: 20)]
+      + roles.map(role => lacks(Tie.barred, [role])),
+  }
+
+  ages = cold.map(grudge => (copy grudge, Span(50)))
+  World.new(parties.join([]) + extras, facts, [template], ages: ages)
+}
+
+// A cast's count has a standard deviation of 15 at most, and this allows six.
+test "casts that share nobody are equally likely, whatever facts there are" (
+  seed: Int,
+  call: Call,
+) {
+  var rng = random.new(seed)
+  size = rng.between(1, 3)
+  parties = List.filled_by(rng.between(2, 5), at => numbered("party {at}", size))
+  chronicle = Chronicle.new(lopsided_world(parties, edit rng))
+  casts = chronicle.casts(:acts)
+  expect casts.size == parties.size
+
+  drawn = draw(chronicle, call, 900, seed)
+  for cast in casts {
+    expect (drawn.count(other => other == cast) - 900 / casts.size).abs() < 90
+  }
+}
+
+// Going through the facts for each draw, to count each character once, would run out of time.
+test "a fair draw is quick, whether many facts name one character or many" {
+  names = numbered("person", 20_000)
+  avengers = each(1, 10_000)
+  facts = List.filled_by(10_000, at => fact(Tie.grudge, [names[at % avengers], names[10_000 + at]]))
+  oath = Template<Deed, Tie> {
+    kind: :acts,
+    roles: ["avenger"],
+    conditions: [holds(:grudge, ["avenger", anyone])],
+  }
+
+  expect draw(Chronicle.new(World.new(names, facts, [oath])), :grow, 50_000, 1).size == 50_000
 }
