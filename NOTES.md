@@ -32,7 +32,7 @@
 - `anyone` also matches characters who have a role in the same event. It's spelled `*`, so no role can have that name. A condition or a `removes` can use it in any number of places, and an `adds` can't use it.
 - A world is refused if two characters share a name, a starting fact names a stranger, two templates share a kind, a relation is used with different numbers of characters, or a template repeats a role, uses one that it doesn't list, or has an `adds` and a `removes` with the same relation and roles.
 - It's also refused if a least age is above its greatest, a starting fact is given two different ages, an age is given to a fact that isn't a starting fact, or a `Pattern` that was built by hand has a limit that its condition or effect can't have.
-- A template with a weight of 0 happens only through `record`. A template's odds don't depend on how many casts it has. Each of its casts has a chance, though not always the same one.
+- A template with a weight of 0 happens only through `record`. A template's odds don't depend on how many casts it has.
 - A starting fact can be an open matter, and then no event opened it. Open matters are listed oldest first, with the starting ones in order of age, and those that one event opened come in no set order.
 - A date is any Int, in the caller's unit, and events may share one. `grow` draws a gap before each event, including its first. If no template with a weight can be cast on that date, the event falls on the first date on which one can, from the smallest gap on.
 - `grow` fails if the next event's date wouldn't fit in an Int. A drawn date that wouldn't fit is judged like any other, so the event falls earlier if nothing could be cast on it. With a last date `grow` never fails, since such an event would fall after that.

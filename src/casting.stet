@@ -73,10 +73,10 @@ spec fn Casting.is_met_so_far(self, condition: Condition<Relation>, cast: Cast) 
       })
 }
 
-// The characters worth trying in a role: all of them, or those in one place of some facts. A pool
+// The characters worth trying in a role: all of a set, or those in one place of some facts. A pool
 // may have the same character several times.
 type Pool<Relation: Key + Copy + Owned> =
-  | everyone(read Set<Text>)
+  | all_of(read Set<Text>)
   | named_in(read Set<Fact<Relation>>, Size)
   | few(List<Text>)
   | nobody
@@ -85,7 +85,7 @@ fn Pool.size(self) -> Size {
   claim result == @listed().size
 
   match self {
-    :everyone(characters) => characters.size
+    :all_of(characters) => characters.size
     :named_in(facts, _) => facts.size
     :few(names) => names.size
     :nobody => 0
@@ -96,7 +96,7 @@ fn Pool.character(self, at: Size) -> Str {
   claim at < @listed().size and result == @listed()[at]
 
   match self {
-    :everyone(characters) => characters.key_at(at)
+    :all_of(characters) => characters.key_at(at)
     :named_in(facts, place) => facts.key_at(at).characters[place]
     :few(names) => names[at]
     :nobody => panic("an empty pool has no characters")
@@ -106,7 +106,7 @@ fn Pool.character(self, at: Size) -> Str {
 // The pool's characters, in order. No fact is too short for its place, so the "" is never used.
 spec fn Pool.listed(self) -> [Text] {
   match self {
-    :everyone(characters) => characters.keys()
+    :all_of(characters) => characters.keys()
     :named_in(facts, place) => facts.keys().map(fact => fact.characters.get(place) else "")
     :few(names) => names
     :nobody => []
@@ -115,7 +115,7 @@ spec fn Pool.listed(self) -> [Text] {
 
 spec fn Pool.is_among(self, characters: Set<Text>) -> Bool {
   match self {
-    :everyone(names) => every name in names { characters.has(name) }
+    :all_of(names) => every name in names { characters.has(name) }
     :named_in(facts, _) => every fact in facts { fact.is_about(characters) }
     :few(names) => every name in names { characters.has(name) }
     :nobody => true
@@ -182,8 +182,9 @@ fn Casting.add_completions(self, edit cast: Cast, unfilled: [Text], edit found: 
   }
 }
 
-// Returns one of the casts without listing them, or none if there are none. Each has a chance,
-// though not the same one.
+// Returns one of the casts without listing them, or none if there are none. Each has a chance. All
+// who could have the role that's filled first are equally likely to get it, and so the casts are
+// too, if none of those characters has that role in two of them.
 pub fn Casting.draw(self, edit rng: random.Rng) -> Cast? {
   proved require @is_sound()
   claim if result is some(cast) {
@@ -208,7 +209,7 @@ fn Casting.complete(self, edit cast: Cast, unfilled: [Text], edit rng: random.Rn
 
   (role, rest) = @next_role(cast, unfilled) else return true
   if not @has_enough_for(edit cast, unfilled) { return false }
-  pool = @pool(role, cast)
+  pool = if cast.is_empty() { @first_pool(role) } else { @pool(role, cast) }
   var untried = List.filled_by(pool.size(), at => at), tried = Set<Text>()
   while not untried.is_empty() {
     invariant cast.entry_list() == (old cast).entry_list()
@@ -500,7 +501,7 @@ fn Casting.pool(self, role: Text, cast: Cast) -> Pool<Relation> {
 
   claim if @is_sound() { result.is_among(@characters) }
 
-  var smallest: Pool<Relation> = :everyone(@characters)
+  var smallest: Pool<Relation> = :all_of(@characters)
   for condition in @conditions {
     :holds(pattern) = condition else continue
     place = pattern.roles.find(role) else continue
@@ -521,4 +522,27 @@ fn Casting.pool(self, role: Text, cast: Cast) -> Pool<Relation> {
   }
 
   smallest
+}
+
+// Returns a pool for the role that's filled first. It has nobody twice, so that being in many facts
+// gives nobody an edge.
+fn Casting.first_pool(self, role: Text) -> Pool<Relation> {
+  from self
+  claim result.listed().all_distinct(name => name)
+  claim every full: Cast {
+    if @allows(full) and @roles.has(role) { result.listed().has(full[role]) }
+  }
+
+  claim if @is_sound() { result.is_among(@characters) }
+
+  if @pool(role, Map()) is :few(names) { return :few(Set.of(names).into_list()) }
+  var fewest = @characters
+  for condition in @conditions {
+    :holds(pattern) = condition else continue
+    place = pattern.roles.find(role) else continue
+    names = @facts.named_in(pattern.relation, place) else return :nobody
+    if names.size < fewest.size { fewest = names }
+  }
+
+  :all_of(fewest)
 }

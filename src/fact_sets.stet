@@ -7,6 +7,9 @@ import ./templates { Condition }
 pub type FactSet<Relation: Key + Copy + Owned> {
   pub readonly all: Set<Fact<Relation>> = Set(),
   filed: Map<Heading<Relation>, Set<Fact<Relation>>> = Map(),
+
+  // Who is in each place of a relation's facts.
+  named: Map<(Relation, Size), Set<Text>> = Map(),
 }
   // The index is never stale.
   claim every heading: Heading<Relation> {
@@ -14,6 +17,7 @@ pub type FactSet<Relation: Key + Copy + Owned> {
       is_filed(@filed, heading, fact) == (@all.has(fact) and heading.covers(fact))
     }
   }
+  claim is_roster_of(@named, @filed)
 
 spec fn is_filed<Relation: Key + Copy + Owned>(
   filed: Map<Heading<Relation>, Set<Fact<Relation>>>,
@@ -21,6 +25,18 @@ spec fn is_filed<Relation: Key + Copy + Owned>(
   fact: Fact<Relation>,
 ) -> Bool {
   filed.get(heading) is some(facts) and facts.has(fact)
+}
+
+spec fn is_roster_of<Relation: Key + Copy + Owned>(
+  named: Map<(Relation, Size), Set<Text>>,
+  filed: Map<Heading<Relation>, Set<Fact<Relation>>>,
+) -> Bool {
+  every key: (Relation, Size) {
+    every name: Text {
+      (named.get(key) is some(names) and names.has(name))
+        == (filed.get(:place(key.0, key.1, name)) is some(facts) and not facts.is_empty())
+    }
+  }
 }
 
 pub fn FactSet.new(facts: [Fact<Relation>]) -> FactSet<Relation> {
@@ -46,6 +62,7 @@ fn FactSet.add(edit self, fact: Fact<Relation>) {
   @all.add(fact)
   headings = headings_of(fact)
   for at, heading in headings {
+    invariant is_roster_of(@named, @filed)
     invariant every key: Heading<Relation> {
       every other: Fact<Relation> {
         is_filed(@filed, key, other)
@@ -53,7 +70,12 @@ fn FactSet.add(edit self, fact: Fact<Relation>) {
       }
     }
 
-    @filed.get_or_insert(heading, Set()).add(fact)
+    edit facts = @filed.get_or_insert(heading, Set())
+    if facts.is_empty() and heading is :place(relation, place, character) {
+      @named.get_or_insert((relation, place), Set()).add(character)
+    }
+
+    facts.add(fact)
   }
 }
 
@@ -63,6 +85,7 @@ fn FactSet.remove(edit self, fact: Fact<Relation>) {
   @all.swap_remove(fact)
   headings = headings_of(fact)
   for at, heading in headings {
+    invariant is_roster_of(@named, @filed)
     invariant every key: Heading<Relation> {
       every other: Fact<Relation> {
         is_filed(@filed, key, other)
@@ -70,7 +93,11 @@ fn FactSet.remove(edit self, fact: Fact<Relation>) {
       }
     }
 
-    if edit @filed.get(heading) is some(facts) { facts.swap_remove(fact) }
+    edit facts = @filed.get(heading) else continue
+    facts.swap_remove(fact)
+    if facts.is_empty() and heading is :place(relation, place, character) {
+      if edit @named.get((relation, place)) is some(names) { names.swap_remove(character) }
+    }
   }
 }
 
@@ -96,6 +123,18 @@ pub fn FactSet.near(self, pattern: Pattern<Relation>, cast: Cast) -> read Set<Fa
   }
 
   smallest else @filed.get(:relation(pattern.relation))
+}
+
+// Returns everyone who is in this place of one of the relation's facts.
+pub fn FactSet.named_in(self, relation: Relation, place: Size) -> read Set<Text>? {
+  from self
+  claim every name: Text {
+    (result is some(names) and names.has(name)) == any fact in @all {
+      fact.relation == relation and fact.characters.get(place) == name
+    }
+  }
+
+  @named.get((relation, place))
 }
 
 pub fn FactSet.has_match(self, pattern: Pattern<Relation>, cast: Cast) -> Bool {

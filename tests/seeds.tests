@@ -17,5 +17,5 @@ test "seeds keep their histories" {
     }
   }
 
-  expect fnv.hash_32(told) == 115_672_424
+  expect fnv.hash_32(told) == 511_710_542
 }
