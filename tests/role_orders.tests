@@ -1,11 +1,13 @@
 // One couple among many is quick to find or to rule out, however the roles are listed. A search
 // that did it afresh for each candidate for another role would run out of time here.
 
-import chronicles { Chronicle, Condition, Fact, Template, World, adds, fact, holds, lacks, removes }
+import chronicles {
+  Chronicle, Condition, Fact, Template, World, adds, anyone, fact, holds, lacks, removes,
+}
 import random
 import ./model { numbered }
 
-type Tie = alive | loves | grudge | knows
+type Tie = alive | loves | grudge | knows | rules
 type Deed = weds | falls
 
 const in_love: List<Condition<Tie>> = [
@@ -110,4 +112,21 @@ test "couples aren't gone through at all if their witness narrows them down" {
   chronicle = Chronicle.new(World.new(names, facts, [wedding]))
   var rng = random.new(1)
   for _ in 0..20_000 { expect chronicle.draw_cast(edit rng, :weds) is none }
+}
+
+test "a wedding before the king is quick wherever he is listed" {
+  names = numbered("person", 10_000)
+  wedding = Template<Deed, Tie> {
+    kind: :weds,
+    roles: listed_with("king", each(0..6)),
+    conditions: [holds(Tie.rules, ["king", anyone])] + in_love,
+  }
+
+  facts = names[1..].map(name => fact(Tie.rules, [names[0], name])) + loves_among(names, true)
+  var chronicle = Chronicle.new(World.new(names, facts, [wedding]), 1200), rng = random.new(1)
+  expect chronicle.grow(edit rng, 20) == 20
+  for event in chronicle.events {
+    expect event.cast["king"] == names[0]
+    expect Set.of([event.cast["bride"], event.cast["groom"]]) == Set.of(names[5..7])
+  }
 }
