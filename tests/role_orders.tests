@@ -130,3 +130,27 @@ test "a wedding before the king is quick wherever he is listed" {
     expect Set.of([event.cast["bride"], event.cast["groom"]]) == Set.of(names[5..7])
   }
 }
+
+// Only one can be king, but it takes a pass over many characters or facts to be sure of that.
+test "no role's candidates are gone through for each bride" (seed: Int) {
+  var rng = random.new(seed)
+  names = numbered("person", 6000)
+  has_couple = rng.chance(0.75)
+  var wedding = Template<Deed, Tie> {
+    kind: :weds,
+    roles: ["king", "bride", "groom"] + numbered("guest", rng.below(3)),
+    conditions: in_love,
+  }
+
+  wedding.conditions.push(match rng.below(3) {
+    0 => holds(:rules, ["king", anyone])
+    1 => holds(:rules, ["king", anyone], max_age: 20)
+    else => lacks(:rules, [anyone, "king"])
+  })
+
+  if rng.chance(0.5) { wedding.conditions.push(lacks(:grudge, ["king", "groom"])) }
+  rng.shuffle(edit wedding.roles)
+  rng.shuffle(edit wedding.conditions)
+  facts = names[1..].map(name => fact(Tie.rules, [names[0], name])) + loves_among(names, has_couple)
+  expect_weddings(Chronicle.new(World.new(names, facts, [wedding])), has_couple, edit rng)
+}
