@@ -150,8 +150,8 @@ fn Casting.add_completions(self, edit cast: Cast, unfilled: [Text], edit found: 
       and every earlier in old found.size..at { found[earlier] != found[at] }
   }
 
-  (role, rest) = @next_role(cast, unfilled) else return found.push(cast)
   if not @has_enough_for(edit cast, unfilled) { return }
+  (role, rest) = @next_role(cast, unfilled) else return found.push(cast)
   pool = @pool(role, cast)
   found_before = found.size
   var tried = Set<Text>()
@@ -207,8 +207,8 @@ fn Casting.complete(self, edit cast: Cast, unfilled: [Text], edit rng: random.Rn
     cast.entry_list() == (old cast).entry_list() and every full: Cast { not @completes(full, cast) }
   }
 
-  (role, rest) = @next_role(cast, unfilled) else return true
   if not @has_enough_for(edit cast, unfilled) { return false }
+  (role, rest) = @next_role(cast, unfilled) else return true
   pool = if cast.is_empty() { @first_pool(role) } else { @pool(role, cast) }
   var untried = List.filled_by(pool.size(), at => at), tried = Set<Text>()
   while not untried.is_empty() {
@@ -353,19 +353,23 @@ fn Casting.has_enough_for(self, edit cast: Cast, unfilled: [Text]) -> Bool {
 
   if unfilled.size <= 1 { return true }  // Searching for the last role is just as quick.
 
+  // Ruling a role out takes its whole pool, so the smallest go first. Otherwise a large one would
+  // be gone through at each dead end, however little it had to do with them.
+  pools = unfilled.map(role => @pool(role, cast))
+  order = List.filled_by(pools.size, at => at).sorted_by(at => pools[at].size())
   var shortlists = List<Set<Text>>()
-  for at, role in unfilled {
-    invariant cast.entry_list() == (old cast).entry_list() and shortlists.size == at
+  for done, at in order {
+    invariant cast.entry_list() == (old cast).entry_list() and shortlists.size == done
     invariant every place, shortlist in shortlists {
       every full: Cast {
         if @completes(full, cast) and shortlist.size < unfilled.size {
-          shortlist.has(full[unfilled[place]])
+          shortlist.has(full[unfilled[order[place]]])
         }
       }
     }
 
     // A role with this many candidates has one left, whomever the other roles take.
-    shortlist = @shortlist(edit cast, role, unfilled.size)
+    shortlist = @shortlist(edit cast, unfilled[at], pools[at], unfilled.size)
     if shortlist.is_empty() { return false }
     shortlists.push(shortlist)
   }
@@ -373,22 +377,31 @@ fn Casting.has_enough_for(self, edit cast: Cast, unfilled: [Text]) -> Bool {
   if not has_shortage(shortlists) { return true }
   prove every full: Cast { not @completes(full, cast) } by {
     if @completes(full, cast) {
-      prove rules_out(shortlists, unfilled.map(role => full[role]))
+      prove rules_out(shortlists, order.map(at => full[unfilled[at]]))
     }
   }
 
   false
 }
 
-// Returns some characters who could fill the role next, and stops once it has `count` of them.
-fn Casting.shortlist(self, edit cast: Cast, role: Text, count: Size) -> Set<Text> {
+// Returns some of the role's pool who could fill it next, and stops once it has `count` of them.
+fn Casting.shortlist(
+  self,
+  edit cast: Cast,
+  role: Text,
+  pool: Pool<Relation>,
+  count: Size,
+) -> Set<Text> {
   proved require @is_sound(), @roles.has(role), not cast.has(role)
+  proved require every full: Cast {
+    if @completes(full, cast) { pool.listed().has(full[role]) }
+  }
+
   claim cast.entry_list() == (old cast).entry_list()
   claim every full: Cast {
     if @completes(full, cast) and result.size != count { result.has(full[role]) }
   }
 
-  pool = @pool(role, cast)
   var found = Set<Text>()
   for at in 0..pool.size() {
     invariant cast.entry_list() == (old cast).entry_list()
