@@ -1,7 +1,7 @@
 // Claims that are about several calls, on functions that make them.
 
 import random
-import ./chronicles { CalendarEnds, Chronicle, Fact, Pacing, Refusal }
+import ./chronicles { Chronicle, Fact, Pacing, Refusal }
 import ./src/events { is_true_after }
 import ./src/limits { keeps_limits, true_since }
 import ./src/retelling { could_stand_alone, would_be_met, would_be_true, would_be_true_since }
@@ -61,35 +61,39 @@ pub fn retell_thread<Kind: Key + Copy + Owned, Relation: Key + Copy + Owned>(
 // One call of `grow`, which may have any generator.
 pub data Call { rng: random.Rng, count: Size, pacing: Pacing, last_date: Int? }
 
+// Returns how many events the call added, even if it then failed.
 fn make<Kind: Key + Copy + Owned, Relation: Key + Copy + Owned>(
   call: Call,
   edit chronicle: Chronicle<Kind, Relation>,
-) -> Size fails CalendarEnds {
+) -> Int {
+  before = chronicle.events.size
   var rng = copy call.rng
-  chronicle.grow(edit rng, call.count, call.pacing, call.last_date)
+  _ = chronicle.grow(edit rng, call.count, call.pacing, call.last_date) catch _ {}
+  chronicle.events.size - before
 }
 
 // After a stop at a last date, a call with the same gaps puts no event on or before that date. Any
-// calls may come in between, so long as they add nothing.
+// calls may come in between, so long as they add nothing. This returns the later call's dates.
 pub fn carry_on<Kind: Key + Copy + Owned, Relation: Key + Copy + Owned>(
   edit chronicle: Chronicle<Kind, Relation>,
   stopping: Call,
   between: [Call],
   later: Call,
-) fails CalendarEnds {
+) -> List<Int> {
   require later.pacing.min_gap == stopping.pacing.min_gap
   require later.pacing.max_gap == stopping.pacing.max_gap
+  claim every date in result { stopping.last_date is some(stop) and date > stop }
 
-  last = stopping.last_date else return
-  if make(stopping, edit chronicle) == stopping.count { return }
+  last = stopping.last_date else return []
+  if make(stopping, edit chronicle) == stopping.count { return [] }
   grown = chronicle.events.size
   for call in between {
     invariant chronicle.events.size == grown
     invariant chronicle.has_passed(last, (later.pacing.min_gap, later.pacing.max_gap))
 
-    if make(call, edit chronicle) > 0 { return }
+    if make(call, edit chronicle) > 0 { return [] }
   }
 
   _ = make(later, edit chronicle)
-  prove every id in grown..chronicle.events.size { chronicle.events[id].date > last }
+  chronicle.events[grown..].map(event => event.date)
 }

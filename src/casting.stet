@@ -209,7 +209,7 @@ fn Casting.complete(self, edit cast: Cast, unfilled: [Text], edit rng: random.Rn
 
   if not @has_enough_for(edit cast, unfilled) { return false }
   (role, rest) = @next_role(cast, unfilled) else return true
-  pool = if cast.is_empty() { @first_pool(role) } else { @pool(role, cast) }
+  pool = @pool_to_draw(role, cast)
   var untried = List.filled_by(pool.size(), at => at), tried = Set<Text>()
   while not untried.is_empty() {
     invariant cast.entry_list() == (old cast).entry_list()
@@ -221,6 +221,7 @@ fn Casting.complete(self, edit cast: Cast, unfilled: [Text], edit rng: random.Rn
 
     character = pool.character(untried.swap_remove(rng.below(untried.size)))
     if tried.has(character) or not @try_fill(edit cast, role, character) { continue }
+    prove @characters.has(character)
     tried.add(character)
 
     // allow(deep-input): it goes one level deeper for each of a template's roles.
@@ -246,6 +247,10 @@ fn Casting.should_give_up(
   tried: Set<Text>,
 ) -> Bool {
   proved require @is_sound(), @are_unfilled(cast, unfilled)
+  claim cast.entry_list() == (old cast).entry_list()
+  claim if result {
+    every full: Cast { not @completes(full, cast) }
+  }
 
   // It takes four roles to make two groups that have ties.
   if unfilled.size > 3 {
@@ -537,18 +542,20 @@ fn Casting.pool(self, role: Text, cast: Cast) -> Pool<Relation> {
   smallest
 }
 
-// Returns a pool for the role that's filled first. It has nobody twice, so that being in many facts
-// gives nobody an edge.
-fn Casting.first_pool(self, role: Text) -> Pool<Relation> {
+// Returns a pool to draw from. For the role that's filled first it has nobody twice, so that being
+// in many facts gives nobody an edge.
+fn Casting.pool_to_draw(self, role: Text, cast: Cast) -> Pool<Relation> {
   from self
-  claim result.listed().all_distinct(name => name)
+  claim if cast.is_empty() { result.listed().all_distinct(name => name) }
   claim every full: Cast {
-    if @allows(full) and @roles.has(role) { result.listed().has(full[role]) }
+    if @completes(full, cast) and @roles.has(role) { result.listed().has(full[role]) }
   }
 
   claim if @is_sound() { result.is_among(@characters) }
 
-  if @pool(role, Map()) is :few(names) { return :few(Set.of(names).into_list()) }
+  pool = @pool(role, cast)
+  if not cast.is_empty() { return pool }
+  if pool is :few(names) { return :few(Set.of(names).into_list()) }
   var fewest = @characters
   for condition in @conditions {
     :holds(pattern) = condition else continue
