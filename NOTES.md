@@ -1,7 +1,7 @@
 # Notes
 
 ## Open questions
-- What should happen when an event adds a fact that its own `removes` of `anyone` ends, as when a ruler usurps their own throne? The effect is to end every matching fact, even of those who have a role, so the fact ends and then begins afresh: it's listed as both removed and added, its matter is settled and a new one opened, and its age is 0. The other choice is to leave it untouched. A template can rule the case out with a `lacks`.
+- Should equal odds give way to speed where a very few qualify for a role, have a large part of its facts, and are among thousands who have such a fact and don't qualify? Equal odds mean looking through the others to find the few, where favoring those with the most facts would find them at once. The odds are kept. With 2 who qualify among 4,000, a draw takes about 0.25 ms, and would take under 0.01 ms with the bias.
 
 ## Rules that must always hold
 1. Every event's conditions hold on its date, limits included, and `record` refuses no event that keeps these rules.
@@ -28,6 +28,7 @@
 - There are no casts for a date that the chronicle has passed, since `record` would refuse them.
 - A `removes` ends every matching fact that was true just before the event, and never stops a template from being cast. Each is an ordinary removal, and is listed once, in no set order. For urgency it's one effect, however many matters it would settle.
 - An event's removals come before its additions, whatever the order of its effects. Adding a fact that's still true then, or removing one that's false, is allowed and changes nothing. It's left out of the event's changes, and is never a later event's cause.
+- A fact that an event both removes by `anyone` and adds ends, and begins afresh. If it's a matter, that's settled and a new one is opened.
 - The cause of a `holds` is the event that last made its fact true. If `anyone` lets several facts match, the one that has stood the longest of those within its ages counts. The cause of a `lacks` is the last event that removed a matching fact. A fact that has stood from the start, or a lack that has, gives no cause.
 - `anyone` also matches characters who have a role in the same event. It's spelled `*`, so no role can have that name. A condition or a `removes` can use it in any number of places, and an `adds` can't use it.
 - A world is refused if two characters share a name, a starting fact names a stranger, two templates share a kind, a relation is used with different numbers of characters, or a template repeats a role, uses one that it doesn't list, or has an `adds` and a `removes` with the same relation and roles.
