@@ -1,5 +1,6 @@
 import chronicles { World, WorldError }
-import ./court { Deed, Tie, act, alive, court, guards }
+import ./court { Deed, Tie, alive, court, guards }
+import ./helpers { act }
 
 test "a starting fact has the age that it's given, or 0" {
   world = court([(alive("Ann"), 50), (alive("Ann"), 50)], [alive("Bo")]).world
@@ -23,8 +24,8 @@ test "starting matters are listed oldest first, until they're opened afresh" {
   expect chronicle.open_matters().map(matter => matter.fact)
     == [guards("Bo"), guards("Ann"), guards("Cy")]
 
-  act(edit chronicle, 1200, "Bo", :leaves)
-  act(edit chronicle, 1200, "Bo", :swears)
+  act(edit chronicle, :leaves, ["Bo"], date: 1200)
+  act(edit chronicle, :swears, ["Bo"], date: 1200)
   expect chronicle.open_matters().map(matter => matter.fact)
     == [guards("Ann"), guards("Cy"), guards("Bo")]
 }

@@ -1,5 +1,6 @@
 import chronicles { Chronicle, Template, World, adds, anyone, fact, holds, lacks, removes }
-import ./village { Deed, Tie, act, village }
+import ./helpers { act }
+import ./village { Deed, Tie, village }
 
 test "a cause is the event that made a fact true, or that ended one" {
   var chronicle = Chronicle.new(village())
@@ -51,7 +52,7 @@ test "if several facts stood in the way, the cause is what removed the last" {
   act(edit chronicle, :weds, ["Cy", "Bo"])
   act(edit chronicle, :weds, ["Ann", "Bo"])
   act(edit chronicle, :weds, ["Ann", "Cy"])
-  act(edit chronicle, :feasts, [])
+  act(edit chronicle, :feasts)
   expect chronicle.events[3].causes == [1]
 }
 
@@ -67,7 +68,7 @@ test "the oldest of many grudges is found without going through them all" {
     act(edit chronicle, :insults, ["{at % 100}", "{100 + at / 100}"])
   }
 
-  for _ in 0..20_000 { act(edit chronicle, :feasts, []) }
+  for _ in 0..20_000 { act(edit chronicle, :feasts) }
   expect chronicle.events[10_000..].all(event => event.causes == [0])
 }
 

@@ -1,4 +1,5 @@
-// The world of the ticket that let time matter.
+// A world for testing limits. A crowning needs someone of age, a sack needs the guards to be long
+// gone, and a strike needs a new guard. Only the crowning has a weight, so only that is ever grown.
 
 import chronicles {
   Cast, Chronicle, Condition, Fact, Span, Template, World, adds, anyone, fact, holds, lacks,
@@ -50,7 +51,3 @@ pub fn court(
 }
 
 pub fn only(name: Str) -> Cast { Map.of_pairs([("K", name)]) }
-
-pub fn act(edit chronicle: Chronicle<Deed, Tie>, date: Int, name: Str, deed: Deed) {
-  _ = chronicle.record(date, deed, only(name))
-}

@@ -1,4 +1,5 @@
-// The world of the ticket that let an effect remove facts about anyone.
+// A world for testing a `removes` of `anyone`. A death ends the debts of the dead and those owed to
+// them, a jubilee ends every debt, and a usurper ends every reign.
 
 import chronicles {
   Chronicle, Fact, Matter, Template, World, adds, anyone, fact, holds, lacks, removes,
@@ -54,11 +55,4 @@ pub fn estates(
   world =
     World.new(names, names.map(name => alive(name)) + facts, templates, matters: [:owes, :rules])
   Chronicle.new(world, 1200)
-}
-
-// Records an event with these characters in its roles, in order.
-pub fn act(edit chronicle: Chronicle<Deed, Tie>, date: Int, deed: Deed, names: List<Text> = []) {
-  var cast = Map<Text, Text>()
-  for at, name in names { cast[chronicle.world.templates[deed].roles[at]] = name }
-  _ = chronicle.record(date, deed, cast)
 }

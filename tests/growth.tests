@@ -1,6 +1,7 @@
 import chronicles { CalendarEnds, Chronicle, Event, Pacing, Template, World, fact, lacks, removes }
 import random
-import ./village { Deed, Tie, act, lending, prospering, repaying, village }
+import ./helpers { act }
+import ./village { Deed, Tie, lending, prospering, repaying, village }
 
 fn grown(seed: Int, counts: [Size]) -> List<Event<Deed, Tie>> {
   var chronicle = Chronicle.new(village(), 100), rng = random.new(seed)

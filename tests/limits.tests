@@ -1,6 +1,7 @@
 import chronicles { Chronicle, Flaw, Pattern, Template, World, anyone, holds }
 import random
-import ./court { Deed, Tie, act, alive, court, guards, only }
+import ./court { Deed, Tie, alive, court, guards, only }
+import ./helpers { act }
 
 fn last_causes(chronicle: Chronicle<Deed, Tie>) -> List<Size> {
   copy chronicle.events[chronicle.events.size - 1].causes
@@ -31,82 +32,82 @@ test "a step judges limits on its date" {
 
 test "an age counts from when the fact became true, and limits include their ends" {
   var chronicle = court()
-  act(edit chronicle, 1200, "Cy", :born)
-  act(edit chronicle, 1210, "Cy", :born)
-  expect act(edit chronicle, each(1215, 1261), "Cy", :crowned) fails :unmet_condition(0)
-  act(edit chronicle, each(1216, 1260), "Cy", :crowned)
+  act(edit chronicle, :born, ["Cy"], date: 1200)
+  act(edit chronicle, :born, ["Cy"], date: 1210)
+  expect act(edit chronicle, :crowned, ["Cy"], date: each(1215, 1261)) fails :unmet_condition(0)
+  act(edit chronicle, :crowned, ["Cy"], date: each(1216, 1260))
   expect last_causes(chronicle) == [0]
 }
 
 test "a wait counts from the last removal" {
   var chronicle = court([(guards("Ann"), 3), (guards("Bo"), 9)])
-  act(edit chronicle, 1201, "Ann", :leaves)
-  expect act(edit chronicle, 1300, "Cy", :sacks) fails :unmet_condition(0)
-  act(edit chronicle, 1205, "Bo", :leaves)
-  expect act(edit chronicle, 1214, "Cy", :sacks) fails :unmet_condition(0)
-  act(edit chronicle, 1215, "Cy", :sacks)
+  act(edit chronicle, :leaves, ["Ann"], date: 1201)
+  expect act(edit chronicle, :sacks, ["Cy"], date: 1300) fails :unmet_condition(0)
+  act(edit chronicle, :leaves, ["Bo"], date: 1205)
+  expect act(edit chronicle, :sacks, ["Cy"], date: 1214) fails :unmet_condition(0)
+  act(edit chronicle, :sacks, ["Cy"], date: 1215)
   expect last_causes(chronicle) == [1]
   expect chronicle.thread(2).map(event => event.id) == [0, 1, 2]
 }
 
 test "there's no wait if no such fact was ever true" {
   var chronicle = court()
-  expect act(edit chronicle, 1200, "Cy", :sacks) succeeds
+  expect act(edit chronicle, :sacks, ["Cy"], date: 1200) succeeds
 }
 
 test "the cause is the longest-standing of the facts that are within the limits" {
   var chronicle = court()
-  act(edit chronicle, 1200, "Ann", :swears)
-  act(edit chronicle, 1204, "Bo", :swears)
-  act(edit chronicle, 1205, "Cy", :swears)
-  act(edit chronicle, 1206, "Ann", :strikes)
+  act(edit chronicle, :swears, ["Ann"], date: 1200)
+  act(edit chronicle, :swears, ["Bo"], date: 1204)
+  act(edit chronicle, :swears, ["Cy"], date: 1205)
+  act(edit chronicle, :strikes, ["Ann"], date: 1206)
   expect last_causes(chronicle) == [1]
   expect chronicle.thread(3).map(event => event.id) == [1, 3]
 
-  expect act(edit chronicle, 1208, "Ann", :strikes) fails :unmet_condition(0)
-  act(edit chronicle, 1207, "Ann", :strikes)
+  expect act(edit chronicle, :strikes, ["Ann"], date: 1208) fails :unmet_condition(0)
+  act(edit chronicle, :strikes, ["Ann"], date: 1207)
   expect last_causes(chronicle) == [2]
 }
 
 test "a thread shows how a fact came to be young again" {
   var chronicle = court(others: [guards("Ann")])
-  act(edit chronicle, 1203, "Ann", :leaves)
-  act(edit chronicle, 1210, "Ann", :swears)
-  act(edit chronicle, 1211, "Cy", :strikes)
+  act(edit chronicle, :leaves, ["Ann"], date: 1203)
+  act(edit chronicle, :swears, ["Ann"], date: 1210)
+  act(edit chronicle, :strikes, ["Cy"], date: 1211)
   expect last_causes(chronicle) == [1]
   expect chronicle.thread(2).map(event => event.id) == [0, 1, 2]
 }
 
 test "an earlier watch that the thread never shows brings nothing in" {
   var chronicle = court()
-  act(edit chronicle, 1200, "Ann", :swears)
-  act(edit chronicle, 1203, "Ann", :leaves)
-  act(edit chronicle, 1210, "Ann", :swears)
-  act(edit chronicle, 1211, "Cy", :strikes)
+  act(edit chronicle, :swears, ["Ann"], date: 1200)
+  act(edit chronicle, :leaves, ["Ann"], date: 1203)
+  act(edit chronicle, :swears, ["Ann"], date: 1210)
+  act(edit chronicle, :strikes, ["Cy"], date: 1211)
   expect chronicle.thread(3).map(event => event.id) == [2, 3]
 }
 
 test "a thread needn't show why a fact was old enough" {
   var chronicle = court(others: [guards("Ann")], crowning: holds(:guards, ["K"], min_age: 1))
-  act(edit chronicle, 1203, "Ann", :leaves)
-  act(edit chronicle, 1210, "Ann", :swears)
-  act(edit chronicle, 1211, "Ann", :crowned)
+  act(edit chronicle, :leaves, ["Ann"], date: 1203)
+  act(edit chronicle, :swears, ["Ann"], date: 1210)
+  act(edit chronicle, :crowned, ["Ann"], date: 1211)
   expect chronicle.thread(2).map(event => event.id) == [1, 2]
 }
 
 test "a starting fact gives no cause while it's within the limits" {
   var chronicle = court(others: [guards("Cy")])
-  act(edit chronicle, 1200, "Ann", :swears)
-  act(edit chronicle, 1202, "Bo", :swears)
-  act(edit chronicle, 1202, "Ann", :strikes)
-  act(edit chronicle, 1203, "Ann", :strikes)
+  act(edit chronicle, :swears, ["Ann"], date: 1200)
+  act(edit chronicle, :swears, ["Bo"], date: 1202)
+  act(edit chronicle, :strikes, ["Ann"], date: 1202)
+  act(edit chronicle, :strikes, ["Ann"], date: 1203)
   expect chronicle.events[2..].map(event => event.causes) == [[], [1]]
 }
 
 test "one fact has to be within both limits" {
   crowning = holds(Tie.alive, [anyone], min_age: 16, max_age: 60)
   var chronicle = court([(alive("Ann"), 15), (alive("Bo"), 61)], crowning: crowning)
-  expect act(edit chronicle, 1200, "Cy", :crowned) fails :unmet_condition(0)
+  expect act(edit chronicle, :crowned, ["Cy"], date: 1200) fails :unmet_condition(0)
 }
 
 test "an age can be more than an Int holds" {
@@ -115,15 +116,18 @@ test "an age can be more than an Int holds" {
     court([(alive("Ann"), most)], crowning: holds(:alive, ["K"], min_age: most)).world,
     Int.min_value(),
   )
-  expect act(edit old_enough, each(Int.min_value(), most), "Ann", :crowned) succeeds
+  expect act(edit old_enough, :crowned, ["Ann"], date: each(Int.min_value(), most)) succeeds
 
   var too_old = Chronicle.new(
     court([(alive("Ann"), most)], crowning: holds(:alive, ["K"], max_age: most)).world,
     Int.min_value(),
   )
-  expect act(edit too_old, each(Int.min_value() + 1, most), "Ann", :crowned) fails :unmet_condition(
-    0
-  )
+  expect act(
+    edit too_old,
+    :crowned,
+    ["Ann"],
+    date: each(Int.min_value() + 1, most),
+  ) fails :unmet_condition(0)
 }
 
 test "a least age can't be above its greatest" {

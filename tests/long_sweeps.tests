@@ -2,17 +2,18 @@
 // that it ends. If it did, these would run out of time.
 
 import random
-import ./estates { act, dying, estates, jubilee, lending, owes }
+import ./estates { dying, estates, jubilee, lending, owes }
+import ./helpers { act }
 import ./model { numbered }
 
 test "a death is quick among many debts of others" {
   names = numbered("person", 60_000)
   var chronicle = estates(names: names)
   for at in 0..names.size - 1 {
-    act(edit chronicle, 1200, :lends, [names[at], names[at + 1]])
+    act(edit chronicle, :lends, [names[at], names[at + 1]], date: 1200)
   }
 
-  for name in names[1..] { act(edit chronicle, 1200, :dies, [name]) }
+  for name in names[1..] { act(edit chronicle, :dies, [name], date: 1200) }
   expect chronicle.open_matters().is_empty()
 }
 
@@ -20,13 +21,13 @@ test "one event ends a great many debts, and they cost later events nothing" {
   debtors = numbered("person", 150_000)
   debts = debtors.map(name => owes(name, "Ann"))
   var chronicle = estates(debts, names: debtors + ["Ann", "Bo"])
-  act(edit chronicle, 1200, :dies, ["Ann"])
+  act(edit chronicle, :dies, ["Ann"], date: 1200)
   expect chronicle.events[0].settled.size == debts.size
 
   for _ in 0..30_000 {
-    act(edit chronicle, chronicle.date, :lends, ["Ann", "Bo"])
-    act(edit chronicle, chronicle.date, :jubilee)
-    act(edit chronicle, chronicle.date + 5, :feasts, ["Ann"])
+    act(edit chronicle, :lends, ["Ann", "Bo"], date: chronicle.date)
+    act(edit chronicle, :jubilee, date: chronicle.date)
+    act(edit chronicle, :feasts, ["Ann"], date: chronicle.date + 5)
   }
 
   last = chronicle.events.size - 1

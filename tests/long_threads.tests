@@ -1,6 +1,7 @@
 // A thread mustn't cost the square of the history. If it did, this would run out of time.
 
 import chronicles { Chronicle, Template, World, adds, anyone, fact, holds, lacks, removes }
+import ./helpers { act }
 import ./model { numbered }
 
 type Tie = guards | besieges | leads
@@ -33,12 +34,6 @@ const templates: List<Template<Deed, Tie>> = [
   },
 ]
 
-fn act(edit chronicle: Chronicle<Deed, Tie>, deed: Deed, names: List<Text>) {
-  var cast = Map<Text, Text>()
-  for at, name in names { cast[chronicle.world.templates[deed].roles[at]] = name }
-  _ = chronicle.record(0, deed, cast)
-}
-
 fn rivals(turn: Int) -> List<Text> {
   if turn % 2 == 0 { ["Bo", "Ann"] } else { ["Ann", "Bo"] }
 }
@@ -50,22 +45,22 @@ test "a thread is quick, however its obstacles are linked" {
   var chronicle = Chronicle.new(World.new(army + ["Ann", "Bo"], facts, templates))
 
   // These starting facts are in the way of every ousting.
-  for name in army { act(edit chronicle, :withdraws, [name]) }
+  for name in army { act(edit chronicle, :withdraws, [name], date: 0) }
 
   // Each ousting joins only because the one before it shows a guard.
-  act(edit chronicle, :arrives, ["Ann"])
-  for turn in 0..count { act(edit chronicle, :ousts, rivals(turn)) }
-  act(edit chronicle, :leaves, ["Ann"])
+  act(edit chronicle, :arrives, ["Ann"], date: 0)
+  for turn in 0..count { act(edit chronicle, :ousts, rivals(turn), date: 0) }
+  act(edit chronicle, :leaves, ["Ann"], date: 0)
 
   // The thread shows these sieges, but they come after every ousting, so it leaves out their ends.
   var left_out = Set<Size>()
   for turn in 0..count {
-    act(edit chronicle, :attacks, rivals(turn))
+    act(edit chronicle, :attacks, rivals(turn), date: 0)
     left_out.add(chronicle.events.size)
-    act(edit chronicle, :withdraws, [rivals(turn)[0]])
+    act(edit chronicle, :withdraws, [rivals(turn)[0]], date: 0)
   }
 
-  act(edit chronicle, :sacks, ["Ann"])
+  act(edit chronicle, :sacks, ["Ann"], date: 0)
   thread = chronicle.thread(chronicle.events.size - 1)
   expect thread.size == chronicle.events.size - count
   expect not thread.any(event => left_out.has(event.id))

@@ -5,6 +5,7 @@ import chronicles {
   Chronicle, Fact, Span, Template, World, adds, anyone, fact, holds, lacks, removes,
 }
 import random
+import ./helpers { act }
 import ./model { numbered }
 
 type Tie = alive | grudge | guards | leads
@@ -16,12 +17,6 @@ const insulting = Template<Deed, Tie> {
   kind: :insults,
   roles: pair,
   effects: [adds(:grudge, pair)],
-}
-
-fn act(edit chronicle: Chronicle<Deed, Tie>, date: Int, deed: Deed, names: List<Text>) {
-  var cast = Map<Text, Text>()
-  for at, name in names { cast[pair[at]] = name }
-  _ = chronicle.record(date, deed, cast)
 }
 
 test "a fresh grudge is found without going through those that have gone cold" {
@@ -36,7 +31,7 @@ test "a fresh grudge is found without going through those that have gone cold" {
     Chronicle.new(World.new(names, [], [Template { ..insulting, weight: 0 }, avenging]))
   var rng = random.new(1)
   for at in 0..20_000 {
-    act(edit chronicle, at * 10, :insults, [names[at], names[(at + 1) % names.size]])
+    act(edit chronicle, :insults, [names[at], names[(at + 1) % names.size]], date: at * 10)
     expect chronicle.grow(edit rng, 3) == 2
   }
 }
@@ -60,20 +55,20 @@ test "a cause is found without going through the facts of other ages, or those t
   )
 
   for at in 0..10_000 {
-    act(edit chronicle, 0, :insults, [names[at % 100], names[100 + at / 100]])
+    act(edit chronicle, :insults, [names[at % 100], names[100 + at / 100]], date: 0)
   }
 
   for _ in 0..10_000 {
-    act(edit chronicle, 1, :insults, [names[0], names[1]])
-    act(edit chronicle, 1, :forgives, [names[0], names[1]])
+    act(edit chronicle, :insults, [names[0], names[1]], date: 1)
+    act(edit chronicle, :forgives, [names[0], names[1]], date: 1)
   }
 
-  act(edit chronicle, 1, :insults, [names[0], names[1]])
+  act(edit chronicle, :insults, [names[0], names[1]], date: 1)
   for at in 0..10_000 {
-    act(edit chronicle, 2, :insults, [names[at % 100], names[200 + at / 100]])
+    act(edit chronicle, :insults, [names[at % 100], names[200 + at / 100]], date: 2)
   }
 
-  for _ in 0..60_000 { act(edit chronicle, 2, :judges, []) }
+  for _ in 0..60_000 { act(edit chronicle, :judges, date: 2) }
   expect chronicle.events[40_001..].all(event => event.causes == [30_000])
 }
 
@@ -173,9 +168,14 @@ test "a thread is quick, however often its facts are renewed" {
   )
 
   for date in 0..count {
-    act(edit chronicle, date, :swears, [])
-    act(edit chronicle, date, :strikes, if date % 2 == 0 { ["Ann", "Bo"] } else { ["Bo", "Ann"] })
-    act(edit chronicle, date, :leaves, [])
+    act(edit chronicle, :swears, date: date)
+    act(
+      edit chronicle,
+      :strikes,
+      if date % 2 == 0 { ["Ann", "Bo"] } else { ["Bo", "Ann"] },
+      date: date,
+    )
+    act(edit chronicle, :leaves, date: date)
   }
 
   expect chronicle.thread(3 * count - 2).size == 3 * count - 1

@@ -1,5 +1,6 @@
 import chronicles { Template, adds, anyone, holds, removes, replay }
-import ./estates { Deed, Tie, act, alive, estates, matter, owes, rules, usurping }
+import ./estates { Deed, Tie, alive, estates, matter, owes, rules, usurping }
+import ./helpers { act }
 
 // The order of an event's removals is free.
 fn has_just<T: Key + Copy + Owned>(found: [T], expected: List<T>) -> Bool {
@@ -8,9 +9,9 @@ fn has_just<T: Key + Copy + Owned>(found: [T], expected: List<T>) -> Bool {
 
 test "a death settles the debts of the dead and those owed to them, and no other" {
   var chronicle = estates([owes("Bo", "Ann"), owes("Bo", "Cy")])
-  act(edit chronicle, 1200, :lends, ["Ann", "Cy"])
-  act(edit chronicle, 1200, :lends, ["Bo", "Ann"])
-  act(edit chronicle, 1200, :dies, ["Ann"])
+  act(edit chronicle, :lends, ["Ann", "Cy"], date: 1200)
+  act(edit chronicle, :lends, ["Bo", "Ann"], date: 1200)
+  act(edit chronicle, :dies, ["Ann"], date: 1200)
   death = chronicle.events[2]
   expect has_just(death.removed, [
     alive("Ann"),
@@ -28,7 +29,7 @@ test "a death settles the debts of the dead and those owed to them, and no other
 
 test "a fact that two effects match is listed once" {
   var chronicle = estates([owes("Ann", "Ann"), owes("Ann", "Bo")])
-  act(edit chronicle, 1200, :dies, ["Ann"])
+  act(edit chronicle, :dies, ["Ann"], date: 1200)
   death = chronicle.events[0]
   expect has_just(death.removed, [alive("Ann"), owes("Ann", "Ann"), owes("Ann", "Bo")])
   expect has_just(death.settled, [
@@ -39,27 +40,27 @@ test "a fact that two effects match is listed once" {
 
 test "an effect that matches nothing changes nothing, and starts no wait" {
   var chronicle = estates()
-  act(edit chronicle, 1200, :jubilee)
+  act(edit chronicle, :jubilee, date: 1200)
   expect chronicle.events[0].removed.is_empty()
-  act(edit chronicle, 1200, :feasts, ["Ann"])
+  act(edit chronicle, :feasts, ["Ann"], date: 1200)
   expect chronicle.events[1].causes.is_empty()
 }
 
 test "each removal starts a wait, is a cause and explains its fact" {
   var chronicle = estates([owes("Bo", "Ann"), owes("Cy", "Ann")])
-  act(edit chronicle, 1203, :jubilee)
-  expect act(edit chronicle, 1207, :feasts, ["Ann"]) fails :unmet_condition(0)
-  act(edit chronicle, 1208, :feasts, ["Ann"])
+  act(edit chronicle, :jubilee, date: 1203)
+  expect act(edit chronicle, :feasts, ["Ann"], date: 1207) fails :unmet_condition(0)
+  act(edit chronicle, :feasts, ["Ann"], date: 1208)
   expect chronicle.events[1].causes == [0]
   expect chronicle.explain(owes("Cy", "Ann")).map(event => event.id) == [0]
 }
 
 test "a thread has the deaths that ended its obstacles" {
   var chronicle = estates([owes("Bo", "Ann")])
-  act(edit chronicle, 1201, :lends, ["Ann", "Cy"])
-  act(edit chronicle, 1202, :dies, ["Bo"])
-  act(edit chronicle, 1203, :dies, ["Cy"])
-  act(edit chronicle, 1208, :feasts, ["Ann"])
+  act(edit chronicle, :lends, ["Ann", "Cy"], date: 1201)
+  act(edit chronicle, :dies, ["Bo"], date: 1202)
+  act(edit chronicle, :dies, ["Cy"], date: 1203)
+  act(edit chronicle, :feasts, ["Ann"], date: 1208)
   expect chronicle.events[3].causes == [2]
   expect chronicle.thread(3).map(event => event.id) == [1, 2, 3]
 }
@@ -68,15 +69,15 @@ const usurping_backward = Template { ..usurping, effects: usurping.effects.rever
 
 test "a usurper ends the old reign and not their own, whichever effect comes first" {
   var chronicle = estates([rules("Ann")], [each(usurping, usurping_backward)])
-  act(edit chronicle, 1200, :usurps, ["Bo"])
-  act(edit chronicle, 1200, :usurps, ["Cy"])
+  act(edit chronicle, :usurps, ["Bo"], date: 1200)
+  act(edit chronicle, :usurps, ["Cy"], date: 1200)
   expect chronicle.events[1].removed == [rules("Bo")] and chronicle.events[1].added == [rules("Cy")]
   expect chronicle.open_matters() == [matter(rules("Cy"), 1)]
 }
 
 test "a ruler who usurps ends their reign and begins another" {
   var chronicle = estates([rules("Ann")], [each(usurping, usurping_backward)])
-  act(edit chronicle, 1200, :usurps, ["Ann"])
+  act(edit chronicle, :usurps, ["Ann"], date: 1200)
   event = chronicle.events[0]
   expect event.removed == [rules("Ann")] and event.added == [rules("Ann")]
   expect event.settled == [matter(rules("Ann"), none)] and event.opened == [matter(rules("Ann"), 0)]
@@ -92,10 +93,10 @@ test "a reign that has begun afresh is young again, in its thread too" {
   }
 
   var chronicle = estates([rules("Ann")], [usurping, celebrating])
-  act(edit chronicle, 1205, :usurps, ["Ann"])
-  expect act(edit chronicle, 1210, :celebrates) fails :unmet_condition(0)
-  act(edit chronicle, 1210, :usurps, ["Ann"])
-  act(edit chronicle, 1211, :celebrates)
+  act(edit chronicle, :usurps, ["Ann"], date: 1205)
+  expect act(edit chronicle, :celebrates, date: 1210) fails :unmet_condition(0)
+  act(edit chronicle, :usurps, ["Ann"], date: 1210)
+  act(edit chronicle, :celebrates, date: 1211)
   expect chronicle.events[2].causes == [1]
   expect chronicle.thread(2).map(event => event.id) == [0, 1, 2]
 }

@@ -1,5 +1,6 @@
 import chronicles { Chronicle, Matter, Template, World, adds, fact, removes }
-import ./village { Tie, act, lending, repaying, village }
+import ./helpers { act }
+import ./village { Tie, lending, repaying, village }
 
 fn debt(debtor: Str, lender: Str, opened_by: Size?) -> Matter<Tie> {
   Matter { fact: fact(:owes, [debtor, lender]), opened_by }

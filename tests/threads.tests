@@ -1,5 +1,6 @@
 import chronicles { Chronicle, fact }
-import ./village { Deed, Tie, act, village }
+import ./helpers { act }
+import ./village { Deed, Tie, village }
 
 fn two_loans() -> Chronicle<Deed, Tie> {
   var chronicle = Chronicle.new(village())

@@ -1,11 +1,12 @@
 // A world of guarded towers, whose threads have to show how each guard's watch ended.
 
 import chronicles { Chronicle, Template, World, adds, anyone, fact, holds, lacks, removes }
+import ./helpers { act }
 
-pub type Tie = guards | key | ruined
-pub type Deed = swears | leaves | relieves | renews | bribes | sacks | robs
+type Tie = guards | key | ruined
+type Deed = swears | leaves | relieves | renews | bribes | sacks | robs
 
-pub const templates: List<Template<Deed, Tie>> = [
+const templates: List<Template<Deed, Tie>> = [
   Template {
     kind: :swears,
     roles: ["knight", "tower"],
@@ -47,21 +48,8 @@ pub const templates: List<Template<Deed, Tie>> = [
   },
 ]
 
-// Records an event with these people in its roles, in order, and then the tower.
-pub fn act(
-  edit chronicle: Chronicle<Deed, Tie>,
-  deed: Deed,
-  people: List<Text>,
-  tower: Str = "Fen",
-) {
-  var cast = Map<Text, Text>()
-  for at, name in people { cast[chronicle.world.templates[deed].roles[at]] = name }
-  cast["tower"] = tower
-  _ = chronicle.record(chronicle.date + 1, deed, cast)
-}
-
 // The ids in the thread of the last event.
-pub fn last_thread(chronicle: Chronicle<Deed, Tie>) -> List<Size> {
+fn last_thread(chronicle: Chronicle<Deed, Tie>) -> List<Size> {
   chronicle.thread(chronicle.events.size - 1).map(event => event.id)
 }
 
@@ -73,11 +61,11 @@ fn guarded_by(at_fen: List<Text>, at_crow: List<Text> = []) -> Chronicle<Deed, T
 
 test "a sack's thread has the leaving of each guard that its tower started with" {
   var chronicle = guarded_by(["Ann", "Bo", "Cy"], at_crow: ["Di"])
-  act(edit chronicle, :leaves, ["Ann"])
-  act(edit chronicle, :leaves, ["Di"], "Crow")
-  act(edit chronicle, :leaves, ["Bo"])
-  act(edit chronicle, :leaves, ["Cy"])
-  act(edit chronicle, :sacks, ["Di"])
+  act(edit chronicle, :leaves, ["Ann", "Fen"])
+  act(edit chronicle, :leaves, ["Di", "Crow"])
+  act(edit chronicle, :leaves, ["Bo", "Fen"])
+  act(edit chronicle, :leaves, ["Cy", "Fen"])
+  act(edit chronicle, :sacks, ["Di", "Fen"])
   expect last_thread(chronicle) == [0, 2, 3, 4]
   expect chronicle.explain(fact(:ruined, ["Fen"])).map(event => event.id) == [0, 2, 3, 4]
   expect chronicle.events[4].causes == [3]
@@ -85,52 +73,52 @@ test "a sack's thread has the leaving of each guard that its tower started with"
 
 test "a guard whom the thread never shows brings nothing in" {
   var chronicle = guarded_by([])
-  act(edit chronicle, :swears, ["Ann"])
-  act(edit chronicle, :swears, ["Bo"])
-  act(edit chronicle, :leaves, ["Ann"])
-  act(edit chronicle, :leaves, ["Bo"])
-  act(edit chronicle, :sacks, ["Di"])
+  act(edit chronicle, :swears, ["Ann", "Fen"])
+  act(edit chronicle, :swears, ["Bo", "Fen"])
+  act(edit chronicle, :leaves, ["Ann", "Fen"])
+  act(edit chronicle, :leaves, ["Bo", "Fen"])
+  act(edit chronicle, :sacks, ["Di", "Fen"])
   expect last_thread(chronicle) == [1, 3, 4]
 }
 
 test "a guard who is shown for another reason has to leave" {
   var chronicle = guarded_by([])
-  act(edit chronicle, :swears, ["Ann"])
-  act(edit chronicle, :swears, ["Bo"])
-  act(edit chronicle, :bribes, ["Di", "Ann"])
-  act(edit chronicle, :leaves, ["Ann"])
-  act(edit chronicle, :leaves, ["Bo"])
-  act(edit chronicle, :robs, ["Di"])
+  act(edit chronicle, :swears, ["Ann", "Fen"])
+  act(edit chronicle, :swears, ["Bo", "Fen"])
+  act(edit chronicle, :bribes, ["Di", "Ann", "Fen"])
+  act(edit chronicle, :leaves, ["Ann", "Fen"])
+  act(edit chronicle, :leaves, ["Bo", "Fen"])
+  act(edit chronicle, :robs, ["Di", "Fen"])
   expect last_thread(chronicle) == [0, 1, 2, 3, 4, 5]
 }
 
 test "an event shows a guard even if she was on guard already" {
   var chronicle = guarded_by([])
-  act(edit chronicle, :swears, ["Ann"])
-  act(edit chronicle, :renews, ["Ann"])
-  act(edit chronicle, :swears, ["Bo"])
-  act(edit chronicle, :leaves, ["Ann"])
-  act(edit chronicle, :leaves, ["Bo"])
-  act(edit chronicle, :robs, ["Ann"])
+  act(edit chronicle, :swears, ["Ann", "Fen"])
+  act(edit chronicle, :renews, ["Ann", "Fen"])
+  act(edit chronicle, :swears, ["Bo", "Fen"])
+  act(edit chronicle, :leaves, ["Ann", "Fen"])
+  act(edit chronicle, :leaves, ["Bo", "Fen"])
+  act(edit chronicle, :robs, ["Ann", "Fen"])
   expect last_thread(chronicle) == [0, 1, 2, 3, 4, 5]
 }
 
 test "a starting guard's first leaving is in the thread, and not her later ones" {
   var chronicle = guarded_by(["Ann"])
-  act(edit chronicle, :leaves, ["Ann"])
-  act(edit chronicle, :swears, ["Ann"])
-  act(edit chronicle, :leaves, ["Ann"])
-  act(edit chronicle, :swears, ["Bo"])
-  act(edit chronicle, :leaves, ["Bo"])
-  act(edit chronicle, :sacks, ["Di"])
+  act(edit chronicle, :leaves, ["Ann", "Fen"])
+  act(edit chronicle, :swears, ["Ann", "Fen"])
+  act(edit chronicle, :leaves, ["Ann", "Fen"])
+  act(edit chronicle, :swears, ["Bo", "Fen"])
+  act(edit chronicle, :leaves, ["Bo", "Fen"])
+  act(edit chronicle, :sacks, ["Di", "Fen"])
   expect last_thread(chronicle) == [0, 3, 4, 5]
 }
 
 test "an event that ends one watch can show another" {
   var chronicle = guarded_by(["Ann", "Bo"])
-  act(edit chronicle, :relieves, ["Cy", "Ann"])
-  act(edit chronicle, :leaves, ["Cy"])
-  act(edit chronicle, :leaves, ["Bo"])
-  act(edit chronicle, :sacks, ["Di"])
+  act(edit chronicle, :relieves, ["Cy", "Ann", "Fen"])
+  act(edit chronicle, :leaves, ["Cy", "Fen"])
+  act(edit chronicle, :leaves, ["Bo", "Fen"])
+  act(edit chronicle, :sacks, ["Di", "Fen"])
   expect last_thread(chronicle) == [0, 1, 2, 3]
 }

@@ -1,6 +1,6 @@
-// A small world that the tests share.
+// A small world of loans and repayments, which has no limits.
 
-import chronicles { Chronicle, Fact, Template, World, adds, anyone, fact, holds, lacks, removes }
+import chronicles { Fact, Template, World, adds, anyone, fact, holds, lacks, removes }
 
 pub type Tie = rich | owes | grudge | married
 pub type Deed = lends | repays | prospers | insults | weds | feasts
@@ -30,11 +30,4 @@ pub fn village(
   facts: List<Fact<Tie>> = [fact(:rich, ["Ann"])],
 ) -> World<Deed, Tie> {
   World.new(["Ann", "Bo", "Cy"], facts, templates, matters: [:owes, :grudge])
-}
-
-// Records an event a year after the last, with these characters in its roles, in order.
-pub fn act(edit chronicle: Chronicle<Deed, Tie>, deed: Deed, names: List<Text>) {
-  var cast = Map<Text, Text>()
-  for at, name in names { cast[chronicle.world.templates[deed].roles[at]] = name }
-  _ = chronicle.record(chronicle.date + 1, deed, cast)
 }

@@ -1,6 +1,7 @@
 import chronicles { CalendarEnds, Chronicle, Pacing, anyone, holds, lacks }
 import random
-import ./court { Deed, Tie, act, alive, court, guards, only }
+import ./court { Deed, Tie, alive, court, guards, only }
+import ./helpers { act }
 
 fn dates(chronicle: Chronicle<Deed, Tie>) -> List<Int> { chronicle.events.map(event => event.date) }
 
@@ -22,7 +23,7 @@ test "growing sits out a wait" {
   crowning = lacks(Tie.guards, [anyone], wait: 1_000_000_000)
   var chronicle = court(others: [guards("Ann")], crowning: crowning), rng = random.new(1)
   expect chronicle.grow(edit rng, 1) == 0
-  act(edit chronicle, 1205, "Ann", :leaves)
+  act(edit chronicle, :leaves, ["Ann"], date: 1205)
   expect chronicle.grow(edit rng, 1) == 1 and chronicle.date == 1_000_001_205
 }
 
