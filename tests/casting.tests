@@ -1,10 +1,9 @@
 import chronicles {
-  Cast, Chronicle, Condition, Fact, Pattern, Template, World, anyone, fact, holds, lacks,
+  Cast, Chronicle, Condition, Pattern, Template, World, anyone, fact, holds, lacks,
 }
 import random
-import ./model {
-  is_met, numbered, plain_casts, random_facts, random_patterns, random_world, tight_world,
-}
+import ./helpers { crowd, numbered }
+import ./model { is_met, plain_casts, random_facts, random_patterns, random_world, tight_world }
 import ./village { Deed, Tie, village }
 
 test "only the rich lend, and only to those with no debt" {
@@ -117,11 +116,6 @@ test "casts that are alike are drawn about equally often" {
   expect counts.size == 4 and counts.all(count => 200 <= count <= 300)
 }
 
-// A crowd of 1,000, who are named by their numbers.
-fn crowd(template: Template<Deed, Tie>, facts: List<Fact<Tie>>) -> Chronicle<Deed, Tie> {
-  Chronicle.new(World.new(List.filled_by(1000, at => "{at}"), facts, [template]))
-}
-
 test "a shortage of guests is found without trying every seating" {
   rich_count = each(19, 20)
   roles = List.filled_by(20, at => "guest {at}")
@@ -131,7 +125,7 @@ test "a shortage of guests is found without trying every seating" {
     conditions: roles.map(role => holds(Tie.rich, [role])),
   }
 
-  chronicle = crowd(feast, List.filled_by(rich_count, at => fact(Tie.rich, ["{at}"])))
+  chronicle = crowd(1000, [feast], List.filled_by(rich_count, at => fact(Tie.rich, ["{at}"])))
   var rng = random.new(1)
   expect (chronicle.draw_cast(edit rng, :feasts) is none) == (rich_count == 19)
 }
@@ -144,8 +138,10 @@ test "a wedding that no couple can have is ruled out before its witnesses are ch
   }
 
   couples = List.filled_by(1000, at => ["{at}", "{999 - at}"].list())
-  chronicle =
-    crowd(wedding, couples.flat_map(couple => [fact(Tie.owes, couple), fact(Tie.grudge, couple)]))
+  chronicle = crowd(1000, [wedding], couples.flat_map(couple => [
+    fact(Tie.owes, couple),
+    fact(Tie.grudge, couple),
+  ]))
   var rng = random.new(1)
   expect chronicle.draw_cast(edit rng, :weds) is none and chronicle.casts(:weds).is_empty()
 }
@@ -165,7 +161,7 @@ test "a trial that no jury could hear is ruled out without trying every seating"
     facts.append([fact(:owes, ["{at}", "1"]), fact(:grudge, ["0", "{at}"])])
   }
 
-  chronicle = crowd(trial, facts)
+  chronicle = crowd(1000, [trial], facts)
   var rng = random.new(1)
   expect chronicle.draw_cast(edit rng, :feasts) is none and chronicle.casts(:feasts).is_empty()
 }
@@ -185,7 +181,7 @@ test "a wedding that no couple can have is ruled out before the married guests a
   couples = List.filled_by(200, at => ["{at}", "{999 - at}"].list())
   facts = couples.flat_map(couple => [fact(Tie.owes, couple), fact(Tie.grudge, couple)])
     + couples[..100].map(couple => fact(Tie.married, couple))
-  chronicle = crowd(wedding, facts)
+  chronicle = crowd(1000, [wedding], facts)
   var rng = random.new(1)
   expect chronicle.draw_cast(edit rng, :weds) is none and chronicle.casts(:weds).is_empty()
 }

@@ -1,5 +1,5 @@
-import chronicles { Chronicle, Template, World, adds, anyone, fact, holds, lacks, removes }
-import ./helpers { act }
+import chronicles { Chronicle, Template, adds, anyone, fact, holds, lacks, removes }
+import ./helpers { act, crowd }
 import ./village { Deed, Tie, village }
 
 test "a cause is the event that made a fact true, or that ended one" {
@@ -56,14 +56,11 @@ test "if several facts stood in the way, the cause is what removed the last" {
   expect chronicle.events[3].causes == [1]
 }
 
-// A crowd of 200, who are named by their numbers.
-fn crowd(templates: [Template<Deed, Tie>]) -> Chronicle<Deed, Tie> {
-  Chronicle.new(World.new(List.filled_by(200, at => "{at}"), [], templates))
-}
-
 test "the oldest of many grudges is found without going through them all" {
-  var chronicle =
-    crowd([feuding[0], Template { kind: :feasts, conditions: [holds(:grudge, [anyone, anyone])] }])
+  var chronicle = crowd<Deed, Tie>(200, [
+    feuding[0],
+    Template { kind: :feasts, conditions: [holds(:grudge, [anyone, anyone])] },
+  ])
   for at in 0..10_000 {
     act(edit chronicle, :insults, ["{at % 100}", "{100 + at / 100}"])
   }
@@ -73,7 +70,7 @@ test "the oldest of many grudges is found without going through them all" {
 }
 
 test "the oldest grudge is found without going through those that have ended" {
-  var chronicle = crowd(feuding)
+  var chronicle = crowd(200, feuding)
   for _ in 0..30_000 {
     act(edit chronicle, :insults, ["0", "1"])
     act(edit chronicle, :weds, ["0", "1"])
@@ -86,7 +83,7 @@ test "the oldest grudge is found without going through those that have ended" {
 
 test "that two people never had a debt is found without going through their other debts" {
   loan: List<Text> = ["debtor", "lender", "witness"]
-  var chronicle = crowd([
+  var chronicle = crowd<Deed, Tie>(200, [
     Template { kind: :lends, roles: loan, effects: [adds(:owes, loan)] },
     Template { kind: :repays, roles: loan, effects: [removes(:owes, loan)] },
     Template {
@@ -106,7 +103,7 @@ test "that two people never had a debt is found without going through their othe
 
 test "that a page owes the king nothing is found without going through the king's other debtors" {
   loan: List<Text> = ["lender", "debtor", "witness"]
-  var chronicle = crowd([
+  var chronicle = crowd<Deed, Tie>(200, [
     Template { kind: :lends, roles: loan, effects: [adds(:owes, loan)] },
     Template {
       kind: :weds,

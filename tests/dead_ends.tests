@@ -3,7 +3,8 @@
 
 import chronicles { Chronicle, Fact, Template, World, fact, holds, lacks }
 import random
-import ./model { is_met, numbered }
+import ./helpers { numbered }
+import ./model { is_met }
 
 // The other relations are trades, and each role calls for its own.
 const at_odds = -1

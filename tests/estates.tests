@@ -8,7 +8,7 @@ import chronicles {
 pub type Tie = alive | owes | rules
 pub type Deed = lends | dies | jubilee | usurps | feasts | celebrates
 
-pub const lending = Template<Deed, Tie> {
+pub const free_lending = Template<Deed, Tie> {
   kind: :lends,
   roles: ["K", "D"],
   effects: [adds(:owes, ["D", "K"])],
@@ -49,7 +49,7 @@ pub fn matter(take open: Fact<Tie>, opened_by: Size?) -> Matter<Tie> {
 // Everyone is alive at the start, and these facts are true too.
 pub fn estates(
   facts: List<Fact<Tie>> = [],
-  templates: [Template<Deed, Tie>] = [lending, dying, jubilee, usurping, feasting],
+  templates: [Template<Deed, Tie>] = [free_lending, dying, jubilee, usurping, feasting],
   names: List<Text> = ["Ann", "Bo", "Cy"],
 ) -> Chronicle<Deed, Tie> {
   world =

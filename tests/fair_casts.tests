@@ -5,36 +5,43 @@ import chronicles {
   Cast, Chronicle, Fact, Pacing, Span, Template, World, anyone, fact, holds, lacks,
 }
 import random
-import ./model { numbered }
+import ./helpers { Call, add_events, numbered }
 
 type Tie = grudge | barred
 type Deed = acts
 
-// The calls that draw a cast.
-type Call = draw_cast | step | grow
+// A cast is drawn by itself, or for an event.
+type Source = draw_cast | event(Call)
+
+const sources: List<Source> = [:draw_cast, :event(:step), :event(:grow)]
 
 // The template has no effects, and no time passes, so each draw has the same casts to choose from.
-fn draw(take chronicle: Chronicle<Deed, Tie>, call: Call, count: Size, seed: Int) -> List<Cast> {
+fn draw(
+  take chronicle: Chronicle<Deed, Tie>,
+  source: Source,
+  count: Size,
+  seed: Int,
+) -> List<Cast> {
   var rng = random.new(seed)
-  match call {
-    :draw_cast => return List.filled_by(count, _ => {
+  match source {
+    :draw_cast => List.filled_by(count, _ => {
       chronicle.draw_cast(edit rng, :acts) else panic("the template can be cast")
     })
-    :step => for _ in 0..count { _ = chronicle.step(edit rng, chronicle.date) }
-    :grow => _ = chronicle.grow(edit rng, count, Pacing { min_gap: 0, max_gap: 0 })
+    :event(call) => {
+      add_events(edit chronicle, call, edit rng, count, Pacing { min_gap: 0, max_gap: 0 })
+      chronicle.events.map(event => copy event.cast)
+    }
   }
-
-  chronicle.events.map(event => copy event.cast)
 }
 
 // Ten characters each have a fresh grudge, and the first also has 60 that have gone cold.
-fn expect_even_avengers(template: Template<Deed, Tie>, call: Call) {
+fn expect_even_avengers(template: Template<Deed, Tie>, source: Source) {
   names = numbered("person", 200)
   fresh = List.filled_by(10, at => fact(Tie.grudge, [names[at], names[at + 10]]))
   cold = names[100..160].map(name => fact(Tie.grudge, [names[0], name]))
   ages = cold.map(grudge => (copy grudge, Span(50)))
   world = World.new(names, fresh + cold, [template], ages: ages)
-  casts = draw(Chronicle.new(world, 1200), call, 5000, 1)
+  casts = draw(Chronicle.new(world, 1200), source, 5000, 1)
   for name in names[..10] {
     expect 400 <= casts.count(cast => cast["avenger"] == name) <= 600
   }
@@ -48,7 +55,7 @@ test "grudges that have gone cold don't decide who fights" {
   }
 
   if each(false, true) { duel.roles.reverse() }
-  expect_even_avengers(duel, each(Call.all))
+  expect_even_avengers(duel, each(sources))
 }
 
 test "having more grudges makes nobody likelier to swear an oath" {
@@ -59,7 +66,7 @@ test "having more grudges makes nobody likelier to swear an oath" {
     conditions: [holds(:grudge, ["avenger", anyone], max_age: max_age)],
   }
 
-  expect_even_avengers(oath, each(Call.all))
+  expect_even_avengers(oath, each(sources))
 }
 
 // Each party is a cast, and has nobody in common with another. Some are in many more facts than
@@ -106,7 +113,7 @@ fn lopsided_world(parties: [List<Text>], edit rng: random.Rng) -> World<Deed, Ti
 // A cast's count has a standard deviation of 15 at most, and this allows six.
 test "casts that share nobody are equally likely, whatever facts there are" (
   seed: Int,
-  call: Call,
+  source: Source,
 ) {
   var rng = random.new(seed)
   size = rng.between(1, 3)
@@ -115,7 +122,7 @@ test "casts that share nobody are equally likely, whatever facts there are" (
   casts = chronicle.casts(:acts)
   expect casts.size == parties.size
 
-  drawn = draw(chronicle, call, 900, seed)
+  drawn = draw(chronicle, source, 900, seed)
   for cast in casts {
     expect (drawn.count(other => other == cast) - 900 / casts.size).abs() < 90
   }
@@ -132,5 +139,6 @@ test "a fair draw is quick, whether many facts name one character or many" {
     conditions: [holds(:grudge, ["avenger", anyone])],
   }
 
-  expect draw(Chronicle.new(World.new(names, facts, [oath])), :grow, 50_000, 1).size == 50_000
+  expect draw(Chronicle.new(World.new(names, facts, [oath])), :event(:grow), 50_000, 1).size
+    == 50_000
 }

@@ -1,7 +1,7 @@
-import chronicles { CalendarEnds, Chronicle, Event, Pacing, Template, World, fact, lacks, removes }
+import chronicles { CalendarEnds, Chronicle, Event, Pacing, Template, fact, lacks }
 import random
 import ./helpers { act }
-import ./village { Deed, Tie, lending, prospering, repaying, village }
+import ./village { Deed, Tie, prospering, repaying, village }
 
 fn grown(seed: Int, counts: [Size]) -> List<Event<Deed, Tie>> {
   var chronicle = Chronicle.new(village(), 100), rng = random.new(seed)
@@ -74,37 +74,4 @@ test "a history that's over doesn't run out of dates" {
   once_each = Template { ..prospering, conditions: [lacks(:rich, ["farmer"])] }
   var chronicle = Chronicle.new(village([once_each]), Int.max_value() - 2), rng = random.new(1)
   expect chronicle.grow(edit rng, 10) == 2
-}
-
-// Returns the first event of each of 2,000 histories. A count of them has a standard deviation of
-// 22 at most, so the tests below allow about three.
-fn first_events(world: World<Deed, Tie>, urgency: Size) -> List<Event<Deed, Tie>> {
-  var rng = random.new(1)
-  List.filled_by(2000, _ => {
-    var chronicle = Chronicle.new(world)
-    _ = chronicle.grow(edit rng, 1, Pacing { urgency })
-    chronicle.events[0]
-  })
-}
-
-test "weights set the odds among the templates that can be cast, however many casts each has" {
-  world =
-    village([Template { ..lending, weight: 3 }, prospering, Template { ..repaying, weight: 50 }])
-  loans = first_events(world, 3).count(event => event.kind == :lends)
-  expect (loans - 1500).abs() < 70
-}
-
-// Any of six couples can wed, and only one of those weddings would end a grudge. With no urgency
-// that's 1/6 of 1 in 2, and with 4 it's 1/6 + 4 in 6.
-test "urgency favors the casts that settle a matter" {
-  (urgency, expected) = each((0, 167), (4, 1389))
-  wedding = Template<Deed, Tie> {
-    kind: :weds,
-    roles: ["bride", "groom"],
-    effects: [removes(:grudge, ["bride", "groom"]), removes(:rich, ["bride"])],
-  }
-
-  world = village([wedding, prospering], [fact(:grudge, ["Bo", "Cy"]), fact(:rich, ["Ann"])])
-  settlements = first_events(world, urgency).count(event => not event.settled.is_empty())
-  expect (settlements - expected).abs() < 70
 }

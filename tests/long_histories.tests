@@ -1,7 +1,8 @@
 // An event mustn't cost more for coming late in a history. If it did, this would run out of time.
 
 import chronicles { Cast, Chronicle, Pattern, Template, World, adds, anyone, removes }
-import ./model { fits, numbered }
+import ./helpers { numbered }
+import ./model { fits }
 
 type Deed = signs | cancels | with_pact(List<Text>) | without_pact(List<Text>)
 

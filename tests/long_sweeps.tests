@@ -2,9 +2,8 @@
 // that it ends. If it did, these would run out of time.
 
 import random
-import ./estates { dying, estates, jubilee, lending, owes }
-import ./helpers { act }
-import ./model { numbered }
+import ./estates { dying, estates, free_lending, jubilee, owes }
+import ./helpers { act, numbered }
 
 test "a death is quick among many debts of others" {
   names = numbered("person", 60_000)
@@ -35,7 +34,7 @@ test "one event ends a great many debts, and they cost later events nothing" {
 }
 
 test "a long history of loans, deaths and jubilees is quick to grow" {
-  var chronicle = estates([], [lending, dying, jubilee], numbered("person", 20))
+  var chronicle = estates([], [free_lending, dying, jubilee], numbered("person", 20))
   var rng = random.new(1)
   expect chronicle.grow(edit rng, 100_000) == 100_000
 }

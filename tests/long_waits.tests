@@ -5,8 +5,7 @@ import chronicles {
   Chronicle, Fact, Span, Template, World, adds, anyone, fact, holds, lacks, removes,
 }
 import random
-import ./helpers { act }
-import ./model { numbered }
+import ./helpers { act, numbered }
 
 type Tie = alive | grudge | guards | leads
 type Deed = insults | forgives | avenges | crowns | judges | swears | leaves | strikes

@@ -2,6 +2,7 @@
 
 import chronicles { Cast, Condition, Effect, Fact, Pattern, Span, Template, World, anyone }
 import random
+import ./helpers { numbered }
 
 // How many characters each relation has. A relation is its position here.
 const sizes = [0, 1, 1, 2, 2, 3]
@@ -31,8 +32,6 @@ fn random_template(edit rng: random.Rng, kind: Int) -> Template<Int, Int> {
 
   template
 }
-
-pub fn numbered(word: Str, count: Size) -> List<Text> { List.filled_by(count, at => "{word} {at}") }
 
 // Its templates have four to six roles, and there's barely anyone to spare. So a search has to back
 // out of dead ends, and often meets a shortage.

@@ -3,11 +3,9 @@
 
 import chronicles { Chronicle, Event, Pacing, Template, adds, anyone, fact, holds, lacks, removes }
 import random
-import ./estates { dying, estates, jubilee, lending, owes }
-import ./village { Deed, Tie, prospering, repaying, village }
-
-// The two calls that add a random event.
-type Call = grow | step
+import ./estates { dying, estates, free_lending, jubilee, owes }
+import ./helpers { Call, add_events }
+import ./village { Deed, Tie, lending, prospering, repaying, village }
 
 const trials = 4000
 
@@ -20,11 +18,7 @@ fn next_events<Kind: Key + Copy + Owned, Relation: Key + Copy + Owned>(
   var rng = random.new(1)
   List.filled_by(trials, _ => {
     var chronicle = start
-    match call {
-      :grow => _ = chronicle.grow(edit rng, 1, Pacing { urgency })
-      :step => _ = chronicle.step(edit rng, start.date + 1, urgency)
-    }
-
+    add_events(edit chronicle, call, edit rng, 1, Pacing { urgency })
     chronicle.events[start.events.size]
   })
 }
@@ -32,6 +26,13 @@ fn next_events<Kind: Key + Copy + Owned, Relation: Key + Copy + Owned>(
 // A count of the trials has a standard deviation of 32 at most, and this allows four.
 fn is_about(count: Int, shares: Int, out_of: Int) -> Bool {
   (count - trials * shares / out_of).abs() < 128
+}
+
+test "weights set the odds among the templates that can be cast, however many casts each has" {
+  world =
+    village([Template { ..lending, weight: 3 }, prospering, Template { ..repaying, weight: 50 }])
+  events = next_events(Chronicle.new(world), each(Call.all), 3)
+  expect is_about(events.count(event => event.kind == :lends), 3, 4)
 }
 
 // A repayment has its weight, and `urgency` times that again. The harvest always has 8.
@@ -43,6 +44,21 @@ test "urgency multiplies a template's weight" {
   )
   events = next_events(Chronicle.new(world), each(Call.all), urgency)
   expect is_about(events.count(event => event.kind == :repays), shares, shares + 8)
+}
+
+// Any of six couples can wed, and only one of those weddings would end a grudge. With no urgency
+// that's 1/6 of 1 in 2, and with 4 it's 1/6 + 4 in 6.
+test "urgency favors the casts that settle a matter" {
+  (urgency, shares) = each((0, 3), (4, 25))
+  peace = Template<Deed, Tie> {
+    kind: :weds,
+    roles: ["bride", "groom"],
+    effects: [removes(:grudge, ["bride", "groom"]), removes(:rich, ["bride"])],
+  }
+
+  world = village([peace, prospering], [fact(:grudge, ["Bo", "Cy"]), fact(:rich, ["Ann"])])
+  events = next_events(Chronicle.new(world), each(Call.all), urgency)
+  expect is_about(events.count(event => not event.settled.is_empty()), shares, 36)
 }
 
 const wedding = Template<Deed, Tie> {
@@ -80,7 +96,7 @@ test "an effect gains nothing while no matter of its own is open" {
 test "a removes of anyone is one effect, however many matters it would settle" {
   (count, shares) = each((0, 1), (1, 4), (3, 4))
   debts = [owes("Bo", "Ann"), owes("Cy", "Ann"), owes("Ann", "Bo")]
-  events = next_events(estates(copy debts[..count], [lending, jubilee]), each(Call.all), 3)
+  events = next_events(estates(copy debts[..count], [free_lending, jubilee]), each(Call.all), 3)
   expect is_about(events.count(event => event.kind == :jubilee), shares, shares + 1)
 }
 
@@ -88,7 +104,7 @@ test "a removes of anyone is one effect, however many matters it would settle" {
 test "a removes of anyone favors the casts for which it would settle something" {
   start = estates(
     [owes("Ann", "Bo"), owes("Ann", "Cy")],
-    [lending, Template { ..dying, effects: [removes(:owes, ["K", anyone])] }],
+    [free_lending, Template { ..dying, effects: [removes(:owes, ["K", anyone])] }],
   )
   events = next_events(start, each(Call.all), 3)
   expect is_about(events.count(event => event.kind == :lends), 3, 15)
