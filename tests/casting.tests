@@ -3,7 +3,8 @@ import chronicles {
 }
 import random
 import ./helpers { crowd, numbered }
-import ./model { is_met, plain_casts, random_facts, random_patterns, random_world, tight_world }
+import ./model { is_met, plain_casts }
+import ./random_worlds { random_facts, random_patterns, random_world, tight_world }
 import ./village { Deed, Tie, village }
 
 test "only the rich lend, and only to those with no debt" {

@@ -1,98 +1,13 @@
 // Grows histories in random worlds, and audits each from just its events' kinds and casts.
 
-import chronicles {
-  Cast, Chronicle, Condition, Event, Fact, Matter, Pacing, Pattern, Template, World, anyone, replay,
-}
+import chronicles { Chronicle, Matter, Pacing, World, replay }
 import random
 import ./model {
-  crowded_world, fits, longest_limit, obstructed_world, plain_casts, random_world, restless_world,
-  with_limits, with_sweeps,
+  Facts, after, casts_on, outlasts, plain_casts, plain_cause, plain_date, plain_thread,
 }
-
-// The facts at one moment. `moments[id]` is from just before that event.
-type Facts = List<Fact<Int>>
-
-fn is_swept(template: Template<Int, Int>, cast: Cast, fact: Fact<Int>) -> Bool {
-  template.effects.any(effect => effect is :removes(pattern) and fits(pattern, cast, fact))
-}
-
-fn after(before: Facts, template: Template<Int, Int>, cast: Cast) -> Facts {
-  var facts = before.filter(fact => not is_swept(template, cast, fact))
-  for effect in template.effects {
-    :adds(pattern) = effect else continue
-    facts.push_unique(Fact {
-      relation: pattern.relation,
-      characters: pattern.roles.map(role => cast[role]),
-    })
-  }
-
-  facts
-}
-
-// The fact was true before the event, which didn't end it, even to begin it afresh.
-fn outlasts(chronicle: Chronicle<Int, Int>, moments: [Facts], id: Int, fact: Fact<Int>) -> Bool {
-  event = chronicle.events[id]
-  moments[id].has(fact) and not is_swept(chronicle.world.templates[event.kind], event.cast, fact)
-}
-
-// The event since which a fact of the last moment has been true.
-fn since(chronicle: Chronicle<Int, Int>, moments: [Facts], fact: Fact<Int>) -> Int? {
-  chronicle.events[..moments.size - 1].find_last_where(
-    event => not outlasts(chronicle, moments, event.id, fact)
-  )
-}
-
-// The last event before which some matching fact was true.
-fn last_ending(moments: [Facts], pattern: Pattern<Int>, cast: Cast) -> Int? {
-  moments.find_last_where(facts => facts.any(fact => fits(pattern, cast, fact)))
-}
-
-// The matching facts of the last moment that are within the pattern's ages on the date.
-fn of_age(
-  chronicle: Chronicle<Int, Int>,
-  moments: [Facts],
-  pattern: Pattern<Int>,
-  cast: Cast,
-  date: Int,
-) -> Facts {
-  moments[moments.size - 1].filter(fact => {
-    if not fits(pattern, cast, fact) { return false }
-    age = if since(chronicle, moments, fact) is some(id) {
-      date - chronicle.events[id].date
-    } else {
-      date - chronicle.start_date + (chronicle.world.starting_ages.get(fact) else 0)
-    }
-
-    pattern.min_age <= age <= (pattern.max_age else age)
-  })
-}
-
-// Every cast that could be recorded on the date, after the last moment.
-fn casts_on(chronicle: Chronicle<Int, Int>, moments: [Facts], kind: Int, date: Int) -> List<Cast> {
-  template = chronicle.world.templates[kind]
-  plain_casts(template, chronicle.world.characters, moments[moments.size - 1]).filter(cast => {
-    template.conditions.all(condition => match condition {
-      :holds(pattern) => not of_age(chronicle, moments, pattern, cast, date).is_empty()
-      :lacks(pattern) => not (last_ending(moments, pattern, cast) is some(id)
-        and date - chronicle.events[id].date < pattern.wait)
-    })
-  })
-}
-
-fn plain_cause(
-  chronicle: Chronicle<Int, Int>,
-  moments: [Facts],
-  condition: Condition<Int>,
-  event: Event<Int, Int>,
-) -> Int? {
-  before = moments[..event.id + 1]
-  match condition {
-    :holds(pattern) => {
-      matches = of_age(chronicle, before, pattern, event.cast, event.date)
-      since(chronicle, before, try matches.min_by(fact => since(chronicle, before, fact) else -1))
-    }
-    :lacks(pattern) => last_ending(before, pattern, event.cast)
-  }
+import ./random_worlds {
+  crowded_world, longest_limit, obstructed_world, random_pacing, random_world, swept_world, thinned,
+  timed_world,
 }
 
 // Checks each event, and returns the facts at every moment.
@@ -117,70 +32,6 @@ fn audit_events(chronicle: Chronicle<Int, Int>) -> List<Facts> {
   }
 
   moments
-}
-
-// The facts that an event has an `adds` for.
-fn shown_by(world: World<Int, Int>, event: Event<Int, Int>) -> Facts {
-  after([], world.templates[event.kind], event.cast)
-}
-
-// The first later removal of each wanted fact, wherever the thread shows it before the deadline.
-fn endings_before(
-  chronicle: Chronicle<Int, Int>,
-  moments: [Facts],
-  thread: Set<Int>,
-  deadline: Int,
-  is_wanted: fn(Fact<Int>) -> Bool,
-) -> List<Int> {
-  var endings = List<Int>()
-  for since in [-1] + thread.keys().filter(id => id < deadline) {
-    shown = if since < 0 { moments[0] } else { shown_by(chronicle.world, chronicle.events[since]) }
-    for fact in shown.filter(fact => is_wanted(fact)) {
-      var ending = since + 1
-      while outlasts(chronicle, moments, ending, fact) { ending += 1 }
-      endings.push(ending)
-    }
-  }
-
-  endings
-}
-
-// The events that ended this one's obstacles, and the earlier lives of the facts that it needs
-// young.
-fn plain_endings(
-  chronicle: Chronicle<Int, Int>,
-  moments: [Facts],
-  thread: Set<Int>,
-  event: Event<Int, Int>,
-) -> List<Int> {
-  chronicle.world.templates[event.kind].conditions.flat_map(condition => match condition {
-    :lacks(pattern) if pattern.roles.has(anyone) =>
-      endings_before(chronicle, moments, thread, event.id, fact => fits(pattern, event.cast, fact))
-    :holds(pattern) if pattern.max_age is not none => {
-      cause = plain_cause(chronicle, moments, condition, event) else return []
-      endings_before(chronicle, moments, thread, cause, fact => {
-        fits(pattern, event.cast, fact)
-          and moments[cause + 1].has(fact)
-          and not outlasts(chronicle, moments, cause, fact)
-      })
-    }
-    else => []
-  })
-}
-
-// Adds what the rules call for, until they call for nothing more.
-fn plain_thread(chronicle: Chronicle<Int, Int>, moments: [Facts], outcome: Int) -> List<Int> {
-  var thread = Set.of([outcome])
-  loop {
-    size = thread.size
-    for id in thread.keys() {
-      event = chronicle.events[id]
-      thread.extend(event.causes.map(cause => Int(cause)))
-      thread.extend(plain_endings(chronicle, moments, thread, event))
-    }
-
-    if thread.size == size { return thread.keys().sorted() }
-  }
 }
 
 fn audit_threads(chronicle: Chronicle<Int, Int>, moments: [Facts]) {
@@ -218,6 +69,23 @@ fn audit_matters(chronicle: Chronicle<Int, Int>, moments: [Facts]) {
   expect listed.map(matter => matter.opened_by) == open.map(matter => matter.opened_by)
   starting = listed.filter(matter => matter.opened_by is none)
   expect starting.map(matter => world.starting_ages.get(matter.fact) else 0).reversed().is_sorted()
+}
+
+fn grow_and_audit(world: World<Int, Int>, edit rng: random.Rng) {
+  var chronicle = Chronicle.new(world, -10)
+  _ = chronicle.grow(edit rng, 30, random_pacing(edit rng))
+
+  moments = audit_events(chronicle)
+  audit_threads(chronicle, moments)
+  audit_matters(chronicle, moments)
+  expect chronicle.facts() == Set.of(moments[chronicle.events.size])
+  expect replay(world, chronicle.events) == chronicle.facts()
+  for outcome in chronicle.events {
+    var alone = Chronicle.new(world, -10)
+    for event in chronicle.thread(outcome.id) {
+      expect alone.record(event.date, event.kind, event.cast) succeeds
+    }
+  }
 }
 
 test "a grown history keeps every rule" (seed: Int) {
@@ -289,58 +157,9 @@ test "the random worlds are lively enough to test with" {
   expect lively.count(is_lively => is_lively) >= 25
 }
 
-// One of several sorts of world that have limits.
-fn timed_world(edit rng: random.Rng) -> World<Int, Int> {
-  match rng.below(3) {
-    0 => with_limits(random_world(edit rng), edit rng)
-    1 => with_limits(obstructed_world(edit rng), edit rng)
-    else => restless_world(edit rng)
-  }
-}
-
-// With few templates, there's often nothing to do but wait.
-fn thinned(world: World<Int, Int>, edit rng: random.Rng) -> World<Int, Int> {
-  few = rng.sample(world.templates.values(), rng.between(1, 5))
-  ages = world.starting_ages.map((fact, age) => (copy fact, age))
-  World.new(world.characters.keys(), world.starting_facts, few, ages: ages)
-}
-
-fn random_pacing(edit rng: random.Rng) -> Pacing {
-  min_gap = rng.below(3)
-  Pacing { min_gap, max_gap: min_gap + rng.below(8), urgency: rng.below(4) }
-}
-
-fn grow_and_audit(world: World<Int, Int>, edit rng: random.Rng) {
-  var chronicle = Chronicle.new(world, -10)
-  _ = chronicle.grow(edit rng, 30, random_pacing(edit rng))
-
-  moments = audit_events(chronicle)
-  audit_threads(chronicle, moments)
-  audit_matters(chronicle, moments)
-  expect chronicle.facts() == Set.of(moments[chronicle.events.size])
-  expect replay(world, chronicle.events) == chronicle.facts()
-  for outcome in chronicle.events {
-    var alone = Chronicle.new(world, -10)
-    for event in chronicle.thread(outcome.id) {
-      expect alone.record(event.date, event.kind, event.cast) succeeds
-    }
-  }
-}
-
 test "with limits, a grown history keeps every rule, and each thread stands alone" (seed: Int) {
   var rng = random.new(seed)
   grow_and_audit(timed_world(edit rng), edit rng)
-}
-
-// One of several sorts of world whose effects remove facts about anyone.
-fn swept_world(edit rng: random.Rng) -> World<Int, Int> {
-  world = match rng.below(4) {
-    0 => random_world(edit rng)
-    1 => obstructed_world(edit rng)
-    else => timed_world(edit rng)
-  }
-
-  with_sweeps(world, edit rng)
 }
 
 test "with removals about anyone, a history keeps every rule, and threads stand alone" (seed: Int) {
@@ -362,17 +181,6 @@ test "the swept worlds often end many facts at once, and begin some afresh" {
   ) >= 25
 }
 
-// The date of the next event, by trying each date in turn.
-fn plain_date(chronicle: Chronicle<Int, Int>, pacing: Pacing, gap: Int) -> Int? {
-  moments = audit_events(chronicle)
-  gaps = [gap] + List.filled_by(longest_limit, at => pacing.min_gap + at)
-  gaps.map(tried => chronicle.date + tried).first_where(date => {
-    chronicle.world.templates.any((kind, template) => {
-      template.weight > 0 and not casts_on(chronicle, moments, kind, date).is_empty()
-    })
-  })
-}
-
 test "each event falls on its drawn date, or else on the first that has one" (seed: Int) {
   var rng = random.new(seed)
   world = timed_world(edit rng)
@@ -381,7 +189,8 @@ test "each event falls on its drawn date, or else on the first that has one" (se
   var chronicle = Chronicle.new(thinned(world, edit rng))
   for _ in 0..12 {
     var preview = copy rng
-    expected = plain_date(chronicle, pacing, preview.between(pacing.min_gap, pacing.max_gap))
+    gap = preview.between(pacing.min_gap, pacing.max_gap)
+    expected = plain_date(chronicle, audit_events(chronicle), pacing, gap)
     if chronicle.grow(edit rng, 1, pacing) == 0 {
       expect expected is none
       return

@@ -1,190 +1,9 @@
-// Random worlds, and a slow, plain reading of the rules that calls none of the package's logic.
+// A slow, plain reading of the rules, which calls none of the package's logic.
 
-import chronicles { Cast, Condition, Effect, Fact, Pattern, Span, Template, World, anyone }
-import random
-import ./helpers { numbered }
-
-// How many characters each relation has. A relation is its position here.
-const sizes = [0, 1, 1, 2, 2, 3]
-const matter_relations = [0, 1, 3, 5]  // One of each size.
-const all_names: List<Text> = ["Ann", "Bo", "Cy", "Di"]
-
-// One role has a character's name, to catch a mix-up of the two.
-const all_roles: List<Text> = ["first", "Ann", "third"]
-
-pub fn random_world(edit rng: random.Rng) -> World<Int, Int> {
-  names = rng.sample(all_names, rng.below(8))
-  facts = random_facts(edit rng, names, rng.below(25))
-  templates = List.filled_by(rng.below(16), kind => random_template(edit rng, kind))
-  World.new(names, facts, templates, matters: matter_relations)
+import chronicles {
+  Cast, Chronicle, Condition, Event, Fact, Pacing, Pattern, Template, World, anyone,
 }
-
-fn random_template(edit rng: random.Rng, kind: Int) -> Template<Int, Int> {
-  roles = rng.sample(all_roles, rng.below(5))
-  var template = Template<Int, Int> { kind, roles, weight: rng.below(4) }
-  for pattern in random_patterns(edit rng, roles + [anyone], rng.below(4)) {
-    template.conditions.push(if rng.chance(0.5) { :holds(pattern) } else { :lacks(pattern) })
-  }
-
-  for pattern in Set.of(random_patterns(edit rng, roles, rng.below(9))) {
-    template.effects.push(if rng.chance(0.5) { :adds(pattern) } else { :removes(pattern) })
-  }
-
-  template
-}
-
-// Its templates have four to six roles, and there's barely anyone to spare. So a search has to back
-// out of dead ends, and often meets a shortage.
-pub fn tight_world(edit rng: random.Rng) -> World<Int, Int> {
-  names = numbered("person", rng.between(5, 6))
-  templates = List.filled_by(4, kind => {
-    roles = numbered("role", rng.between(4, 6))
-    var template = Template<Int, Int> { kind, roles }
-    for pattern in random_patterns(edit rng, roles + [anyone], rng.between(2, 6)) {
-      template.conditions.push(if rng.chance(0.7) { :holds(pattern) } else { :lacks(pattern) })
-    }
-
-    for pattern in Set.of(random_patterns(edit rng, roles, 4)) {
-      template.effects.push(if rng.chance(0.5) { :adds(pattern) } else { :removes(pattern) })
-    }
-
-    template
-  })
-
-  World.new(names, random_facts(edit rng, names, 40), templates, matters: matter_relations)
-}
-
-// Most of its templates end a fact, and many have a `lacks` of `anyone` that's met only now and
-// then. So the event that ends one obstacle often shows another, or has obstacles of its own.
-pub fn obstructed_world(edit rng: random.Rng) -> World<Int, Int> {
-  names = all_names[..3]
-  roles = all_roles[..2]
-  templates = List.filled_by(12, kind => {
-    var template = Template<Int, Int> { kind, roles: copy roles }
-    for pattern in random_patterns(edit rng, [roles[0], anyone], rng.below(3)) {
-      template.conditions.push(if rng.chance(0.2) { :holds(pattern) } else { :lacks(pattern) })
-    }
-
-    for at, pattern in Set.of(random_patterns(edit rng, roles, 4)).keys() {
-      template.effects.push(if at == 1 { :adds(pattern) } else { :removes(pattern) })
-    }
-
-    template
-  })
-
-  World.new(copy names, random_facts(edit rng, names, rng.below(12)), templates)
-}
-
-// Its facts' ages are so spread out that those within a condition's limits are a small part of
-// them.
-pub fn crowded_world(edit rng: random.Rng) -> World<Int, Int> {
-  names = numbered("person", 16)
-  roles = all_roles[..2]
-  templates = List.filled_by(3, kind => {
-    conditions = random_patterns(edit rng, roles + [anyone], rng.between(1, 2)).map(pattern => {
-      least = rng.between(longest_limit, 30)
-      Condition<Int>.holds(Pattern { ..pattern, min_age: least, max_age: least + rng.below(3) })
-    })
-
-    effects = random_patterns(edit rng, roles, 2).map(pattern => Effect<Int>.adds(pattern))
-    Template<Int, Int> { kind, roles: copy roles, conditions, effects }
-  })
-
-  facts = Set.of(random_facts(edit rng, names, 120)).keys()
-  ages = facts.map(fact => (copy fact, Span(rng.below(30))))
-  World.new(names, facts, templates, ages: ages)
-}
-
-// Nothing in a world from `with_limits` changes by itself after this long.
-pub const longest_limit = 12
-
-// Gives limits to most of a world's conditions, and ages to most of its starting facts.
-pub fn with_limits(world: World<Int, Int>, edit rng: random.Rng) -> World<Int, Int> {
-  var templates = world.templates.values()
-  for edit template in templates {
-    template.conditions = template.conditions.map(condition => limited(condition, edit rng))
-  }
-
-  var ages = List<(Fact<Int>, Span)>()
-  for fact in Set.of(world.starting_facts) {
-    if rng.chance(0.7) { ages.push((fact, rng.below(longest_limit))) }
-  }
-
-  World.new(
-    world.characters.keys(),
-    world.starting_facts,
-    templates,
-    matters: world.matters.keys(),
-    ages: ages,
-  )
-}
-
-fn limited(condition: Condition<Int>, edit rng: random.Rng) -> Condition<Int> {
-  least = if rng.chance(0.6) { rng.below(longest_limit / 2 + 1) } else { 0 }
-  match condition {
-    :holds(pattern) => {
-      max_age: Span? = if rng.chance(0.6) { least + rng.below(longest_limit / 2) } else { none }
-      :holds(Pattern { ..pattern, min_age: least, max_age })
-    }
-    :lacks(pattern) => :lacks(Pattern { ..pattern, wait: least })
-  }
-}
-
-// Its facts come and go often, and most events need one to be young. So a thread often shows a fact
-// before the event that renews it.
-pub fn restless_world(edit rng: random.Rng) -> World<Int, Int> {
-  world = obstructed_world(edit rng)
-  var templates = world.templates.values()
-  for edit template in templates {
-    template.conditions = template.conditions.map(condition => {
-      if rng.chance(0.6) { :holds(condition.pattern()) } else { copy condition }
-    })
-  }
-
-  with_limits(World.new(world.characters.keys(), world.starting_facts, templates), edit rng)
-}
-
-// Puts `anyone` in some places of a world's `removes`, and gives them more facts to end. Some
-// `adds` also gain a `removes` of `anyone` that matches their fact, so that it begins afresh.
-pub fn with_sweeps(world: World<Int, Int>, edit rng: random.Rng) -> World<Int, Int> {
-  var templates = world.templates.values()
-  for edit template in templates {
-    template.effects = template.effects.flat_map(effect => {
-      pattern = effect.pattern()
-      roles = pattern.roles.map(role => if rng.chance(0.4) { copy anyone } else { copy role })
-      sweep = Effect<Int>.removes(Pattern { ..pattern, roles })
-      match effect {
-        :removes(_) => [sweep].list()
-        :adds(_) if roles.has(anyone) and rng.chance(0.5) => rng.sample([copy effect, sweep], 2)
-        :adds(_) => [copy effect].list()
-      }
-    })
-  }
-
-  names = world.characters.keys()
-  World.new(
-    names,
-    world.starting_facts + random_facts(edit rng, names, rng.below(20)),
-    templates,
-    matters: matter_relations,
-    ages: world.starting_ages.map((fact, age) => (copy fact, age)),
-  )
-}
-
-pub fn random_facts(edit rng: random.Rng, names: [Text], count: Size) -> List<Fact<Int>> {
-  random_patterns(edit rng, names, count)
-    .map(pattern => Fact { relation: pattern.relation, characters: pattern.roles })
-}
-
-pub fn random_patterns(edit rng: random.Rng, words: [Text], count: Size) -> List<Pattern<Int>> {
-  List.filled_by(count, _ => {
-    relation = if words.is_empty() { 0 } else { rng.below(sizes.size) }
-    Pattern {
-      relation,
-      roles: List.filled_by(sizes[relation], _ => copy words[rng.below(words.size)]),
-    }
-  })
-}
+import ./random_worlds { longest_limit }
 
 pub fn fits(pattern: Pattern<Int>, cast: Cast, fact: Fact<Int>) -> Bool {
   if pattern.relation != fact.relation { return false }
@@ -220,4 +39,179 @@ pub fn plain_casts(
   }
 
   casts.filter(cast => template.conditions.all(condition => is_met(condition, cast, facts)))
+}
+
+// The facts at one moment. `moments[id]` is from just before that event.
+pub type Facts = List<Fact<Int>>
+
+fn is_swept(template: Template<Int, Int>, cast: Cast, fact: Fact<Int>) -> Bool {
+  template.effects.any(effect => effect is :removes(pattern) and fits(pattern, cast, fact))
+}
+
+pub fn after(before: Facts, template: Template<Int, Int>, cast: Cast) -> Facts {
+  var facts = before.filter(fact => not is_swept(template, cast, fact))
+  for effect in template.effects {
+    :adds(pattern) = effect else continue
+    facts.push_unique(Fact {
+      relation: pattern.relation,
+      characters: pattern.roles.map(role => cast[role]),
+    })
+  }
+
+  facts
+}
+
+// The fact was true before the event, which didn't end it, even to begin it afresh.
+pub fn outlasts(
+  chronicle: Chronicle<Int, Int>,
+  moments: [Facts],
+  id: Int,
+  fact: Fact<Int>,
+) -> Bool {
+  event = chronicle.events[id]
+  moments[id].has(fact) and not is_swept(chronicle.world.templates[event.kind], event.cast, fact)
+}
+
+// The event since which a fact of the last moment has been true.
+fn since(chronicle: Chronicle<Int, Int>, moments: [Facts], fact: Fact<Int>) -> Int? {
+  chronicle.events[..moments.size - 1].find_last_where(
+    event => not outlasts(chronicle, moments, event.id, fact)
+  )
+}
+
+// The last event before which some matching fact was true.
+fn last_ending(moments: [Facts], pattern: Pattern<Int>, cast: Cast) -> Int? {
+  moments.find_last_where(facts => facts.any(fact => fits(pattern, cast, fact)))
+}
+
+// The matching facts of the last moment that are within the pattern's ages on the date.
+fn of_age(
+  chronicle: Chronicle<Int, Int>,
+  moments: [Facts],
+  pattern: Pattern<Int>,
+  cast: Cast,
+  date: Int,
+) -> Facts {
+  moments[moments.size - 1].filter(fact => {
+    if not fits(pattern, cast, fact) { return false }
+    age = if since(chronicle, moments, fact) is some(id) {
+      date - chronicle.events[id].date
+    } else {
+      date - chronicle.start_date + (chronicle.world.starting_ages.get(fact) else 0)
+    }
+
+    pattern.min_age <= age <= (pattern.max_age else age)
+  })
+}
+
+// Every cast that could be recorded on the date, after the last moment.
+pub fn casts_on(
+  chronicle: Chronicle<Int, Int>,
+  moments: [Facts],
+  kind: Int,
+  date: Int,
+) -> List<Cast> {
+  template = chronicle.world.templates[kind]
+  plain_casts(template, chronicle.world.characters, moments[moments.size - 1]).filter(cast => {
+    template.conditions.all(condition => match condition {
+      :holds(pattern) => not of_age(chronicle, moments, pattern, cast, date).is_empty()
+      :lacks(pattern) => not (last_ending(moments, pattern, cast) is some(id)
+        and date - chronicle.events[id].date < pattern.wait)
+    })
+  })
+}
+
+// The date of the next event, by trying each date in turn.
+pub fn plain_date(
+  chronicle: Chronicle<Int, Int>,
+  moments: [Facts],
+  pacing: Pacing,
+  gap: Int,
+) -> Int? {
+  gaps = [gap] + List.filled_by(longest_limit, at => pacing.min_gap + at)
+  gaps.map(tried => chronicle.date + tried).first_where(date => {
+    chronicle.world.templates.any((kind, template) => {
+      template.weight > 0 and not casts_on(chronicle, moments, kind, date).is_empty()
+    })
+  })
+}
+
+pub fn plain_cause(
+  chronicle: Chronicle<Int, Int>,
+  moments: [Facts],
+  condition: Condition<Int>,
+  event: Event<Int, Int>,
+) -> Int? {
+  before = moments[..event.id + 1]
+  match condition {
+    :holds(pattern) => {
+      matches = of_age(chronicle, before, pattern, event.cast, event.date)
+      since(chronicle, before, try matches.min_by(fact => since(chronicle, before, fact) else -1))
+    }
+    :lacks(pattern) => last_ending(before, pattern, event.cast)
+  }
+}
+
+// The facts that an event has an `adds` for.
+fn shown_by(world: World<Int, Int>, event: Event<Int, Int>) -> Facts {
+  after([], world.templates[event.kind], event.cast)
+}
+
+// The first later removal of each wanted fact, wherever the thread shows it before the deadline.
+fn endings_before(
+  chronicle: Chronicle<Int, Int>,
+  moments: [Facts],
+  thread: Set<Int>,
+  deadline: Int,
+  is_wanted: fn(Fact<Int>) -> Bool,
+) -> List<Int> {
+  var endings = List<Int>()
+  for since in [-1] + thread.keys().filter(id => id < deadline) {
+    shown = if since < 0 { moments[0] } else { shown_by(chronicle.world, chronicle.events[since]) }
+    for fact in shown.filter(fact => is_wanted(fact)) {
+      var ending = since + 1
+      while outlasts(chronicle, moments, ending, fact) { ending += 1 }
+      endings.push(ending)
+    }
+  }
+
+  endings
+}
+
+// The events that ended this one's obstacles, and the earlier lives of the facts that it needs
+// young.
+fn plain_endings(
+  chronicle: Chronicle<Int, Int>,
+  moments: [Facts],
+  thread: Set<Int>,
+  event: Event<Int, Int>,
+) -> List<Int> {
+  chronicle.world.templates[event.kind].conditions.flat_map(condition => match condition {
+    :lacks(pattern) if pattern.roles.has(anyone) =>
+      endings_before(chronicle, moments, thread, event.id, fact => fits(pattern, event.cast, fact))
+    :holds(pattern) if pattern.max_age is not none => {
+      cause = plain_cause(chronicle, moments, condition, event) else return []
+      endings_before(chronicle, moments, thread, cause, fact => {
+        fits(pattern, event.cast, fact)
+          and moments[cause + 1].has(fact)
+          and not outlasts(chronicle, moments, cause, fact)
+      })
+    }
+    else => []
+  })
+}
+
+// Adds what the rules call for, until they call for nothing more.
+pub fn plain_thread(chronicle: Chronicle<Int, Int>, moments: [Facts], outcome: Int) -> List<Int> {
+  var thread = Set.of([outcome])
+  loop {
+    size = thread.size
+    for id in thread.keys() {
+      event = chronicle.events[id]
+      thread.extend(event.causes.map(cause => Int(cause)))
+      thread.extend(plain_endings(chronicle, moments, thread, event))
+    }
+
+    if thread.size == size { return thread.keys().sorted() }
+  }
 }

@@ -3,7 +3,7 @@
 import chronicles { Chronicle, Pacing }
 import fnv
 import random
-import ./model { obstructed_world, random_world, restless_world }
+import ./random_worlds { obstructed_world, random_world, restless_world }
 
 // The hash covers every part of every event, and the order of each list.
 test "seeds keep their histories" {
