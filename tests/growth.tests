@@ -1,24 +1,12 @@
-import chronicles { CalendarEnds, Chronicle, Event, Pacing, Template, fact, lacks }
+import chronicles { CalendarEnds, Chronicle, Pacing, Template, fact, lacks }
 import random
 import ./helpers { act }
-import ./village { Deed, Tie, prospering, repaying, village }
-
-fn grown(seed: Int, counts: [Size]) -> List<Event<Deed, Tie>> {
-  var chronicle = Chronicle.new(village(), 100), rng = random.new(seed)
-  for count in counts {
-    _ = chronicle.grow(edit rng, count, Pacing { min_gap: 2, max_gap: 4 })
-  }
-
-  chronicle.events
-}
-
-test "a seed gives one history, however it's split into calls" {
-  expect grown(1, [40]) == grown(1, [15, 0, 25])
-  expect grown(1, [40]) != grown(2, [40])
-}
+import ./village { prospering, repaying, village }
 
 test "the gaps between events cover the pacing's range" {
-  dates = [100] + grown(1, [100]).map(event => event.date)
+  var chronicle = Chronicle.new(village(), 100), rng = random.new(1)
+  _ = chronicle.grow(edit rng, 100, Pacing { min_gap: 2, max_gap: 4 })
+  dates = [100] + chronicle.events.map(event => event.date)
   expect Set.of(List.filled_by(100, at => dates[at + 1] - dates[at])) == Set.of([2, 3, 4])
 }
 

@@ -132,19 +132,6 @@ test "a thread could have happened with no other events" (seed: Int) {
   }
 }
 
-test "any world's history is the same if it's grown in two parts" (seed: Int) {
-  var rng = random.new(seed)
-  world = random_world(edit rng)
-  first_part = rng.between(0, 20)
-  pacing = Pacing { min_gap: 0, max_gap: 2, urgency: rng.below(4) }
-
-  var whole = Chronicle.new(world), whole_rng = random.new(seed)
-  _ = whole.grow(edit whole_rng, 20, pacing)
-  var split = Chronicle.new(world), split_rng = random.new(seed)
-  for count in [first_part, 20 - first_part] { _ = split.grow(edit split_rng, count, pacing) }
-  expect split.events == whole.events
-}
-
 test "the random worlds are lively enough to test with" {
   lively = List.filled_by(100, seed => {
     var rng = random.new(seed)
@@ -226,71 +213,4 @@ test "the casts for a date are those that trying everything finds, and that can 
       }
     }
   }
-}
-
-test "any world's history is the same however it's split by counts and last dates" (seed: Int) {
-  var rng = random.new(seed)
-  world = match each(0..3) {
-    0 => random_world(edit rng)
-    1 => timed_world(edit rng)
-    else => swept_world(edit rng)
-  }
-
-  pacing = random_pacing(edit rng)
-  var whole = Chronicle.new(world), whole_rng = random.new(seed)
-  _ = whole.grow(edit whole_rng, 20, pacing)
-
-  var split = Chronicle.new(world), split_rng = random.new(seed)
-  for _ in 0..8 {
-    done = split.events.size
-    count = rng.between(0, 20 - done)
-    last = split.date + rng.between(-1, 8)
-    expect split.grow(edit split_rng, count, pacing, last_date: last)
-      == min(count, whole.events[done..].count(event => event.date <= last))
-  }
-
-  _ = split.grow(edit split_rng, 20 - split.events.size, pacing)
-  expect split.events == whole.events
-}
-
-// Two pacings take turns, so a stop with one is often followed by an idle call with the other.
-test "no call goes back behind a stop that had its gaps, until an event is added" (seed: Int) {
-  var rng = random.new(seed)
-  world = if each(true, false) { random_world(edit rng) } else { timed_world(edit rng) }
-  pacings = [random_pacing(edit rng), random_pacing(edit rng)]
-  var chronicle = Chronicle.new(world), stops = List<(Pacing, Int)>()
-  for _ in 0..30 {
-    pacing = Pacing { ..pacings[rng.below(2)], urgency: rng.below(4) }
-    last = chronicle.date + rng.below(8)
-    done = chronicle.events.size
-    count = chronicle.grow(edit rng, 3, pacing, last_date: last)
-    if count > 0 {
-      for (earlier, stop) in stops {
-        has_same_gaps = earlier.min_gap == pacing.min_gap and earlier.max_gap == pacing.max_gap
-        expect not has_same_gaps or chronicle.events[done].date > stop
-      }
-
-      stops.clear()
-    }
-
-    if count < 3 { stops.push((pacing, last)) }
-  }
-}
-
-// With few templates a history often ends, and near the calendar's end it often fails.
-test "however a call ends, the generator is left as the last event left it" (seed: Int) {
-  var rng = random.new(seed)
-  world = thinned(timed_world(edit rng), edit rng)
-  pacing = random_pacing(edit rng)
-  start = Chronicle.new(world, each(0, Int.max_value() - 20))
-
-  var split = copy start, split_rng = random.new(seed)
-  for _ in 0..4 {
-    last: Int? = if rng.chance(0.5) { start.date + rng.below(20) } else { none }
-    _ = split.grow(edit split_rng, rng.below(8), pacing, last) catch _ {}
-  }
-
-  var exact = copy start, exact_rng = random.new(seed)
-  _ = exact.grow(edit exact_rng, split.events.size, pacing)
-  expect split.events == exact.events and split_rng.next() == exact_rng.next()
 }

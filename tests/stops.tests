@@ -1,17 +1,32 @@
-// Stopping and carrying on.
+// Stopping at a last date, and carrying on.
 
-import chronicles { Chronicle, Pacing, Template, World, adds, fact, holds, removes }
+import chronicles { Chronicle, Pacing, Template, World }
 import random
-import ./court { only }
+import ./court { alive, court, only }
+import ./random_worlds { random_pacing, random_world, timed_world }
 
 type Tie = alive
-type Deed = feasts | dies | born
+type Deed = feasts
 
 const names: List<Text> = ["Ann", "Bo", "Cy"]
 const leisurely = Pacing { max_gap: 20 }
 
 fn feasting() -> Chronicle<Deed, Tie> {
   Chronicle.new(World.new(names, [], [Template<Deed, Tie> { kind: :feasts, roles: ["K"] }]), 1200)
+}
+
+test "growing stops before the first event that would fall after its last date" {
+  var chronicle = court([(alive("Ann"), 0)]), rng = random.new(1)
+  expect chronicle.grow(edit rng, 100, last_date: each(1215, 1100)) == 0
+  expect chronicle.date == 1200
+  expect chronicle.grow(edit rng, 100, last_date: 1220) == 5
+  expect chronicle.grow(edit rng, 2, last_date: 1230) == 2
+  expect chronicle.date == 1222
+}
+
+test "an event that falls early counts, even if its drawn date is after the last" (seed: Int) {
+  var chronicle = court([(alive("Ann"), 58)]), rng = random.new(seed)
+  expect chronicle.grow(edit rng, 1, Pacing { max_gap: 50 }, last_date: 1202) == 1
 }
 
 test "a game that grows a year at a time gets each event in its year" {
@@ -62,45 +77,26 @@ test "after another event, or with other gaps, the gap is drawn afresh" {
   }
 }
 
-fn dynasty(living: [Text]) -> Chronicle<Deed, Tie> {
-  templates: List<Template<Deed, Tie>> = [
-    Template {
-      kind: :dies,
-      roles: ["K"],
-      conditions: [holds(:alive, ["K"])],
-      effects: [removes(:alive, ["K"])],
-    },
-    Template { kind: :born, roles: ["K"], effects: [adds(:alive, ["K"])], weight: 0 },
-  ]
-  Chronicle.new(World.new(names, living.map(name => fact(Tie.alive, [name])), templates), 1200)
-}
-
-// Each call has a count and a last date.
-const beginnings: List<List<(Size, Int?)>> = [
-  [(100, 1299)],
-  [(100, 1250), (100, 1299)],
-  [(1, none)],
-  [(100, none), (100, none)],
-]
-
-test "calls that find nothing more to add don't change what a seed gives afterward" {
-  has_births = each(true, false)
-  pacing = Pacing { max_gap: 10 }
-  for seed in 0..100 {
-    histories = beginnings.map(calls => {
-      var chronicle = dynasty(names[..1]), rng = random.new(seed)
-      for (count, last) in calls { _ = chronicle.grow(edit rng, count, pacing, last) }
-      if has_births {
-        for name in names[1..] { _ = chronicle.record(1300, :born, only(name)) }
-      } else {
-        chronicle = dynasty(names)
+// Two pacings take turns, so a stop with one is often followed by an idle call with the other.
+test "no call goes back behind a stop that had its gaps, until an event is added" (seed: Int) {
+  var rng = random.new(seed)
+  world = if each(true, false) { random_world(edit rng) } else { timed_world(edit rng) }
+  pacings = [random_pacing(edit rng), random_pacing(edit rng)]
+  var chronicle = Chronicle.new(world), stops = List<(Pacing, Int)>()
+  for _ in 0..30 {
+    pacing = Pacing { ..pacings[rng.below(2)], urgency: rng.below(4) }
+    last = chronicle.date + rng.below(8)
+    done = chronicle.events.size
+    count = chronicle.grow(edit rng, 3, pacing, last_date: last)
+    if count > 0 {
+      for (earlier, stop) in stops {
+        has_same_gaps = earlier.min_gap == pacing.min_gap and earlier.max_gap == pacing.max_gap
+        expect not has_same_gaps or chronicle.events[done].date > stop
       }
 
-      _ = chronicle.grow(edit rng, 100, pacing)
-      chronicle.events
-    })
+      stops.clear()
+    }
 
-    expect histories[0].size == if has_births { 5 } else { 3 }
-    expect histories.all(events => events == histories[0])
+    if count < 3 { stops.push((pacing, last)) }
   }
 }

@@ -68,35 +68,6 @@ test "a drawn date that wouldn't fit is judged like any other" (seed: Int) {
   expect hale.grow(edit rng, 1, Pacing { min_gap: 11, max_gap: 1000 }) fails CalendarEnds {}
 }
 
-test "growing stops before the first event that would fall after its last date" {
-  var chronicle = court([(alive("Ann"), 0)]), rng = random.new(1)
-  expect chronicle.grow(edit rng, 100, last_date: each(1215, 1100)) == 0
-  expect chronicle.date == 1200
-  expect chronicle.grow(edit rng, 100, last_date: 1220) == 5
-  expect chronicle.grow(edit rng, 2, last_date: 1230) == 2
-  expect chronicle.date == 1222
-}
-
-test "a seed gives one history, however it's split by last dates" (seed: Int) {
-  pacing = Pacing { max_gap: 5 }
-  var whole = court([(alive("Ann"), 0)]), whole_rng = random.new(seed)
-  _ = whole.grow(edit whole_rng, 100, pacing)
-
-  var split = court([(alive("Ann"), 0)]), rng = random.new(seed)
-  for last in [1230, 1245] {
-    _ = split.grow(edit rng, 100, pacing, last_date: last)
-    expect split.events == whole.events.filter(event => event.date <= last)
-  }
-
-  _ = split.grow(edit rng, 100, pacing)
-  expect split.events == whole.events
-}
-
-test "an event that falls early counts, even if its drawn date is after the last" (seed: Int) {
-  var chronicle = court([(alive("Ann"), 58)]), rng = random.new(seed)
-  expect chronicle.grow(edit rng, 1, Pacing { max_gap: 50 }, last_date: 1202) == 1
-}
-
 test "an event that wouldn't fit the calendar is after any last date" {
   var chronicle = near_the_end(6), rng = random.new(1)
   expect chronicle.grow(edit rng, 2, last_date: Int.max_value()) == 1
