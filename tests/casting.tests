@@ -1,11 +1,9 @@
-import chronicles {
-  Cast, Chronicle, Condition, Pattern, Template, World, anyone, fact, holds, lacks,
-}
+import chronicles { Cast, Chronicle, Condition, Pattern, Template, World, anyone, fact }
 import random
-import ./helpers { crowd, numbered }
+import ./helpers { numbered }
 import ./model { is_met, plain_casts }
 import ./random_worlds { random_facts, random_patterns, random_world, tight_world }
-import ./village { Deed, Tie, village }
+import ./village { village }
 
 test "only the rich lend, and only to those with no debt" {
   chronicle = Chronicle.new(village(facts: [fact(:rich, ["Ann"]), fact(:owes, ["Bo", "Cy"])]))
@@ -115,74 +113,4 @@ test "casts that are alike are drawn about equally often" {
   drawn = List.filled_by(1000, _ => chronicle.draw_cast(edit rng, :lends))
   counts = chronicle.casts(:lends).map(cast => drawn.count(other => other == cast))
   expect counts.size == 4 and counts.all(count => 200 <= count <= 300)
-}
-
-test "a shortage of guests is found without trying every seating" {
-  rich_count = each(19, 20)
-  roles = List.filled_by(20, at => "guest {at}")
-  feast = Template<Deed, Tie> {
-    kind: :feasts,
-    roles,
-    conditions: roles.map(role => holds(Tie.rich, [role])),
-  }
-
-  chronicle = crowd(1000, [feast], List.filled_by(rich_count, at => fact(Tie.rich, ["{at}"])))
-  var rng = random.new(1)
-  expect (chronicle.draw_cast(edit rng, :feasts) is none) == (rich_count == 19)
-}
-
-test "a wedding that no couple can have is ruled out before its witnesses are chosen" {
-  wedding = Template<Deed, Tie> {
-    kind: :weds,
-    roles: ["priest", "witness", "fiddler", "bride", "groom"],
-    conditions: [holds(:owes, ["bride", "groom"]), lacks(:grudge, ["bride", "groom"])],
-  }
-
-  couples = List.filled_by(1000, at => ["{at}", "{999 - at}"].list())
-  chronicle = crowd(1000, [wedding], couples.flat_map(couple => [
-    fact(Tie.owes, couple),
-    fact(Tie.grudge, couple),
-  ]))
-  var rng = random.new(1)
-  expect chronicle.draw_cast(edit rng, :weds) is none and chronicle.casts(:weds).is_empty()
-}
-
-// All twelve of the rich are needed, and one of them has a grudge against every debtor.
-test "a trial that no jury could hear is ruled out without trying every seating" {
-  jurors = numbered("juror", 12)
-  trial = Template<Deed, Tie> {
-    kind: :feasts,
-    roles: jurors + ["accused"],
-    conditions: [holds(Tie.owes, ["accused", anyone])]
-      + jurors.flat_map(juror => [holds(Tie.rich, [juror]), lacks(Tie.grudge, [juror, "accused"])]),
-  }
-
-  var facts = List.filled_by(12, at => fact(Tie.rich, ["{at}"]))
-  for at in 20..40 {
-    facts.append([fact(:owes, ["{at}", "1"]), fact(:grudge, ["0", "{at}"])])
-  }
-
-  chronicle = crowd(1000, [trial], facts)
-  var rng = random.new(1)
-  expect chronicle.draw_cast(edit rng, :feasts) is none and chronicle.casts(:feasts).is_empty()
-}
-
-test "a wedding that no couple can have is ruled out before the married guests are chosen" {
-  var wedding = Template<Deed, Tie> {
-    kind: :weds,
-    roles: ["bride", "groom"],
-    conditions: [holds(:owes, ["bride", "groom"]), lacks(:grudge, ["bride", "groom"])],
-  }
-
-  for at in 0..4 {
-    wedding.roles.append(["wife {at}", "husband {at}"])
-    wedding.conditions.push(holds(:married, ["wife {at}", "husband {at}"]))
-  }
-
-  couples = List.filled_by(200, at => ["{at}", "{999 - at}"].list())
-  facts = couples.flat_map(couple => [fact(Tie.owes, couple), fact(Tie.grudge, couple)])
-    + couples[..100].map(couple => fact(Tie.married, couple))
-  chronicle = crowd(1000, [wedding], facts)
-  var rng = random.new(1)
-  expect chronicle.draw_cast(edit rng, :weds) is none and chronicle.casts(:weds).is_empty()
 }

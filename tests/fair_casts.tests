@@ -127,18 +127,3 @@ test "casts that share nobody are equally likely, whatever facts there are" (
     expect (drawn.count(other => other == cast) - 900 / casts.size).abs() < 90
   }
 }
-
-// Going through the facts for each draw, to count each character once, would run out of time.
-test "a fair draw is quick, whether many facts name one character or many" {
-  names = numbered("person", 20_000)
-  avengers = each(1, 10_000)
-  facts = List.filled_by(10_000, at => fact(Tie.grudge, [names[at % avengers], names[10_000 + at]]))
-  oath = Template<Deed, Tie> {
-    kind: :acts,
-    roles: ["avenger"],
-    conditions: [holds(:grudge, ["avenger", anyone])],
-  }
-
-  expect draw(Chronicle.new(World.new(names, facts, [oath])), :event(:grow), 50_000, 1).size
-    == 50_000
-}

@@ -5,6 +5,7 @@ import chronicles {
   Chronicle, Fact, Span, Template, World, adds, anyone, fact, holds, lacks, removes,
 }
 import random
+import ./court { alive, court }
 import ./helpers { act, numbered }
 
 type Tie = alive | grudge | guards | leads
@@ -108,6 +109,14 @@ test "the one heir who may be crowned is found without waiting for each of the o
   var chronicle = Chronicle.new(World.new(names, facts + barred, [crowning], ages: ages))
   var rng = random.new(1)
   expect chronicle.grow(edit rng, 1) == 1 and chronicle.date == count
+}
+
+test "a billion years are no trouble to wait" {
+  years = each(1_000_000_000, 1 << 62)
+  var chronicle = court([(alive("Ann"), 0)], crowning: holds(:alive, ["K"], min_age: years))
+  var rng = random.new(1)
+  expect chronicle.grow(edit rng, 100) == 100
+  expect chronicle.events[0].date == 1200 + years
 }
 
 test "a wait is sat out as quickly after many others" {

@@ -25,6 +25,22 @@ pub const prospering = Template<Deed, Tie> {
   effects: [adds(:rich, ["farmer"])],
 }
 
+// Grudges come and go, and two conditions are about `anyone`.
+pub const feuding: List<Template<Deed, Tie>> = [
+  Template {
+    kind: :insults,
+    roles: ["victim", "boor"],
+    effects: [adds(:grudge, ["victim", "boor"])],
+  },
+  Template {
+    kind: :weds,
+    roles: ["bride", "groom"],
+    effects: [removes(:grudge, ["bride", "groom"])],
+  },
+  Template { kind: :prospers, roles: ["farmer"], conditions: [holds(:grudge, ["farmer", anyone])] },
+  Template { kind: :feasts, conditions: [lacks(:grudge, [anyone, anyone])] },
+]
+
 pub fn village(
   templates: [Template<Deed, Tie>] = [lending, repaying, prospering],
   facts: List<Fact<Tie>> = [fact(:rich, ["Ann"])],

@@ -1,4 +1,4 @@
-import chronicles { CalendarEnds, Chronicle, Pacing, anyone, holds, lacks }
+import chronicles { CalendarEnds, Chronicle, Pacing, anyone, lacks }
 import random
 import ./court { Deed, Tie, alive, court, guards, only }
 import ./helpers { act }
@@ -9,14 +9,6 @@ test "growing waits until something can happen, and stops when nothing ever can"
   var chronicle = court([(alive("Ann"), 0)]), rng = random.new(seed)
   expect chronicle.grow(edit rng, 100) == 45
   expect dates(chronicle) == List.filled_by(45, at => 1216 + at)
-}
-
-test "a billion years are no trouble to wait" {
-  years = each(1_000_000_000, 1 << 62)
-  var chronicle = court([(alive("Ann"), 0)], crowning: holds(:alive, ["K"], min_age: years))
-  var rng = random.new(1)
-  expect chronicle.grow(edit rng, 100) == 100
-  expect chronicle.events[0].date == 1200 + years
 }
 
 test "growing sits out a wait" {
