@@ -1,6 +1,6 @@
 import chronicles { World, WorldError }
-import ./court { Deed, Tie, alive, court, guards }
-import ./helpers { act }
+import ./support/court { Deed, Tie, alive, court, guards }
+import ./support/helpers { act }
 
 test "a starting fact has the age that it's given, or 0" {
   world = court([(alive("Ann"), 50), (alive("Ann"), 50)], [alive("Bo")]).world

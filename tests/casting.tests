@@ -1,9 +1,9 @@
 import chronicles { Cast, Chronicle, Condition, Pattern, Template, World, anyone, fact }
 import random
-import ./helpers { numbered }
-import ./model { is_met, plain_casts }
-import ./random_worlds { random_facts, random_patterns, random_world, tight_world }
-import ./village { village }
+import ./support/helpers { numbered }
+import ./support/model { is_met, plain_casts }
+import ./support/random_worlds { random_facts, random_patterns, random_world, tight_world }
+import ./support/village { village }
 
 test "only the rich lend, and only to those with no debt" {
   chronicle = Chronicle.new(village(facts: [fact(:rich, ["Ann"]), fact(:owes, ["Bo", "Cy"])]))

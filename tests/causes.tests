@@ -1,6 +1,6 @@
 import chronicles { Chronicle, fact }
-import ./helpers { act }
-import ./village { feuding, village }
+import ./support/helpers { act }
+import ./support/village { feuding, village }
 
 test "a cause is the event that made a fact true, or that ended one" {
   var chronicle = Chronicle.new(village())

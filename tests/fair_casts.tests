@@ -5,7 +5,7 @@ import chronicles {
   Cast, Chronicle, Fact, Pacing, Span, Template, World, anyone, fact, holds, lacks,
 }
 import random
-import ./helpers { Call, add_events, numbered }
+import ./support/helpers { Call, add_events, numbered }
 
 type Tie = grudge | barred
 type Deed = acts

@@ -1,7 +1,7 @@
 import chronicles { CalendarEnds, Chronicle, Pacing, Template, fact, lacks }
 import random
-import ./helpers { act }
-import ./village { prospering, repaying, village }
+import ./support/helpers { act }
+import ./support/village { prospering, repaying, village }
 
 test "the gaps between events cover the pacing's range" {
   var chronicle = Chronicle.new(village(), 100), rng = random.new(1)

@@ -2,10 +2,10 @@
 
 import chronicles { Chronicle, Matter, Pacing, World, replay }
 import random
-import ./model {
+import ./support/model {
   Facts, after, casts_on, outlasts, plain_casts, plain_cause, plain_date, plain_thread,
 }
-import ./random_worlds {
+import ./support/random_worlds {
   crowded_world, longest_limit, obstructed_world, random_pacing, random_world, swept_world, thinned,
   timed_world,
 }

@@ -1,7 +1,7 @@
 import chronicles { Chronicle, Flaw, Pattern, Template, World, anyone, holds }
 import random
-import ./court { Deed, Tie, alive, court, guards, only }
-import ./helpers { act }
+import ./support/court { Deed, Tie, alive, court, guards, only }
+import ./support/helpers { act }
 
 fn last_causes(chronicle: Chronicle<Deed, Tie>) -> List<Size> {
   copy chronicle.events[chronicle.events.size - 1].causes

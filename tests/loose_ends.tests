@@ -1,6 +1,6 @@
 import chronicles { Template, adds, anyone, holds, removes, replay }
-import ./estates { Deed, Tie, alive, estates, matter, owes, rules, usurping }
-import ./helpers { act }
+import ./support/estates { Deed, Tie, alive, estates, matter, owes, rules, usurping }
+import ./support/helpers { act }
 
 // The order of an event's removals is free.
 fn has_just<T: Key + Copy + Owned>(found: [T], expected: List<T>) -> Bool {

@@ -1,6 +1,6 @@
 import chronicles { Chronicle, Matter, Template, World, adds, fact, removes }
-import ./helpers { act }
-import ./village { Tie, lending, repaying, village }
+import ./support/helpers { act }
+import ./support/village { Tie, lending, repaying, village }
 
 fn debt(debtor: Str, lender: Str, opened_by: Size?) -> Matter<Tie> {
   Matter { fact: fact(:owes, [debtor, lender]), opened_by }

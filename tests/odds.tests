@@ -3,9 +3,9 @@
 
 import chronicles { Chronicle, Event, Pacing, Template, adds, anyone, fact, holds, lacks, removes }
 import random
-import ./estates { dying, estates, free_lending, jubilee, owes }
-import ./helpers { Call, add_events }
-import ./village { Deed, Tie, lending, prospering, repaying, village }
+import ./support/estates { dying, estates, free_lending, jubilee, owes }
+import ./support/helpers { Call, add_events }
+import ./support/village { Deed, Tie, lending, prospering, repaying, village }
 
 const trials = 4000
 

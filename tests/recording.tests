@@ -1,6 +1,6 @@
 import chronicles { Cast, Chronicle, Refusal, Template, fact, replay }
-import ./helpers { act }
-import ./village { prospering, village }
+import ./support/helpers { act }
+import ./support/village { prospering, village }
 
 test "an event changes the facts, and a replay follows it" {
   var chronicle = Chronicle.new(village(), 1200)

@@ -3,11 +3,11 @@
 import chronicles { Chronicle, Event, Pacing, Template, World, adds, fact, holds, removes }
 import fnv
 import random
-import ./court { alive, court, only }
-import ./random_worlds {
+import ./support/court { alive, court, only }
+import ./support/random_worlds {
   obstructed_world, random_pacing, random_world, restless_world, swept_world, thinned, timed_world,
 }
-import ./village { Deed, Tie, village }
+import ./support/village { Deed, Tie, village }
 
 // Worldbuilders keep their seeds, so a change that gives one another history has to be meant. The
 // hash covers every part of every event, and the order of each list.

@@ -2,8 +2,8 @@
 
 import chronicles { Chronicle, Pacing, Template, World }
 import random
-import ./court { alive, court, only }
-import ./random_worlds { random_pacing, random_world, timed_world }
+import ./support/court { alive, court, only }
+import ./support/random_worlds { random_pacing, random_world, timed_world }
 
 type Tie = alive
 type Deed = feasts

@@ -1,6 +1,6 @@
 import chronicles { Chronicle, fact }
-import ./helpers { act }
-import ./village { Deed, Tie, village }
+import ./support/helpers { act }
+import ./support/village { Deed, Tie, village }
 
 fn two_loans() -> Chronicle<Deed, Tie> {
   var chronicle = Chronicle.new(village())

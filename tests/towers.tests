@@ -1,7 +1,7 @@
 // A world of guarded towers, whose threads have to show how each guard's watch ended.
 
 import chronicles { Chronicle, Template, World, adds, anyone, fact, holds, lacks, removes }
-import ./helpers { act }
+import ./support/helpers { act }
 
 type Tie = guards | key | ruined
 type Deed = swears | leaves | relieves | renews | bribes | sacks | robs

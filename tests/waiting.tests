@@ -1,7 +1,7 @@
 import chronicles { CalendarEnds, Chronicle, Pacing, anyone, lacks }
 import random
-import ./court { Deed, Tie, alive, court, guards, only }
-import ./helpers { act }
+import ./support/court { Deed, Tie, alive, court, guards, only }
+import ./support/helpers { act }
 
 fn dates(chronicle: Chronicle<Deed, Tie>) -> List<Int> { chronicle.events.map(event => event.date) }
 

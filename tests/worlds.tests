@@ -1,5 +1,5 @@
 import chronicles { Template, World, WorldError, adds, anyone, fact, holds, lacks, removes }
-import ./village { Deed, Tie, lending, village }
+import ./support/village { Deed, Tie, lending, village }
 
 test "a world keeps what it was given" {
   world = village()

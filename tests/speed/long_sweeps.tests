@@ -2,8 +2,8 @@
 // that it ends. If it did, these would run out of time.
 
 import random
-import ./estates { dying, estates, free_lending, jubilee, owes }
-import ./helpers { act, numbered }
+import ../support/estates { dying, estates, free_lending, jubilee, owes }
+import ../support/helpers { act, numbered }
 
 test "a death is quick among many debts of others" {
   names = numbered("person", 60_000)

@@ -2,7 +2,7 @@
 
 import chronicles { Chronicle, Pacing, Template, World, anyone, fact, holds }
 import random
-import ./helpers { numbered }
+import ../support/helpers { numbered }
 
 type Tie = grudge
 type Deed = acts

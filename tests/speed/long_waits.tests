@@ -5,8 +5,8 @@ import chronicles {
   Chronicle, Fact, Span, Template, World, adds, anyone, fact, holds, lacks, removes,
 }
 import random
-import ./court { alive, court }
-import ./helpers { act, numbered }
+import ../support/court { alive, court }
+import ../support/helpers { act, numbered }
 
 type Tie = alive | grudge | guards | leads
 type Deed = insults | forgives | avenges | crowns | judges | swears | leaves | strikes

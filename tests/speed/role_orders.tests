@@ -5,7 +5,7 @@ import chronicles {
   Chronicle, Condition, Fact, Template, World, adds, anyone, fact, holds, lacks, removes,
 }
 import random
-import ./helpers { numbered }
+import ../support/helpers { numbered }
 
 type Tie = alive | loves | grudge | knows | rules
 type Deed = weds | falls

@@ -1,9 +1,9 @@
 // An event mustn't cost more for coming late in a history. If it did, these would run out of time.
 
 import chronicles { Cast, Chronicle, Pattern, Template, World, adds, anyone, holds, lacks, removes }
-import ./helpers { act, crowd, numbered }
-import ./model { fits }
-import ./village { Deed, Tie, feuding }
+import ../support/helpers { act, crowd, numbered }
+import ../support/model { fits }
+import ../support/village { Deed, Tie, feuding }
 
 type Dealing = signs | cancels | with_pact(List<Text>) | without_pact(List<Text>)
 

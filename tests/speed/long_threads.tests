@@ -1,7 +1,7 @@
 // A thread mustn't cost the square of the history. If it did, this would run out of time.
 
 import chronicles { Chronicle, Template, World, adds, anyone, fact, holds, lacks, removes }
-import ./helpers { act, numbered }
+import ../support/helpers { act, numbered }
 
 type Tie = guards | besieges | leads
 type Deed = arrives | ousts | leaves | attacks | withdraws | sacks

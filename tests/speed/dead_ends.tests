@@ -3,9 +3,9 @@
 
 import chronicles { Chronicle, Fact, Template, World, anyone, fact, holds, lacks }
 import random
-import ./helpers { crowd, numbered }
-import ./model { is_met }
-import ./village { Deed, Tie }
+import ../support/helpers { crowd, numbered }
+import ../support/model { is_met }
+import ../support/village { Deed, Tie }
 
 // The other relations are trades, and each role calls for its own.
 const at_odds = -1
