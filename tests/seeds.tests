@@ -55,7 +55,7 @@ test "a seed gives one history, however it's split by last dates" (seed: Int) {
 }
 
 type Life = alive
-type Fate = dies | born
+type Fate = dies | born | feasts
 
 const names: List<Text> = ["Ann", "Bo", "Cy"]
 
@@ -99,6 +99,26 @@ test "calls that find nothing more to add don't change what a seed gives afterwa
 
     expect histories[0].size == if has_births { 5 } else { 3 }
     expect histories.all(events => events == histories[0])
+  }
+}
+
+test "a step that finds nothing to add doesn't change what a seed gives afterward" {
+  feast = Template<Fate, Life> {
+    kind: :feasts,
+    roles: ["K"],
+    conditions: [holds(:alive, ["K"], min_age: 5)],
+  }
+
+  world = World.new(names, names.map(name => fact(Life.alive, [name])), [feast])
+  pacing = Pacing { min_gap: 10, max_gap: 20 }
+  for seed in 0..100 {
+    var stepped = Chronicle.new(world, 1200), rng = random.new(seed)
+    expect stepped.step(edit rng, 1204) is none
+    expect stepped.grow(edit rng, 5, pacing) == 5
+
+    var plain = Chronicle.new(world, 1200), plain_rng = random.new(seed)
+    _ = plain.grow(edit plain_rng, 5, pacing)
+    expect stepped.events == plain.events
   }
 }
 

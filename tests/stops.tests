@@ -10,6 +10,7 @@ type Deed = feasts
 
 const names: List<Text> = ["Ann", "Bo", "Cy"]
 const leisurely = Pacing { max_gap: 20 }
+const stately = Pacing { min_gap: 10, max_gap: 20 }
 
 fn feasting() -> Chronicle<Deed, Tie> {
   Chronicle.new(World.new(names, [], [Template<Deed, Tie> { kind: :feasts, roles: ["K"] }]), 1200)
@@ -64,16 +65,44 @@ test "an event that was put off keeps its date, whatever happens to the generato
 }
 
 test "after another event, or with other gaps, the gap is drawn afresh" {
-  pacing = Pacing { min_gap: 10, max_gap: 20 }
   for seed in 0..100 {
     var stopped = feasting(), rng = random.new(seed)
-    expect stopped.grow(edit rng, 100, pacing, last_date: 1205) == 0
+    expect stopped.grow(edit rng, 100, stately, last_date: 1205) == 0
 
     var recorded = copy stopped
     _ = recorded.record(1203, :feasts, only("Ann"))
-    expect recorded.grow(edit rng, 1, pacing) == 1 and 1213 <= recorded.date <= 1223
+    expect recorded.grow(edit rng, 1, stately) == 1 and 1213 <= recorded.date <= 1223
     expect stopped.grow(edit rng, 1, Pacing { min_gap: 30, max_gap: 30 }) == 1
     expect stopped.date == 1230
+  }
+}
+
+test "an event that was put off keeps its date across an idle call with other gaps" {
+  for seed in 0..100 {
+    var whole = feasting(), whole_rng = random.new(seed)
+    _ = whole.grow(edit whole_rng, 1, stately)
+
+    var split = feasting(), rng = random.new(seed)
+    expect split.grow(edit rng, 100, stately, last_date: 1205) == 0
+    expect split.grow(edit rng, 100, Pacing { min_gap: 30, max_gap: 40 }, last_date: 1225) == 0
+    for _ in 0..2 { _ = rng.next() }
+    expect split.grow(edit rng, 1, stately) == 1 and split.date == whole.date
+  }
+}
+
+test "a call that reaches its count puts nothing off" {
+  for seed in 0..100 {
+    var limited = feasting(), rng = random.new(seed)
+    expect limited.grow(edit rng, 1, stately, last_date: 1220) == 1
+    expect limited.grow(edit rng, 0, stately, last_date: 1220) == 0
+    _ = rng.next()
+    expect limited.grow(edit rng, 5, stately) == 5
+
+    var free = feasting(), free_rng = random.new(seed)
+    _ = free.grow(edit free_rng, 1, stately)
+    _ = free_rng.next()
+    _ = free.grow(edit free_rng, 5, stately)
+    expect limited.events == free.events
   }
 }
 
@@ -99,4 +128,11 @@ test "no call goes back behind a stop that had its gaps, until an event is added
 
     if count < 3 { stops.push((pacing, last)) }
   }
+}
+
+test "with no last date to stop at, growing fails at the calendar's end and says why" {
+  var chronicle = Chronicle.new(feasting().world, Int.max_value()), rng = random.new(1)
+  var complaint = ""
+  _ = chronicle.grow(edit rng, 1) catch error { complaint = "{error}" }
+  expect complaint == "the next event would fall after the last possible date"
 }
