@@ -7,6 +7,7 @@ import ./src/events
 import ./src/facts
 import ./src/history
 import ./src/pacing
+import ./src/refusals
 import ./src/templates
 import ./src/worlds
 
@@ -23,7 +24,7 @@ pub type WorldError<Kind, Relation> = worlds.WorldError<Kind, Relation>
 pub type Event<Kind, Relation> = events.Event<Kind, Relation>
 pub type Matter<Relation> = events.Matter<Relation>
 pub type Chronicle<Kind, Relation> = history.Chronicle<Kind, Relation>
-pub type Refusal = history.Refusal
+pub type Refusal = refusals.Refusal
 pub type CalendarEnds = history.CalendarEnds
 pub type Pacing = pacing.Pacing
 

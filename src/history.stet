@@ -1,6 +1,6 @@
 // The chronicle itself. Every event gets into one through `record`, whoever chose it.
 
-part growth, matters, waiting
+part growth, matters, tracing, waiting
 
 import random
 import ./ages { Period }
@@ -9,11 +9,13 @@ import ./causes {
   ChangeIndex, add_last, can_trace, has_its_causes, is_cause, is_index_of, last_removal,
   oldest_addition,
 }
+import ./effects { changes }
 import ./events { Event, Matter, can_follow, is_possible, is_true_after, last_change }
 import ./fact_sets { FactSet }
 import ./facts { Cast, Fact, anyone }
 import ./limits { can_happen, is_timely, keeps_limits, nothing_can_happen }
 import ./pacing { Pacing, Prospect, are_prospects_in, default_urgency, prospects_in }
+import ./refusals { Refusal, check_cast }
 import ./renewals { Renewals, are_renewals_of, is_renewal, renews }
 import ./retelling { could_stand_alone, whole_stands_alone }
 import ./templates { Condition, Template, effects_never_clash }
@@ -79,30 +81,6 @@ pub type Chronicle<Kind: Key + Copy + Owned, Relation: Key + Copy + Owned> {
   // No date is left over from before the last event.
   claim every gaps, drawn in @put_off { @date + gaps.0 <= drawn <= @date + gaps.1 }
 
-// Why an event can't be recorded.
-pub type Refusal =
-  | date_is_past
-  | unknown_kind
-  | unfilled_role(Text)
-  | unknown_role(Text)
-  | unknown_character(Text)
-  | fills_two_roles(Text)
-  | unmet_condition(Size)  // Its position in the template's conditions.
-
-Refusal is Shown {
-  fn text(self) -> Text {
-    match self {
-      :date_is_past => "the chronicle has already passed that date"
-      :unknown_kind => "the world has no template for that kind of event"
-      :unfilled_role(role) => "nobody fills the role \"{role}\""
-      :unknown_role(role) => "the template has no role \"{role}\""
-      :unknown_character(name) => "\"{name}\" isn't a character"
-      :fills_two_roles(name) => "\"{name}\" fills two roles"
-      :unmet_condition(at) => "the template's conditions[{at}] doesn't hold"
-    }
-  }
-}
-
 // Starts a chronicle that has no events. Dates count years, days or any other unit that you choose.
 pub fn Chronicle.new(
   take world: World<Kind, Relation>,
@@ -124,39 +102,6 @@ pub fn Chronicle.facts(self) -> read Set<Fact<Relation>> {
   }
 
   @present.all
-}
-
-// Returns the events that led to this one, oldest first, and then the event itself. Those are its
-// causes and theirs, and the events that ended each obstacle that the thread shows, or that let a
-// fact be young again.
-pub fn Chronicle.thread(self, outcome: Size) -> List<Event<Kind, Relation>> {
-  require outcome < @events.size
-  claim identical(
-    result,
-    @events[..outcome + 1].filter(
-      event => leads_to(@world, @start_date, @events, event.id, outcome)
-    ),
-  )
-
-  // It leaves out nothing that one of its events needed.
-  claim could_stand_alone(@world, @start_date, result)
-
-  marks = mark_thread(@index, @renewals, @world, @start_date, @events, outcome)
-  proof whole_stands_alone(@world, @start_date, @events, marks, outcome + 1)
-  @events[..outcome + 1].filter(event => marks[event.id])
-}
-
-// Returns the thread that says why a fact is true now, or why it no longer is. That's empty if no
-// event has changed the fact.
-pub fn Chronicle.explain(self, fact: Fact<Relation>) -> List<Event<Kind, Relation>> {
-  claim if last_change(@events, fact) is some(id) {
-    identical(result, @thread(id))
-  } else {
-    result.is_empty()
-  }
-
-  id = @index.last_change_to(fact) else return []
-  @thread(id)
 }
 
 // The date isn't past, and the cast fills the template's roles and meets its conditions on that
@@ -280,74 +225,6 @@ fn Chronicle.append(
   @timing.add_last(@world, @start_date, @events)
 }
 
-// The condition is one that the chronicle keeps track of, and the cast meets it on the date.
-spec fn Chronicle.can_trace(self, condition: Condition<Relation>, cast: Cast, date: Int) -> Bool {
-  can_trace(@index, @world, @events, condition, cast)
-    and @timing.is_ready_for(condition)
-    and keeps_limits(@world, @start_date, @events, condition, cast, date)
-}
-
-fn Chronicle.causes_of(
-  self,
-  conditions: [Condition<Relation>],
-  cast: Cast,
-  date: Int,
-) -> List<Size> {
-  proved require every condition in conditions { @can_trace(condition, cast, date) }
-
-  claim every id: Size {
-    result.has(id) == any condition in conditions {
-      is_cause(@world, @start_date, @events, condition, cast, date, id)
-    }
-  }
-
-  claim every id in result { id < @events.size }
-  claim result.all_distinct(id => id)
-
-  var ids = List<Size>()
-  for condition in conditions {
-    if @cause_of(condition, cast, date) is some(id) { ids.push_unique(id) }
-  }
-
-  ids
-}
-
-// Returns the cause of each `holds` that has a greatest age, with each matching fact that it added.
-fn Chronicle.renewals_for(
-  self,
-  conditions: [Condition<Relation>],
-  cast: Cast,
-  date: Int,
-) -> List<(Fact<Relation>, Size)> {
-  proved require every condition in conditions { @can_trace(condition, cast, date) }
-  claim every fact: Fact<Relation> {
-    every cause: Size {
-      result.has((fact, cause)) == any condition in conditions {
-        renews(@world, @start_date, @events, condition, cast, date, fact, cause)
-      }
-    }
-  }
-
-  var renewals = List<(Fact<Relation>, Size)>()
-  for at, condition in conditions {
-    invariant every fact: Fact<Relation> {
-      every cause: Size {
-        renewals.has((fact, cause)) == any done in conditions[..at] {
-          renews(@world, @start_date, @events, done, cast, date, fact, cause)
-        }
-      }
-    }
-
-    :holds(pattern) = condition else continue
-    if pattern.max_age is none { continue }
-    cause = @cause_of(condition, cast, date) else continue
-    matches = @events[cause].added.filter(fact => pattern.matches(cast, fact))
-    renewals.append(matches.map(fact => (copy fact, cause)))
-  }
-
-  renewals
-}
-
 // The timing judges each of the template's conditions as the whole history would.
 proof fn Chronicle.judges_limits(self, kind: Kind, cast: Cast, period: Period, date: Int) {
   require period.has(date)
@@ -373,91 +250,4 @@ proof fn Chronicle.judges_limits(self, kind: Kind, cast: Cast, period: Period, d
       timing_agrees(@timing, @world, @start_date, @events, condition, cast, period, date)
     }
   }
-}
-
-// Returns the event that made a condition hold, or none if it has held from the start.
-fn Chronicle.cause_of(self, condition: Condition<Relation>, cast: Cast, date: Int) -> Size? {
-  proved require @can_trace(condition, cast, date)
-  claim every id: Size {
-    (result == id) == is_cause(@world, @start_date, @events, condition, cast, date, id)
-  }
-
-  claim if result is some(id) { id < @events.size }
-
-  match condition {
-    :holds(pattern) if pattern.has_limits() => {
-      onset = @timing.oldest(pattern, cast, Period.only(date)) else panic("some fact is of age")
-      if onset.event == -1 { none } else { Size(onset.event) }
-    }
-    :holds(pattern) => oldest_addition(@index, @world, @events, @present.all, pattern, cast)
-    :lacks(pattern) => last_removal(@index, @world, @events, pattern, cast)
-  }
-}
-
-fn check_cast<Kind: Key + Copy + Owned, Relation: Key + Copy + Owned>(
-  template: Template<Kind, Relation>,
-  cast: Cast,
-  characters: Set<Text>,
-) fails Refusal {
-  claim succeeds == template.is_filled(cast, characters)
-
-  for role, character in cast {
-    if not template.roles.has(role) { fail :unknown_role(role) }
-    if not characters.has(character) { fail :unknown_character(character) }
-    if cast.any((other_role, other) => other == character and other_role != role) {
-      fail :fills_two_roles(character)
-    }
-  }
-
-  for role in template.roles {
-    if not cast.has(role) { fail :unfilled_role(role) }
-  }
-}
-
-// Returns the facts that the template's effects would make true, and those that they would end.
-// Removals come first, so a fact can be among both.
-fn changes<Kind: Key + Copy + Owned, Relation: Key + Copy + Owned>(
-  template: Template<Kind, Relation>,
-  cast: Cast,
-  facts: FactSet<Relation>,
-) -> (List<Fact<Relation>>, List<Fact<Relation>>) {
-  claim every fact: Fact<Relation> {
-    result.0.has(fact)
-      == (template.adds(cast, fact) and (not facts.all.has(fact) or template.removes(cast, fact)))
-  }
-
-  claim every fact: Fact<Relation> {
-    result.1.has(fact) == (template.removes(cast, fact) and facts.all.has(fact))
-  }
-
-  claim result.0.all_distinct(fact => fact) and result.1.all_distinct(fact => fact)
-
-  // One effect may end a great many facts, so a list would be too slow to check for repeats.
-  var removed = Set<Fact<Relation>>()
-  for at, effect in template.effects {
-    invariant every fact: Fact<Relation> {
-      removed.has(fact)
-        == (facts.all.has(fact) and any done in template.effects[..at] {
-          done is :removes(pattern) and pattern.describes(cast, fact)
-        })
-    }
-
-    if effect is :removes(pattern) { removed.extend(facts.matches_of(pattern, cast)) }
-  }
-
-  var added = List<Fact<Relation>>()
-  for at, effect in template.effects {
-    invariant every fact: Fact<Relation> {
-      added.has(fact)
-        == ((not facts.all.has(fact) or removed.has(fact)) and any done in template.effects[..at] {
-          done is :adds(pattern) and pattern.describes(cast, fact)
-        })
-    }
-
-    :adds(pattern) = effect else continue
-    fact = pattern.filled_by(cast) else panic("a cast fills every role that an `adds` has")
-    if not facts.all.has(fact) or removed.has(fact) { added.push_unique(fact) }
-  }
-
-  (added, removed.into_list())
 }
