@@ -1,4 +1,4 @@
-// Finds what could happen next in a chronicle, and picks what does.
+// Adds random events to a chronicle.
 
 part of history
 
@@ -8,11 +8,6 @@ pub data CalendarEnds {}
 CalendarEnds is Shown {
   fn text(self) -> Text { "the next event would fall after the last possible date" }
 }
-
-// An event that has been picked, and could be recorded next.
-data Choice<Kind: Key + Copy + Owned> { date: Int, kind: Kind, cast: Cast }
-
-type Next<Kind: Key + Copy + Owned> = chosen(Choice<Kind>) | past_the_calendar
 
 // Adds `count` random events, or fewer if nothing more can happen, and returns how many it added.
 // With a last date, it also stops before the first event that would fall after that. That event
@@ -137,80 +132,6 @@ spec fn Chronicle.could_fall_after(self, last: Int, pacing: Pacing) -> Bool {
     or (@is_quiet(earliest, last) and not @is_quiet(earliest, end_of_time))
 }
 
-// Picks an event for the drawn date, or else for the first date from `earliest` on that has one.
-fn Chronicle.next_from(
-  self,
-  edit rng: random.Rng,
-  prospects: [Prospect<Kind, Relation>],
-  drawn: i128,
-  earliest: i128,
-) -> Next<Kind>? {
-  proved require are_prospects_in(@world, prospects), @date <= earliest <= drawn
-  claim if result is some(next) {
-    any date: i128 { @is_due(date, drawn, earliest) and @falls_on(next, date) }
-  } else {
-    @is_quiet(earliest, end_of_time)
-  }
-
-  if @next_on(edit rng, prospects, drawn) is some(next) { return next }
-  date = try @first_date_from(earliest)
-  @next_on(edit rng, prospects, date) else panic("something can happen on that date")
-}
-
-// The date is the drawn one if something can happen then, and otherwise the first when it can.
-spec fn Chronicle.is_due(self, date: Int, drawn: Int, earliest: Int) -> Bool {
-  not @is_quiet(date, date)
-    and if @is_quiet(drawn, drawn) {
-      date >= earliest and @is_quiet(earliest, date - 1)
-    } else {
-      date == drawn
-    }
-}
-
-spec fn Chronicle.falls_on(self, next: Next<Kind>, date: Int) -> Bool {
-  match next {
-    :chosen(choice) => choice.date == date and @can_pick(choice)
-    :past_the_calendar => date > Int.max_value()
-  }
-}
-
-spec fn Chronicle.can_pick(self, choice: Choice<Kind>) -> Bool {
-  @accepts(choice.kind, choice.cast, choice.date)
-    and @world.templates.get(choice.kind) is some(template)
-    and template.weight > 0
-}
-
-fn Chronicle.next_on(
-  self,
-  edit rng: random.Rng,
-  prospects: [Prospect<Kind, Relation>],
-  date: i128,
-) -> Next<Kind>? {
-  proved require are_prospects_in(@world, prospects), date >= @date
-  claim (result is none) == @is_quiet(date, date)
-  claim if result is some(next) { @falls_on(next, date) }
-
-  if Int.of(date) is some(fitting) { return :chosen(try @choose(edit rng, prospects, fitting)) }
-  if @is_barren(edit rng, date) { none } else { :past_the_calendar }
-}
-
-// Whether no template that has a weight can be cast on the date.
-fn Chronicle.is_barren(self, edit rng: random.Rng, date: i128) -> Bool {
-  claim result == @is_quiet(date, date)
-
-  for kind, template in @world.templates {
-    invariant every done, earlier in @world.templates {
-      _rest.has(done) or earlier.weight == 0 or not @can_cast(done, date)
-    }
-
-    if template.weight > 0 and @draw_on(edit rng, kind, template.conditions, date) is not none {
-      return false
-    }
-  }
-
-  true
-}
-
 // Adds one random event on a date that the caller chooses. Returns its id, or none if nothing can
 // happen on that date. `urgency` is as in `Pacing`.
 pub fn Chronicle.step(
@@ -250,142 +171,4 @@ fn Chronicle.record_choice(edit self, take choice: Choice<Kind>) -> Size {
   claim identical(@world, old @world) and @start_date == old @start_date
 
   @record(choice.date, choice.kind, choice.cast) catch _ { panic("a cast that was found is valid") }
-}
-
-// Draws prospects until one can be cast. That gives the same odds as first finding all those that
-// can, and searches far fewer.
-fn Chronicle.choose(
-  self,
-  edit rng: random.Rng,
-  prospects: [Prospect<Kind, Relation>],
-  date: Int,
-) -> Choice<Kind>? {
-  proved require are_prospects_in(@world, prospects), date >= @date
-  claim (result is none) == @is_quiet(date, date)
-  claim if result is some(choice) { choice.date == date and @can_pick(choice) }
-
-  var weights = prospects.map(prospect => prospect.weight)
-  while weights.any(weight => weight > 0.0) {
-    decreases weights.count(weight => weight > 0.0)  // No prospect is drawn twice.
-    invariant every at, prospect in prospects {
-      if weights[at] > 0.0 { prospect.weight > 0.0 }
-    }
-
-    invariant every at, prospect in prospects {
-      if prospect.weight > 0.0
-          and not (weights[at] > 0.0)
-          and prospect.conditions == @world.templates[prospect.kind].conditions {
-        not @can_cast(prospect.kind, date)
-      }
-    }
-
-    at = rng.weighted(weights) else panic("one of the weights is positive, and their sum is finite")
-    prospect = prospects[at]
-    if @draw_on(edit rng, prospect.kind, prospect.conditions, date) is some(cast) {
-      return Choice { date, kind: prospect.kind, cast }
-    }
-
-    weights[at] = 0.0
-  }
-
-  none
-}
-
-// Returns every way to fill a template's roles that `record` would accept on a date, which is the
-// chronicle's by default. Three roles that anybody can fill have about n³ casts among n characters,
-// so use `draw_cast` if one will do.
-pub fn Chronicle.casts(self, kind: Kind, date: Int? = none) -> List<Cast> {
-  claim every cast: Cast {
-    if @accepts(kind, cast, date else @date) { result.has(cast) }
-  }
-
-  claim every cast in result { @accepts(kind, cast, date else @date) }
-  claim result.all_distinct(cast => cast)
-
-  chosen = date else @date
-  template = @world.templates.get(kind) else return []
-  if chosen < @date { return [] }
-  @casting(kind, template.conditions, Period.only(chosen)).every_cast()
-}
-
-// Returns one of the `casts` at random, or none if there are none.
-pub fn Chronicle.draw_cast(self, edit rng: random.Rng, kind: Kind, date: Int? = none) -> Cast? {
-  claim if result is some(cast) {
-    @accepts(kind, cast, date else @date)
-  } else {
-    every cast: Cast { not @accepts(kind, cast, date else @date) }
-  }
-
-  chosen = date else @date
-  template = try @world.templates.get(kind)
-  if chosen < @date { return none }
-  @draw_on(edit rng, kind, template.conditions, chosen)
-}
-
-fn Chronicle.draw_on(
-  self,
-  edit rng: random.Rng,
-  kind: Kind,
-  conditions: [Condition<Relation>],
-  date: i128,
-) -> Cast? {
-  proved require @can_search(kind, conditions)
-  claim if result is some(cast) {
-    is_possible(@world, @events, kind, cast)
-      and is_timely(@world, @start_date, @events, kind, cast, date)
-  } else {
-    conditions != @world.templates[kind].conditions or not @can_cast(kind, date)
-  }
-
-  @casting(kind, conditions, Period.only(date)).draw(edit rng)
-}
-
-// These are a template's own conditions, and perhaps some more about its roles.
-spec fn Chronicle.can_search(self, kind: Kind, conditions: [Condition<Relation>]) -> Bool {
-  @world.templates.get(kind) is some(template)
-    and (every condition in template.conditions { conditions.has(condition) })
-    and every condition in conditions { condition.is_within(template.roles) }
-}
-
-fn Chronicle.casting(
-  self,
-  kind: Kind,
-  conditions: [Condition<Relation>],
-  period: Period,
-) -> Casting<Relation> {
-  proved require @can_search(kind, conditions)
-  claim result.is_sound()
-  claim every cast: Cast {
-    if result.allows(cast) {
-      is_possible(@world, @events, kind, cast)
-        and (every condition in conditions { @timing.keeps(condition, cast, period) })
-        and if period.first == period.last {
-          is_timely(@world, @start_date, @events, kind, cast, period.first)
-        }
-    }
-  } by {
-    if period.first == period.last { @judges_limits(kind, cast, period, period.first) }
-  }
-
-  claim every cast: Cast {
-    every date: i128 {
-      if conditions == @world.templates[kind].conditions
-          and period.has(date)
-          and is_possible(@world, @events, kind, cast)
-          and is_timely(@world, @start_date, @events, kind, cast, date) {
-        result.allows(cast)
-      }
-    }
-  } by {
-    @judges_limits(kind, cast, period, date)
-  }
-
-  Casting {
-    roles: @world.templates[kind].roles,
-    conditions,
-    characters: @world.characters,
-    facts: @present,
-    timing: @timing,
-    period,
-  }
 }

@@ -1,6 +1,6 @@
 // The chronicle itself. Every event gets into one through `record`, whoever chose it.
 
-part growth, matters, tracing, waiting
+part casts, choosing, growth, matters, tracing, waiting
 
 import random
 import ./ages { Period }
