@@ -2,13 +2,6 @@
 
 part of history
 
-// The next event's date wouldn't fit in an Int.
-pub data CalendarEnds {}
-
-CalendarEnds is Shown {
-  fn text(self) -> Text { "the next event would fall after the last possible date" }
-}
-
 // Adds `count` random events, or fewer if nothing more can happen, and returns how many it added.
 // With a last date, it also stops before the first event that would fall after that. That event
 // keeps its date for a later call with the same gaps, unless another is added first. If it fails,
@@ -53,11 +46,10 @@ pub fn Chronicle.grow(
   }
 
   // A stop holds for its gaps until an event is added, and that event falls after it.
-  claim if succeeds and result < count and last_date is some(last) {
-    @has_passed(last, pacing.gaps())
-  }
+  spec gaps = (pacing.min_gap, pacing.max_gap)
+  claim if succeeds and result < count and last_date is some(last) { @has_passed(last, gaps) }
 
-  claim @keeps_stops_of(old self, pacing.gaps())
+  claim @keeps_stops_of(old self, gaps)
 
   // Only an event that's added uses up any of the generator, however the call ends.
   claim if @events.size == old @events.size { identical(rng, old rng) }
@@ -65,50 +57,20 @@ pub fn Chronicle.grow(
   prospects = prospects_in(@world, pacing.urgency)
   spec before = self
   for added in 0..count {
-    invariant @keeps_stops_of(before, pacing.gaps())
+    invariant @keeps_stops_of(before, gaps)
 
-    // A gap is drawn even if it isn't needed, so that a stop doesn't change what a seed gives.
-    undrawn = copy rng
-    gap = rng.between(pacing.min_gap, pacing.max_gap)
-    drawn = @put_off.get(pacing.gaps()) else (i128(@date) + gap)
-    next = @next_from(edit rng, prospects, drawn, i128(@date) + pacing.min_gap)
-    if next is some(:chosen(choice)) and not (last_date is some(last) and choice.date > last) {
-      _ = @record_choice(choice)
-      continue
+    var used = copy rng
+    match @plan_next(edit used, prospects, pacing, last_date) {
+      :add(choice) => _ = @record_choice(choice, used, edit rng)
+      :put_off(drawn) => {
+        @put_off[pacing.gaps()] = drawn
+        return added
+      }
+      :end => return added
     }
-
-    rng = undrawn
-    if next is none { return added }
-    if last_date is none { fail CalendarEnds {} }
-    @put_off[pacing.gaps()] = drawn
-    return added
   }
 
   count
-}
-
-// If the next event is grown with these gaps, it can't fall on or before `last`.
-pub spec fn Chronicle.has_passed(self, last: Int, gaps: (Size, Size)) -> Bool {
-  @is_quiet(@date + gaps.0, last)
-    or (@put_off.get(gaps) is some(drawn) and drawn > last and not @is_quiet(drawn, drawn))
-}
-
-// Growing with these gaps has added no event on a date that had been passed. If it has added none
-// at all, each such date is still passed, whatever its gaps.
-pub spec fn Chronicle.keeps_stops_of(
-  self,
-  before: Chronicle<Kind, Relation>,
-  gaps: (Size, Size),
-) -> Bool {
-  every last: Int {
-    if @events.get(before.events.size) is some(next) {
-      if before.has_passed(last, gaps) { next.date > last }
-    } else {
-      every other: (Size, Size) {
-        if before.has_passed(last, other) { @has_passed(last, other) }
-      }
-    }
-  }
 }
 
 spec fn is_paced<Kind: Key + Copy + Owned, Relation: Key + Copy + Owned>(
@@ -123,13 +85,6 @@ spec fn is_paced<Kind: Key + Copy + Owned, Relation: Key + Copy + Owned>(
   date >= earliest
     and (date <= previous + pacing.max_gap
       or nothing_can_happen(world, start_date, earlier, earliest, date - 1))
-}
-
-// Something can happen after `last`, either at one of the pacing's gaps or with nothing before it.
-spec fn Chronicle.could_fall_after(self, last: Int, pacing: Pacing) -> Bool {
-  earliest = @date + pacing.min_gap
-  not @is_quiet(max(earliest, last + 1), @date + pacing.max_gap)
-    or (@is_quiet(earliest, last) and not @is_quiet(earliest, end_of_time))
 }
 
 // Adds one random event on a date that the caller chooses. Returns its id, or none if nothing can
@@ -157,11 +112,17 @@ pub fn Chronicle.step(
   if date < @date { fail :date_is_past }
   var used = copy rng
   choice = try @choose(edit used, prospects_in(@world, urgency), date)
-  rng = used
-  @record_choice(choice)
+  @record_choice(choice, used, edit rng)
 }
 
-fn Chronicle.record_choice(edit self, take choice: Choice<Kind>) -> Size {
+// A choice is drawn with a copy of the caller's generator, which is now `used`. Only here does the
+// caller's catch up, so a call that adds nothing can't change what a seed gives afterward.
+fn Chronicle.record_choice(
+  edit self,
+  take choice: Choice<Kind>,
+  take used: random.Rng,
+  edit rng: random.Rng,
+) -> Size {
   // This shows that `record` accepts it, and that the panic is never reached.
   proved require @accepts(choice.kind, choice.cast, choice.date)
   claim result == old @events.size and @events.size == result + 1
@@ -170,5 +131,6 @@ fn Chronicle.record_choice(edit self, take choice: Choice<Kind>) -> Size {
   claim identical(@events[..result], old @events)
   claim identical(@world, old @world) and @start_date == old @start_date
 
+  rng = used
   @record(choice.date, choice.kind, choice.cast) catch _ { panic("a cast that was found is valid") }
 }

@@ -1,6 +1,6 @@
 // The chronicle itself. Every event gets into one through `record`, whoever chose it.
 
-part casts, choosing, growth, matters, tracing, waiting
+part casts, choosing, growth, matters, stops, tracing, waiting
 
 import random
 import ./ages { Period }
@@ -14,7 +14,7 @@ import ./events { Event, Matter, can_follow, is_possible, is_true_after, last_ch
 import ./fact_sets { FactSet }
 import ./facts { Cast, Fact, anyone }
 import ./limits { can_happen, is_timely, keeps_limits, nothing_can_happen }
-import ./pacing { Pacing, Prospect, are_prospects_in, default_urgency, prospects_in }
+import ./pacing { Gaps, Pacing, Prospect, are_prospects_in, default_urgency, prospects_in }
 import ./refusals { Refusal, check_cast }
 import ./renewals { Renewals, are_renewals_of, is_renewal, renews }
 import ./retelling { could_stand_alone, whole_stands_alone }
@@ -36,9 +36,9 @@ pub type Chronicle<Kind: Key + Copy + Owned, Relation: Key + Copy + Owned> {
   timing: Timing<Relation>,
   renewals: Renewals<Relation> = Map(),
 
-  // The date that was drawn for the next event, for each smallest and largest gap with which `grow`
-  // has stopped at a last date since the last event.
-  put_off: Map<(Size, Size), i128> = Map(),
+  // The date that was drawn for the next event, by the gaps of each call of `grow` that has stopped
+  // at a last date since the last event.
+  put_off: Map<Gaps, i128> = Map(),
 }
   // Every event's conditions held when it happened, and nobody filled two of its roles.
   claim every id, event in @events { event.id == id and can_follow(@world, @events[..id], event) }
@@ -79,7 +79,7 @@ pub type Chronicle<Kind: Key + Copy + Owned, Relation: Key + Copy + Owned> {
   }
 
   // No date is left over from before the last event.
-  claim every gaps, drawn in @put_off { @date + gaps.0 <= drawn <= @date + gaps.1 }
+  claim every gaps, drawn in @put_off { @date + gaps.min <= drawn <= @date + gaps.max }
 
 // Starts a chronicle that has no events. Dates count years, days or any other unit that you choose.
 pub fn Chronicle.new(

@@ -17,7 +17,10 @@ pub data Pacing {
   urgency: Size = default_urgency,
 } where min_gap <= max_gap
 
-internal fn Pacing.gaps(self) -> (Size, Size) { (@min_gap, @max_gap) }
+// The smallest and the largest time from one event to the next.
+internal data Gaps { min: Size, max: Size }
+
+internal fn Pacing.gaps(self) -> Gaps { Gaps { min: @min_gap, max: @max_gap } }
 
 // One way to pick the next event: a template, and the conditions to cast it under.
 pub data Prospect<Kind: Key + Copy + Owned, Relation: Key + Copy + Owned> {
