@@ -232,9 +232,9 @@ fn Casting.may_meet(self, condition: Condition<Relation>, cast: Cast) -> Bool {
 
 fn is_unfilled(role: Str, cast: Cast) -> Bool { role != anyone and not cast.has(role) }
 
-// Returns the role to fill next, and the rest. Only a role that's tied to another can lead to a
-// dead end, so those go first. Of them, the one with the smallest pool leaves the least to back out
-// of, and among equals, the one with the most ties meets an obstacle soonest.
+// Returns the role to fill next, and the rest. Only a role that shares a condition with another can
+// lead to a dead end, so those go first. Of them, the one with the smallest pool leaves the least
+// to back out of, and among equals, the one that shares the most meets an obstacle soonest.
 fn Casting.next_role(self, cast: Cast, unfilled: [Text]) -> (Text, List<Text>)? {
   claim (result is none) == unfilled.is_empty()
   claim if result is some((first, others)) {
@@ -244,8 +244,8 @@ fn Casting.next_role(self, cast: Cast, unfilled: [Text]) -> (Text, List<Text>)? 
   claim if result is some((_, others)) { others.size < unfilled.size }
 
   at = try unfilled.find_min_by(role => {
-    ties = @tie_count(role, cast)
-    (ties == 0, @pool(role, cast).size(), -ties)
+    shared_count = @count_shared_conditions(role, cast)
+    (shared_count == 0, @pool(role, cast).size(), -shared_count)
   })
 
   var rest = copy unfilled
@@ -254,7 +254,7 @@ fn Casting.next_role(self, cast: Cast, unfilled: [Text]) -> (Text, List<Text>)? 
 }
 
 // How many conditions the role shares with others that are unfilled.
-fn Casting.tie_count(self, role: Text, cast: Cast) -> Int {
+fn Casting.count_shared_conditions(self, role: Text, cast: Cast) -> Int {
   @conditions.count(condition => {
     roles = condition.pattern().roles
     roles.has(role) and roles.any(other => other != role and is_unfilled(other, cast))

@@ -19,16 +19,41 @@ fn Casting.should_give_up(
     every full: Cast { not @completes(full, cast) }
   }
 
-  // It takes four roles to make two groups that have ties.
-  if unfilled.size > 3 {
-    return tried.size == 1 and not @has_hope_for(edit cast, unfilled)
+  @finds_hopeless_group(edit cast, unfilled, tried.size)
+    or @finds_hopeless_pair(edit cast, unfilled, role, tried)
+}
+
+// The unfilled roles may fall into groups that have no ties between them, as a couple and a jury
+// do, and one group may be hopeless. That's the same at every dead end, so only the first looks.
+fn Casting.finds_hopeless_group(self, edit cast: Cast, unfilled: [Text], dead_ends: Size) -> Bool {
+  proved require @is_sound(), @are_unfilled(cast, unfilled)
+  claim cast.entry_list() == (old cast).entry_list()
+  claim if result {
+    every full: Cast { not @completes(full, cast) }
   }
 
-  if unfilled.size < 3 or not tried.size.is_power_of_two() { return false }
+  // It takes four roles to make two groups that each have ties within them.
+  unfilled.size >= 4 and dead_ends == 1 and not @has_hope_for(edit cast, unfilled)
+}
 
-  // The other two may be hopeless by themselves, as a couple can be whoever their witness is. But
-  // if this role narrows their pools, finding that out can cost far more than a dead end. So it
+// Where just two roles are left besides this one, they may be hopeless by themselves, as a couple
+// can be whoever their witness is.
+fn Casting.finds_hopeless_pair(
+  self,
+  edit cast: Cast,
+  unfilled: [Text],
+  role: Text,
+  tried: Set<Text>,
+) -> Bool {
+  proved require @is_sound(), @are_unfilled(cast, unfilled)
+  claim cast.entry_list() == (old cast).entry_list()
+  claim if result {
+    every full: Cast { not @completes(full, cast) }
+  }
+
+  // If this role narrows their pools, finding that out can cost far more than a dead end. So it
   // waits until the dead ends have cost as much, going by the latest each time that they double.
+  if unfilled.size != 3 or not tried.size.is_power_of_two() { return false }
   pair = unfilled.filter(other => other != role)
   var dead_end = copy cast
   dead_end[role] = tried.key_at(tried.size - 1)
@@ -113,7 +138,7 @@ fn Casting.cost_per_tie(self, role: Text, group: [Text], cast: Cast) -> F64 {
   F64(@pool(role, cast).size() + 1).ln() / F64(@ties_of(role, group).size + 1)
 }
 
-// Returns those of the group that share a condition with the role.
+// Returns the role's ties, which are the other roles of the group that share a condition with it.
 fn Casting.ties_of(self, role: Text, group: [Text]) -> List<Text> {
   var ties = List<Text>()
   for condition in @conditions {
