@@ -162,7 +162,7 @@ fn Casting.complete(self, edit cast: Cast, unfilled: [Text], edit rng: random.Rn
 
   if not @has_enough_for(edit cast, unfilled) { return false }
   (role, rest) = @next_role(cast, unfilled) else return true
-  pool = @pool_to_draw(role, cast)
+  pool = if cast.is_empty() { @opening_pool(role) } else { @pool(role, cast) }
   var untried = List.filled_by(pool.size(), at => at), tried = Set<Text>()
   while not untried.is_empty() {
     invariant cast.entry_list() == (old cast).entry_list()

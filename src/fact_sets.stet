@@ -125,6 +125,11 @@ pub fn FactSet.near(self, pattern: Pattern<Relation>, cast: Cast) -> read Set<Fa
   smallest else @filed.get(:relation(pattern.relation))
 }
 
+// How many of the relation's facts are true.
+pub fn FactSet.count_of(self, relation: Relation) -> Size {
+  @filed.get(:relation(relation))?.size else 0
+}
+
 // Returns everyone who is in this place of one of the relation's facts.
 pub fn FactSet.named_in(self, relation: Relation, place: Size) -> read Set<Text>? {
   from self

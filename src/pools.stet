@@ -68,42 +68,57 @@ fn Casting.pool(self, role: Text, cast: Cast) -> Pool<Relation> {
     if facts.size < smallest.size() { smallest = :named_in(facts, place) }
   }
 
-  // Facts that are too old or too young can pile up as a history grows. The rest have to be copied
-  // to make a pool, which pays only if they're a small part of it.
-  for condition in @conditions {
-    :holds(pattern) = condition else continue
-    if not pattern.has_limits() { continue }
-    place = pattern.roles.find(role) else continue
-    onsets = onsets_for(pattern, @period)
-    names =
-      @timing.ages.characters_in(place, pattern, cast, onsets, smallest.size() / 8) else continue
-    smallest = :few(names)
-  }
-
-  smallest
+  if @few_of_age(role, cast, smallest.size()) is some(names) { :few(names) } else { smallest }
 }
 
-// Returns a pool to draw from. For the role that's filled first it has nobody twice, so that being
-// in many facts gives nobody an edge.
-fn Casting.pool_to_draw(self, role: Text, cast: Cast) -> Pool<Relation> {
+// Returns the pool to draw from while no role is filled. It has nobody twice, so that being in many
+// facts gives nobody an edge.
+fn Casting.opening_pool(self, role: Text) -> Pool<Relation> {
   from self
-  claim if cast.is_empty() { result.listed().all_distinct(name => name) }
+  claim result.listed().all_distinct(name => name)
   claim every full: Cast {
-    if @completes(full, cast) and @roles.has(role) { result.listed().has(full[role]) }
+    if @allows(full) and @roles.has(role) { result.listed().has(full[role]) }
   }
 
   claim if @is_sound() { result.is_among(@characters) }
 
-  pool = @pool(role, cast)
-  if not cast.is_empty() { return pool }
-  if pool is :few(names) { return :few(Set.of(names).into_list()) }
-  var fewest = @characters
+  var fewest = @characters, pool_size = @characters.size
   for condition in @conditions {
     :holds(pattern) = condition else continue
     place = pattern.roles.find(role) else continue
     names = @facts.named_in(pattern.relation, place) else return :nobody
     if names.size < fewest.size { fewest = names }
+    pool_size = min(pool_size, @facts.count_of(pattern.relation))
   }
 
-  :all_of(fewest)
+  of_age = @few_of_age(role, Map(), pool_size) else return :all_of(fewest)
+  :few(Set.of(of_age).into_list())
+}
+
+// Facts that are too old or too young can pile up as a history grows, so this returns who has the
+// role in the rest. They have to be copied, which pays only if they're a small part of the pool
+// that they would replace. Otherwise it gives none.
+fn Casting.few_of_age(self, role: Text, cast: Cast, pool_size: Size) -> List<Text>? {
+  claim if result is some(names) {
+    every full: Cast {
+      if @completes(full, cast) and @roles.has(role) { names.has(full[role]) }
+    }
+  }
+
+  claim if @is_sound() and result is some(names) {
+    every name in names { @characters.has(name) }
+  }
+
+  var fewest: List<Text>? = none
+  for condition in @conditions {
+    :holds(pattern) = condition else continue
+    if not pattern.has_limits() { continue }
+    place = pattern.roles.find(role) else continue
+    onsets = onsets_for(pattern, @period)
+    most = (fewest?.size else pool_size) / 8
+    names = @timing.ages.characters_in(place, pattern, cast, onsets, most) else continue
+    fewest = names
+  }
+
+  fewest
 }
