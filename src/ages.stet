@@ -1,18 +1,20 @@
 // Keeps true facts in the order that they became true, so that those of some ages can be found
-// without going through the rest.
+// without going through the rest. It serves each `holds` that has limits, even in the middle of a
+// search, so it files facts by heading. seniority.stet says why a `holds` with none has its own.
 
 import sorted { Iter, SortedMap }
+import ./events { Since, the_start }
 import ./facts { Cast, Fact, Pattern }
 import ./headings { Heading, headings_of }
 
-// When a fact became true. A starting fact's event is -1, and its date may be before the first that
-// an Int can hold. The serial number tells apart the facts that share the rest.
-pub data Onset { date: i128, event: Int, serial: Int }
+// When a fact became true. A starting fact's date may be before the first that an Int can hold. The
+// serial number tells apart the facts that share the rest.
+pub data Onset { date: i128, since: Since, serial: Int }
 
 Onset is Ordered
 
 pub spec fn Onset.is_no_later_than(self, other: Onset) -> Bool {
-  @date < other.date or (@date == other.date and @event <= other.event)
+  @date < other.date or (@date == other.date and @since <= other.since)
 }
 
 // Some dates in a row, including both ends. They may lie outside the calendar.
@@ -58,17 +60,17 @@ pub fn Ages.new() -> Ages<Relation> {
 }
 
 // Notes when a fact became true. One that's true already keeps its age.
-pub fn Ages.add(edit self, fact: Fact<Relation>, date: i128, event: Int) {
+pub fn Ages.add(edit self, fact: Fact<Relation>, date: i128, since: Since) {
   claim every other: Fact<Relation> {
     if other == fact and not (old @onsets).has(fact) {
-      @onsets.get(other) is some(onset) and onset.date == date and onset.event == event
+      @onsets.get(other) is some(onset) and onset.date == date and onset.since == since
     } else {
       @onsets.get(other) == (old @onsets).get(other)
     }
   }
 
   if @onsets.has(fact) { return }
-  onset = Onset { date, event, serial: @next_serial }
+  onset = Onset { date, since, serial: @next_serial }
   @next_serial += 1
   @onsets[fact] = onset
   file(edit @filed, headings_of(fact), onset, fact)
@@ -252,8 +254,8 @@ fn Ages.under(self, heading: Heading<Relation>, period: Period) -> Iter<Onset, F
 
   facts = try @filed.get(heading)
   entries = facts.iter()
-    .at_least(Onset { date: period.first, event: Int.min_value(), serial: Int.min_value() })
-    .at_most(Onset { date: period.last, event: Int.max_value(), serial: Int.max_value() })
+    .at_least(Onset { date: period.first, since: the_start, serial: Int.min_value() })
+    .at_most(Onset { date: period.last, since: Int.max_value(), serial: Int.max_value() })
   proof entries.is_ascending_when_valid()
   prove every entry in entries.remaining() { is_filed(@filed, heading, entry.key, entry.value) }
 

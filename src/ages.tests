@@ -33,7 +33,7 @@ test "the facts of a period are those that a plain list gives" (
         and not (second is some(name) and name.name != names[1])
     })
 
-    expect ages.oldest(pattern, cast, period)?.event == expected.first()?.1
+    expect ages.oldest(pattern, cast, period)?.since == expected.first()?.1
     expect ages.characters_in(2, pattern, cast, period, 27) == expected.map(row => copy row.2[2])
     if not expected.is_empty() {
       expect ages.characters_in(2, pattern, cast, period, expected.size - 1) is none

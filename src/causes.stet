@@ -1,6 +1,6 @@
 // Finds the earlier event that made a condition hold.
 
-import ./events { Event, is_met_after, is_true_after, last_change, last_change_decides }
+import ./events { Event, is_met_after, is_true_after, last_change, last_change_decides, the_start }
 import ./facts { Cast, Fact, Pattern, anyone }
 import ./limits { is_of_age }
 import ./queries {
@@ -117,7 +117,7 @@ pub fn ChangeIndex.new<Relation: Key + Copy + Owned, Kind: Key + Copy + Owned>(
   claim is_index_of(result, world, [])
 
   var seniority = Seniority.new(shapes_in(world, is_held: true))
-  seniority.add(world.starting_facts, none)
+  seniority.add(world.starting_facts, the_start)
   lacked_shapes = shapes_in(world, is_held: false)
   starting_facts = group_by_query(world.starting_facts, lacked_shapes)
   ChangeIndex { lacked_shapes, starting_facts, seniority }
@@ -204,7 +204,7 @@ pub spec fn is_index_of<Kind: Key + Copy + Owned, Relation: Key + Copy + Owned>(
         if query.has_one_of(index.seniority.shapes)
             and query.covers(fact)
             and is_true_after(world.starting_facts, events, fact) {
-          index.seniority.lists(query, Tenure { fact, since: index.timelines.last(fact) })
+          index.seniority.lists(query, Tenure { fact, since: index.timelines.since(fact) })
         }
       }
     }
@@ -289,7 +289,7 @@ pub fn oldest_addition<Kind: Key + Copy + Owned, Relation: Key + Copy + Owned>(
   if pattern.filled_by(cast) is some(fact) { return index.last_change_to(fact) }
   oldest = index.seniority.oldest(query_for(pattern, cast), facts, index.timelines)
     else panic("some fact meets the condition")
-  oldest.since
+  Size.of(oldest.since)
 }
 
 pub fn last_removal<Kind: Key + Copy + Owned, Relation: Key + Copy + Owned>(

@@ -28,6 +28,12 @@ pub data Event<Kind: Key + Copy + Owned, Relation: Key + Copy + Owned> {
 // made true again, that's another matter. `opened_by` is none if it was among the starting facts.
 pub data Matter<Relation: Key + Copy + Owned> { fact: Fact<Relation>, opened_by: Size? }
 
+// Since when a fact has been true: an event's id, or `the_start` for a starting fact. It isn't an
+// optional, since those can't be put in order.
+pub type Since = Int where it >= the_start
+
+pub const the_start = -1
+
 // Returns the facts that are true after these events.
 pub fn replay<Kind: Key + Copy + Owned, Relation: Key + Copy + Owned>(
   start: [Fact<Relation>],

@@ -1,7 +1,7 @@
 // Why a thread could have happened with no other events. Nothing here runs.
 
 import ./causes { added_oldest_match, has_its_causes, is_cause }
-import ./events { Event, is_met_after, is_true_after, last_change, last_change_decides }
+import ./events { Event, is_met_after, is_true_after, last_change, last_change_decides, the_start }
 import ./facts { Cast, Fact, Pattern, anyone }
 import ./limits { admits_age, is_in_date_order, is_of_age, is_timely, keeps_limits }
 import ./renewals { renews }
@@ -250,7 +250,7 @@ proof fn lacked_fact_has_an_ending<Kind: Key + Copy + Owned, Relation: Key + Cop
     }
 
     prove if last_change(events[..id], fact) is some(cause) { is_marked(marks, cause) }
-    if (last_change(events[..id], fact) else -1) < until {
+    if (last_change(events[..id], fact) else the_start) < until {
       stays_as_it_was(world, events, fact, until, id)
       agrees_if_last_change_is_told(world, events, marks, fact, until)
     }
@@ -264,7 +264,8 @@ proof fn stays_as_it_was<Kind: Key + Copy + Owned, Relation: Key + Copy + Owned>
   since: Int,
   until: Int,
 ) {
-  require 0 <= since <= until <= events.size, (last_change(events[..until], fact) else -1) < since
+  require 0 <= since <= until <= events.size,
+    (last_change(events[..until], fact) else the_start) < since
   decreases until
   claim last_change(events[..since], fact) == last_change(events[..until], fact)
   claim is_true_after(world.starting_facts, events[..since], fact)
@@ -341,7 +342,7 @@ proof fn oldest_match_is_told<Kind: Key + Copy + Owned, Relation: Key + Copy + O
     events[id].date,
     fact,
   )
-  decreases (last_change(events[..id], fact) else -1) + 1
+  decreases (last_change(events[..id], fact) else the_start) + 1
   claim would_be_met(
     world,
     start_date,
@@ -354,8 +355,8 @@ proof fn oldest_match_is_told<Kind: Key + Copy + Owned, Relation: Key + Copy + O
   cast = events[id].cast
   date = events[id].date
   told = marked_before(events, marks, id)
-  since = last_change(events[..id], fact) else -1
-  if since == -1 {
+  since = last_change(events[..id], fact) else the_start
+  if since == the_start {
     stays_as_it_was(world, events, fact, 0, id)
     keeps_its_age(world, start_date, events, marks, fact, 0, id)
   } else if added_oldest_match(world, start_date, events[..id], pattern, cast, date, since) {
@@ -363,7 +364,7 @@ proof fn oldest_match_is_told<Kind: Key + Copy + Owned, Relation: Key + Copy + O
   } else {
     prove every older: Fact<Relation> {
       if is_of_age(world, start_date, events[..id], pattern, cast, date, older)
-          and (last_change(events[..id], older) else -1) < since {
+          and (last_change(events[..id], older) else the_start) < since {
         would_be_met(world, start_date, told, :holds(pattern), cast, date)
       }
     } by {
@@ -444,7 +445,7 @@ proof fn keeps_its_age<Kind: Key + Copy + Owned, Relation: Key + Copy + Owned>(
 ) {
   require is_history(world, events), 0 <= since <= until <= events.size
   require is_true_after(world.starting_facts, events[..until], fact),
-    (last_change(events[..until], fact) else -1) < since
+    (last_change(events[..until], fact) else the_start) < since
   require would_be_true(world, marked_before(events, marks, since), fact)
   decreases until
   claim would_be_true(world, marked_before(events, marks, until), fact)
@@ -500,7 +501,7 @@ proof fn obstacle_has_an_ending<Kind: Key + Copy + Owned, Relation: Key + Copy +
   }
 
   since = until - 1
-  if (since == -1 or is_marked(marks, since)) and shows(world, events, since, fact) {
+  if (since == the_start or is_marked(marks, since)) and shows(world, events, since, fact) {
     ends_by_deadline(world, start_date, events, since, fact, id, deadline)
   } else if until > 0 {
     obstacle_has_an_ending(world, start_date, events, marks, id, fact, deadline, since)

@@ -1,17 +1,21 @@
 // Keeps facts in the order that they became true, so the oldest that a query covers is at hand.
+// It gives the cause of each `holds` that uses `anyone` and has no limits.
+//
+// Ages could give that too, but at a higher cost. To find facts by date for any part of a cast, it
+// puts each in a sorted map for every heading, and has to search one if a pattern names two
+// characters. Here the cast is whole and only the oldest is wanted, so one queue will do.
 
+import ./events { Since }
 import ./facts { Fact }
 import ./queries { Query, Shape, queries_covering }
 import ./timelines { Timelines }
 
-// A fact, and the event that made it true. That's none for a starting fact.
-pub data Tenure<Relation: Key + Copy + Owned> { fact: Fact<Relation>, since: Size? }
-
-pub spec fn Tenure.start(self) -> Int { @since else -1 }
+// One spell of a fact being true.
+pub data Tenure<Relation: Key + Copy + Owned> { fact: Fact<Relation>, since: Since }
 
 // The fact is true, and hasn't changed since.
 pub fn Tenure.is_current(self, facts: Set<Fact<Relation>>, timelines: Timelines<Relation>) -> Bool {
-  facts.has(@fact) and timelines.last(@fact) == @since
+  facts.has(@fact) and timelines.since(@fact) == @since
 }
 
 // There's a queue for each query of these shapes. A tenure that has ended stays in its queue until
@@ -24,7 +28,7 @@ pub type Seniority<Relation: Key + Copy + Owned> {
 
 spec fn is_in_order<Relation: Key + Copy + Owned>(tenures: [Tenure<Relation>]) -> Bool {
   every at, tenure in tenures {
-    every earlier in 0..at { tenures[earlier].start() <= tenure.start() }
+    every earlier in 0..at { tenures[earlier].since <= tenure.since }
   }
 }
 
@@ -36,7 +40,7 @@ pub spec fn Seniority.lists(self, query: Query<Relation>, tenure: Tenure<Relatio
 pub spec fn Seniority.is_sound_until(self, last: Int) -> Bool {
   every query: Query<Relation> {
     every tenure: Tenure<Relation> {
-      if @lists(query, tenure) { query.covers(tenure.fact) and tenure.start() <= last }
+      if @lists(query, tenure) { query.covers(tenure.fact) and tenure.since <= last }
     }
   }
 }
@@ -51,8 +55,8 @@ pub fn Seniority.new(take shapes: List<Shape<Relation>>) -> Seniority<Relation> 
 }
 
 // Lists some facts that have just become true.
-pub fn Seniority.add(edit self, added: [Fact<Relation>], since: Size?) {
-  proved require @is_sound_until(since else -1)
+pub fn Seniority.add(edit self, added: [Fact<Relation>], since: Since) {
+  proved require @is_sound_until(since)
   claim @shapes == old @shapes
   claim every query: Query<Relation> {
     every tenure: Tenure<Relation> {
@@ -83,7 +87,7 @@ pub fn Seniority.add(edit self, added: [Fact<Relation>], since: Size?) {
 
 fn Seniority.push(edit self, query: Query<Relation>, tenure: Tenure<Relation>) {
   proved require every other: Tenure<Relation> {
-    if @lists(query, other) { other.start() <= tenure.start() }
+    if @lists(query, other) { other.since <= tenure.since }
   }
 
   claim @shapes == old @shapes
@@ -148,7 +152,7 @@ pub fn Seniority.oldest(
   claim if result is some(first) { @lists(query, first) and first.is_current(facts, timelines) }
   claim every tenure: Tenure<Relation> {
     if @lists(query, tenure) and tenure.is_current(facts, timelines) {
-      result is some(first) and first.start() <= tenure.start()
+      result is some(first) and first.since <= tenure.since
     }
   }
 

@@ -94,7 +94,8 @@ spec fn is_followed_up<Kind: Key + Copy + Owned, Relation: Key + Copy + Owned>(
     })
     and every query: Query<Relation> {
       every ending: Size {
-        (if obstacles.deadline(query) != -1 and is_ending(index, world, events, -1, query, ending) {
+        (if obstacles.deadline(query) != -1
+            and is_ending(index, world, events, the_start, query, ending) {
           is_found(marks, due, ending)
         })
           and every since: Size {
@@ -131,7 +132,7 @@ spec fn adds_only_from<Kind: Key + Copy + Owned, Relation: Key + Copy + Owned>(
     })
     and every ending in due {
       was_due.has(ending) or any query: Query<Relation> {
-        (after.deadline(query) != -1 and is_ending(index, world, events, -1, query, ending))
+        (after.deadline(query) != -1 and is_ending(index, world, events, the_start, query, ending))
           or (ending < after.deadline(query)
             and (before.is_waiting(query, ending)
               or is_ending(index, world, events, id, query, ending)))
@@ -158,7 +159,7 @@ spec fn adds_all_from<Kind: Key + Copy + Owned, Relation: Key + Copy + Owned>(
       every ending: Size {
         (if before.deadline(query) == -1
             and after.deadline(query) != -1
-            and is_ending(index, world, events, -1, query, ending) {
+            and is_ending(index, world, events, the_start, query, ending) {
           due.has(ending)
         })
           and if before.is_waiting(query, ending)
@@ -234,7 +235,7 @@ proof fn ending_joins<Kind: Key + Copy + Owned, Relation: Key + Copy + Owned>(
     leads_to(world, start_date, events, id, outcome),
     lacks_all(world, start_date, events, id, query, deadline)
   claim if is_ending(index, world, events, since, query, ending)
-      and (since == -1
+      and (since == the_start
         or (leads_to(world, start_date, events, since, outcome) and ending < deadline))
       and lacks_all(world, start_date, events, id, query, deadline)
       and leads_to(world, start_date, events, id, outcome) {
@@ -258,10 +259,10 @@ proof fn nothing_is_missing<Kind: Key + Copy + Owned, Relation: Key + Copy + Own
   prove every id in 0..events.size {
     every fact: Fact<Relation> {
       every deadline: Size {
-        every since in -1..deadline {
+        every since in the_start..deadline {
           if is_marked(marks, id)
               and needs_ended(world, start_date, events, id, fact, deadline)
-              and (since == -1 or is_marked(marks, since))
+              and (since == the_start or is_marked(marks, since))
               and shows(world, events, since, fact) {
             next_removal(events, fact, since) is some(ending) and is_marked(marks, ending)
           }
@@ -290,7 +291,7 @@ proof fn ending_is_marked<Kind: Key + Copy + Owned, Relation: Key + Copy + Owned
     is_followed_up(index, world, start_date, events, obstacles, marks, [])
   require id < events.size, has_its_causes(world, start_date, events[..id], events[id])
   require is_marked(marks, id), needs_ended(world, start_date, events, id, fact, deadline)
-  require since == -1 or is_marked(marks, since),
+  require since == the_start or is_marked(marks, since),
     shows(world, events, since, fact),
     since < deadline
   claim next_removal(events, fact, since) is some(ending) and is_marked(marks, ending)

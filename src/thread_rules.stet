@@ -1,6 +1,6 @@
 // What a thread has, and what follows from that. Nothing here runs.
 
-import ./events { Event, can_follow, is_true_after }
+import ./events { Event, can_follow, is_true_after, the_start }
 import ./facts { Fact, anyone }
 import ./renewals { is_renewal }
 import ./worlds { World }
@@ -36,9 +36,9 @@ pub spec fn is_whole<Kind: Key + Copy + Owned, Relation: Key + Copy + Owned>(
     if is_marked(marks, id) {
       (every cause in event.causes { is_marked(marks, cause) }) and every fact: Fact<Relation> {
         every deadline: Size {
-          every since in -1..deadline {
+          every since in the_start..deadline {
             if needs_ended(world, start_date, events, id, fact, deadline)
-                and (since == -1 or is_marked(marks, since))
+                and (since == the_start or is_marked(marks, since))
                 and shows(world, events, since, fact)
                 and next_removal(events, fact, since) is some(ending) {
               is_marked(marks, ending)
@@ -81,14 +81,15 @@ pub spec fn is_obstacle<Kind: Key + Copy + Owned, Relation: Key + Copy + Owned>(
   }
 }
 
-// The event has an `adds` for the fact, even if that was true already. -1 stands for the start.
+// The event has an `adds` for the fact, even if that was true already. The start shows each
+// starting fact.
 pub spec fn shows<Kind: Key + Copy + Owned, Relation: Key + Copy + Owned>(
   world: World<Kind, Relation>,
   events: [Event<Kind, Relation>],
   id: Int,
   fact: Fact<Relation>,
 ) -> Bool {
-  if id == -1 { return world.starting_facts.has(fact) }
+  if id == the_start { return world.starting_facts.has(fact) }
   event = events.get(id) else return false
   world.templates.get(event.kind) is some(template) and template.adds(event.cast, fact)
 }

@@ -3,7 +3,7 @@
 part thread_proofs
 
 import ./causes { ChangeIndex, has_its_causes, is_index_of }
-import ./events { Event }
+import ./events { Event, the_start }
 import ./facts { Fact, anyone }
 import ./obstacles { Obstacles }
 import ./queries { Query, exact_query_for, queries_covering, query_for }
@@ -77,7 +77,8 @@ fn follow_obstacles<Kind: Key + Copy + Owned, Relation: Key + Copy + Owned>(
     invariant every ending: Size {
       due.has(ending)
         == ((old due).has(ending) or any done in lacked[..at] {
-          obstacles.deadline(done.0) == -1 and is_ending(index, world, events, -1, done.0, ending)
+          obstacles.deadline(done.0) == -1
+            and is_ending(index, world, events, the_start, done.0, ending)
         })
     }
 
@@ -216,17 +217,18 @@ fn starting_endings<Kind: Key + Copy + Owned, Relation: Key + Copy + Owned>(
 ) -> List<Size> {
   proved require is_history(world, events), is_index_of(index, world, events)
   claim every ending: Size {
-    result.has(ending) == is_ending(index, world, events, -1, query, ending)
+    result.has(ending) == is_ending(index, world, events, the_start, query, ending)
   }
 
   var endings = List<Size>()
   facts = index.starting_facts_under(query)
   for at, fact in facts {
     invariant every ending: Size {
-      endings.has(ending) == any done in facts[..at] { next_removal(events, done, -1) == ending }
+      endings.has(ending)
+        == any done in facts[..at] { next_removal(events, done, the_start) == ending }
     }
 
-    if ending_of(index, world, events, -1, fact) is some(ending) { endings.push(ending) }
+    if ending_of(index, world, events, the_start, fact) is some(ending) { endings.push(ending) }
   }
 
   endings

@@ -1,5 +1,6 @@
 // Keeps the events that added or removed each fact.
 
+import ./events { Since, the_start }
 import ./facts { Fact }
 
 pub type Timelines<Relation: Key + Copy + Owned> { ids: Map<Fact<Relation>, List<Size>> = Map() }
@@ -50,6 +51,9 @@ pub fn Timelines.last(self, fact: Fact<Relation>) -> Size? {
   ids = try @ids.get(fact)
   ids.last()
 }
+
+// Since when the fact has been as it is.
+pub fn Timelines.since(self, fact: Fact<Relation>) -> Since { @last(fact) else the_start }
 
 // Returns the first event after `since` that changed the fact.
 pub fn Timelines.next(self, fact: Fact<Relation>, since: Int) -> Size? {

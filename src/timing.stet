@@ -3,7 +3,7 @@
 
 import ./ages { Ages, Onset, Period }
 import ./causes { last_to_remove }
-import ./events { Event, is_true_after, last_change }
+import ./events { Event, is_true_after, last_change, the_start }
 import ./facts { Cast, Fact, Pattern, anyone }
 import ./limits { is_in_date_order, keeps_limits, true_since }
 import ./queries { Query, Shape, note_latest, queries_covering, query_for, shape_of }
@@ -34,14 +34,16 @@ pub fn Timing.new<Relation: Key + Copy + Owned, Kind: Key + Copy + Owned>(
     invariant every other: Fact<Relation> {
       is_kept = timing.aged_relations.has(other.relation) and world.starting_facts[..at].has(other)
       if timing.ages.onsets.get(other) is some(onset) {
-        is_kept and onset.date == start_date - world.starting_age(other) and onset.event == -1
+        is_kept
+          and onset.date == start_date - world.starting_age(other)
+          and onset.since == the_start
       } else {
         not is_kept
       }
     }
 
     if timing.aged_relations.has(fact.relation) {
-      timing.ages.add(fact, i128(start_date) - world.starting_age(fact), -1)
+      timing.ages.add(fact, i128(start_date) - world.starting_age(fact), the_start)
     }
   }
 
@@ -114,7 +116,7 @@ spec fn Timing.has_noted_removals(
     }
 }
 
-fn Timing.note_additions(edit self, added: [Fact<Relation>], date: Int, id: Int) {
+fn Timing.note_additions(edit self, added: [Fact<Relation>], date: Int, id: Size) {
   claim @has_noted_additions(old self, added, date, id)
 
   for fact in added {
@@ -127,11 +129,11 @@ spec fn Timing.has_noted_additions(
   before: Timing<Relation>,
   added: [Fact<Relation>],
   date: Int,
-  id: Int,
+  id: Size,
 ) -> Bool {
   @has_same_scope(before) and identical(@removals, before.removals) and every fact: Fact<Relation> {
     if added.has(fact) and @aged_relations.has(fact.relation) and not before.ages.onsets.has(fact) {
-      @ages.onsets.get(fact) is some(onset) and onset.date == date and onset.event == id
+      @ages.onsets.get(fact) is some(onset) and onset.date == date and onset.since == id
     } else {
       @ages.onsets.get(fact) == before.ages.onsets.get(fact)
     }
@@ -153,7 +155,7 @@ pub spec fn is_timing_of<Kind: Key + Copy + Owned, Relation: Key + Copy + Owned>
       if timing.ages.onsets.get(fact) is some(onset) {
         is_kept
           and onset.date == true_since(world, start_date, events, fact)
-          and onset.event == (last_change(events, fact) else -1)
+          and onset.since == (last_change(events, fact) else the_start)
       } else {
         not is_kept
       }

@@ -79,7 +79,7 @@ fn Chronicle.cause_of(self, condition: Condition<Relation>, cast: Cast, date: In
   match condition {
     :holds(pattern) if pattern.has_limits() => {
       onset = @timing.oldest(pattern, cast, Period.only(date)) else panic("some fact is of age")
-      if onset.event == -1 { none } else { Size(onset.event) }
+      Size.of(onset.since)
     }
     :holds(pattern) => oldest_addition(@index, @world, @events, @present.all, pattern, cast)
     :lacks(pattern) => last_removal(@index, @world, @events, pattern, cast)
