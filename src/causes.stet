@@ -1,12 +1,9 @@
 // Finds the earlier event that made a condition hold.
 
-import ./events { Event, is_met_after, is_true_after, last_change, last_change_decides, the_start }
+import ./events { Event, is_met_after, is_true_after, last_change, the_start }
 import ./facts { Cast, Fact, Pattern, anyone }
 import ./limits { is_of_age }
-import ./queries {
-  Query, Shape, exact_shape_of, group_by_query, is_grouped, note_latest, queries_covering,
-  query_for, shape_of,
-}
+import ./queries { Query, Shape, exact_shape_of, group_by_query, is_grouped, query_for, shape_of }
 import ./seniority { Seniority, Tenure }
 import ./templates { Condition }
 import ./timelines { Timelines }
@@ -49,7 +46,7 @@ pub spec fn added_oldest_match<Kind: Key + Copy + Owned, Relation: Key + Copy + 
     }
 }
 
-spec fn removed_last_match<Kind: Key + Copy + Owned, Relation: Key + Copy + Owned>(
+pub spec fn removed_last_match<Kind: Key + Copy + Owned, Relation: Key + Copy + Owned>(
   events: [Event<Kind, Relation>],
   pattern: Pattern<Relation>,
   cast: Cast,
@@ -77,35 +74,14 @@ pub spec fn is_cause<Kind: Key + Copy + Owned, Relation: Key + Copy + Owned>(
   }
 }
 
-// The position of the last event that removed a fact which the query covers.
-pub spec fn last_to_remove<Kind: Key + Copy + Owned, Relation: Key + Copy + Owned>(
-  events: [Event<Kind, Relation>],
-  query: Query<Relation>,
-) -> Int? {
-  claim if result is some(id) {
-    0 <= id < events.size and any fact in events[id].removed { query.covers(fact) }
-  }
-
-  claim every id, event in events {
-    every fact in event.removed {
-      if query.covers(fact) { result is some(last) and id <= last }
-    }
-  }
-
-  last = try events.last()
-  if any fact in last.removed { query.covers(fact) } { return events.size - 1 }
-  last_to_remove(events[..events.size - 1], query)
-}
-
 // Says which events changed which facts, so that finding a cause needn't search the whole history.
 pub type ChangeIndex<Relation: Key + Copy + Owned> {
   timelines: Timelines<Relation> = Timelines.new(),
 
   // The shapes of the queries whose facts a thread may have to show the end of, and for each query
-  // of those shapes, its starting facts and its last removal.
+  // of those shapes, its starting facts.
   pub readonly lacked_shapes: List<Shape<Relation>>,
   starting_facts: Map<Query<Relation>, List<Fact<Relation>>>,
-  removals: Map<Query<Relation>, Size> = Map(),
 
   // The facts that could meet each `holds` that uses `anyone` and has no limits, oldest first.
   seniority: Seniority<Relation>,
@@ -193,11 +169,6 @@ pub spec fn is_index_of<Kind: Key + Copy + Owned, Relation: Key + Copy + Owned>(
             and query.has_one_of(index.lacked_shapes))
       }
     })
-    and (every query: Query<Relation> {
-      if query.has_one_of(index.lacked_shapes) {
-        index.removals.get(query) == last_to_remove(events, query)
-      }
-    })
     and index.seniority.is_sound_until(events.size - 1)
     and every query: Query<Relation> {
       every fact: Fact<Relation> {
@@ -228,8 +199,6 @@ pub fn add_last<Kind: Key + Copy + Owned, Relation: Key + Copy + Owned>(
   id = events.size - 1
   index.timelines.add(events[id].added, id)
   index.timelines.add(events[id].removed, id)
-  queries = events[id].removed.flat_map(fact => queries_covering(fact, index.lacked_shapes))
-  note_latest(edit index.removals, queries, id)
   index.seniority.add(events[id].added, id)
   index.seniority.trim(events[id].removed, facts, index.timelines)
 }
@@ -290,26 +259,4 @@ pub fn oldest_addition<Kind: Key + Copy + Owned, Relation: Key + Copy + Owned>(
   oldest = index.seniority.oldest(query_for(pattern, cast), facts, index.timelines)
     else panic("some fact meets the condition")
   Size.of(oldest.since)
-}
-
-pub fn last_removal<Kind: Key + Copy + Owned, Relation: Key + Copy + Owned>(
-  index: ChangeIndex<Relation>,
-  world: World<Kind, Relation>,
-  events: [Event<Kind, Relation>],
-  pattern: Pattern<Relation>,
-  cast: Cast,
-) -> Size? {
-  proved require is_index_of(index, world, events),
-    can_trace(index, world, events, :lacks(pattern), cast)
-  claim every id: Size {
-    (result == id) == removed_last_match(events, pattern, cast, id)
-  }
-
-  if pattern.filled_by(cast) is some(fact) {
-    // The fact is false, so any last change to it was its removal.
-    proof last_change_decides(world.starting_facts, events, fact)
-    return index.last_change_to(fact)
-  }
-
-  index.removals.get(query_for(pattern, cast))
 }

@@ -6,13 +6,15 @@ import random
 import ./ages { Period }
 import ./casting { Casting }
 import ./causes {
-  ChangeIndex, add_last, can_trace, has_its_causes, is_cause, is_index_of, last_removal,
-  oldest_addition,
+  ChangeIndex, add_last, can_trace, has_its_causes, is_cause, is_index_of, oldest_addition,
+  removed_last_match,
 }
 import ./effects { changes }
-import ./events { Event, Matter, can_follow, is_possible, is_true_after, last_change }
+import ./events {
+  Event, Matter, can_follow, is_possible, is_true_after, last_change, last_change_decides,
+}
 import ./fact_sets { FactSet }
-import ./facts { Cast, Fact, anyone }
+import ./facts { Cast, Fact, Pattern, anyone }
 import ./limits { can_happen, is_timely, keeps_limits, nothing_can_happen }
 import ./pacing { Gaps, Pacing, Prospect, are_prospects_in, default_urgency, prospects_in }
 import ./refusals { Refusal, check_cast }

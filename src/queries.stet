@@ -113,19 +113,6 @@ pub fn group_by_query<Relation: Key + Copy + Owned>(
   groups
 }
 
-// Gives each of these queries the same value, in place of any that it had.
-pub fn note_latest<Relation: Key + Copy + Owned, Value: Copy + Owned + Equal>(
-  edit latest: Map<Query<Relation>, Value>,
-  queries: [Query<Relation>],
-  value: Value,
-) {
-  claim every query: Query<Relation> {
-    latest.get(query) == if queries.has(query) { some(value) } else { (old latest).get(query) }
-  }
-
-  for query in queries { latest[query] = value }
-}
-
 fn Shape.query_covering(self, fact: Fact<Relation>) -> Query<Relation>? {
   claim every query: Query<Relation> {
     (result == query) == (query.covers(fact) and query.has_shape(self))

@@ -1,12 +1,12 @@
-// Judges the limits of conditions. It keeps dates only for the relations that have limits, so the
-// others cost nothing.
+// Keeps when facts began and ended, and judges the limits of conditions by that. It keeps only what
+// some condition asks about, so the other relations cost nothing.
 
 import ./ages { Ages, Onset, Period }
-import ./causes { last_to_remove }
 import ./events { Event, is_true_after, last_change, the_start }
 import ./facts { Cast, Fact, Pattern, anyone }
 import ./limits { is_in_date_order, keeps_limits, true_since }
-import ./queries { Query, Shape, note_latest, queries_covering, query_for, shape_of }
+import ./queries { Shape, query_for, shape_of }
+import ./removals { Removal, Removals, are_removals_of }
 import ./templates { Condition }
 import ./worlds { World }
 
@@ -15,10 +15,9 @@ pub type Timing<Relation: Key + Copy + Owned> {
   aged_relations: Set<Relation> = Set(),
   pub readonly ages: Ages<Relation> = Ages.new(),
 
-  // The shapes of the `lacks` that have a wait, and for each query of those shapes, the date of its
-  // last removal.
-  awaited_shapes: List<Shape<Relation>> = [],
-  removals: Map<Query<Relation>, Int> = Map(),
+  // These are for each `lacks` that has a wait or uses `anyone`. Any other needs only the last
+  // change to its one fact.
+  pub readonly removals: Removals<Relation>,
 }
 
 pub fn Timing.new<Relation: Key + Copy + Owned, Kind: Key + Copy + Owned>(
@@ -30,7 +29,7 @@ pub fn Timing.new<Relation: Key + Copy + Owned, Kind: Key + Copy + Owned>(
   var timing = Timing.for_conditions(world.conditions())
   spec empty = timing
   for at, fact in world.starting_facts {
-    invariant timing.has_same_scope(empty) and timing.removals.is_empty()
+    invariant timing.has_same_scope(empty) and timing.removals.latest.is_empty()
     invariant every other: Fact<Relation> {
       is_kept = timing.aged_relations.has(other.relation) and world.starting_facts[..at].has(other)
       if timing.ages.onsets.get(other) is some(onset) {
@@ -52,22 +51,23 @@ pub fn Timing.new<Relation: Key + Copy + Owned, Kind: Key + Copy + Owned>(
 
 fn Timing.for_conditions(conditions: [Condition<Relation>]) -> Timing<Relation> {
   claim every condition in conditions { result.is_ready_for(condition) }
-  claim result.ages.onsets.is_empty() and result.removals.is_empty()
+  claim result.ages.onsets.is_empty() and result.removals.latest.is_empty()
 
-  var aged_relations = Set<Relation>(), awaited_shapes = List<Shape<Relation>>()
+  var aged_relations = Set<Relation>(), shapes = List<Shape<Relation>>()
   for condition in conditions {
-    if not condition.pattern().has_limits() { continue }
     match condition {
-      :holds(pattern) => _ = aged_relations.add(pattern.relation)
-      :lacks(pattern) => _ = awaited_shapes.push_unique(shape_of(pattern))
+      :holds(pattern) => if pattern.has_limits() { aged_relations.add(pattern.relation) }
+      :lacks(pattern) => if pattern.has_limits() or pattern.roles.has(anyone) {
+        shapes.push_unique(shape_of(pattern))
+      }
     }
   }
 
-  Timing { aged_relations, awaited_shapes }
+  Timing { aged_relations, removals: Removals.new(shapes) }
 }
 
 spec fn Timing.has_same_scope(self, other: Timing<Relation>) -> Bool {
-  identical(@aged_relations, other.aged_relations) and @awaited_shapes == other.awaited_shapes
+  identical(@aged_relations, other.aged_relations) and @removals.shapes == other.removals.shapes
 }
 
 // Adds the last of these events to the timing of the others.
@@ -87,33 +87,18 @@ pub fn Timing.add_last<Relation: Key + Copy + Owned, Kind: Key + Copy + Owned>(
   claim is_timing_of(self, world, start_date, events)
 
   event = events[events.size - 1]
-  @note_removals(event.removed, event.date)
+  @removals.add(event.removed, Removal { event: events.size - 1, date: event.date })
+  @forget_ages(event.removed)
   @note_additions(event.added, event.date, events.size - 1)
 }
 
-fn Timing.note_removals(edit self, removed: [Fact<Relation>], date: Int) {
-  claim @has_noted_removals(old self, removed, date)
-
-  for fact in removed {
-    @ages.remove(fact)
-    note_latest(edit @removals, queries_covering(fact, @awaited_shapes), date)
+fn Timing.forget_ages(edit self, removed: [Fact<Relation>]) {
+  claim @has_same_scope(old self) and identical(@removals, old @removals)
+  claim every fact: Fact<Relation> {
+    @ages.onsets.get(fact) == if removed.has(fact) { none } else { (old @ages).onsets.get(fact) }
   }
-}
 
-spec fn Timing.has_noted_removals(
-  self,
-  before: Timing<Relation>,
-  removed: [Fact<Relation>],
-  date: Int,
-) -> Bool {
-  @has_same_scope(before)
-    and (every fact: Fact<Relation> {
-      @ages.onsets.get(fact) == if removed.has(fact) { none } else { before.ages.onsets.get(fact) }
-    })
-    and every query: Query<Relation> {
-      is_hit = query.has_one_of(@awaited_shapes) and any fact in removed { query.covers(fact) }
-      @removals.get(query) == if is_hit { some(date) } else { before.removals.get(query) }
-    }
+  for fact in removed { @ages.remove(fact) }
 }
 
 fn Timing.note_additions(edit self, added: [Fact<Relation>], date: Int, id: Size) {
@@ -160,21 +145,15 @@ pub spec fn is_timing_of<Kind: Key + Copy + Owned, Relation: Key + Copy + Owned>
         not is_kept
       }
     })
-    and every query: Query<Relation> {
-      if query.has_one_of(timing.awaited_shapes) {
-        if last_to_remove(events, query) is some(id) {
-          timing.removals.get(query) == events[id].date
-        } else {
-          not timing.removals.has(query)
-        }
-      }
-    }
+    and are_removals_of(timing.removals, events)
 }
 
 pub spec fn Timing.is_ready_for(self, condition: Condition<Relation>) -> Bool {
-  condition.pattern().is_timeless() or match condition {
-    :holds(pattern) => @aged_relations.has(pattern.relation)
-    :lacks(pattern) => @awaited_shapes.has(shape_of(pattern))
+  match condition {
+    :holds(pattern) => pattern.is_timeless() or @aged_relations.has(pattern.relation)
+    :lacks(pattern) => if not pattern.is_timeless() or pattern.roles.has(anyone) {
+      @removals.shapes.has(shape_of(pattern))
+    }
   }
 }
 
@@ -182,8 +161,8 @@ pub spec fn Timing.is_ready_for(self, condition: Condition<Relation>) -> Bool {
 pub spec fn Timing.keeps(self, condition: Condition<Relation>, cast: Cast, period: Period) -> Bool {
   condition.pattern().is_timeless() or match condition {
     :holds(pattern) => any fact: Fact<Relation> { @has_of_age(pattern, cast, period, fact) }
-    :lacks(pattern) => every query, removal in @removals {
-      if query.is_for(pattern, cast) { period.last - removal >= pattern.wait }
+    :lacks(pattern) => every query, removal in @removals.latest {
+      if query.is_for(pattern, cast) { period.last - removal.date >= pattern.wait }
     }
   }
 }
@@ -225,7 +204,7 @@ pub proof fn timing_agrees<Kind: Key + Copy + Owned, Relation: Key + Copy + Owne
 
   if condition is :lacks(pattern) and not pattern.is_timeless() {
     query = query_for(pattern, cast)
-    prove query.has_one_of(timing.awaited_shapes) and query.is_for(pattern, cast)
+    prove query.has_one_of(timing.removals.shapes) and query.is_for(pattern, cast)
   }
 }
 
@@ -245,8 +224,8 @@ pub fn Timing.first_date(
   earliest = match condition {
     :holds(pattern) => (try @oldest(pattern, cast, period)).date + pattern.min_age
     :lacks(pattern) => {
-      removal = @removals.get(query_for(pattern, cast)) else return period.first
-      i128(removal) + pattern.wait
+      removal = @last_removal(pattern, cast) else return period.first
+      i128(removal.date) + pattern.wait
     }
   }
 
@@ -263,6 +242,11 @@ pub fn Timing.permits(self, condition: Condition<Relation>, cast: Cast, period: 
 // the period.
 pub fn Timing.oldest(self, pattern: Pattern<Relation>, cast: Cast, period: Period) -> Onset? {
   @ages.oldest(pattern, cast, onsets_for(pattern, period))
+}
+
+// Returns the last removal of a matching fact, for a `lacks` that has a wait or uses `anyone`.
+pub fn Timing.last_removal(self, pattern: Pattern<Relation>, cast: Cast) -> Removal? {
+  @removals.latest.get(query_for(pattern, cast))
 }
 
 // Returns the first date after this one on which any fact reaches the condition's least age.

@@ -82,8 +82,23 @@ fn Chronicle.cause_of(self, condition: Condition<Relation>, cast: Cast, date: In
       Size.of(onset.since)
     }
     :holds(pattern) => oldest_addition(@index, @world, @events, @present.all, pattern, cast)
-    :lacks(pattern) => last_removal(@index, @world, @events, pattern, cast)
+    :lacks(pattern) => @cause_of_lack(pattern, cast, date)
   }
+}
+
+fn Chronicle.cause_of_lack(self, pattern: Pattern<Relation>, cast: Cast, date: Int) -> Size? {
+  proved require @can_trace(:lacks(pattern), cast, date)
+  claim every id: Size {
+    (result == id) == removed_last_match(@events, pattern, cast, id)
+  }
+
+  if pattern.filled_by(cast) is some(fact) {
+    // The fact is false, so any last change to it was its removal.
+    proof last_change_decides(@world.starting_facts, @events, fact)
+    return @index.last_change_to(fact)
+  }
+
+  @timing.last_removal(pattern, cast)?.event
 }
 
 // Returns the cause of each `holds` that has a greatest age, with each matching fact that it added.
