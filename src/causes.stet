@@ -1,12 +1,9 @@
-// Finds the earlier event that made a condition hold.
+// What it means for an earlier event to have made a condition hold. Nothing here runs.
 
-import ./events { Event, is_met_after, is_true_after, last_change, the_start }
-import ./facts { Cast, Fact, Pattern, anyone }
+import ./events { Event, last_change }
+import ./facts { Cast, Fact, Pattern }
 import ./limits { is_of_age }
-import ./queries { Query, Shape, exact_shape_of, group_by_query, is_grouped, query_for, shape_of }
-import ./seniority { Seniority, Tenure }
 import ./templates { Condition }
-import ./timelines { Timelines }
 import ./worlds { World }
 
 pub spec fn has_its_causes<Kind: Key + Copy + Owned, Relation: Key + Copy + Owned>(
@@ -72,191 +69,4 @@ pub spec fn is_cause<Kind: Key + Copy + Owned, Relation: Key + Copy + Owned>(
     :holds(pattern) => added_oldest_match(world, start_date, events, pattern, cast, date, id)
     :lacks(pattern) => removed_last_match(events, pattern, cast, id)
   }
-}
-
-// Says which events changed which facts, so that finding a cause needn't search the whole history.
-pub type ChangeIndex<Relation: Key + Copy + Owned> {
-  timelines: Timelines<Relation> = Timelines.new(),
-
-  // The shapes of the queries whose facts a thread may have to show the end of, and for each query
-  // of those shapes, its starting facts.
-  pub readonly lacked_shapes: List<Shape<Relation>>,
-  starting_facts: Map<Query<Relation>, List<Fact<Relation>>>,
-
-  // The facts that could meet each `holds` that uses `anyone` and has no limits, oldest first.
-  seniority: Seniority<Relation>,
-}
-
-pub fn ChangeIndex.new<Relation: Key + Copy + Owned, Kind: Key + Copy + Owned>(
-  world: World<Kind, Relation>,
-) -> ChangeIndex<Relation> {
-  claim is_index_of(result, world, [])
-
-  var seniority = Seniority.new(shapes_in(world, is_held: true))
-  seniority.add(world.starting_facts, the_start)
-  lacked_shapes = shapes_in(world, is_held: false)
-  starting_facts = group_by_query(world.starting_facts, lacked_shapes)
-  ChangeIndex { lacked_shapes, starting_facts, seniority }
-}
-
-// Returns the shapes that the world's conditions need a seniority for, or else the lacked shapes.
-fn shapes_in<Kind: Key + Copy + Owned, Relation: Key + Copy + Owned>(
-  world: World<Kind, Relation>,
-  is_held: Bool,
-) -> List<Shape<Relation>> {
-  claim every _, template in world.templates {
-    every condition in template.conditions {
-      if needed_shape(condition, is_held) is some(shape) { result.has(shape) }
-    }
-  }
-
-  conditions = world.conditions()
-  var shapes = List<Shape<Relation>>()
-  for at, condition in conditions {
-    invariant every done in conditions[..at] {
-      if needed_shape(done, is_held) is some(shape) { shapes.has(shape) }
-    }
-
-    if needed_shape(condition, is_held) is some(shape) { shapes.push_unique(shape) }
-  }
-
-  shapes
-}
-
-fn needed_shape<Relation: Key + Copy + Owned>(
-  condition: Condition<Relation>,
-  is_held: Bool,
-) -> Shape<Relation>? {
-  is_vague = condition.pattern().roles.has(anyone)
-  match condition {
-    :holds(pattern) if is_held and is_vague and not pattern.has_limits() => shape_of(pattern)
-    :holds(pattern) if not is_held and pattern.max_age is not none => exact_shape_of(pattern)
-    :lacks(pattern) if not is_held and is_vague => shape_of(pattern)
-    else => none
-  }
-}
-
-// The index keeps what it takes to find this condition's cause, and to follow it in a thread.
-pub spec fn ChangeIndex.is_ready_for(self, condition: Condition<Relation>) -> Bool {
-  is_vague = condition.pattern().roles.has(anyone)
-  match condition {
-    :holds(pattern) => (if is_vague and pattern.is_timeless() {
-      @seniority.shapes.has(shape_of(pattern))
-    }) and if pattern.max_age is not none { @lacked_shapes.has(exact_shape_of(pattern)) }
-    :lacks(pattern) => if is_vague { @lacked_shapes.has(shape_of(pattern)) }
-  }
-}
-
-pub spec fn is_index_of<Kind: Key + Copy + Owned, Relation: Key + Copy + Owned>(
-  index: ChangeIndex<Relation>,
-  world: World<Kind, Relation>,
-  events: [Event<Kind, Relation>],
-) -> Bool {
-  (every _, template in world.templates {
-    every condition in template.conditions { index.is_ready_for(condition) }
-  })
-    and (every fact: Fact<Relation> {
-      every id: Size {
-        index.timelines.lists(fact, id) == (id < events.size and events[id].changes(fact))
-      }
-    })
-    and (every fact: Fact<Relation> { index.timelines.last(fact) == last_change(events, fact) })
-    and (every query: Query<Relation> {
-      every fact: Fact<Relation> {
-        is_grouped(index.starting_facts, query, fact)
-          == (world.starting_facts.has(fact)
-            and query.covers(fact)
-            and query.has_one_of(index.lacked_shapes))
-      }
-    })
-    and index.seniority.is_sound_until(events.size - 1)
-    and every query: Query<Relation> {
-      every fact: Fact<Relation> {
-        if query.has_one_of(index.seniority.shapes)
-            and query.covers(fact)
-            and is_true_after(world.starting_facts, events, fact) {
-          index.seniority.lists(query, Tenure { fact, since: index.timelines.since(fact) })
-        }
-      }
-    }
-}
-
-// Adds the last of these events to an index of the others. `facts` are those that it left true.
-pub fn add_last<Kind: Key + Copy + Owned, Relation: Key + Copy + Owned>(
-  edit index: ChangeIndex<Relation>,
-  world: World<Kind, Relation>,
-  events: [Event<Kind, Relation>],
-  facts: Set<Fact<Relation>>,
-) {
-  require not events.is_empty()
-  proved require every fact: Fact<Relation> {
-    facts.has(fact) == is_true_after(world.starting_facts, events, fact)
-  }
-
-  proved require is_index_of(index, world, events[..events.size - 1])
-  claim is_index_of(index, world, events)
-
-  id = events.size - 1
-  index.timelines.add(events[id].added, id)
-  index.timelines.add(events[id].removed, id)
-  index.seniority.add(events[id].added, id)
-  index.seniority.trim(events[id].removed, facts, index.timelines)
-}
-
-// Returns the event that last added or removed the fact.
-pub fn ChangeIndex.last_change_to(self, fact: Fact<Relation>) -> Size? { @timelines.last(fact) }
-
-// Returns the first event after `since` that added or removed the fact.
-pub fn ChangeIndex.next_change_to(self, fact: Fact<Relation>, since: Int) -> Size? {
-  @timelines.next(fact, since)
-}
-
-// Returns the starting facts that a query covers, if it has one of the lacked shapes.
-pub fn ChangeIndex.starting_facts_under(self, query: Query<Relation>) -> [Fact<Relation>] {
-  from self
-  claim every fact: Fact<Relation> { result.has(fact) == is_grouped(@starting_facts, query, fact) }
-
-  if @starting_facts.get(query) is some(facts) { facts } else { [] }
-}
-
-// The index is ready for the condition, the cast fills its roles, and it's met.
-pub spec fn can_trace<Kind: Key + Copy + Owned, Relation: Key + Copy + Owned>(
-  index: ChangeIndex<Relation>,
-  world: World<Kind, Relation>,
-  events: [Event<Kind, Relation>],
-  condition: Condition<Relation>,
-  cast: Cast,
-) -> Bool {
-  index.is_ready_for(condition)
-    and (every role in condition.pattern().roles { cast.has(role) == (role != anyone) })
-    and is_met_after(world.starting_facts, events, condition, cast)
-}
-
-pub fn oldest_addition<Kind: Key + Copy + Owned, Relation: Key + Copy + Owned>(
-  index: ChangeIndex<Relation>,
-  world: World<Kind, Relation>,
-  events: [Event<Kind, Relation>],
-  facts: Set<Fact<Relation>>,
-  pattern: Pattern<Relation>,
-  cast: Cast,
-) -> Size? {
-  proved require is_index_of(index, world, events),
-    can_trace(index, world, events, :holds(pattern), cast)
-  proved require every fact: Fact<Relation> {
-    facts.has(fact) == is_true_after(world.starting_facts, events, fact)
-  }
-
-  proved require pattern.is_timeless()
-  claim every start_date: Int {
-    every date: Int {
-      every id: Size {
-        (result == id) == added_oldest_match(world, start_date, events, pattern, cast, date, id)
-      }
-    }
-  }
-
-  if pattern.filled_by(cast) is some(fact) { return index.last_change_to(fact) }
-  oldest = index.seniority.oldest(query_for(pattern, cast), facts, index.timelines)
-    else panic("some fact meets the condition")
-  Size.of(oldest.since)
 }

@@ -5,18 +5,18 @@ part casts, choosing, growth, matters, stops, tracing, waiting
 import random
 import ./ages { Period }
 import ./casting { Casting }
-import ./causes {
-  ChangeIndex, add_last, can_trace, has_its_causes, is_cause, is_index_of, oldest_addition,
-  removed_last_match,
-}
+import ./causes { added_oldest_match, has_its_causes, is_cause, removed_last_match }
+import ./change_index { ChangeIndex, add_last, is_index_of }
 import ./effects { changes }
 import ./events {
-  Event, Matter, can_follow, is_possible, is_true_after, last_change, last_change_decides,
+  Event, Matter, can_follow, is_met_after, is_possible, is_true_after, last_change,
+  last_change_decides,
 }
 import ./fact_sets { FactSet }
 import ./facts { Cast, Fact, Pattern, anyone }
 import ./limits { can_happen, is_timely, keeps_limits, nothing_can_happen }
 import ./pacing { Gaps, Pacing, Prospect, are_prospects_in, default_urgency, prospects_in }
+import ./queries { query_for }
 import ./refusals { Refusal, check_cast }
 import ./renewals { Renewals, are_renewals_of, is_renewal, renews }
 import ./retelling { could_stand_alone, whole_stands_alone }

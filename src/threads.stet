@@ -2,14 +2,15 @@
 
 part thread_proofs
 
-import ./causes { ChangeIndex, has_its_causes, is_index_of }
+import ./causes { has_its_causes }
+import ./change_index { ChangeIndex, is_index_of }
 import ./events { Event, the_start }
 import ./facts { Fact, anyone }
 import ./obstacles { Obstacles }
 import ./queries { Query, exact_query_for, queries_covering, query_for }
 import ./renewals { Renewals, are_renewals_of, is_renewal }
 import ./thread_rules {
-  ends_by_deadline, needs_ended, is_history, is_marked, is_obstacle, is_whole, leads_to,
+  ends_by_deadline, is_history, is_marked, is_obstacle, is_whole, leads_to, needs_ended,
   next_removal, shows, stands_until_removed,
 }
 import ./worlds { World }

@@ -37,8 +37,10 @@ pub fn Chronicle.explain(self, fact: Fact<Relation>) -> List<Event<Kind, Relatio
 
 // The condition is one that the chronicle keeps track of, and the cast meets it on the date.
 spec fn Chronicle.can_trace(self, condition: Condition<Relation>, cast: Cast, date: Int) -> Bool {
-  can_trace(@index, @world, @events, condition, cast)
+  @index.is_ready_for(condition)
     and @timing.is_ready_for(condition)
+    and (every role in condition.pattern().roles { cast.has(role) == (role != anyone) })
+    and is_met_after(@world.starting_facts, @events, condition, cast)
     and keeps_limits(@world, @start_date, @events, condition, cast, date)
 }
 
@@ -77,16 +79,28 @@ fn Chronicle.cause_of(self, condition: Condition<Relation>, cast: Cast, date: In
   claim if result is some(id) { id < @events.size }
 
   match condition {
-    :holds(pattern) if pattern.has_limits() => {
-      onset = @timing.oldest(pattern, cast, Period.only(date)) else panic("some fact is of age")
-      Size.of(onset.since)
-    }
-    :holds(pattern) => oldest_addition(@index, @world, @events, @present.all, pattern, cast)
-    :lacks(pattern) => @cause_of_lack(pattern, cast, date)
+    :holds(pattern) => @cause_of_holds(pattern, cast, date)
+    :lacks(pattern) => @cause_of_lacks(pattern, cast, date)
   }
 }
 
-fn Chronicle.cause_of_lack(self, pattern: Pattern<Relation>, cast: Cast, date: Int) -> Size? {
+fn Chronicle.cause_of_holds(self, pattern: Pattern<Relation>, cast: Cast, date: Int) -> Size? {
+  proved require @can_trace(:holds(pattern), cast, date)
+  claim every id: Size {
+    (result == id) == added_oldest_match(@world, @start_date, @events, pattern, cast, date, id)
+  }
+
+  if pattern.filled_by(cast) is some(fact) { return @index.last_change_to(fact) }
+  since = if pattern.has_limits() {
+    @timing.oldest(pattern, cast, Period.only(date))?.since
+  } else {
+    @index.oldest_under(query_for(pattern, cast), @present.all)?.since
+  }
+
+  Size.of(since else panic("some fact meets the condition"))  // The start is no event.
+}
+
+fn Chronicle.cause_of_lacks(self, pattern: Pattern<Relation>, cast: Cast, date: Int) -> Size? {
   proved require @can_trace(:lacks(pattern), cast, date)
   claim every id: Size {
     (result == id) == removed_last_match(@events, pattern, cast, id)
