@@ -14,7 +14,7 @@ pub type ChangeIndex<Relation: Key + Copy + Owned> {
 
   // The shapes of the queries whose facts a thread may have to show the end of, and for each query
   // of those shapes, its starting facts.
-  pub readonly lacked_shapes: List<Shape<Relation>>,
+  pub readonly watched_shapes: List<Shape<Relation>>,
   starting_facts: Map<Query<Relation>, List<Fact<Relation>>>,
 
   // The facts that could meet each `holds` that uses `anyone` and has no limits, oldest first.
@@ -26,46 +26,49 @@ pub fn ChangeIndex.new<Relation: Key + Copy + Owned, Kind: Key + Copy + Owned>(
 ) -> ChangeIndex<Relation> {
   claim is_index_of(result, world, [])
 
-  var seniority = Seniority.new(shapes_in(world, is_held: true))
+  conditions = world.conditions()
+  var seniority = Seniority.new(shapes_for(conditions, seniority_shape))
   seniority.add(world.starting_facts, the_start)
-  lacked_shapes = shapes_in(world, is_held: false)
-  starting_facts = group_by_query(world.starting_facts, lacked_shapes)
-  ChangeIndex { lacked_shapes, starting_facts, seniority }
+  watched_shapes = shapes_for(conditions, watched_shape)
+  starting_facts = group_by_query(world.starting_facts, watched_shapes)
+  ChangeIndex { watched_shapes, starting_facts, seniority }
 }
 
-// Returns the shapes that the world's conditions need a seniority for, or else the lacked shapes.
-fn shapes_in<Kind: Key + Copy + Owned, Relation: Key + Copy + Owned>(
-  world: World<Kind, Relation>,
-  is_held: Bool,
+// Returns each shape that one of the conditions needs, once.
+fn shapes_for<Relation: Key + Copy + Owned>(
+  conditions: [Condition<Relation>],
+  needed_by: pure fn(Condition<Relation>) -> Shape<Relation>?,
 ) -> List<Shape<Relation>> {
-  claim every _, template in world.templates {
-    every condition in template.conditions {
-      if needed_shape(condition, is_held) is some(shape) { result.has(shape) }
-    }
+  claim every condition in conditions {
+    if needed_by(condition) is some(shape) { result.has(shape) }
   }
 
-  conditions = world.conditions()
   var shapes = List<Shape<Relation>>()
   for at, condition in conditions {
     invariant every done in conditions[..at] {
-      if needed_shape(done, is_held) is some(shape) { shapes.has(shape) }
+      if needed_by(done) is some(shape) { shapes.has(shape) }
     }
 
-    if needed_shape(condition, is_held) is some(shape) { shapes.push_unique(shape) }
+    if needed_by(condition) is some(shape) { shapes.push_unique(shape) }
   }
 
   shapes
 }
 
-fn needed_shape<Relation: Key + Copy + Owned>(
+// The shape of the queries whose oldest fact gives the condition's cause.
+fn seniority_shape<Relation: Key + Copy + Owned>(
   condition: Condition<Relation>,
-  is_held: Bool,
 ) -> Shape<Relation>? {
-  is_vague = condition.pattern().roles.has(anyone)
+  :holds(pattern) = condition else return none
+  if pattern.roles.has(anyone) and not pattern.has_limits() { shape_of(pattern) } else { none }
+}
+
+// The shape of the queries whose facts the condition may need a thread to show the end of: the
+// earlier life of a fact that has to be young, or the obstacles to a `lacks` of `anyone`.
+fn watched_shape<Relation: Key + Copy + Owned>(condition: Condition<Relation>) -> Shape<Relation>? {
   match condition {
-    :holds(pattern) if is_held and is_vague and not pattern.has_limits() => shape_of(pattern)
-    :holds(pattern) if not is_held and pattern.max_age is not none => exact_shape_of(pattern)
-    :lacks(pattern) if not is_held and is_vague => shape_of(pattern)
+    :holds(pattern) if pattern.max_age is not none => exact_shape_of(pattern)
+    :lacks(pattern) if pattern.roles.has(anyone) => shape_of(pattern)
     else => none
   }
 }
@@ -76,8 +79,8 @@ pub spec fn ChangeIndex.is_ready_for(self, condition: Condition<Relation>) -> Bo
   match condition {
     :holds(pattern) => (if is_vague and pattern.is_timeless() {
       @seniority.shapes.has(shape_of(pattern))
-    }) and if pattern.max_age is not none { @lacked_shapes.has(exact_shape_of(pattern)) }
-    :lacks(pattern) => if is_vague { @lacked_shapes.has(shape_of(pattern)) }
+    }) and if pattern.max_age is not none { @watched_shapes.has(exact_shape_of(pattern)) }
+    :lacks(pattern) => if is_vague { @watched_shapes.has(shape_of(pattern)) }
   }
 }
 
@@ -100,7 +103,7 @@ pub spec fn is_index_of<Kind: Key + Copy + Owned, Relation: Key + Copy + Owned>(
         is_grouped(index.starting_facts, query, fact)
           == (world.starting_facts.has(fact)
             and query.covers(fact)
-            and query.has_one_of(index.lacked_shapes))
+            and query.has_one_of(index.watched_shapes))
       }
     })
     and index.seniority.is_sound_until(events.size - 1)
@@ -154,7 +157,7 @@ pub fn ChangeIndex.next_change_to(self, fact: Fact<Relation>, since: Int) -> Siz
   @timelines.next(fact, since)
 }
 
-// Returns the starting facts that a query covers, if it has one of the lacked shapes.
+// Returns the starting facts that a query covers, if it has one of the watched shapes.
 pub fn ChangeIndex.starting_facts_under(self, query: Query<Relation>) -> [Fact<Relation>] {
   from self
   claim every fact: Fact<Relation> { result.has(fact) == is_grouped(@starting_facts, query, fact) }

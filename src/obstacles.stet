@@ -1,5 +1,6 @@
-// Pairs the obstacles that a thread shows with its events that lack them, whichever is found first.
-// The cause that made a fact young enough counts as lacking that fact, since it did, or ended it.
+// Pairs the endings of the facts that a thread shows with their deadlines, whichever is found
+// first. A deadline is an event by which some facts have to have ended. That's one that `lacks`
+// them, or the cause that made a fact young enough for a `max_age`.
 
 import ./queries { Query }
 
@@ -7,7 +8,7 @@ pub type Obstacles<Relation: Key + Copy + Owned> { watches: Map<Query<Relation>,
 
 // What a thread has so far about the facts that one query covers.
 type Watch {
-  // Its latest event that lacks them, or -1.
+  // Their latest deadline, or -1 if they have none.
   deadline: Int = -1,
 
   // The events that ended those which it shows, if they aren't before the deadline. That can rise
@@ -34,7 +35,7 @@ pub fn Obstacles.new() -> Obstacles<Relation> {
   Obstacles {}
 }
 
-// Returns the latest event that's known to lack the query's facts, or -1.
+// Returns the latest deadline that's known for the query's facts, or -1 if there's none.
 pub fn Obstacles.deadline(self, query: Query<Relation>) -> Int {
   claim result >= -1
   claim every ending: Size {
@@ -44,31 +45,30 @@ pub fn Obstacles.deadline(self, query: Query<Relation>) -> Int {
   @watches.get(query)?.deadline else -1
 }
 
-// Notes the events that lack some queries' facts. The endings that were waiting for them become
-// due.
-pub fn Obstacles.add_lacks(edit self, lacks: [(Query<Relation>, Size)], edit due: List<Size>) {
-  claim has_added_lacks(old self, old due, self, due, lacks)
+// Notes deadlines for some queries' facts. The waiting endings that come before them become due.
+pub fn Obstacles.add_deadlines(edit self, needs: [(Query<Relation>, Size)], edit due: List<Size>) {
+  claim has_added_deadlines(old self, old due, self, due, needs)
 
-  for at, (query, id) in lacks {
-    invariant has_added_lacks(old self, old due, self, due, lacks[..at])
+  for at, (query, deadline) in needs {
+    invariant has_added_deadlines(old self, old due, self, due, needs[..at])
 
     edit watch = @watches.get_or_insert(query, Watch {})
-    move_before(edit watch.waiting, id, edit due)
-    watch.deadline = max(watch.deadline, id)
+    move_before(edit watch.waiting, deadline, edit due)
+    watch.deadline = max(watch.deadline, deadline)
   }
 }
 
-spec fn has_added_lacks<Relation: Key + Copy + Owned>(
+spec fn has_added_deadlines<Relation: Key + Copy + Owned>(
   before: Obstacles<Relation>,
   was_due: [Size],
   after: Obstacles<Relation>,
   due: [Size],
-  lacks: [(Query<Relation>, Size)],
+  needs: [(Query<Relation>, Size)],
 ) -> Bool {
-  (every lack in lacks { after.deadline(lack.0) >= lack.1 })
+  (every need in needs { after.deadline(need.0) >= need.1 })
     and (every query: Query<Relation> {
-      after.deadline(query) == before.deadline(query) or any lack in lacks {
-        lack.0 == query and before.deadline(query) < lack.1 and lack.1 == after.deadline(query)
+      after.deadline(query) == before.deadline(query) or any need in needs {
+        need.0 == query and before.deadline(query) < need.1 and need.1 == after.deadline(query)
       }
     })
     and (every query: Query<Relation> {
@@ -109,7 +109,7 @@ fn move_before(edit waiting: Heap<Size>, deadline: Size, edit due: List<Size>) {
   }
 }
 
-// Notes the events that ended some queries' facts. Each is due once a later event lacks them.
+// Notes the events that ended some queries' facts. Each is due once they have a later deadline.
 pub fn Obstacles.add_endings(edit self, endings: [(Query<Relation>, Size)], edit due: List<Size>) {
   claim has_added_endings(old self, old due, self, due, endings)
 

@@ -7,7 +7,7 @@ spec fn is_found(marks: [Bool], due: [Size], id: Size) -> Bool {
 }
 
 // The event needs every fact that the query covers to have ended by the deadline.
-spec fn lacks_all<Kind: Key + Copy + Owned, Relation: Key + Copy + Owned>(
+spec fn needs_all_ended<Kind: Key + Copy + Owned, Relation: Key + Copy + Owned>(
   world: World<Kind, Relation>,
   start_date: Int,
   events: [Event<Kind, Relation>],
@@ -33,7 +33,7 @@ spec fn is_ending<Kind: Key + Copy + Owned, Relation: Key + Copy + Owned>(
 ) -> Bool {
   opaque
 
-  query.has_one_of(index.lacked_shapes) and any fact: Fact<Relation> {
+  query.has_one_of(index.watched_shapes) and any fact: Fact<Relation> {
     query.covers(fact)
       and shows(world, events, since, fact)
       and next_removal(events, fact, since) == ending
@@ -58,7 +58,7 @@ spec fn has_nothing_extra<Kind: Key + Copy + Owned, Relation: Key + Copy + Owned
     and (every query: Query<Relation> {
       deadline = obstacles.deadline(query)
       deadline == -1 or any id: Size {
-        is_marked(marks, id) and lacks_all(world, start_date, events, id, query, deadline)
+        is_marked(marks, id) and needs_all_ended(world, start_date, events, id, query, deadline)
       }
     })
     and every query: Query<Relation> {
@@ -72,7 +72,7 @@ spec fn has_nothing_extra<Kind: Key + Copy + Owned, Relation: Key + Copy + Owned
     }
 }
 
-// All that the marked events call for has been found, or is waiting for a later `lacks`.
+// All that the marked events call for has been found, or is waiting for a later deadline.
 spec fn is_followed_up<Kind: Key + Copy + Owned, Relation: Key + Copy + Owned>(
   index: ChangeIndex<Relation>,
   world: World<Kind, Relation>,
@@ -89,7 +89,7 @@ spec fn is_followed_up<Kind: Key + Copy + Owned, Relation: Key + Copy + Owned>(
   })
     and (every id, mark in marks {
       if mark {
-        is_lack_noted(index, world, start_date, events, obstacles, id)
+        are_deadlines_noted(index, world, start_date, events, obstacles, id)
       }
     })
     and every query: Query<Relation> {
@@ -107,7 +107,7 @@ spec fn is_followed_up<Kind: Key + Copy + Owned, Relation: Key + Copy + Owned>(
     }
 }
 
-// Whatever has changed is explained by what this event lacks or shows.
+// Whatever has changed is explained by what this event needs ended or shows.
 spec fn adds_only_from<Kind: Key + Copy + Owned, Relation: Key + Copy + Owned>(
   index: ChangeIndex<Relation>,
   world: World<Kind, Relation>,
@@ -121,7 +121,7 @@ spec fn adds_only_from<Kind: Key + Copy + Owned, Relation: Key + Copy + Owned>(
 ) -> Bool {
   (every query: Query<Relation> {
     after.deadline(query) == before.deadline(query)
-      or lacks_all(world, start_date, events, id, query, after.deadline(query))
+      or needs_all_ended(world, start_date, events, id, query, after.deadline(query))
   })
     and (every query: Query<Relation> {
       every ending: Size {
@@ -140,7 +140,7 @@ spec fn adds_only_from<Kind: Key + Copy + Owned, Relation: Key + Copy + Owned>(
     }
 }
 
-// Nothing has been dropped, and all that this event lacks or shows has been noted.
+// Nothing has been dropped, and all that this event needs ended or shows has been noted.
 spec fn adds_all_from<Kind: Key + Copy + Owned, Relation: Key + Copy + Owned>(
   index: ChangeIndex<Relation>,
   world: World<Kind, Relation>,
@@ -154,7 +154,7 @@ spec fn adds_all_from<Kind: Key + Copy + Owned, Relation: Key + Copy + Owned>(
 ) -> Bool {
   (every ending in was_due { due.has(ending) })
     and (every query: Query<Relation> { after.deadline(query) >= before.deadline(query) })
-    and is_lack_noted(index, world, start_date, events, after, id)
+    and are_deadlines_noted(index, world, start_date, events, after, id)
     and every query: Query<Relation> {
       every ending: Size {
         (if before.deadline(query) == -1
@@ -170,7 +170,7 @@ spec fn adds_all_from<Kind: Key + Copy + Owned, Relation: Key + Copy + Owned>(
     }
 }
 
-spec fn is_lack_noted<Kind: Key + Copy + Owned, Relation: Key + Copy + Owned>(
+spec fn are_deadlines_noted<Kind: Key + Copy + Owned, Relation: Key + Copy + Owned>(
   index: ChangeIndex<Relation>,
   world: World<Kind, Relation>,
   start_date: Int,
@@ -183,7 +183,7 @@ spec fn is_lack_noted<Kind: Key + Copy + Owned, Relation: Key + Copy + Owned>(
       if needs_ended(world, start_date, events, id, fact, deadline) {
         any query: Query<Relation> {
           query.covers(fact)
-            and query.has_one_of(index.lacked_shapes)
+            and query.has_one_of(index.watched_shapes)
             and obstacles.deadline(query) >= deadline
         }
       }
@@ -199,7 +199,7 @@ proof fn needs_a_shape<Kind: Key + Copy + Owned, Relation: Key + Copy + Owned>(
   id: Size,
 ) {
   require is_index_of(index, world, events), id < events.size
-  claim if index.lacked_shapes.is_empty() {
+  claim if index.watched_shapes.is_empty() {
     every fact: Fact<Relation> {
       every deadline: Size {
         not needs_ended(world, start_date, events, id, fact, deadline)
@@ -233,11 +233,11 @@ proof fn ending_joins<Kind: Key + Copy + Owned, Relation: Key + Copy + Owned>(
 ) {
   about is_ending(index, world, events, since, query, ending),
     leads_to(world, start_date, events, id, outcome),
-    lacks_all(world, start_date, events, id, query, deadline)
+    needs_all_ended(world, start_date, events, id, query, deadline)
   claim if is_ending(index, world, events, since, query, ending)
       and (since == the_start
         or (leads_to(world, start_date, events, since, outcome) and ending < deadline))
-      and lacks_all(world, start_date, events, id, query, deadline)
+      and needs_all_ended(world, start_date, events, id, query, deadline)
       and leads_to(world, start_date, events, id, outcome) {
     leads_to(world, start_date, events, ending, outcome)
   }
@@ -301,9 +301,9 @@ proof fn ending_is_marked<Kind: Key + Copy + Owned, Relation: Key + Copy + Owned
     if ending == deadline {
       prove events[id].causes.has(deadline)
     } else {
-      prove is_lack_noted(index, world, start_date, events, obstacles, id)
+      prove are_deadlines_noted(index, world, start_date, events, obstacles, id)
       prove every query: Query<Relation> {
-        if query.covers(fact) and query.has_one_of(index.lacked_shapes) {
+        if query.covers(fact) and query.has_one_of(index.watched_shapes) {
           is_ending(index, world, events, since, query, ending)
         }
       }

@@ -49,7 +49,7 @@ pub fn mark_thread<Kind: Key + Copy + Owned, Relation: Key + Copy + Owned>(
     marks[id] = true
     due.extend(events[id].causes)
     proof needs_a_shape(index, world, start_date, events, id)
-    if index.lacked_shapes.is_empty() { continue }  // This world has no obstacles to follow.
+    if index.watched_shapes.is_empty() { continue }  // This world has no obstacles to follow.
     follow_obstacles(edit obstacles, edit due, index, renewals, world, start_date, events, id)
   }
 
@@ -57,7 +57,7 @@ pub fn mark_thread<Kind: Key + Copy + Owned, Relation: Key + Copy + Owned>(
   marks
 }
 
-// Notes what the event lacks and shows, and adds the endings which that calls for to those due.
+// Notes the event's deadlines and what it shows, and adds the endings that they call for to `due`.
 fn follow_obstacles<Kind: Key + Copy + Owned, Relation: Key + Copy + Owned>(
   edit obstacles: Obstacles<Relation>,
   edit due: List<Size>,
@@ -73,11 +73,11 @@ fn follow_obstacles<Kind: Key + Copy + Owned, Relation: Key + Copy + Owned>(
   claim adds_only_from(index, world, start_date, events, id, old obstacles, old due, obstacles, due)
   claim adds_all_from(index, world, start_date, events, id, old obstacles, old due, obstacles, due)
 
-  lacked = lacked_by(index, renewals, world, start_date, events, id)
-  for at, (query, _) in lacked {
+  deadlines = deadlines_of(index, renewals, world, start_date, events, id)
+  for at, (query, _) in deadlines {
     invariant every ending: Size {
       due.has(ending)
-        == ((old due).has(ending) or any done in lacked[..at] {
+        == ((old due).has(ending) or any done in deadlines[..at] {
           obstacles.deadline(done.0) == -1
             and is_ending(index, world, events, the_start, done.0, ending)
         })
@@ -87,12 +87,12 @@ fn follow_obstacles<Kind: Key + Copy + Owned, Relation: Key + Copy + Owned>(
     if obstacles.deadline(query) == -1 { due.append(starting_endings(index, world, events, query)) }
   }
 
-  obstacles.add_lacks(lacked, edit due)
+  obstacles.add_deadlines(deadlines, edit due)
   obstacles.add_endings(shown_endings(index, world, events, id), edit due)
 }
 
 // Returns queries for the facts that the event needs to have ended, each with its deadline.
-fn lacked_by<Kind: Key + Copy + Owned, Relation: Key + Copy + Owned>(
+fn deadlines_of<Kind: Key + Copy + Owned, Relation: Key + Copy + Owned>(
   index: ChangeIndex<Relation>,
   renewals: Renewals<Relation>,
   world: World<Kind, Relation>,
@@ -102,25 +102,25 @@ fn lacked_by<Kind: Key + Copy + Owned, Relation: Key + Copy + Owned>(
 ) -> List<(Query<Relation>, Size)> {
   proved require id < events.size, is_history(world, events), is_index_of(index, world, events)
   proved require are_renewals_of(renewals, world, start_date, events)
-  claim every lack in result {
-    lack.0.has_one_of(index.lacked_shapes)
-      and lacks_all(world, start_date, events, id, lack.0, lack.1)
+  claim every need in result {
+    need.0.has_one_of(index.watched_shapes)
+      and needs_all_ended(world, start_date, events, id, need.0, need.1)
   }
 
   claim every fact: Fact<Relation> {
     every deadline: Size {
       if needs_ended(world, start_date, events, id, fact, deadline) {
-        any lack in result { lack.0.covers(fact) and lack.1 == deadline }
+        any need in result { need.0.covers(fact) and need.1 == deadline }
       }
     }
   }
 
   obstacles = obstacles_of(index, world, events, id).map(query => (copy query, id))
-  renewed = renewed_by(index, renewals, world, start_date, events, id)
+  renewed = renewal_deadlines(index, renewals, world, start_date, events, id)
   obstacles + renewed
 }
 
-fn renewed_by<Kind: Key + Copy + Owned, Relation: Key + Copy + Owned>(
+fn renewal_deadlines<Kind: Key + Copy + Owned, Relation: Key + Copy + Owned>(
   index: ChangeIndex<Relation>,
   renewals: Renewals<Relation>,
   world: World<Kind, Relation>,
@@ -130,38 +130,38 @@ fn renewed_by<Kind: Key + Copy + Owned, Relation: Key + Copy + Owned>(
 ) -> List<(Query<Relation>, Size)> {
   proved require id < events.size, is_index_of(index, world, events)
   proved require are_renewals_of(renewals, world, start_date, events)
-  claim every lack in result {
-    lack.0.has_one_of(index.lacked_shapes)
-      and lacks_all(world, start_date, events, id, lack.0, lack.1)
+  claim every need in result {
+    need.0.has_one_of(index.watched_shapes)
+      and needs_all_ended(world, start_date, events, id, need.0, need.1)
   }
 
   claim every fact: Fact<Relation> {
     every cause: Size {
       if is_renewal(world, start_date, events[..id], events[id], fact, cause) {
-        any lack in result { lack.0.covers(fact) and lack.1 == cause }
+        any need in result { need.0.covers(fact) and need.1 == cause }
       }
     }
   }
 
-  var lacks = List<(Query<Relation>, Size)>()
-  listed = renewals.get(id) else return lacks
+  var needs = List<(Query<Relation>, Size)>()
+  listed = renewals.get(id) else return needs
   for at, (fact, cause) in listed {
-    invariant every lack in lacks {
-      lack.0.has_one_of(index.lacked_shapes)
-        and lacks_all(world, start_date, events, id, lack.0, lack.1)
+    invariant every need in needs {
+      need.0.has_one_of(index.watched_shapes)
+        and needs_all_ended(world, start_date, events, id, need.0, need.1)
     }
 
     invariant every done in listed[..at] {
-      any lack in lacks { lack.0.covers(done.0) and lack.1 == done.1 }
+      any need in needs { need.0.covers(done.0) and need.1 == done.1 }
     }
 
     prove is_renewal(world, start_date, events[..id], events[id], fact, cause)
     query = exact_query_for(fact)
-    prove query.has_one_of(index.lacked_shapes)
-    lacks.push((query, cause))
+    prove query.has_one_of(index.watched_shapes)
+    needs.push((query, cause))
   }
 
-  lacks
+  needs
 }
 
 // Returns a query for each `lacks` of `anyone` that the event has.
@@ -173,7 +173,7 @@ fn obstacles_of<Kind: Key + Copy + Owned, Relation: Key + Copy + Owned>(
 ) -> List<Query<Relation>> {
   proved require id < events.size, is_history(world, events), is_index_of(index, world, events)
   claim every query in result {
-    query.has_one_of(index.lacked_shapes) and every fact: Fact<Relation> {
+    query.has_one_of(index.watched_shapes) and every fact: Fact<Relation> {
       if query.covers(fact) { is_obstacle(world, events[id], fact) }
     }
   }
@@ -235,7 +235,7 @@ fn starting_endings<Kind: Key + Copy + Owned, Relation: Key + Copy + Owned>(
   endings
 }
 
-// Returns the next removal of each fact that the event shows, with each query that could lack it.
+// Returns the next removal of each fact that the event shows, with each watched query for it.
 fn shown_endings<Kind: Key + Copy + Owned, Relation: Key + Copy + Owned>(
   index: ChangeIndex<Relation>,
   world: World<Kind, Relation>,
@@ -255,13 +255,13 @@ fn shown_endings<Kind: Key + Copy + Owned, Relation: Key + Copy + Owned>(
     invariant every query: Query<Relation> {
       every ending: Size {
         endings.has((query, ending))
-          == (query.has_one_of(index.lacked_shapes) and any done in facts[..at] {
+          == (query.has_one_of(index.watched_shapes) and any done in facts[..at] {
             query.covers(done) and next_removal(events, done, id) == ending
           })
       }
     }
 
-    queries = queries_covering(fact, index.lacked_shapes)
+    queries = queries_covering(fact, index.watched_shapes)
     if not queries.is_empty() and ending_of(index, world, events, id, fact) is some(ending) {
       endings.append(queries.map(query => (copy query, ending)))
     }
