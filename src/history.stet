@@ -20,7 +20,7 @@ import ./queries { query_for }
 import ./refusals { Refusal, check_cast }
 import ./renewals { Renewals, are_renewals_of, is_renewal, renews }
 import ./retelling { could_stand_alone, whole_stands_alone }
-import ./templates { Condition, Template, effects_never_clash }
+import ./templates { Condition, Template, never_adds_what_it_removes_by_name }
 import ./thread_rules { leads_to }
 import ./threads { mark_thread }
 import ./timing { Timing, is_timing_of, timing_agrees }
@@ -175,7 +175,7 @@ pub fn Chronicle.record(edit self, date: Int, take kind: Kind, take cast: Cast) 
     }
   }
 
-  proof effects_never_clash(template, cast, @world.characters)
+  proof never_adds_what_it_removes_by_name(template, cast, @world.characters)
   renewals = @renewals_for(template.conditions, cast, date)
   @append(@next_event(date, template, cast), renewals)
   @events.size - 1

@@ -50,7 +50,7 @@ pub type Flaw =
   | duplicate_role(Text)
   | unknown_role(Text)
   | anyone_as_role
-  | anyone_in_effect
+  | anyone_in_effect  // Only an `adds` can have this flaw, since a `removes` may use `anyone`.
   | adds_what_it_removes
   | min_age_above_max
   | misplaced_limit
@@ -168,7 +168,7 @@ pub spec fn fills(cast: Cast, roles: [Text], characters: Set<Text>) -> Bool {
 }
 
 // Nobody fills two roles, so different patterns without `anyone` give different facts.
-pub proof fn effects_never_clash<Kind: Key + Copy + Owned, Relation: Key + Copy + Owned>(
+pub proof fn never_adds_what_it_removes_by_name<Kind: Key + Copy + Owned, Relation: Key + Copy + Owned>(
   template: Template<Kind, Relation>,
   cast: Cast,
   characters: Set<Text>,
