@@ -27,9 +27,16 @@ pub fn Removals.add(edit self, removed: [Fact<Relation>], removal: Removal) {
     @latest.get(query) == if is_hit { some(removal) } else { (old @latest).get(query) }
   }
 
-  for fact in removed {
-    for query in queries_covering(fact, @shapes) { @latest[query] = removal }
+  for fact in removed { @note(queries_covering(fact, @shapes), removal) }
+}
+
+fn Removals.note(edit self, queries: [Query<Relation>], removal: Removal) {
+  claim @shapes == old @shapes
+  claim every query: Query<Relation> {
+    @latest.get(query) == if queries.has(query) { some(removal) } else { (old @latest).get(query) }
   }
+
+  for query in queries { @latest[query] = removal }
 }
 
 pub spec fn are_removals_of<Kind: Key + Copy + Owned, Relation: Key + Copy + Owned>(
