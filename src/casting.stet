@@ -172,6 +172,8 @@ fn Casting.complete(self, edit cast: Cast, unfilled: [Text], edit rng: random.Rn
       }
     }
 
+    // Stated, since the search takes long to find it.
+    prove @is_fine_so_far(cast)
     character = pool.character(untried.swap_remove(rng.below(untried.size)))
     if tried.has(character) or not @try_fill(edit cast, role, character) { continue }
     prove @characters.has(character)

@@ -18,7 +18,7 @@ import ./limits { can_happen, is_timely, keeps_limits, nothing_can_happen }
 import ./pacing { Gaps, Pacing, Prospect, are_prospects_in, default_urgency, prospects_in }
 import ./queries { query_for }
 import ./refusals { Refusal, check_cast }
-import ./renewals { Renewals, are_renewals_of, is_renewal, renews }
+import ./renewals { Renewals, are_renewals_of, is_renewal, renewals_stay_right, renews }
 import ./retelling { could_stand_alone, whole_stands_alone }
 import ./templates { Condition, Template, never_adds_what_it_removes_by_name }
 import ./thread_rules { leads_to }
@@ -223,6 +223,16 @@ fn Chronicle.append(
   @present.apply(event.added, event.removed)
   if not renewals.is_empty() { @renewals[event.id] = renewals }
   @events.push(event)
+
+  // Stated, since the search takes long to find it.
+  proof renewals_stay_right(
+    old @renewals,
+    @renewals,
+    @world,
+    @start_date,
+    @events,
+    old @events.size,
+  )
   add_last(edit @index, @world, @events, @present.all)
   @timing.add_last(@world, @start_date, @events)
 }

@@ -58,3 +58,24 @@ pub spec fn are_renewals_of<Kind: Key + Copy + Owned, Relation: Key + Copy + Own
     }
   }
 }
+
+// Only the last event's renewals are new, so only they have to be checked.
+pub proof fn renewals_stay_right<Kind: Key + Copy + Owned, Relation: Key + Copy + Owned>(
+  before: Renewals<Relation>,
+  after: Renewals<Relation>,
+  world: World<Kind, Relation>,
+  start_date: Int,
+  events: [Event<Kind, Relation>],
+  last: Size,
+) {
+  require events.size == last + 1, are_renewals_of(before, world, start_date, events[..last])
+  require every id: Size { id == last or after.get(id) == before.get(id) }
+  require every fact: Fact<Relation> {
+    every cause: Size {
+      (after.get(last) is some(listed) and listed.has((fact, cause)))
+        == is_renewal(world, start_date, events[..last], events[last], fact, cause)
+    }
+  }
+
+  claim are_renewals_of(after, world, start_date, events)
+}
