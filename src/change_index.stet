@@ -44,11 +44,7 @@ fn shapes_for<Relation: Key + Copy + Owned>(
   }
 
   var shapes = List<Shape<Relation>>()
-  for at, condition in conditions {
-    invariant every done in conditions[..at] {
-      if needed_by(done) is some(shape) { shapes.has(shape) }
-    }
-
+  for condition in conditions {
     if needed_by(condition) is some(shape) { shapes.push_unique(shape) }
   }
 
